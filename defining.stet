@@ -1,0 +1,50 @@
+// Defines patterns, and places them.
+
+part of arrangement
+
+// Adds a pattern, which isn't placed anywhere yet.
+pub fn Arrangement.define(edit self, take parts: List<Part<T>>) -> PatternId fails Refusal {
+  @add(@measure(parts))
+}
+
+// Adds parts at the end of the flat sequence, and returns the range that they fill.
+pub fn Arrangement.append(edit self, take parts: List<Part<T>>) -> ignorable Range fails Refusal {
+  new = @measure(parts)
+  range = Range { start: @size(), end: checked_size(@size() + new.size()) }
+  count = @patterns[root].parts.size
+  @patterns[root].splice(count, count, new)
+  range
+}
+
+// Checks a caller's parts, and works out where each of them ends.
+fn Arrangement.measure(self, take parts: List<Part<T>>) -> Pattern<T> fails Refusal {
+  var ends = List<Size>(), end: Size = 0
+  for part in parts {
+    end = checked_size(end + @part_size(part))
+    ends.push(end)
+  }
+
+  Pattern { parts, ends }
+}
+
+fn Arrangement.part_size(self, part: Part<T>) -> Size fails Refusal {
+  id = part.placed() else return 1
+
+  // The root has no placement to detach, so a local edit would show in whatever had placed it.
+  if id == root { fail :root_placed }
+
+  size = @known_size(id)
+  :trimmed(_, start, end) = part else return size
+  range = Range { start, end }
+  if not range.fits(size) { fail :bad_trim(id, range) }
+  range.size()
+}
+
+fn checked_size(size: Int) -> Size fails Refusal { Size.of(size) else fail :too_long }
+
+fn Arrangement.add(edit self, take pattern: Pattern<T>) -> PatternId {
+  id = PatternId { number: @next_number }
+  @next_number += 1
+  @patterns[id] = pattern
+  id
+}

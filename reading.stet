@@ -1,0 +1,70 @@
+// Reads the flat sequence, and the patterns that it's made of.
+
+part of arrangement
+
+// Returns the number of items in the flat sequence.
+pub fn Arrangement.size(self) -> Size { @patterns[root].size() }
+
+// Returns the item at a flat position, or none if there's no such position.
+pub fn Arrangement.get(self, position: Int) -> T? {
+  if not 0 <= position < @size() { return none }
+
+  var id = root, offset = position
+  loop {
+    pattern = @patterns[id]
+    index = pattern.index_at(offset)
+    match pattern.parts[index] {
+      :item(item) => return item
+      :whole(inner) | :trimmed(inner, _, _) => id = inner
+    }
+
+    offset = pattern.inner_offset(index, offset)
+  }
+}
+
+// Returns the whole flat sequence.
+pub fn Arrangement.flatten(self) -> List<T> { @expand(root, Range { start: 0, end: @size() }) }
+
+// Returns the items from `start` up to `end`, in the flat sequence or in another pattern.
+pub fn Arrangement.slice(self, start: Int, end: Int, pattern: PatternId = root) -> List<T>
+    fails Refusal {
+  range = Range { start, end }
+  if not range.fits(@known_size(pattern)) { fail :no_such_range(range) }
+  @expand(pattern, range)
+}
+
+// Returns the number of items in a pattern, or none if there's no such pattern.
+pub fn Arrangement.size_of(self, pattern: PatternId) -> Size? { @patterns.get(pattern)?.size() }
+
+// Returns a pattern's parts, or none if there's no such pattern.
+pub fn Arrangement.parts_of(self, pattern: PatternId) -> [Part<T>]? {
+  (try @patterns.get(pattern)).parts[..]
+}
+
+fn Arrangement.known_size(self, id: PatternId) -> Size fails Refusal {
+  @size_of(id) else fail :unknown_pattern(id)
+}
+
+fn Arrangement.expand(self, outermost: PatternId, whole_range: Range) -> List<T> {
+  var found = List<T>(), pending: List<(PatternId, Range)> = [(outermost, whole_range)]
+  found.reserve(whole_range.size())
+  while pending.pop() is some((id, range)) {
+    pattern = @patterns[id]
+    var offset = range.start, index = pattern.index_at(range.start)
+    while offset < range.end and pattern.parts[index] is :item(item) {
+      found.push(item)
+      offset += 1
+      index += 1
+    }
+
+    // The run of items has ended at a placement, which is read before the rest of the range.
+    if offset < range.end and pattern.parts[index].placed() is some(inner) {
+      end = min(pattern.ends[index], range.end)
+      if end < range.end { pending.push((id, Range { start: end, end: range.end })) }
+      start = pattern.inner_offset(index, offset)
+      pending.push((inner, Range { start, end: start + end - offset }))
+    }
+  }
+
+  found
+}

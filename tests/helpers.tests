@@ -1,0 +1,18 @@
+// The examples use letters as their items, so that a sequence can be written as a word.
+
+import arrangement { Arrangement, Part, PatternId }
+
+pub type Song = Arrangement<Char>
+
+pub fn notes(letters: Str) -> List<Part<Char>> { arrangement.items(letters.char_list()) }
+
+pub fn word(letters: [Char]) -> Text { letters.map(letter => "{letter}").join("") }
+
+pub fn played(song: Song) -> Text { word(song.flatten()) }
+
+// Returns a pattern that repeats `first` 2^times times.
+pub fn doubled(edit song: Song, first: PatternId, times: Int) -> PatternId {
+  var id = first
+  for _ in 0..times { id = song.define([:whole(id), :whole(id)]) }
+  id
+}
