@@ -5,9 +5,10 @@
 
 pub module
 
+import ./links { Links }
 import ./pattern { Pattern }
 
-part reading, defining
+part reading, defining, detaching
 
 // Names a pattern. An id is never used for a second pattern, but nothing ties it to one
 // arrangement, so use it only with the one that it came from, or with later copies of that one.
@@ -27,6 +28,7 @@ pub data Range { start: Int, end: Int }
 // Why a call was refused. A call that's refused changes nothing.
 pub type Refusal =
   | unknown_pattern(PatternId)
+  | no_such_position(Int)
   | no_such_range(Range)
   | bad_trim(PatternId, Range)
   | root_placed
@@ -36,6 +38,7 @@ Refusal is Shown {
   fn text(self) -> Text {
     match self {
       :unknown_pattern(id) => "there's no pattern {id.number}"
+      :no_such_position(position) => "there's no item at position {position}"
       :no_such_range(range) => "there's no range from {range.start} to {range.end}"
       :bad_trim(id, range) => "pattern {id.number} has no range from {range.start} to {range.end}"
       :root_placed => "the root can't be placed in a pattern"
@@ -44,13 +47,17 @@ Refusal is Shown {
   }
 }
 
-pub type Arrangement<T: Owned + Copy> { patterns: Map<PatternId, Pattern<T>>, next_number: Int }
+pub type Arrangement<T: Owned + Copy> {
+  patterns: Map<PatternId, Pattern<T>>,
+  links: Links,
+  next_number: Int,
+}
 
 // Returns an arrangement that has only an empty root.
 pub fn Arrangement.new() -> Arrangement<T> {
   var patterns = Map<PatternId, Pattern<T>>()
   patterns[root] = Pattern { parts: [], ends: [] }
-  Arrangement { patterns, next_number: 1 }
+  Arrangement { patterns, links: Links.new(), next_number: 1 }
 }
 
 // Returns a part for each item.
@@ -61,6 +68,15 @@ pub fn Part.placed(self) -> PatternId? {
   match self {
     :item(_) => none
     :whole(id) | :trimmed(id, _, _) => id
+  }
+}
+
+// Returns the same placement of another pattern. An item stays as it is.
+fn Part.placing<T: Owned + Copy>(self, id: PatternId) -> Part<T> {
+  match self {
+    :item(_) => self
+    :whole(_) => :whole(id)
+    :trimmed(_, start, end) => :trimmed(id, start, end)
   }
 }
 

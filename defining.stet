@@ -12,6 +12,7 @@ pub fn Arrangement.append(edit self, take parts: List<Part<T>>) -> ignorable Ran
   new = @measure(parts)
   range = Range { start: @size(), end: checked_size(@size() + new.size()) }
   count = @patterns[root].parts.size
+  @links.add_all(root, new.parts)
   @patterns[root].splice(count, count, new)
   range
 }
@@ -45,6 +46,7 @@ fn checked_size(size: Int) -> Size fails Refusal { Size.of(size) else fail :too_
 fn Arrangement.add(edit self, take pattern: Pattern<T>) -> PatternId {
   id = PatternId { number: @next_number }
   @next_number += 1
+  @links.add_all(id, pattern.parts)
   @patterns[id] = pattern
   id
 }

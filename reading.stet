@@ -33,6 +33,27 @@ pub fn Arrangement.slice(self, start: Int, end: Int, pattern: PatternId = root) 
   @expand(pattern, range)
 }
 
+// One pattern on the way to an item. The item is at `offset` among the pattern's items, and the
+// part at `index` shows it.
+pub data Step { pattern: PatternId, index: Int, offset: Int }
+
+// Returns the path to a flat position, from the root to the pattern that holds the item itself.
+pub fn Arrangement.locate(self, position: Int) -> List<Step> fails Refusal {
+  if not 0 <= position < @size() { fail :no_such_position(position) }
+
+  var path = List<Step>(), id = root, offset = position
+  loop {
+    pattern = @patterns[id]
+    index = pattern.index_at(offset)
+    path.push(Step { pattern: id, index, offset })
+    id = pattern.parts[index].placed() else return path
+    offset = pattern.inner_offset(index, offset)
+  }
+}
+
+// Returns the number of patterns, including the root and any that are unused.
+pub fn Arrangement.pattern_count(self) -> Size { @patterns.size }
+
 // Returns the number of items in a pattern, or none if there's no such pattern.
 pub fn Arrangement.size_of(self, pattern: PatternId) -> Size? { @patterns.get(pattern)?.size() }
 

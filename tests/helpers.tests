@@ -10,6 +10,11 @@ pub fn word(letters: [Char]) -> Text { letters.map(letter => "{letter}").join(""
 
 pub fn played(song: Song) -> Text { word(song.flatten()) }
 
+// Returns the patterns on the way to a flat position, starting with the root.
+pub fn path_to(song: Song, position: Int) -> List<PatternId> {
+  song.locate(position).map(step => step.pattern)
+}
+
 // Returns a pattern that repeats `first` 2^times times.
 pub fn doubled(edit song: Song, first: PatternId, times: Int) -> PatternId {
   var id = first
