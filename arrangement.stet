@@ -6,9 +6,10 @@
 pub module
 
 import ./links { Links }
-import ./pattern { Pattern }
+import ./pattern { Pattern, Refit }
+import ./ripple { Ripple, Source, Span }
 
-part reading, defining, detaching
+part ranges, reading, defining, splicing, detaching
 
 // Names a pattern. An id is never used for a second pattern, but nothing ties it to one
 // arrangement, so use it only with the one that it came from, or with later copies of that one.
@@ -22,15 +23,13 @@ pub const root: PatternId = PatternId { number: 0 }
 // `end`.
 pub type Part<T: Owned> = item(T) | whole(PatternId) | trimmed(PatternId, Int, Int)
 
-// The positions from `start` up to, but not including, `end`.
-pub data Range { start: Int, end: Int }
-
 // Why a call was refused. A call that's refused changes nothing.
 pub type Refusal =
   | unknown_pattern(PatternId)
   | no_such_position(Int)
   | no_such_range(Range)
   | bad_trim(PatternId, Range)
+  | cycle(PatternId)
   | root_placed
   | too_long
 
@@ -41,6 +40,7 @@ Refusal is Shown {
       :no_such_position(position) => "there's no item at position {position}"
       :no_such_range(range) => "there's no range from {range.start} to {range.end}"
       :bad_trim(id, range) => "pattern {id.number} has no range from {range.start} to {range.end}"
+      :cycle(id) => "pattern {id.number} would contain itself"
       :root_placed => "the root can't be placed in a pattern"
       :too_long => "a pattern can't have more than 2^56 items"
     }
@@ -56,7 +56,7 @@ pub type Arrangement<T: Owned + Copy> {
 // Returns an arrangement that has only an empty root.
 pub fn Arrangement.new() -> Arrangement<T> {
   var patterns = Map<PatternId, Pattern<T>>()
-  patterns[root] = Pattern { parts: [], ends: [] }
+  patterns[root] = Pattern.empty()
   Arrangement { patterns, links: Links.new(), next_number: 1 }
 }
 
@@ -84,7 +84,3 @@ fn Part.placing<T: Owned + Copy>(self, id: PatternId) -> Part<T> {
 internal fn Part.skipped(self) -> Int {
   if self is :trimmed(_, start, _) { start } else { 0 }
 }
-
-pub fn Range.size(self) -> Int { @end - @start }
-
-fn Range.fits(self, size: Size) -> Bool { 0 <= @start <= @end <= size }

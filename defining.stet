@@ -1,20 +1,10 @@
-// Defines patterns, and places them.
+// Defines patterns, and checks the parts that callers give.
 
 part of arrangement
 
 // Adds a pattern, which isn't placed anywhere yet.
 pub fn Arrangement.define(edit self, take parts: List<Part<T>>) -> PatternId fails Refusal {
   @add(@measure(parts))
-}
-
-// Adds parts at the end of the flat sequence, and returns the range that they fill.
-pub fn Arrangement.append(edit self, take parts: List<Part<T>>) -> ignorable Range fails Refusal {
-  new = @measure(parts)
-  range = Range { start: @size(), end: checked_size(@size() + new.size()) }
-  count = @patterns[root].parts.size
-  @links.add_all(root, new.parts)
-  @patterns[root].splice(count, count, new)
-  range
 }
 
 // Checks a caller's parts, and works out where each of them ends.

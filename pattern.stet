@@ -1,10 +1,15 @@
 // One pattern's parts, and where each of them lies among its items.
 
-import ./arrangement { Part }
+import ./arrangement { Part, PatternId }
 
 // Part i shows the items from `ends[i - 1]` up to `ends[i]`. An *index* counts parts, and an
 // *offset* counts items.
 pub data Pattern<T: Owned> { parts: List<Part<T>>, ends: List<Size> }
+
+// A placement's window moves by `shift` items, and gains `growth` items at its end.
+pub data Refit { index: Int, shift: Int, growth: Int }
+
+pub fn Pattern.empty() -> Pattern<T> { Pattern { parts: [], ends: [] } }
 
 // Returns the number of items.
 pub fn Pattern.size(self) -> Size { @start_of(@ends.size) }
@@ -22,15 +27,39 @@ pub fn Pattern.inner_offset(self, index: Int, offset: Int) -> Int {
   offset - @start_of(index) + @parts[index].skipped()
 }
 
+// Returns the first pattern that's placed in this one and passes the test.
+pub fn Pattern.first_placed(self, matches: fn(PatternId) -> Bool) -> PatternId? {
+  for part in @parts {
+    if part.placed() is some(id) and matches(id) { return id }
+  }
+
+  none
+}
+
 // Replaces the parts from `first` up to `past` with those of `new`.
 pub fn Pattern.splice(edit self, first: Int, past: Int, take new: Pattern<T>) {
   start = @start_of(first)
-  @shift_ends(past, start + new.size() - @start_of(past))
+  shift_all(edit @ends[past..], start + new.size() - @start_of(past))
   @ends.replace_range(first, past, new.ends.map(end => start + end))
   @parts.replace_range(first, past, take new.parts)
 }
 
-fn Pattern.shift_ends(edit self, first: Int, growth: Int) {
-  if growth == 0 { return }
-  for edit end in @ends[first..] { end += growth }
+// Adjusts placements whose patterns have changed. The refits are in order of index.
+pub fn Pattern.refit(edit self, refits: [Refit]) {
+  var growth = 0
+  for at, refit in refits {
+    if @parts[refit.index] is :trimmed(id, start, end) {
+      @parts[refit.index] = :trimmed(id, start + refit.shift, end + refit.shift + refit.growth)
+    }
+
+    growth += refit.growth
+    past = refits.get(at + 1)?.index else @ends.size
+    shift_all(edit @ends[refit.index..past], growth)
+  }
+}
+
+fn shift_all(edit ends: [Size], shift: Int) {
+  // This keeps an edit that changes no size from costing time for each later part.
+  if shift == 0 { return }
+  for edit end in ends { end += shift }
 }

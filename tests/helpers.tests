@@ -1,6 +1,6 @@
 // The examples use letters as their items, so that a sequence can be written as a word.
 
-import arrangement { Arrangement, Part, PatternId }
+import arrangement { Arrangement, Change, Part, PatternId, Range }
 
 pub type Song = Arrangement<Char>
 
@@ -9,6 +9,13 @@ pub fn notes(letters: Str) -> List<Part<Char>> { arrangement.items(letters.char_
 pub fn word(letters: [Char]) -> Text { letters.map(letter => "{letter}").join("") }
 
 pub fn played(song: Song) -> Text { word(song.flatten()) }
+
+pub fn change(before: (Int, Int), after: (Int, Int)) -> Change {
+  Change {
+    before: Range { start: before.0, end: before.1 },
+    after: Range { start: after.0, end: after.1 },
+  }
+}
 
 // Returns the patterns on the way to a flat position, starting with the root.
 pub fn path_to(song: Song, position: Int) -> List<PatternId> {

@@ -1,5 +1,5 @@
-import arrangement { Range, root }
-import ./helpers { Song, doubled, notes, played, word }
+import arrangement { root }
+import ./helpers { Song, change, doubled, notes, played, word }
 
 test "a new arrangement is empty" {
   song = Song.new()
@@ -10,8 +10,8 @@ test "whole, trimmed and nested placements read as one sequence" {
   var song = Song.new()
   riff = song.define(notes("abc"))
   verse = song.define([:whole(riff), :item('-'), :trimmed(riff, 1, 3)])
-  expect song.append([:whole(verse), :item('|')]) == Range { start: 0, end: 7 }
-  expect song.append([:trimmed(verse, 2, 5)]) == Range { start: 7, end: 10 }
+  expect song.append([:whole(verse), :item('|')]) == [change((0, 0), (0, 7))]
+  expect song.append([:trimmed(verse, 2, 5)]) == [change((7, 7), (7, 10))]
 
   expect played(song) == "abc-bc|c-b" and song.size() == 10
   for position, letter in "abc-bc|c-b".char_list() { expect song.get(position) == letter }

@@ -1,0 +1,127 @@
+// Tracks a change to one pattern through the patterns that contain it.
+//
+// Nesting can repeat a change more times than memory could list, even if the root shows only a few
+// of them. So each pattern records just which of its own parts changed, and `Walk` finds the
+// changes in one window of it.
+
+import ./arrangement { Change, PatternId, Range }
+
+// A stretch of a pattern that changed. It's the edit itself, or else a placement that shows it.
+pub data Span { extent: Change, source: Source? = none }
+
+// The placed pattern, and how many items are trimmed from its front before and after the change.
+pub data Source { pattern: PatternId, skipped_before: Int, skipped_after: Int }
+
+// Each pattern that changes has its spans, in order.
+pub type Ripple { spans: Map<PatternId, List<Span>> }
+
+pub fn Ripple.new(edited: PatternId, change: Change) -> Ripple {
+  var ripple = Ripple { spans: Map() }
+  ripple.record(edited, [Span { extent: change }])
+  ripple
+}
+
+pub fn Ripple.record(edit self, id: PatternId, take spans: List<Span>) {
+  if not spans.is_empty() { @spans[id] = spans }
+}
+
+// Returns how many items a pattern gains, or none if the change doesn't reach it.
+pub fn Ripple.growth(self, id: PatternId) -> Int? { (try @spans.get(id)).last()?.drift() }
+
+// Returns the window that goes from the same first item to the same last item after the change.
+pub fn Ripple.follow(self, id: PatternId, window: Range) -> Range {
+  if window.is_empty() { return Range { start: 0, end: 0 } }
+  Range { start: @image(id, window.start).start, end: @image(id, window.end - 1).end }
+}
+
+// Returns the range that one item becomes, which is empty if the item is removed.
+fn Ripple.image(self, outermost: PatternId, item_offset: Int) -> Range {
+  var id = outermost, offset = item_offset, shift = 0
+  loop {
+    spans = @spans[id]
+    started = spans.partition_point(span => span.extent.before.start <= offset)
+    span = spans[..started].last() else break
+    if offset >= span.extent.before.end {
+      shift += span.drift()
+      break
+    }
+
+    source = span.source else return span.extent.after.shifted(shift)
+    id = source.pattern
+    offset += source.skipped_before - span.extent.before.start
+    shift += span.extent.after.start - source.skipped_after
+  }
+
+  Range { start: offset, end: offset + 1 }.shifted(shift)
+}
+
+// Returns how far the items that follow this span move.
+fn Span.drift(self) -> Int { @extent.after.end - @extent.before.end }
+
+// Whether any change can be seen through a window onto a pattern.
+pub fn Ripple.shows(self, id: PatternId, window: Change) -> Bool {
+  var walk = Walk.new(self, id, window)
+  walk.next(self) is not none
+}
+
+// Returns the changes that can be seen through a window onto a pattern, in order.
+pub fn Ripple.changes(self, id: PatternId, window: Change) -> List<Change> {
+  var changes = List<Change>(), walk = Walk.new(self, id, window)
+  while walk.next(self) is some(change) { changes.push(change) }
+  changes
+}
+
+// A depth-first search of the spans. Every span shows a change, so only the two at the edges of a
+// window can lead nowhere.
+type Walk { visits: List<Visit> }
+
+// The shifts convert this pattern's offsets to those of the pattern where the walk began.
+type Visit {
+  pattern: PatternId,
+  window: Change,
+  shift_before: Int,
+  shift_after: Int,
+  next_span: Int,
+}
+
+fn Walk.new(ripple: Ripple, id: PatternId, window: Change) -> Walk {
+  Walk { visits: if ripple.spans.has(id) { [Visit.new(ripple, id, window, 0, 0)] } else { [] } }
+}
+
+fn Visit.new(
+  ripple: Ripple,
+  pattern: PatternId,
+  window: Change,
+  shift_before: Int,
+  shift_after: Int,
+) -> Visit {
+  next_span = ripple.spans[pattern].partition_point(span => span.extent.precedes(window))
+  Visit { pattern, window, shift_before, shift_after, next_span }
+}
+
+fn Walk.next(edit self, ripple: Ripple) -> Change? {
+  while @visits.pop() is some(visit) {
+    span = ripple.spans[visit.pattern].get(visit.next_span) else continue
+    if visit.window.precedes(span.extent) { continue }
+    @visits.push(Visit { ..visit, next_span: visit.next_span + 1 })
+
+    seen = span.extent.clipped(visit.window)
+    if seen.is_empty() { continue }
+    source = span.source else return seen.shifted(visit.shift_before, visit.shift_after)
+
+    // These convert the placed pattern's offsets to this one's.
+    before = span.extent.before.start - source.skipped_before
+    after = span.extent.after.start - source.skipped_after
+    @visits.push(
+      Visit.new(
+        ripple,
+        source.pattern,
+        seen.shifted(-before, -after),
+        visit.shift_before + before,
+        visit.shift_after + after,
+      )
+    )
+  }
+
+  none
+}
