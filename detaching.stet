@@ -12,17 +12,22 @@ pub data Detached { original: PatternId, own_copy: PatternId }
 // list of parts, which go on sharing their riffs with the other choruses.
 pub fn Arrangement.detach(edit self, position: Int, depth: Size? = none) -> ignorable List<Detached>
     fails Refusal {
-  path = @locate(position)
-  var copies = List<Detached>(), parent = root
-  for level in 0..min(path.size - 1, depth else path.size) {
-    original = path[level + 1].pattern
+  var path = @locate(position)
+  if depth is some(levels) { path.truncate(levels + 1) }
+  @detach_path(edit path)
+}
+
+// Leaves the path leading through the copies.
+fn Arrangement.detach_path(edit self, edit path: List<Step>) -> List<Detached> {
+  var copies = List<Detached>()
+  for level in 1..path.size {
+    original = path[level].pattern
 
     // Copying a pattern places all its children again, so the rest of the path is then shared too.
     if @links.is_shared(original) {
-      parent = @copy_placed(parent, path[level].index)
-      copies.push(Detached { original, own_copy: parent })
-    } else {
-      parent = original
+      own_copy = @copy_placed(path[level - 1].pattern, path[level - 1].index)
+      path[level].pattern = own_copy
+      copies.push(Detached { original, own_copy })
     }
   }
 

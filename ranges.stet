@@ -30,6 +30,20 @@ fn Change.at(start: Int, removed: Int, inserted: Int) -> Change {
 
 fn Change.growth(self) -> Int { @after.size() - @before.size() }
 
+fn Change.without_first(self) -> Change {
+  Change {
+    before: Range { ..@before, start: @before.start + 1 },
+    after: Range { ..@after, start: @after.start + 1 },
+  }
+}
+
+fn Change.without_last(self) -> Change {
+  Change {
+    before: Range { ..@before, end: @before.end - 1 },
+    after: Range { ..@after, end: @after.end - 1 },
+  }
+}
+
 internal fn Change.is_empty(self) -> Bool { @before.is_empty() and @after.is_empty() }
 
 internal fn Change.precedes(self, other: Change) -> Bool {
