@@ -51,6 +51,11 @@ pub fn Arrangement.locate(self, position: Int) -> List<Step> fails Refusal {
   }
 }
 
+// Returns every pattern, including the root, with each one after all those that it places.
+pub fn Arrangement.all_patterns(self) -> List<PatternId> {
+  @links.children_first(Set.of(@patterns.keys()))
+}
+
 // Returns the number of patterns, including the root and any that are unused.
 pub fn Arrangement.pattern_count(self) -> Size { @patterns.size }
 

@@ -1,0 +1,192 @@
+// Makes random calls, and checks each against what the model says of the patterns before it.
+
+import arrangement { Arrangement, Change, Part, PatternId, Refusal, root }
+import random { Rng }
+import ./model { Model, Splice }
+
+type Song = Arrangement<Int>
+
+test "random calls do what the model says" (seed: u64) {
+  var rng = random.new(seed)
+  for _ in 0..4 {
+    var song = Song.new()
+    for _ in 0..40 {
+      take_step(edit song, edit rng)
+      check_reading(song, edit rng)
+
+      // The model lists every item, and nesting can double their number at each step.
+      if song.all_patterns().any(id => song.size_of(id) is some(size) and size > 150) { break }
+    }
+  }
+}
+
+fn take_step(edit song: Song, edit rng: Rng) {
+  before = snapshot(song)
+  id = if rng.below(3) == 0 { root } else { any_pattern(before, edit rng) }
+  first = rng.below(before[id].size + 1)
+  parts = any_parts(before, edit rng)
+  match rng.below(12) {
+    0..=1 => {
+      defined = song.define(parts)
+      expect not before.has(defined) and snapshot(song)[defined] == parts
+    }
+    2..=5 => check_splice(
+      edit song,
+      Splice { pattern: id, first, past: first, parts },
+      (edit s) => { s.insert_parts(id, first, parts) },
+    )
+    6 => {
+      past = first + rng.below(before[id].size - first + 1)
+      check_splice(edit song, Splice { pattern: id, first, past, parts: [] }, (edit s) => {
+        s.remove_parts(id, first, past)
+      })
+    }
+    else => if song.size() > 0 {
+      position = rng.below(song.size())
+      match rng.below(5) {
+        0..=1 => check_shared_edit(edit song, position, parts)
+        2..=3 => check_local_edit(edit song, position, parts)
+        else => check_detach(edit song, position)
+      }
+    }
+  }
+}
+
+fn snapshot(song: Song) -> Model {
+  Map.of(song.all_patterns(), id => (id, copy song.parts_of(id) else panic("it's listed")))
+}
+
+fn any_pattern(patterns: Model, edit rng: Rng) -> PatternId {
+  patterns.key_at(rng.below(patterns.size))
+}
+
+// There are only two items, so that patterns are often identical.
+fn any_parts(patterns: Model, edit rng: Rng) -> List<Part<Int>> {
+  List.filled_by(rng.below(4), _ => {
+    id = any_pattern(patterns, edit rng)
+    if id == root or rng.below(3) == 0 { return :item(rng.below(2)) }
+    if rng.below(2) == 0 { return :whole(id) }
+    size = model.expanded(patterns, id).size
+    (a, b) = (rng.below(size + 1), rng.below(size + 1))
+    :trimmed(id, min(a, b), max(a, b))
+  })
+}
+
+fn check_reading(song: Song, edit rng: Rng) {
+  patterns = snapshot(song)
+  flat = model.expanded(patterns, root)
+  expect song.flatten() == flat and song.size() == flat.size
+  for position, item in flat { expect song.get(position) == item }
+
+  order = song.all_patterns()
+  expect order.size == song.pattern_count()
+  for at, id in order {
+    expect model.children(patterns[id]).all(child => order[..at].has(child))
+    items = model.expanded(patterns, id)
+    end = rng.below(items.size + 1)
+    start = rng.below(end + 1)
+    expect song.size_of(id) == items.size and song.slice(start, end, id) == items[start..end]
+  }
+}
+
+fn check_shared_edit(edit song: Song, position: Int, parts: [Part<Int>]) {
+  (pattern, first) = model.path(snapshot(song), position).last() else panic("a path isn't empty")
+  splice = Splice { pattern, first, past: first + 1, parts }
+  check_splice(edit song, splice, (edit s) => s.replace(position, parts, :shared))
+}
+
+fn check_splice(
+  edit song: Song,
+  splice: Splice,
+  call: fn(edit Song) -> List<Change> fails Refusal,
+) {
+  before = snapshot(song)
+  if model.children(splice.parts).any(id => model.contains(before, id, splice.pattern)) {
+    expect call(edit song) fails :cycle(_)
+    expect snapshot(song) == before
+    return
+  }
+
+  changes = call(edit song)
+  expect without_empty_trims(snapshot(song)) == without_empty_trims(model.spliced(before, splice))
+
+  // The changes cover exactly the items that were removed, and those that were inserted.
+  var removed = List<Int>(), inserted = List<Int>(), old_at = 0, new_at = 0
+  for fate in model.fates(before, splice, root) {
+    if fate.is_changed and fate.had_item { removed.push(old_at) }
+    if fate.is_changed { inserted += positions(new_at, fate.new_size) }
+    if fate.had_item { old_at += 1 }
+    new_at += fate.new_size
+  }
+
+  expect changes.flat_map(change => positions(change.before.start, change.before.size())) == removed
+  expect changes.flat_map(change => positions(change.after.start, change.after.size())) == inserted
+  check_changes(model.expanded(before, root), song.flatten(), changes)
+}
+
+fn positions(start: Int, count: Int) -> List<Int> { List.filled_by(count, at => start + at) }
+
+// Where an empty trim lies makes no difference.
+fn without_empty_trims(patterns: Model) -> Model {
+  Map.of_pairs(
+    patterns.map(
+      (id, parts) => (
+        id,
+        parts.map(part => match part {
+          :trimmed(inner, start, end) if start == end => :trimmed(inner, 0, 0)
+          else => part
+        }),
+      )
+    )
+  )
+}
+
+// A view that redraws only the reported ranges ends up showing the right items.
+fn check_changes(before: [Int], after: [Int], changes: [Change]) {
+  var view = copy before
+  for change in changes {
+    expect change.before.size() + change.after.size() > 0
+    (start, end) = (change.after.start, change.after.end)
+    expect view[start..] == before[change.before.start..]
+    view.replace_range(start, start + change.before.size(), after[start..end])
+  }
+
+  expect view == after
+}
+
+// Returns the patterns at the start of a path that only this occurrence uses, and then the others.
+fn split_path(patterns: Model, position: Int) -> (List<PatternId>, List<PatternId>) {
+  path = model.path(patterns, position).map(step => step.0)
+  own = path.find_where(id => model.placement_count(patterns, id) > 1) else path.size
+  (path[..own], path[own..])
+}
+
+fn check_local_edit(edit song: Song, position: Int, parts: [Part<Int>]) {
+  before = snapshot(song)
+  (own, shared_ones) = split_path(before, position)
+  if model.children(parts).any(id => own.has(id)) {
+    expect song.replace(position, parts, :local) fails :cycle(_)
+    expect snapshot(song) == before
+    return
+  }
+
+  flat = model.expanded(before, root)
+  new = model.spelled(before, parts)
+  changes = song.replace(position, parts, :local)
+  expect song.flatten() == flat[..position] + new + flat[position + 1..]
+  expect changes is [change] and change.before.start == position and change.before.size() == 1
+  check_changes(flat, song.flatten(), changes)
+
+  after = snapshot(song)
+  expect after.size == before.size + shared_ones.size
+  expect before.all((id, old_parts) => own.has(id) or after[id] == old_parts)
+}
+
+fn check_detach(edit song: Song, position: Int) {
+  before = snapshot(song)
+  copies = song.detach(position)
+  after = snapshot(song)
+  expect copies.map(made => made.original) == split_path(before, position).1
+  expect after.size == before.size + copies.size and split_path(after, position).1.is_empty()
+  expect before.all((id, _) => model.expanded(after, id) == model.expanded(before, id))
+}

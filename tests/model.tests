@@ -1,0 +1,109 @@
+// A slow, plain version of the rules. It knows only each pattern's parts, and expands them in full.
+
+import arrangement { Part, PatternId, root }
+
+pub type Model = Map<PatternId, List<Part<Int>>>
+
+pub fn expanded(model: Model, id: PatternId) -> List<Int> { spelled(model, model[id]) }
+
+pub fn spelled(model: Model, parts: [Part<Int>]) -> List<Int> {
+  parts.flat_map(part => match part {
+    :item(item) => [item].list()
+    :whole(id) => expanded(model, id)
+    :trimmed(id, start, end) => copy expanded(model, id)[start..end]
+  })
+}
+
+pub fn children(parts: [Part<Int>]) -> List<PatternId> {
+  parts.filter_map(part => if part is :whole(id) | :trimmed(id, _, _) { id } else { none })
+}
+
+// Whether `inner` is `outer`, or is somewhere inside it.
+pub fn contains(model: Model, outer: PatternId, inner: PatternId) -> Bool {
+  outer == inner or children(model[outer]).any(child => contains(model, child, inner))
+}
+
+pub fn placement_count(model: Model, id: PatternId) -> Int {
+  model.values().sum(parts => children(parts).count(child => child == id))
+}
+
+// Returns the pattern and the part's index for each step from the root to a flat position.
+pub fn path(model: Model, position: Int, id: PatternId = root) -> List<(PatternId, Int)> {
+  var rest = position
+  for index, part in model[id] {
+    size = spelled(model, [part]).size
+    if rest < size {
+      return [(id, index)].list() + match part {
+        :item(_) => List<(PatternId, Int)>()
+        :whole(inner) => path(model, rest, inner)
+        :trimmed(inner, start, _) => path(model, start + rest, inner)
+      }
+    }
+
+    rest -= size
+  }
+
+  panic("the position is past the end")
+}
+
+// Replaces the parts from `first` up to `past` in one pattern.
+pub data Splice { pattern: PatternId, first: Int, past: Int, parts: List<Part<Int>> }
+
+// What a splice does to one item, or to the gap between two.
+pub data Fate { had_item: Bool, new_size: Int, is_changed: Bool }
+
+// Returns a fate for each of a pattern's items, and for each insertion among them.
+pub fn fates(model: Model, splice: Splice, id: PatternId) -> List<Fate> {
+  parts = model[id]
+  if id != splice.pattern { return fates_of_parts(model, splice, parts) }
+
+  removed = spelled(model, parts[splice.first..splice.past]).size
+  inserted = spelled(model, splice.parts).size
+  changed = List.filled(max(removed, min(inserted, 1)), Fate {
+    had_item: removed > 0,
+    new_size: inserted,
+    is_changed: true,
+  })
+
+  fates_of_parts(model, splice, parts[..splice.first])
+    + changed
+    + fates_of_parts(model, splice, parts[splice.past..])
+}
+
+fn fates_of_parts(model: Model, splice: Splice, parts: [Part<Int>]) -> List<Fate> {
+  parts.flat_map(part => match part {
+    :item(_) => [Fate { had_item: true, new_size: 1, is_changed: false }].list()
+    :whole(id) => fates(model, splice, id)
+    :trimmed(id, start, end) => {
+      all = fates(model, splice, id)
+      (first, past) = kept_by_trim(all, start, end)
+      copy all[first..past]
+    }
+  })
+}
+
+// A trim shows all that lies from its first item to its last.
+fn kept_by_trim(all: [Fate], start: Int, end: Int) -> (Int, Int) {
+  if start == end { return (0, 0) }
+  items = List.filled_by(all.size, at => at).filter(at => all[at].had_item)
+  (items[start], items[end - 1] + 1)
+}
+
+pub fn spliced(model: Model, splice: Splice) -> Model {
+  var next = Model()
+  for id, parts in model {
+    next[id] = parts.map(part => {
+      :trimmed(inner, start, end) = part else return part
+      all = fates(model, splice, inner)
+      (first, past) = kept_by_trim(all, start, end)
+      :trimmed(
+        inner,
+        all[..first].sum(fate => fate.new_size),
+        all[..past].sum(fate => fate.new_size),
+      )
+    })
+  }
+
+  next[splice.pattern].replace_range(splice.first, splice.past, splice.parts)
+  next
+}
