@@ -9,7 +9,7 @@ import ./links { Links }
 import ./pattern { Pattern, Refit }
 import ./ripple { Ripple, Source, Span }
 
-part ranges, reading, defining, splicing, detaching, editing
+part ranges, reading, defining, splicing, detaching, editing, tidying
 
 // Names a pattern. An id is never used for a second pattern, but nothing ties it to one
 // arrangement, so use it only with the one that it came from, or with later copies of that one.

@@ -1,11 +1,18 @@
 // An index of the placements, from each pattern to the patterns that place it.
 
 import ./arrangement { Part, PatternId }
+import ./pattern { Pattern }
 
 // `counts[child][parent]` is how many of the parent's parts place the child. It's never 0.
 pub type Links { counts: Map<PatternId, Map<PatternId, Int>> }
 
 pub fn Links.new() -> Links { Links { counts: Map() } }
+
+pub fn Links.of<T: Owned>(patterns: Map<PatternId, Pattern<T>>) -> Links {
+  var links = Links.new()
+  for id, pattern in patterns { links.add_all(id, pattern.parts) }
+  links
+}
 
 // Whether a pattern has more than one placement, in used and unused patterns alike.
 pub fn Links.is_shared(self, child: PatternId) -> Bool {

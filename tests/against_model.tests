@@ -25,7 +25,7 @@ fn take_step(edit song: Song, edit rng: Rng) {
   id = if rng.below(3) == 0 { root } else { any_pattern(before, edit rng) }
   first = rng.below(before[id].size + 1)
   parts = any_parts(before, edit rng)
-  match rng.below(12) {
+  match rng.below(16) {
     0..=1 => {
       defined = song.define(parts)
       expect not before.has(defined) and snapshot(song)[defined] == parts
@@ -41,6 +41,7 @@ fn take_step(edit song: Song, edit rng: Rng) {
         s.remove_parts(id, first, past)
       })
     }
+    7 => check_discard(edit song, List.filled_by(rng.below(3), _ => any_pattern(before, edit rng)))
     else => if song.size() > 0 {
       position = rng.below(song.size())
       match rng.below(5) {
@@ -189,4 +190,13 @@ fn check_detach(edit song: Song, position: Int) {
   expect copies.map(made => made.original) == split_path(before, position).1
   expect after.size == before.size + copies.size and split_path(after, position).1.is_empty()
   expect before.all((id, _) => model.expanded(after, id) == model.expanded(before, id))
+}
+
+fn check_discard(edit song: Song, keep: [PatternId]) {
+  before = snapshot(song)
+  discarded = song.discard_unused(keep)
+  wanted =
+    before.filter((id, _) => ([root].list() + keep).any(top => model.contains(before, top, id)))
+  expect snapshot(song) == wanted
+  expect Set.of(discarded) == Set.of(before.keys().filter(id => not wanted.has(id)))
 }
