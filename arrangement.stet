@@ -72,7 +72,7 @@ pub fn Part.placed(self) -> PatternId? {
 }
 
 // Returns the same placement of another pattern. An item stays as it is.
-fn Part.placing<T: Owned + Copy>(self, id: PatternId) -> Part<T> {
+internal fn Part.placing<T: Owned + Copy>(self, id: PatternId) -> Part<T> {
   match self {
     :item(_) => self
     :whole(_) => :whole(id)

@@ -36,6 +36,20 @@ pub fn Pattern.first_placed(self, matches: fn(PatternId) -> Bool) -> PatternId? 
   none
 }
 
+// Returns this pattern with each child replaced by its successor.
+pub fn Pattern.redirected<T: Owned + Copy>(
+  self,
+  successors: Map<PatternId, PatternId>,
+) -> Pattern<T> {
+  var parts = List<Part<T>>()
+  parts.reserve(@parts.size)
+  for part in @parts {
+    parts.push(if part.placed() is some(id) { part.placing(successors[id]) } else { part })
+  }
+
+  Pattern { parts, ends: @ends }
+}
+
 // Replaces the parts from `first` up to `past` with those of `new`.
 pub fn Pattern.splice(edit self, first: Int, past: Int, take new: Pattern<T>) {
   start = @start_of(first)

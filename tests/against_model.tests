@@ -42,6 +42,7 @@ fn take_step(edit song: Song, edit rng: Rng) {
       })
     }
     7 => check_discard(edit song, List.filled_by(rng.below(3), _ => any_pattern(before, edit rng)))
+    8 => check_merge(edit song)
     else => if song.size() > 0 {
       position = rng.below(song.size())
       match rng.below(5) {
@@ -199,4 +200,21 @@ fn check_discard(edit song: Song, keep: [PatternId]) {
     before.filter((id, _) => ([root].list() + keep).any(top => model.contains(before, top, id)))
   expect snapshot(song) == wanted
   expect Set.of(discarded) == Set.of(before.keys().filter(id => not wanted.has(id)))
+}
+
+fn check_merge(edit song: Song) {
+  before = snapshot(song)
+  successors = song.merge_identical()
+  after = snapshot(song)
+  expect song.flatten() == model.expanded(before, root)
+  expect after.size == before.size - successors.size
+
+  shapes = Map.of(before.keys(), id => (id, model.shape(before, id)))
+  for id, shape in shapes {
+    twins =
+      shapes.keys().filter(other => shapes[other] == shape and (other == root) == (id == root))
+    successor = successors.get(id) else id
+    expect successor == twins.min_by(twin => twin.number)
+    expect model.shape(after, successor) == shape
+  }
 }

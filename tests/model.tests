@@ -107,3 +107,14 @@ pub fn spliced(model: Model, splice: Splice) -> Model {
   next[splice.pattern].replace_range(splice.first, splice.past, splice.parts)
   next
 }
+
+// Spells out a pattern's structure without its ids, so that identical patterns read the same.
+pub fn shape(model: Model, id: PatternId) -> Text {
+  model[id]
+    .map(part => match part {
+      :item(item) => "{item}"
+      :whole(inner) => "({shape(model, inner)})"
+      :trimmed(inner, start, end) => "({shape(model, inner)}){start}..{end}"
+    })
+    .join(" ")
+}

@@ -1,4 +1,5 @@
-import ./helpers { Song, notes, played }
+import arrangement { Arrangement, root }
+import ./helpers { Song, notes, path_to, played }
 
 test "discarding removes what the root doesn't contain, unless it's to be kept" {
   var song = Song.new()
@@ -23,4 +24,39 @@ test "a discarded pattern's id never names another" {
   expect song.append([:whole(sketch)]) fails :unknown_pattern(_)
   expect song.discard_unused(keep: [sketch]) fails :unknown_pattern(_)
   expect song.pattern_count() == 2
+}
+
+test "once a local edit is undone, merging shares the originals again" {
+  var song = Song.new()
+  riff = song.define(notes("ab"))
+  chorus = song.define([:whole(riff), :trimmed(riff, 1, 2)])
+  song.append([:whole(chorus), :whole(chorus)])
+  song.insert_after(5, notes("x"), :local)
+  copies = path_to(song, 5)
+  expect song.merge_identical().is_empty()
+
+  song.remove(6, :local)
+  expect song.merge_identical() == Map.of_pairs([(copies[1], chorus), (copies[2], riff)])
+  expect played(song) == "abbabb" and path_to(song, 5) == [root, chorus, riff]
+  expect song.set(1, 'B', :shared).size == 4
+}
+
+test "patterns that sound alike aren't merged if an edit could tell them apart" {
+  var song = Song.new()
+  riff = song.define(notes("ab"))
+  _ = song.define([:whole(riff)])
+  _ = song.define([:trimmed(riff, 0, 2)])
+  song.append(notes("ab"))
+  expect song.merge_identical().is_empty()
+}
+
+test "patterns of floats merge by a key, and a poor key doesn't merge different ones" {
+  var show = Arrangement<F64>.new()
+  dim = show.define([:item(0.25)])
+  brighter = show.define([:item(0.5)])
+  dim_again = show.define([:item(0.25)])
+  show.append([:whole(dim), :whole(brighter), :whole(dim_again)])
+  is_poor = each(false, true)
+  successors = show.merge_identical_by(level => if is_poor { 0 } else { level.bits() })
+  expect successors == Map.of_pairs([(dim_again, dim)]) and show.flatten() == [0.25, 0.5, 0.25]
 }
