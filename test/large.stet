@@ -1,0 +1,97 @@
+// Runs each kind of call on very wide and very deep arrangements, and prints how long it took.
+
+import arrangement { Arrangement, Part, PatternId, root }
+
+type Song = Arrangement<Int>
+
+fn timed<E>(label: Str, work: fn() -> Bool fails E) fails E {
+  start = Clock.monotonic()
+  if not work() { panic("wrong answer from: {label}") }
+  Console.print("{(Clock.monotonic() - start).ms()} ms\t{label}")
+}
+
+// The root places each of many riffs many times, and every other round is trimmed.
+fn wide(riff_count: Int, placements: Int) {
+  var song = Song.new()
+  riffs = List.filled_by(riff_count, n => song.define(arrangement.items([n, n, n, n, n, n])))
+  timed("append {placements} placements, one at a time", () => {
+    for n in 0..placements {
+      riff = riffs[n % riff_count]
+      song.append([if n / riff_count % 2 == 0 { :whole(riff) } else { :trimmed(riff, 1, 5) }])
+    }
+
+    song.size() == placements * 5
+  })
+
+  timed("flatten", () => song.flatten().size == song.size())
+  timed("get every item", () => {
+    var total = 0
+    for position in 0..song.size() { total += (song.get(position) else panic("it's in range")) }
+    total == song.flatten().sum()
+  })
+
+  repeats = placements / riff_count
+  timed("10 shared insertions", () => {
+    for _ in 0..10 {
+      if song.insert_after(2, [:item(0)], :shared).size != repeats { return false }
+    }
+
+    true
+  })
+
+  timed("100,000 local edits that keep the size", () => {
+    for n in 1..=100_000 { song.set(n * 20, -1, :local) }
+    song.flatten().count(item => item == -1) == 100_000
+  })
+
+  timed("100 local removals", () => {
+    for n in 0..100 { song.remove(n * 1000, :local) }
+    song.size() == placements * 5 + repeats * 10 - 100
+  })
+
+  tidy(edit song)
+}
+
+// The root holds every item itself.
+fn long(size: Int) {
+  var song = Song.new()
+  song.append(List.filled(size, :item(0)))
+  timed("set each of {size} items in one pattern", () => {
+    for n in 0..size {
+      song.set(n, 1, if n % 2 == 0 { :local } else { :shared })
+    }
+
+    song.flatten().sum() == size
+  })
+}
+
+// Each pattern is placed in the next, and the root places the last one twice.
+fn deep(depth: Int, place: fn(PatternId, Int) -> Part<Int>) {
+  var song = Song.new(), top = song.define([:item(0)])
+  for level in 1..depth { top = song.define([:item(level), place(top, level)]) }
+  song.append([:whole(top), :whole(top)])
+
+  timed(
+    "a shared edit, {depth} deep",
+    () => song.insert_after(depth - 1, [:item(-1)], :shared).size == 2,
+  )
+  timed("a local edit", () => song.remove(depth, :local).size == 1)
+  if song.pattern_count() != 2 * depth + 1 { panic("the whole path should have been copied") }
+  song.insert_after(depth - 1, [:item(-1)], :local)
+  tidy(edit song)
+  if song.pattern_count() != depth + 1 { panic("the copies should have been merged") }
+}
+
+fn tidy(edit song: Song) {
+  flat = song.flatten()
+  timed("merge {song.pattern_count()} patterns", () => not song.merge_identical().is_empty())
+  _ = song.define([])
+  timed("discard", () => song.discard_unused().size == 1 and song.flatten() == flat)
+}
+
+fn main() {
+  wide(1000, 1_000_000)
+  long(1_000_000)
+  deep(100_000, (id, _) => :whole(id))
+  deep(3000, (id, size) => :trimmed(id, 0, size))
+}
