@@ -1,2 +1,43 @@
 # arrangement
-A sequence that's assembled from placements of reusable patterns, as a song is from its verses and choruses. SPEC.md describes it.
+A sequence that's assembled from placements of reusable patterns, as a song is from its riffs and verses. You define patterns of any item type, place them whole or trimmed, even inside one another, and read the result as one flat sequence. An edit at a flat position either changes every occurrence, or gives that one its own copy first.
+
+Add it with `stet add PATH/TO/THIS/FOLDER local/arrangement`, and then:
+
+    import local/arrangement { Arrangement }
+
+    fn main() {
+      var song = Arrangement<Text>.new()
+      riff = song.define([:item("C"), :item("E"), :item("G")])
+      song.append([:whole(riff), :trimmed(riff, 0, 2)])  // C E G C E
+
+      changes = song.set(1, "Eb", :shared)  // C Eb G C Eb
+      for change in changes { Console.print("redraw {change.after.start}..{change.after.end}") }
+
+      song.set(3, "D", :local)  // Only the second riff changes.
+      Console.print(song.flatten().join(" "))  // C Eb G D Eb
+    }
+
+demo/main.stet is a longer example.
+
+## Calls
+A pattern is a list of *parts*: `:item(x)`, `:whole(id)` or `:trimmed(id, start, end)`. `arrangement.items(xs)` makes a part of each item. The flat sequence is the pattern `arrangement.root`. Ranges leave out their end.
+
+| To | Call |
+|-|-|
+| Build | `define(parts)`, `append(parts, pattern = root)`, `insert_parts(pattern, index, parts)`, `remove_parts(pattern, start, end)` |
+| Read | `size()`, `get(position)`, `slice(start, end, pattern = root)`, `flatten()` |
+| Edit at a flat position, with a scope of `:local` or `:shared` | `set(position, item, scope)`, `remove(position, scope)`, and `replace`, `insert_before` or `insert_after(position, parts, scope)` |
+| Look at the structure | `locate(position)`, `parts_of(pattern)`, `size_of(pattern)`, `all_patterns()`, `pattern_count()` |
+| Copy or tidy patterns | `detach(position, depth = none)`, `merge_identical()`, `merge_identical_by(key)` for floats, `discard_unused(keep = [])` |
+
+- **Each edit returns a `Change` for every occurrence that it affects,** in order. That has the range `before` the edit and the range `after` it. To update a view, go through them in order, and replace `before.size()` items at `after.start`.
+- **A trim follows its items.** When its pattern grows or shrinks, it still goes from the same first item to the same last one. If one of those is replaced, the trim shows the replacement.
+- **A call that can't be done fails with a `Refusal`,** such as `:cycle` if a pattern would contain itself.
+- **An arrangement is a plain value,** so a copy of it serves for undo. To save one, write out `parts_of` each of `all_patterns()`, which lists children first, as `define` needs them.
+
+## Costs
+Repeats take no memory until they're read, and a pattern can have up to 2^56 items. But `flatten` lists every item, and a shared edit lists every occurrence, so those have to fit in memory.
+
+`get` does a binary search at each level of nesting. A local edit does too, and makes its copies, and if it changes the size, it moves the later parts of the patterns on its path. A shared edit scans the parts of every pattern that contains the edited one, and walks down from each trimmed placement among them. Merging and discarding scan everything.
+
+With a million placements in the root, a local `set` took about 1 µs, and a shared insertion at 1,000 places about 3 ms (test/large.stet).

@@ -1,0 +1,31 @@
+// A program that uses the package. It writes a song from one riff, and then revises it.
+import arrangement { Arrangement, Change }
+
+fn show(label: Str, song: Arrangement<Text>, changes: [Change] = []) {
+  notes = song.flatten().join(" ")
+  Console.print("{label.pad_end(9)}{notes}  ({song.pattern_count()} patterns)")
+  for change in changes {
+    Console.print("  redraw {change.after.start}..{change.after.end}")
+  }
+}
+
+fn main() {
+  var song = Arrangement<Text>.new()
+  riff = song.define([:item("C"), :item("E"), :item("G")])
+  verse = song.define([:whole(riff), :trimmed(riff, 0, 2)])
+  song.append([:whole(verse), :item("|"), :whole(verse)])
+  show("written", song)
+
+  // The E belongs to the riff, so the whole song turns minor.
+  minor = song.set(1, "Eb", :shared)
+  show("minor", song, minor)
+
+  // Only the last verse ends on a high note, so it and its last riff are copied.
+  ending = song.insert_after(10, [:item("C'")], :local)
+  show("ending", song, ending)
+
+  // Without that note, the copies are the same as their originals again.
+  undone = song.remove(11, :local)
+  song.merge_identical()
+  show("merged", song, undone)
+}
