@@ -4,6 +4,8 @@ part of arrangement
 
 // Adds a pattern, which isn't placed anywhere yet.
 pub fn Arrangement.define(edit self, take parts: List<Part<T>>) -> PatternId fails Refusal {
+  claim if fails { identical(self, old self) }
+
   @add(@measure(parts))
 }
 

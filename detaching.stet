@@ -12,6 +12,8 @@ pub data Detached { original: PatternId, own_copy: PatternId }
 // list of parts, which go on sharing their riffs with the other choruses.
 pub fn Arrangement.detach(edit self, position: Int, depth: Size? = none) -> ignorable List<Detached>
     fails Refusal {
+  claim if fails { identical(self, old self) }
+
   var path = @locate(position)
   if depth is some(levels) { path.truncate(levels + 1) }
   @detach_path(edit path)

@@ -14,12 +14,16 @@ pub fn Arrangement.set(
   take item: T,
   scope: Scope,
 ) -> ignorable List<Change> fails Refusal {
+  claim if fails { identical(self, old self) }
+
   @replace(position, [:item(item)], scope)
 }
 
 // Removes an item.
 pub fn Arrangement.remove(edit self, position: Int, scope: Scope) -> ignorable List<Change>
     fails Refusal {
+  claim if fails { identical(self, old self) }
+
   @replace(position, [], scope)
 }
 
@@ -30,6 +34,8 @@ pub fn Arrangement.insert_before(
   take parts: List<Part<T>>,
   scope: Scope,
 ) -> ignorable List<Change> fails Refusal {
+  claim if fails { identical(self, old self) }
+
   changes = @replace(position, parts + [@item_part(position)], scope)
   changes.map(change => change.without_last()).filter(change => not change.is_empty())
 }
@@ -41,6 +47,8 @@ pub fn Arrangement.insert_after(
   take parts: List<Part<T>>,
   scope: Scope,
 ) -> ignorable List<Change> fails Refusal {
+  claim if fails { identical(self, old self) }
+
   changes = @replace(position, [@item_part(position)].list() + parts, scope)
   changes.map(change => change.without_first()).filter(change => not change.is_empty())
 }
@@ -52,6 +60,8 @@ pub fn Arrangement.replace(
   take parts: List<Part<T>>,
   scope: Scope,
 ) -> ignorable List<Change> fails Refusal {
+  claim if fails { identical(self, old self) }
+
   path = @locate(position)
   new = @measure(parts)
   match scope {

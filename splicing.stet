@@ -9,6 +9,8 @@ pub fn Arrangement.append(
   take parts: List<Part<T>>,
   pattern: PatternId = root,
 ) -> ignorable List<Change> fails Refusal {
+  claim if fails { identical(self, old self) }
+
   @insert_parts(pattern, @part_count(pattern), parts)
 }
 
@@ -20,6 +22,8 @@ pub fn Arrangement.insert_parts(
   index: Int,
   take parts: List<Part<T>>,
 ) -> ignorable List<Change> fails Refusal {
+  claim if fails { identical(self, old self) }
+
   @splice(pattern, Range { start: index, end: index }, @measure(parts))
 }
 
@@ -30,6 +34,8 @@ pub fn Arrangement.remove_parts(
   start: Int,
   end: Int,
 ) -> ignorable List<Change> fails Refusal {
+  claim if fails { identical(self, old self) }
+
   @splice(pattern, Range { start, end }, Pattern.empty())
 }
 

@@ -6,6 +6,8 @@ part of arrangement
 // as do the patterns that they contain.
 pub fn Arrangement.discard_unused(edit self, keep: [PatternId] = []) -> ignorable List<PatternId>
     fails Refusal {
+  claim if fails { identical(self, old self) }
+
   if keep.first_where(id => not @patterns.has(id)) is some(id) { fail :unknown_pattern(id) }
 
   used = @contents_of([root].list() + keep)
