@@ -6,6 +6,10 @@
 pub module
 
 import ./links { Links }
+import ./nesting {
+  Patterns, Ranks, can_be_placed, is_only_placed_by, is_path, is_ranked, is_unshared, placed_at,
+  placements, placements_in,
+}
 import ./pattern { Pattern, Refit }
 import ./ripple { Ripple, Source, Span }
 
@@ -48,17 +52,24 @@ Refusal is Shown {
 }
 
 pub type Arrangement<T: Owned + Copy> {
-  patterns: Map<PatternId, Pattern<T>>,
+  patterns: Patterns<T>,
   links: Links,
   next_number: Int,
+  ranks: ProofOnly<Ranks>,
 }
+  claim @patterns.has(root)
+  claim every id, _ in @patterns { id.number < @next_number }
+  claim @links.is_index_of(@patterns)
+  claim is_ranked(@patterns, @ranks)
 
 // Returns an arrangement that has only an empty root.
 pub fn Arrangement.new() -> Arrangement<T> {
   var patterns = Map<PatternId, Pattern<T>>()
   patterns[root] = Pattern.empty()
-  Arrangement { patterns, links: Links.new(), next_number: 1 }
+  Arrangement { patterns, links: Links.new(), next_number: 1, ranks: proof_only(:level) }
 }
+
+internal spec fn Arrangement.rank_of(self, id: PatternId) -> Int { @ranks.of(id) }
 
 // Returns a part for each item.
 pub fn items<T: Owned + Copy>(values: [T]) -> List<Part<T>> { values.map(value => :item(value)) }

@@ -11,8 +11,12 @@ pub fn Arrangement.define(edit self, take parts: List<Part<T>>) -> PatternId fai
 
 // Checks a caller's parts, and works out where each of them ends.
 fn Arrangement.measure(self, take parts: List<Part<T>>) -> Pattern<T> fails Refusal {
+  claim if succeeds { can_be_placed(result.parts, @patterns) }
+
   var ends = List<Size>(), end: Size = 0
-  for part in parts {
+  for at, part in parts {
+    invariant can_be_placed(parts[..at], @patterns)
+
     end = checked_size(end + @part_size(part))
     ends.push(end)
   }
@@ -36,9 +40,16 @@ fn Arrangement.part_size(self, part: Part<T>) -> Size fails Refusal {
 fn checked_size(size: Int) -> Size fails Refusal { Size.of(size) else fail :too_long }
 
 fn Arrangement.add(edit self, take pattern: Pattern<T>) -> PatternId {
+  proved require can_be_placed(pattern.parts, @patterns)
+  claim not (old @patterns).has(result) and identical(@patterns.get(result), some(old pattern))
+  claim every other: PatternId {
+    other == result or identical(@patterns.get(other), (old @patterns).get(other))
+  }
+
   id = PatternId { number: @next_number }
   @next_number += 1
   @links.add_all(id, pattern.parts)
   @patterns[id] = pattern
+  @ranks = proof_only(:topped(@ranks, id))
   id
 }

@@ -16,33 +16,85 @@ pub fn Arrangement.detach(edit self, position: Int, depth: Size? = none) -> igno
 
   var path = @locate(position)
   if depth is some(levels) { path.truncate(levels + 1) }
-  @detach_path(edit path)
+  @detach_path(edit path, @unshared_length(path))
 }
 
-// Leaves the path leading through the copies.
-fn Arrangement.detach_path(edit self, edit path: List<Step>) -> List<Detached> {
-  var copies = List<Detached>()
-  for level in 1..path.size {
-    original = path[level].pattern
+// Returns how many patterns on a path come before the first that's shared. The rest are all shared,
+// since they lie inside that one.
+fn Arrangement.unshared_length(self, path: [Step]) -> Size {
+  proved require is_path(@patterns, path)
+  claim result > 0 and is_unshared(@patterns, path, result)
+  claim not is_unshared(@patterns, path, result + 1)
 
-    // Copying a pattern places all its children again, so the rest of the path is then shared too.
-    if @links.is_shared(original) {
-      own_copy = @copy_placed(path[level - 1].pattern, path[level - 1].index)
-      path[level].pattern = own_copy
-      copies.push(Detached { original, own_copy })
+  for level in 1..path.size {
+    invariant is_unshared(@patterns, path, level)
+
+    prove placements(@patterns, path[level - 1].pattern, path[level].pattern) > 0
+    if @links.is_shared(path[level].pattern) { return level }
+  }
+
+  path.size
+}
+
+// Copies the patterns from level `first` on, and leaves the path leading through the copies.
+fn Arrangement.detach_path(edit self, edit path: List<Step>, first: Size) -> List<Detached> {
+  proved require is_path(@patterns, path) and first > 0 and is_unshared(@patterns, path, first)
+  claim is_path(@patterns, path) and is_unshared(@patterns, path, path.size)
+  claim path.size == old path.size
+  claim every level in 0..first { path[level] == (old path)[level] }
+  claim every level in first..path.size { not (old @patterns).has(path[level].pattern) }
+  claim every id: PatternId {
+    if (old @patterns).has(id) { @patterns.has(id) }
+  }
+
+  var copies = List<Detached>()
+  for level in first..path.size {
+    invariant is_path(@patterns, path) and is_unshared(@patterns, path, level)
+    invariant path.size == old path.size
+    invariant every earlier in 0..first { path[earlier] == (old path)[earlier] }
+    invariant every earlier in first..level { not (old @patterns).has(path[earlier].pattern) }
+    invariant every id: PatternId {
+      if (old @patterns).has(id) { @patterns.has(id) }
     }
+
+    original = path[level].pattern
+    own_copy = @copy_placed(path[level - 1])
+    path[level].pattern = own_copy
+    copies.push(Detached { original, own_copy })
   }
 
   copies
 }
 
 // Points one placement at a new copy of its pattern, and returns the copy.
-fn Arrangement.copy_placed(edit self, parent: PatternId, index: Int) -> PatternId {
-  placement = @patterns[parent].parts[index]
+fn Arrangement.copy_placed(edit self, step: Step) -> PatternId {
+  spec placed = placed_at(old @patterns, step)
+
+  claim not (old @patterns).has(result) and placed_at(@patterns, step) == result
+  claim placed is some(original) and identical(@patterns.get(result), (old @patterns).get(original))
+  claim every id: PatternId {
+    id == result or id == step.pattern or identical(@patterns.get(id), (old @patterns).get(id))
+  }
+
+  claim @patterns.has(step.pattern)
+    and (old @patterns).has(step.pattern)
+    and @patterns[step.pattern].parts.size == (old @patterns)[step.pattern].parts.size
+  claim is_only_placed_by(@patterns, step.pattern, result)
+  claim every child: PatternId {
+    child == result
+      or placed == child
+      or placements(@patterns, step.pattern, child)
+        == placements(old @patterns, step.pattern, child)
+  }
+
+  placement = @patterns[step.pattern].parts[step.index]
   original = placement.placed() else panic("only the last step of a path is an item")
+  prove placements(@patterns, step.pattern, original) > 0
+  spec ranks = @ranks
   own_copy = @add(@patterns[original])
-  @patterns[parent].parts[index] = placement.placing(own_copy)
-  @links.remove(parent, original)
-  @links.add(parent, own_copy)
+  @patterns[step.pattern].parts[step.index] = placement.placing(own_copy)
+  @links.remove(step.pattern, original)
+  @links.add(step.pattern, own_copy)
+  @ranks = proof_only(:copied(ranks, own_copy, original))
   own_copy
 }

@@ -71,8 +71,9 @@ pub fn Arrangement.replace(
     }
     :local => {
       change = Change.at(position, 1, new.size())
-      @check_local(path, new)
-      @replace_locally(path, new)
+      unshared = @unshared_length(path)
+      @check_local(path, unshared, new)
+      @replace_locally(path, unshared, new)
       [change]
     }
   }
@@ -83,24 +84,49 @@ fn Arrangement.item_part(self, position: Int) -> Part<T> fails Refusal {
 }
 
 // This comes before the detaching, so that a refused edit leaves no copies behind.
-fn Arrangement.check_local(self, path: [Step], new: Pattern<T>) fails Refusal {
+fn Arrangement.check_local(self, path: [Step], unshared: Size, new: Pattern<T>) fails Refusal {
+  claim if succeeds {
+    every step in path[..unshared] { placements_in(new.parts, step.pattern) == 0 }
+  }
+
   for step in path {
     _ = checked_size(@patterns[step.pattern].size() + new.size() - 1)
   }
 
   // The rest of the path will be copied, and it's fine for a copy to contain its original.
-  first_shared = path.find_where(step => @links.is_shared(step.pattern)) else path.size
-  in_place = Set.of(path[..first_shared].map(step => step.pattern))
+  in_place = Set.of(path[..unshared].map(step => step.pattern))
   if new.first_placed(inner => in_place.has(inner)) is some(inner) { fail :cycle(inner) }
 }
 
 // Once it's detached, each pattern on the path has one placement, so no other part needs a look.
-fn Arrangement.replace_locally(edit self, take path: List<Step>, take new: Pattern<T>) {
-  _ = @detach_path(edit path)
+fn Arrangement.replace_locally(
+  edit self,
+  take path: List<Step>,
+  unshared: Size,
+  take new: Pattern<T>,
+) {
+  proved require is_path(@patterns, path)
+    and unshared > 0
+    and is_unshared(@patterns, path, unshared)
+  proved require can_be_placed(new.parts, @patterns)
+  proved require every step in path[..unshared] { placements_in(new.parts, step.pattern) == 0 }
+
+  _ = @detach_path(edit path, unshared)
   growth = new.size() - 1
   holder = path[path.size - 1]
-  @replace_parts(holder.pattern, Range.at(holder.index, 1), new)
+  spec containers = path.map(step => step.pattern)
+  prove every step in path { placements_in(new.parts, step.pattern) == 0 }
+  prove every step in path { containers.has(step.pattern) }
+  prove every level in 0..path.size {
+    every parent: PatternId {
+      if placements(@patterns, parent, path[level].pattern) > 0 {
+        level > 0 and parent == path[level - 1].pattern
+      }
+    }
+  }
+
+  @replace_parts(holder.pattern, Range.at(holder.index, 1), new, proof_only(containers))
   for step in path[..path.size - 1] {
-    @patterns[step.pattern].refit([Refit { index: step.index, shift: 0, growth }])
+    @refit(step.pattern, [Refit { index: step.index, shift: 0, growth }])
   }
 }

@@ -1,6 +1,7 @@
 // One pattern's parts, and where each of them lies among its items.
 
 import ./arrangement { Part, PatternId }
+import ./nesting { placements_in }
 
 // Part i shows the items from `ends[i - 1]` up to `ends[i]`. An *index* counts parts, and an
 // *offset* counts items.
@@ -29,6 +30,12 @@ pub fn Pattern.inner_offset(self, index: Int, offset: Int) -> Int {
 
 // Returns the first pattern that's placed in this one and passes the test.
 pub fn Pattern.first_placed(self, matches: fn(PatternId) -> Bool) -> PatternId? {
+  claim if result is none {
+    every id: PatternId {
+      if placements_in(@parts, id) > 0 { not matches(id) }
+    }
+  }
+
   for part in @parts {
     if part.placed() is some(id) and matches(id) { return id }
   }
@@ -36,22 +43,45 @@ pub fn Pattern.first_placed(self, matches: fn(PatternId) -> Bool) -> PatternId? 
   none
 }
 
-// Returns this pattern with each child replaced by its successor.
-pub fn Pattern.redirected<T: Owned + Copy>(
-  self,
-  successors: Map<PatternId, PatternId>,
-) -> Pattern<T> {
-  var parts = List<Part<T>>()
-  parts.reserve(@parts.size)
-  for part in @parts {
-    parts.push(if part.placed() is some(id) { part.placing(successors[id]) } else { part })
-  }
+// Replaces each child with its successor.
+pub fn Pattern.redirect<T: Owned + Copy>(edit self, successors: Map<PatternId, PatternId>) {
+  claim @is_redirection_of(old self, successors)
 
-  Pattern { parts, ends: @ends }
+  for index in 0..@parts.size {
+    invariant @parts.size == old @parts.size
+    invariant every i in 0..index { is_redirected(@parts[i], (old @parts)[i], successors) }
+    invariant every i in index..@parts.size { identical(@parts[i], (old @parts)[i]) }
+
+    if @parts[index].placed() is some(id) { @parts[index] = @parts[index].placing(successors[id]) }
+  }
+}
+
+pub spec fn Pattern.is_redirection_of<T: Owned + Copy>(
+  self,
+  original: Pattern<T>,
+  successors: Map<PatternId, PatternId>,
+) -> Bool {
+  @ends == original.ends
+    and @parts.size == original.parts.size
+    and every i in 0..@parts.size { is_redirected(@parts[i], original.parts[i], successors) }
+}
+
+spec fn is_redirected<T: Owned + Copy>(
+  part: Part<T>,
+  original: Part<T>,
+  successors: Map<PatternId, PatternId>,
+) -> Bool {
+  if original.placed() is some(id) {
+    successors.get(id) is some(successor) and identical(part, original.placing(successor))
+  } else {
+    identical(part, original)
+  }
 }
 
 // Replaces the parts from `first` up to `past` with those of `new`.
 pub fn Pattern.splice(edit self, first: Int, past: Int, take new: Pattern<T>) {
+  claim identical(@parts, (old @parts)[..first] + (old new).parts + (old @parts)[past..])
+
   start = @start_of(first)
   shift_all(edit @ends[past..], start + new.size() - @start_of(past))
   @ends.replace_range(first, past, new.ends.map(end => start + end))
@@ -60,8 +90,16 @@ pub fn Pattern.splice(edit self, first: Int, past: Int, take new: Pattern<T>) {
 
 // Adjusts placements whose patterns have changed. The refits are in order of index.
 pub fn Pattern.refit(edit self, refits: [Refit]) {
+  claim every child: PatternId {
+    placements_in(@parts, child) == placements_in(old @parts, child)
+  }
+
   var growth = 0
   for at, refit in refits {
+    invariant every child: PatternId {
+      placements_in(@parts, child) == placements_in(old @parts, child)
+    }
+
     if @parts[refit.index] is :trimmed(id, start, end) {
       @parts[refit.index] = :trimmed(id, start + refit.shift, end + refit.shift + refit.growth)
     }

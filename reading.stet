@@ -39,10 +39,20 @@ pub data Step { pattern: PatternId, index: Int, offset: Int }
 
 // Returns the path to a flat position, from the root to the pattern that holds the item itself.
 pub fn Arrangement.locate(self, position: Int) -> List<Step> fails Refusal {
+  claim if succeeds { is_path(@patterns, result) }
+
   if not 0 <= position < @size() { fail :no_such_position(position) }
 
   var path = List<Step>(), id = root, offset = position
   loop {
+    invariant if path.last() is some(step) {
+      is_path(@patterns, path) and placed_at(@patterns, step) == id
+    } else {
+      id == root
+    }
+
+    invariant every step in path { @ranks.of(step.pattern) > @ranks.of(id) }
+
     pattern = @patterns[id]
     index = pattern.index_at(offset)
     path.push(Step { pattern: id, index, offset })

@@ -51,6 +51,9 @@ fn Arrangement.splice(
   indexes: Range,
   take new: Pattern<T>,
 ) -> List<Change> fails Refusal {
+  proved require can_be_placed(new.parts, @patterns)
+  claim if fails { identical(self, old self) }
+
   if not indexes.fits(@part_count(id)) { fail :no_such_range(indexes) }
   containers = @links.containers(id)
   if new.first_placed(inner => containers.has(inner)) is some(inner) { fail :cycle(inner) }
@@ -60,16 +63,31 @@ fn Arrangement.splice(
   plan = @plan(id, change, containers)
 
   // Nothing has changed up to here, and nothing can be refused from here on.
-  @replace_parts(id, indexes, new)
-  for container, refits in plan.refits { @patterns[container].refit(refits) }
+  @replace_parts(id, indexes, new, proof_only(containers.keys()))
+  for container, refits in plan.refits { @refit(container, refits) }
   plan.changes
 }
 
-fn Arrangement.replace_parts(edit self, id: PatternId, indexes: Range, take new: Pattern<T>) {
+fn Arrangement.replace_parts(
+  edit self,
+  id: PatternId,
+  indexes: Range,
+  take new: Pattern<T>,
+  containers: ProofOnly<List<PatternId>>,
+) {
+  proved require can_be_placed(new.parts, @patterns)
+  proved require containers.has(id) and @links.has_parents_in(containers)
+  proved require every child: PatternId {
+    if placements_in(new.parts, child) > 0 { not containers.has(child) }
+  }
+
   @links.remove_all(id, @patterns[id].parts[indexes.start..indexes.end])
   @links.add_all(id, new.parts)
   @patterns[id].splice(indexes.start, indexes.end, new)
+  @ranks = proof_only(:lifted(@ranks, containers))
 }
+
+fn Arrangement.refit(edit self, id: PatternId, refits: [Refit]) { @patterns[id].refit(refits) }
 
 // What a change to one pattern does to those that contain it, and to the flat sequence.
 type Plan { refits: Map<PatternId, List<Refit>>, changes: List<Change> }

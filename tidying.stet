@@ -19,9 +19,36 @@ pub fn Arrangement.discard_unused(edit self, keep: [PatternId] = []) -> ignorabl
 
 // Returns some patterns, and all those that they contain, directly or indirectly.
 fn Arrangement.contents_of(self, take pending: List<PatternId>) -> Set<PatternId> {
+  claim every id in old pending { result.has(id) }
+  claim every p: PatternId {
+    every c: PatternId {
+      if result.has(p) and placements(@patterns, p, c) > 0 { result.has(c) }
+    }
+  }
+
   var found = Set.of(pending)
   while pending.pop() is some(id) {
-    for part in @patterns[id].parts {
+    invariant every first in old pending { found.has(first) }
+    invariant every p: PatternId {
+      every c: PatternId {
+        if found.has(p) and placements(@patterns, p, c) > 0 { found.has(c) or pending.has(p) }
+      }
+    }
+
+    for at, part in @patterns[id].parts {
+      invariant every first in old pending { found.has(first) }
+      invariant every p: PatternId {
+        every c: PatternId {
+          if found.has(p) and placements(@patterns, p, c) > 0 {
+            found.has(c) or pending.has(p) or p == id
+          }
+        }
+      }
+
+      invariant every c: PatternId {
+        if placements_in(@patterns[id].parts[..at], c) > 0 { found.has(c) }
+      }
+
       if part.placed() is some(inner) and found.add(inner) { pending.push(inner) }
     }
   }
@@ -43,32 +70,78 @@ pub fn Arrangement.merge_identical_by<T: Owned + Copy + Equal, K: Owned + Copy +
   edit self,
   key: fn(T) -> K,
 ) -> ignorable Map<PatternId, PatternId> {
-  var kept = Map<PatternId, Pattern<T>>(), successors = Map<PatternId, PatternId>()
-  var by_keys = Map<List<Part<K>>, List<PatternId>>()
-
   // Identical patterns are nested equally deeply, so the oldest of them comes first.
-  for id in @all_patterns() {
-    pattern = @patterns[id].redirected(successors)
+  order = @all_patterns()
+  var waiting = replace(edit @patterns, Map()), kept = Patterns<T>()
+  var successors = Map<PatternId, PatternId>(), by_keys = Map<List<Part<K>>, List<PatternId>>()
+  spec var ranks = Ranks.level
+  for id in order {
+    invariant is_ranked(kept, ranks) and not kept.has(root)
+    invariant every other: PatternId {
+      if waiting.has(other) {
+        (old @patterns).has(other) and not kept.has(other) and not successors.has(other)
+      }
+    }
+
+    invariant every other: PatternId {
+      if kept.has(other) { (old @patterns).has(other) }
+    }
+
+    invariant every other: PatternId {
+      if successors.get(other) is some(successor) { kept.has(successor) }
+    }
 
     // The root can't be placed, so it can't stand in for another pattern.
-    twin = if id == root { none } else { find_twin(edit by_keys, kept, id, pattern, key) }
+    if id == root { continue }
+
+    pattern = take_redirected(edit waiting, id, successors)
+    twin = find_twin(edit by_keys, kept, id, pattern, key)
     successors[id] = twin else id
-    if twin is none { kept[id] = pattern }
+    if twin is none {
+      kept[id] = pattern
+      spec ranks = :topped(ranks, id)
+    }
   }
 
+  kept[root] = take_redirected(edit waiting, root, successors)
   @links = Links.of(kept)
   @patterns = kept
+  @ranks = proof_only(:topped(ranks, root))
   successors.filter((id, successor) => id != successor)
+}
+
+fn take_redirected<T: Owned + Copy>(
+  edit waiting: Patterns<T>,
+  id: PatternId,
+  successors: Map<PatternId, PatternId>,
+) -> Pattern<T> {
+  claim (old waiting).get(id) is some(original) and result.is_redirection_of(original, successors)
+  claim not waiting.has(id)
+  claim every other: PatternId {
+    other == id or identical(waiting.get(other), (old waiting).get(other))
+  }
+
+  claim every c: PatternId {
+    if placements_in(result.parts, c) > 0 {
+      any _, successor in successors { successor == c }
+    }
+  }
+
+  var pattern = waiting.swap_remove(id) else panic("each pattern is listed once")
+  pattern.redirect(successors)
+  pattern
 }
 
 // Returns a kept pattern that's the same as this one. If there's none, it lists this one.
 fn find_twin<T: Owned + Equal, K: Owned + Copy + Key>(
   edit by_keys: Map<List<Part<K>>, List<PatternId>>,
-  kept: Map<PatternId, Pattern<T>>,
+  kept: Patterns<T>,
   id: PatternId,
   pattern: Pattern<T>,
   key: fn(T) -> K,
 ) -> PatternId? {
+  claim if result is some(twin) { kept.get(twin) == pattern }
+
   edit candidates = by_keys.get_or_insert(pattern.parts.map(part => part.keyed(key)), [])
   for candidate in candidates {
     if kept[candidate] == pattern { return candidate }

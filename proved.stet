@@ -1,0 +1,19 @@
+// This file is only here for its proofs, and the package's users can't import it.
+import ./arrangement { Arrangement, PatternId }
+
+spec fn places(song: Arrangement<Int>, parent: PatternId, child: PatternId) -> Bool {
+  song.parts_of(parent) is some(parts) and any part in parts { part.placed() == child }
+}
+
+// In any arrangement, a chain of placements never leads back to where it began.
+pub proof fn no_pattern_contains_itself(song: Arrangement<Int>, chain: [PatternId]) {
+  require chain.size > 1
+  require every at in 1..chain.size { places(song, chain[at - 1], chain[at]) }
+  claim chain[chain.size - 1] != chain[0]
+
+  prove every at in 1..chain.size { song.rank_of(chain[at]) < song.rank_of(chain[at - 1]) }
+  prove every at in 1..chain.size { song.rank_of(chain[at]) < song.rank_of(chain[0]) }
+}
+
+// A generic method's claims are only proved for the types that something calls it with.
+pub fn merge_numbers(edit song: Arrangement<Int>) { song.merge_identical() }
