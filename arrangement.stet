@@ -5,6 +5,7 @@
 
 pub module
 
+import ./contents { Twins, has_twins, is_twin, item_at, twins_read_alike }
 import ./links { Links }
 import ./nesting {
   Patterns, Ranks, can_be_placed, is_only_placed_by, is_path, is_ranked, is_unshared, placed_at,

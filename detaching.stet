@@ -12,6 +12,7 @@ pub data Detached { original: PatternId, own_copy: PatternId }
 // list of parts, which go on sharing their riffs with the other choruses.
 pub fn Arrangement.detach(edit self, position: Int, depth: Size? = none) -> ignorable List<Detached>
     fails Refusal {
+  claim @reads_like(old self)
   claim if fails { identical(self, old self) }
 
   var path = @locate(position)
@@ -39,6 +40,7 @@ fn Arrangement.unshared_length(self, path: [Step]) -> Size {
 // Copies the patterns from level `first` on, and leaves the path leading through the copies.
 fn Arrangement.detach_path(edit self, edit path: List<Step>, first: Size) -> List<Detached> {
   proved require is_path(@patterns, path) and first > 0 and is_unshared(@patterns, path, first)
+  claim @reads_like(old self)
   claim is_path(@patterns, path) and is_unshared(@patterns, path, path.size)
   claim path.size == old path.size
   claim every level in 0..first { path[level] == (old path)[level] }
@@ -49,6 +51,7 @@ fn Arrangement.detach_path(edit self, edit path: List<Step>, first: Size) -> Lis
 
   var copies = List<Detached>()
   for level in first..path.size {
+    invariant @reads_like(old self)
     invariant is_path(@patterns, path) and is_unshared(@patterns, path, level)
     invariant path.size == old path.size
     invariant every earlier in 0..first { path[earlier] == (old path)[earlier] }
@@ -70,6 +73,7 @@ fn Arrangement.detach_path(edit self, edit path: List<Step>, first: Size) -> Lis
 fn Arrangement.copy_placed(edit self, step: Step) -> PatternId {
   spec placed = placed_at(old @patterns, step)
 
+  claim @reads_like(old self)
   claim not (old @patterns).has(result) and placed_at(@patterns, step) == result
   claim placed is some(original) and identical(@patterns.get(result), (old @patterns).get(original))
   claim every id: PatternId {
@@ -96,5 +100,19 @@ fn Arrangement.copy_placed(edit self, step: Step) -> PatternId {
   @links.remove(step.pattern, original)
   @links.add(step.pattern, own_copy)
   @ranks = proof_only(:copied(ranks, own_copy, original))
+  spec twins = Twins.copied(own_copy, original)
+  prove every id, pattern in old @patterns {
+    every part in pattern.parts { part.placed() != own_copy }
+  } by {
+    prove placements(old @patterns, id, own_copy) == 0
+  }
+
+  prove has_twins(@patterns, old @patterns, twins)
+  prove every position: Int {
+    identical(@flat_item(position), (old self).flat_item(position))
+  } by {
+    twins_read_alike(@patterns, @ranks, old @patterns, ranks, twins, root, position)
+  }
+
   own_copy
 }

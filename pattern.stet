@@ -1,6 +1,7 @@
 // One pattern's parts, and where each of them lies among its items.
 
 import ./arrangement { Part, PatternId }
+import ./contents { is_twin, is_twin_part }
 import ./nesting { placements_in }
 
 // Part i shows the items from `ends[i - 1]` up to `ends[i]`. An *index* counts parts, and an
@@ -45,36 +46,17 @@ pub fn Pattern.first_placed(self, matches: fn(PatternId) -> Bool) -> PatternId? 
 
 // Replaces each child with its successor.
 pub fn Pattern.redirect<T: Owned + Copy>(edit self, successors: Map<PatternId, PatternId>) {
-  claim @is_redirection_of(old self, successors)
+  claim is_twin(old self, self, :merged(successors))
 
   for index in 0..@parts.size {
     invariant @parts.size == old @parts.size
-    invariant every i in 0..index { is_redirected(@parts[i], (old @parts)[i], successors) }
+    invariant every i in 0..index {
+      is_twin_part((old @parts)[i], @parts[i], :merged(successors))
+    }
+
     invariant every i in index..@parts.size { identical(@parts[i], (old @parts)[i]) }
 
     if @parts[index].placed() is some(id) { @parts[index] = @parts[index].placing(successors[id]) }
-  }
-}
-
-pub spec fn Pattern.is_redirection_of<T: Owned + Copy>(
-  self,
-  original: Pattern<T>,
-  successors: Map<PatternId, PatternId>,
-) -> Bool {
-  @ends == original.ends
-    and @parts.size == original.parts.size
-    and every i in 0..@parts.size { is_redirected(@parts[i], original.parts[i], successors) }
-}
-
-spec fn is_redirected<T: Owned + Copy>(
-  part: Part<T>,
-  original: Part<T>,
-  successors: Map<PatternId, PatternId>,
-) -> Bool {
-  if original.placed() is some(id) {
-    successors.get(id) is some(successor) and identical(part, original.placing(successor))
-  } else {
-    identical(part, original)
   }
 }
 

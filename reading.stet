@@ -7,12 +7,20 @@ pub fn Arrangement.size(self) -> Size { @patterns[root].size() }
 
 // Returns the item at a flat position, or none if there's no such position.
 pub fn Arrangement.get(self, position: Int) -> T? {
+  claim identical(result, if 0 <= position < @size() { @flat_item(position) } else { none })
+
   if not 0 <= position < @size() { return none }
 
   var id = root, offset = position
   loop {
+    invariant identical(item_at(@patterns, @ranks, id, offset), @flat_item(position))
+
     pattern = @patterns[id]
     index = pattern.index_at(offset)
+    prove if pattern.parts.get(index)?.placed() is some(inner) {
+      placements(@patterns, id, inner) > 0
+    }
+
     match pattern.parts[index] {
       :item(item) => return item
       :whole(inner) | :trimmed(inner, _, _) => id = inner
@@ -20,6 +28,16 @@ pub fn Arrangement.get(self, position: Int) -> T? {
 
     offset = pattern.inner_offset(index, offset)
   }
+}
+
+// Whether two arrangements have the same size, and `get` finds the same item at every position.
+pub spec fn Arrangement.reads_like(self, other: Arrangement<T>) -> Bool {
+  @size() == other.size()
+    and every position: Int { identical(@flat_item(position), other.flat_item(position)) }
+}
+
+spec fn Arrangement.flat_item(self, position: Int) -> T? {
+  item_at(@patterns, @ranks, root, position)
 }
 
 // Returns the whole flat sequence.

@@ -6,6 +6,7 @@ part of arrangement
 // as do the patterns that they contain.
 pub fn Arrangement.discard_unused(edit self, keep: [PatternId] = []) -> ignorable List<PatternId>
     fails Refusal {
+  claim @reads_like(old self)
   claim if fails { identical(self, old self) }
 
   if keep.first_where(id => not @patterns.has(id)) is some(id) { fail :unknown_pattern(id) }
@@ -14,6 +15,12 @@ pub fn Arrangement.discard_unused(edit self, keep: [PatternId] = []) -> ignorabl
   unused = @patterns.keys().filter(id => not used.has(id))
   @patterns.retain((id, _) => used.has(id))
   @links = Links.of(@patterns)
+  prove every position: Int {
+    identical(@flat_item(position), (old self).flat_item(position))
+  } by {
+    twins_read_alike(@patterns, @ranks, old @patterns, @ranks, :same, root, position)
+  }
+
   unused
 }
 
@@ -61,6 +68,8 @@ fn Arrangement.contents_of(self, take pending: List<PatternId>) -> Set<PatternId
 pub fn Arrangement.merge_identical<T: Owned + Copy + Key>(
   edit self,
 ) -> ignorable Map<PatternId, PatternId> {
+  claim @reads_like(old self)
+
   @merge_identical_by(item => item)
 }
 
@@ -70,12 +79,19 @@ pub fn Arrangement.merge_identical_by<T: Owned + Copy + Equal, K: Owned + Copy +
   edit self,
   key: fn(T) -> K,
 ) -> ignorable Map<PatternId, PatternId> {
+  claim @reads_like(old self)
+
   // Identical patterns are nested equally deeply, so the oldest of them comes first.
   order = @all_patterns()
   var waiting = replace(edit @patterns, Map()), kept = Patterns<T>()
   var successors = Map<PatternId, PatternId>(), by_keys = Map<List<Part<K>>, List<PatternId>>()
   spec var ranks = Ranks.level
   for id in order {
+    invariant has_twins(old @patterns, kept, :merged(successors)) and not successors.has(root)
+    invariant every other: PatternId {
+      if waiting.has(other) { identical(waiting.get(other), (old @patterns).get(other)) }
+    }
+
     invariant is_ranked(kept, ranks) and not kept.has(root)
     invariant every other: PatternId {
       if waiting.has(other) {
@@ -104,9 +120,25 @@ pub fn Arrangement.merge_identical_by<T: Owned + Copy + Equal, K: Owned + Copy +
   }
 
   kept[root] = take_redirected(edit waiting, root, successors)
+  successors[root] = root
+  prove has_twins(old @patterns, kept, :merged(successors))
   @links = Links.of(kept)
   @patterns = kept
   @ranks = proof_only(:topped(ranks, root))
+  prove every position: Int {
+    identical(@flat_item(position), (old self).flat_item(position))
+  } by {
+    twins_read_alike(
+      old @patterns,
+      old @ranks,
+      @patterns,
+      @ranks,
+      :merged(successors),
+      root,
+      position,
+    )
+  }
+
   successors.filter((id, successor) => id != successor)
 }
 
@@ -115,7 +147,7 @@ fn take_redirected<T: Owned + Copy>(
   id: PatternId,
   successors: Map<PatternId, PatternId>,
 ) -> Pattern<T> {
-  claim (old waiting).get(id) is some(original) and result.is_redirection_of(original, successors)
+  claim (old waiting).get(id) is some(original) and is_twin(original, result, :merged(successors))
   claim not waiting.has(id)
   claim every other: PatternId {
     other == id or identical(waiting.get(other), (old waiting).get(other))
