@@ -8,8 +8,8 @@ pub module
 import ./contents { Twins, has_twins, is_twin, item_at, twins_read_alike }
 import ./links { Links }
 import ./nesting {
-  Patterns, Ranks, can_be_placed, is_only_placed_by, is_path, is_ranked, is_unshared, placed_at,
-  placements, placements_in,
+  Patterns, Ranks, can_be_placed, is_only_placed_by, is_path, is_ranked, is_same_off_path,
+  is_unshared, placed_at, placements, placements_in,
 }
 import ./pattern { Pattern, Refit }
 import ./ripple { Ripple, Source, Span }

@@ -41,6 +41,7 @@ fn checked_size(size: Int) -> Size fails Refusal { Size.of(size) else fail :too_
 
 fn Arrangement.add(edit self, take pattern: Pattern<T>) -> PatternId {
   proved require can_be_placed(pattern.parts, @patterns)
+  claim @patterns.size == old @patterns.size + 1
   claim not (old @patterns).has(result) and identical(@patterns.get(result), some(old pattern))
   claim every other: PatternId {
     other == result or identical(@patterns.get(other), (old @patterns).get(other))

@@ -43,6 +43,8 @@ fn Arrangement.detach_path(edit self, edit path: List<Step>, first: Size) -> Lis
   claim @reads_like(old self)
   claim is_path(@patterns, path) and is_unshared(@patterns, path, path.size)
   claim path.size == old path.size
+  claim @patterns.size == old @patterns.size + path.size - first
+  claim is_same_off_path(old @patterns, @patterns, (old path)[..first])
   claim every level in 0..first { path[level] == (old path)[level] }
   claim every level in first..path.size { not (old @patterns).has(path[level].pattern) }
   claim every id: PatternId {
@@ -54,6 +56,8 @@ fn Arrangement.detach_path(edit self, edit path: List<Step>, first: Size) -> Lis
     invariant @reads_like(old self)
     invariant is_path(@patterns, path) and is_unshared(@patterns, path, level)
     invariant path.size == old path.size
+    invariant @patterns.size == old @patterns.size + level - first
+    invariant is_same_off_path(old @patterns, @patterns, (old path)[..first])
     invariant every earlier in 0..first { path[earlier] == (old path)[earlier] }
     invariant every earlier in first..level { not (old @patterns).has(path[earlier].pattern) }
     invariant every id: PatternId {
@@ -74,6 +78,7 @@ fn Arrangement.copy_placed(edit self, step: Step) -> PatternId {
   spec placed = placed_at(old @patterns, step)
 
   claim @reads_like(old self)
+  claim @patterns.size == old @patterns.size + 1
   claim not (old @patterns).has(result) and placed_at(@patterns, step) == result
   claim placed is some(original) and identical(@patterns.get(result), (old @patterns).get(original))
   claim every id: PatternId {

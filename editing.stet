@@ -15,6 +15,7 @@ pub fn Arrangement.set(
   scope: Scope,
 ) -> ignorable List<Change> fails Refusal {
   claim if fails { identical(self, old self) }
+  claim if succeeds and scope is :local { @is_local_edit_of(old self, (old self).locate(position)) }
 
   @replace(position, [:item(item)], scope)
 }
@@ -23,6 +24,7 @@ pub fn Arrangement.set(
 pub fn Arrangement.remove(edit self, position: Int, scope: Scope) -> ignorable List<Change>
     fails Refusal {
   claim if fails { identical(self, old self) }
+  claim if succeeds and scope is :local { @is_local_edit_of(old self, (old self).locate(position)) }
 
   @replace(position, [], scope)
 }
@@ -35,6 +37,7 @@ pub fn Arrangement.insert_before(
   scope: Scope,
 ) -> ignorable List<Change> fails Refusal {
   claim if fails { identical(self, old self) }
+  claim if succeeds and scope is :local { @is_local_edit_of(old self, (old self).locate(position)) }
 
   changes = @replace(position, parts + [@item_part(position)], scope)
   changes.map(change => change.without_last()).filter(change => not change.is_empty())
@@ -48,6 +51,7 @@ pub fn Arrangement.insert_after(
   scope: Scope,
 ) -> ignorable List<Change> fails Refusal {
   claim if fails { identical(self, old self) }
+  claim if succeeds and scope is :local { @is_local_edit_of(old self, (old self).locate(position)) }
 
   changes = @replace(position, [@item_part(position)].list() + parts, scope)
   changes.map(change => change.without_first()).filter(change => not change.is_empty())
@@ -61,6 +65,7 @@ pub fn Arrangement.replace(
   scope: Scope,
 ) -> ignorable List<Change> fails Refusal {
   claim if fails { identical(self, old self) }
+  claim if succeeds and scope is :local { @is_local_edit_of(old self, (old self).locate(position)) }
 
   path = @locate(position)
   new = @measure(parts)
@@ -76,6 +81,17 @@ pub fn Arrangement.replace(
       @replace_locally(path, unshared, new)
       [change]
     }
+  }
+}
+
+// Whether there's one new pattern for each on the path from the first shared one down, and only
+// the patterns above that one have changed.
+pub spec fn Arrangement.is_local_edit_of(self, before: Arrangement<T>, path: [Step]) -> Bool {
+  any unshared in 1..=path.size {
+    is_unshared(before.patterns, path, unshared)
+      and not is_unshared(before.patterns, path, unshared + 1)
+      and @patterns.size == before.patterns.size + path.size - unshared
+      and is_same_off_path(before.patterns, @patterns, path[..unshared])
   }
 }
 
@@ -110,6 +126,8 @@ fn Arrangement.replace_locally(
     and is_unshared(@patterns, path, unshared)
   proved require can_be_placed(new.parts, @patterns)
   proved require every step in path[..unshared] { placements_in(new.parts, step.pattern) == 0 }
+  claim @patterns.size == old @patterns.size + (old path).size - unshared
+  claim is_same_off_path(old @patterns, @patterns, (old path)[..unshared])
 
   _ = @detach_path(edit path, unshared)
   growth = new.size() - 1
@@ -127,6 +145,9 @@ fn Arrangement.replace_locally(
 
   @replace_parts(holder.pattern, Range.at(holder.index, 1), new, proof_only(containers))
   for step in path[..path.size - 1] {
+    invariant @patterns.size == old @patterns.size + path.size - unshared
+    invariant is_same_off_path(old @patterns, @patterns, (old path)[..unshared])
+
     @refit(step.pattern, [Refit { index: step.index, shift: 0, growth }])
   }
 }

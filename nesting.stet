@@ -103,3 +103,16 @@ pub spec fn is_unshared<T: Owned>(patterns: Patterns<T>, path: [Step], length: I
     is_only_placed_by(patterns, path[level - 1].pattern, path[level].pattern)
   }
 }
+
+// Whether every pattern that isn't on the path is still there, exactly as it was.
+pub spec fn is_same_off_path<T: Owned>(
+  before: Patterns<T>,
+  after: Patterns<T>,
+  path: [Step],
+) -> Bool {
+  every id: PatternId {
+    if before.has(id) and (every step in path { step.pattern != id }) {
+      identical(after.get(id), before.get(id))
+    }
+  }
+}
