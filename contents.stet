@@ -81,12 +81,10 @@ pub proof fn twins_read_alike<T: Owned + Copy>(
   other = twins.of(id) else return
   if not Int.min_value() <= offset <= Int.max_value() { return }
   index = a[id].index_at(offset)
-  prove index == b[other].index_at(offset)
   part = a[id].parts.get(index) else return
   prove is_twin_part(part, b[other].parts[index], twins)
   inner = part.placed() else return
   prove placements(a, id, inner) > 0
-  prove twins.of(inner) is some(child) and placements(b, other, child) > 0
   twins_read_alike(
     a,
     a_ranks,

@@ -14,9 +14,7 @@ fn Arrangement.measure(self, take parts: List<Part<T>>) -> Pattern<T> fails Refu
   claim if succeeds { can_be_placed(result.parts, @patterns) }
 
   var ends = List<Size>(), end: Size = 0
-  for at, part in parts {
-    invariant can_be_placed(parts[..at], @patterns)
-
+  for part in parts {
     end = checked_size(end + @part_size(part))
     ends.push(end)
   }

@@ -28,8 +28,6 @@ fn Arrangement.unshared_length(self, path: [Step]) -> Size {
   claim not is_unshared(@patterns, path, result + 1)
 
   for level in 1..path.size {
-    invariant is_unshared(@patterns, path, level)
-
     prove placements(@patterns, path[level - 1].pattern, path[level].pattern) > 0
     if @links.is_shared(path[level].pattern) { return level }
   }
@@ -53,16 +51,9 @@ fn Arrangement.detach_path(edit self, edit path: List<Step>, first: Size) -> Lis
 
   var copies = List<Detached>()
   for level in first..path.size {
-    invariant @reads_like(old self)
     invariant is_path(@patterns, path) and is_unshared(@patterns, path, level)
-    invariant path.size == old path.size
-    invariant @patterns.size == old @patterns.size + level - first
     invariant is_same_off_path(old @patterns, @patterns, (old path)[..first])
-    invariant every earlier in 0..first { path[earlier] == (old path)[earlier] }
     invariant every earlier in first..level { not (old @patterns).has(path[earlier].pattern) }
-    invariant every id: PatternId {
-      if (old @patterns).has(id) { @patterns.has(id) }
-    }
 
     original = path[level].pattern
     own_copy = @copy_placed(path[level - 1])

@@ -145,7 +145,6 @@ fn Arrangement.replace_locally(
 
   @replace_parts(holder.pattern, Range.at(holder.index, 1), new, proof_only(containers))
   for step in path[..path.size - 1] {
-    invariant @patterns.size == old @patterns.size + path.size - unshared
     invariant is_same_off_path(old @patterns, @patterns, (old path)[..unshared])
 
     @refit(step.pattern, [Refit { index: step.index, shift: 0, growth }])

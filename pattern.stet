@@ -49,12 +49,9 @@ pub fn Pattern.redirect<T: Owned + Copy>(edit self, successors: Map<PatternId, P
   claim is_twin(old self, self, :merged(successors))
 
   for index in 0..@parts.size {
-    invariant @parts.size == old @parts.size
     invariant every i in 0..index {
       is_twin_part((old @parts)[i], @parts[i], :merged(successors))
     }
-
-    invariant every i in index..@parts.size { identical(@parts[i], (old @parts)[i]) }
 
     if @parts[index].placed() is some(id) { @parts[index] = @parts[index].placing(successors[id]) }
   }
@@ -78,10 +75,6 @@ pub fn Pattern.refit(edit self, refits: [Refit]) {
 
   var growth = 0
   for at, refit in refits {
-    invariant every child: PatternId {
-      placements_in(@parts, child) == placements_in(old @parts, child)
-    }
-
     if @parts[refit.index] is :trimmed(id, start, end) {
       @parts[refit.index] = :trimmed(id, start + refit.shift, end + refit.shift + refit.growth)
     }

@@ -12,7 +12,6 @@ pub proof fn no_pattern_contains_itself(song: Arrangement<Int>, chain: [PatternI
   claim chain[chain.size - 1] != chain[0]
 
   prove every at in 1..chain.size { song.rank_of(chain[at]) < song.rank_of(chain[at - 1]) }
-  prove every at in 1..chain.size { song.rank_of(chain[at]) < song.rank_of(chain[0]) }
 }
 
 // A generic method's claims are only proved for the types that something calls it with.

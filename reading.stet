@@ -63,12 +63,6 @@ pub fn Arrangement.locate(self, position: Int) -> List<Step> fails Refusal {
 
   var path = List<Step>(), id = root, offset = position
   loop {
-    invariant if path.last() is some(step) {
-      is_path(@patterns, path) and placed_at(@patterns, step) == id
-    } else {
-      id == root
-    }
-
     invariant every step in path { @ranks.of(step.pattern) > @ranks.of(id) }
 
     pattern = @patterns[id]
