@@ -1,6 +1,6 @@
 // Makes random calls, and checks each against what the model says of the patterns before it.
 
-import arrangement { Arrangement, Change, Part, PatternId, Refusal, root }
+import arrangement { Arrangement, Change, Part, PatternId, Refusal, Scope, root }
 import random { Rng }
 import ./model { Model, Splice }
 
@@ -45,9 +45,10 @@ fn take_step(edit song: Song, edit rng: Rng) {
     8 => check_merge(edit song)
     else => if song.size() > 0 {
       position = rng.below(song.size())
-      match rng.below(5) {
+      match rng.below(6) {
         0..=1 => check_shared_edit(edit song, position, parts)
         2..=3 => check_local_edit(edit song, position, parts)
+        4 => check_insertion(edit song, position, Scope.all[rng.below(2)], rng.below(2) == 0)
         else => check_detach(edit song, position)
       }
     }
@@ -182,6 +183,29 @@ fn check_local_edit(edit song: Song, position: Int, parts: [Part<Int>]) {
   after = snapshot(song)
   expect after.size == before.size + shared_ones.size
   expect before.all((id, old_parts) => own.has(id) or after[id] == old_parts)
+}
+
+// An insertion is reported beside each occurrence that `set` would report, and removes nothing.
+fn check_insertion(edit song: Song, position: Int, scope: Scope, is_before: Bool) {
+  var trial = copy song
+  trial.set(position, -1, scope)
+  occurrences = positions(0, trial.size()).filter(at => trial.get(at) == -1)
+
+  flat = song.flatten()
+  new = arrangement.items([1, 0])
+  changes = if is_before {
+    song.insert_before(position, new, scope)
+  } else {
+    song.insert_after(position, new, scope)
+  }
+
+  expect changes.map(change => change.before.start)
+    == occurrences.map(at => if is_before { at } else { at + 1 })
+  expect changes.all(
+    change => change.before.is_empty()
+      and song.slice(change.after.start, change.after.end) == [1, 0]
+  )
+  check_changes(flat, song.flatten(), changes)
 }
 
 fn check_detach(edit song: Song, position: Int) {
