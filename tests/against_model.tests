@@ -8,7 +8,7 @@ type Song = Arrangement<Int>
 
 test "random calls do what the model says" (seed: u64) {
   var rng = random.new(seed)
-  for _ in 0..4 {
+  for _ in 0..16 {
     var song = Song.new()
     for _ in 0..40 {
       take_step(edit song, edit rng)

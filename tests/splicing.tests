@@ -77,3 +77,12 @@ test "repeats that are trimmed away cost nothing" {
   expect song.remove_parts(beat, 1, 2) == [change((0, 1), (0, 0)), change((2, 3), (1, 1))]
   expect song.size() == 1 + (1 << 50)
 }
+
+test "a trim of a trim keeps its items when the inner one moves" {
+  var song = Song.new()
+  riff = song.define(notes("abcdef"))
+  verse = song.define([:trimmed(riff, 2, 6)])
+  song.append([:trimmed(verse, 1, 4)])
+  expect song.remove_parts(riff, 0, 3).is_empty()
+  expect played(song) == "def" and song.size_of(verse) == 3
+}
