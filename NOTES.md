@@ -11,3 +11,14 @@
 4. No pattern contains itself, directly or indirectly.
 5. Detaching, merging and discarding unused patterns never change the flat sequence.
 6. A call that's refused changes nothing.
+
+## Other rules
+- A local edit changes a pattern in place, under the same id, if it and all those above it on the path have just one placement.
+- A local edit detaches its occurrence even if it inserts nothing. Setting an item to the value that it had is still reported as a change.
+- Changes that touch each other are still reported apart, one for each occurrence.
+- `insert_before` and `insert_after` go into the pattern that holds the item, and show wherever that item does. `insert_parts` and `append` show in a trimmed placement only if it shows the items on both sides, so only a whole placement grows at its ends.
+- A trim that loses all its items stays as an empty placement, and never shows anything again. It still counts as a use of its pattern.
+- The root can't be placed, even in an unused pattern, and is never merged or discarded.
+- Patterns are identical if their parts are, once their children are merged. Spelling out the same items isn't enough, and a whole placement differs from a trim of everything, since later edits would treat them differently. The oldest of a group keeps its id.
+- An id that was merged away or discarded is refused as an unknown pattern.
+- A call is refused if it would give any pattern, even an unused one, more than 2^56 items.

@@ -33,7 +33,7 @@ A pattern is a list of *parts*: `:item(x)`, `:whole(id)` or `:trimmed(id, start,
 - **Each edit returns a `Change` for every occurrence that it affects,** in order. That has the range `before` the edit and the range `after` it. To update a view, go through them in order, and replace `before.size()` items at `after.start`.
 - **A trim follows its items.** When its pattern grows or shrinks, it still goes from the same first item to the same last one. If one of those is replaced, the trim shows the replacement.
 - **A call that can't be done fails with a `Refusal`,** such as `:cycle` if a pattern would contain itself.
-- **An arrangement is a plain value,** so a copy of it serves for undo. To save one, write out `parts_of` each of `all_patterns()`, which lists children first, as `define` needs them.
+- **An arrangement is a plain value,** so a copy of it serves for undo. When you go back to one, forget the ids that were made since. To save one, write out `parts_of` each of `all_patterns()`, which lists children first, as `define` needs them.
 
 ## Costs
 Repeats take no memory until they're read, and a pattern can have up to 2^56 items. But `flatten` lists every item, and a shared edit lists every occurrence, so those have to fit in memory.
@@ -41,3 +41,18 @@ Repeats take no memory until they're read, and a pattern can have up to 2^56 ite
 `get` does a binary search at each level of nesting. A local edit does too, and makes its copies, and if it changes the size, it moves the later parts of the patterns on its path. A shared edit scans the parts of every pattern that contains the edited one, and walks down from each trimmed placement among them. Merging and discarding scan everything.
 
 With a million placements in the root, a local `set` took about 1 µs, and a shared insertion at 1,000 places about 3 ms (test/large.stet).
+
+## What's proved
+The proofs are checked for items of Int, and are about calls that return.
+- No pattern contains itself, directly or indirectly, and every placement names a pattern that exists.
+- After detaching, merging or discarding, `size()` is the same, and so is what `get` finds at every position.
+- A local edit adds one pattern for each on its path from the first shared one down. It alters no other existing pattern than those above that one: the root, and patterns that have a single placement. That `locate` finds the right path is only tested.
+- A refused call changes nothing.
+
+The rest is only tested, by examples and by random calls against a plain model (tests/):
+- `get`, `slice` and `flatten` give what the placements spell out.
+- An edit gives the right flat sequence and reports the right ranges, and trims follow their items.
+- Only the calls that should be are refused.
+- Detaching leaves nothing on the path shared, merging finds every identical pattern, and discarding finds every unused one.
+
+Internal indexes and sums that aren't proved safe are checked at run time.

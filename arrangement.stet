@@ -61,6 +61,7 @@ pub type Arrangement<T: Owned + Copy> {
   claim @patterns.has(root)
   claim every id, _ in @patterns { id.number < @next_number }
   claim @links.is_index_of(@patterns)
+  // No pattern contains itself, as proved.stet spells out.
   claim is_ranked(@patterns, @ranks)
 
 // Returns an arrangement that has only an empty root.

@@ -3,7 +3,7 @@ import arrangement { Arrangement, Change }
 
 fn show(label: Str, song: Arrangement<Text>, changes: [Change] = []) {
   notes = song.flatten().join(" ")
-  Console.print("{label.pad_end(9)}{notes}  ({song.pattern_count()} patterns)")
+  Console.print("{label.pad_end(9)}{notes}  (patterns: {song.pattern_count()})")
   for change in changes {
     Console.print("  redraw {change.after.start}..{change.after.end}")
   }
@@ -28,4 +28,10 @@ fn main() {
   undone = song.remove(11, :local)
   song.merge_identical()
   show("merged", song, undone)
+
+  // Once both verses are cut, nothing uses them or their riff.
+  song.remove_parts(arrangement.root, 0, 3)
+  song.append([:item("rest")])
+  song.discard_unused()
+  show("cut", song)
 }

@@ -5,15 +5,16 @@ test "the song is revised, and its copies are merged again" {
   code = with Console = edit stdout, Log = FakeLog.new() { main() }
   expect code == 0
   expect stdout.out.utf8_lossy().lines() == [
-    "written  C E G C E | C E G C E  (3 patterns)",
-    "minor    C Eb G C Eb | C Eb G C Eb  (3 patterns)",
+    "written  C E G C E | C E G C E  (patterns: 3)",
+    "minor    C Eb G C Eb | C Eb G C Eb  (patterns: 3)",
     "  redraw 1..2",
     "  redraw 4..5",
     "  redraw 7..8",
     "  redraw 10..11",
-    "ending   C Eb G C Eb | C Eb G C Eb C'  (5 patterns)",
+    "ending   C Eb G C Eb | C Eb G C Eb C'  (patterns: 5)",
     "  redraw 11..12",
-    "merged   C Eb G C Eb | C Eb G C Eb  (3 patterns)",
+    "merged   C Eb G C Eb | C Eb G C Eb  (patterns: 3)",
     "  redraw 11..11",
+    "cut      rest  (patterns: 1)",
   ]
 }
