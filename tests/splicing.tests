@@ -85,4 +85,5 @@ test "a trim of a trim keeps its items when the inner one moves" {
   song.append([:trimmed(verse, 1, 4)])
   expect song.remove_parts(riff, 0, 3).is_empty()
   expect played(song) == "def" and song.size_of(verse) == 3
+  expect song.parts_of(root) is some([:trimmed(_, 0, 3)])
 }
