@@ -48,8 +48,12 @@ fn take_step(edit song: Song, edit rng: Rng) {
       match rng.below(6) {
         0..=1 => check_shared_edit(edit song, position, parts)
         2..=3 => check_local_edit(edit song, position, parts)
-        4 => check_insertion(edit song, position, Scope.all[rng.below(2)], rng.below(2) == 0)
-        else => check_detach(edit song, position)
+        4 => {
+          new = List.filled_by(rng.below(3), _ => rng.below(2))
+          check_insertion(edit song, position, new, Scope.all[rng.below(2)], rng.below(2) == 0)
+        }
+        else =>
+          check_detach(edit song, position, if rng.below(2) == 0 { none } else { rng.below(4) })
       }
     }
   }
@@ -186,34 +190,44 @@ fn check_local_edit(edit song: Song, position: Int, parts: [Part<Int>]) {
 }
 
 // An insertion is reported beside each occurrence that `set` would report, and removes nothing.
-fn check_insertion(edit song: Song, position: Int, scope: Scope, is_before: Bool) {
+// If it inserts nothing, it isn't reported.
+fn check_insertion(edit song: Song, position: Int, new: [Int], scope: Scope, is_before: Bool) {
   var trial = copy song
   trial.set(position, -1, scope)
-  occurrences = positions(0, trial.size()).filter(at => trial.get(at) == -1)
+  occurrences = positions(0, trial.size()).filter(at => trial.get(at) == -1 and not new.is_empty())
 
   flat = song.flatten()
-  new = arrangement.items([1, 0])
+  parts = arrangement.items(new)
   changes = if is_before {
-    song.insert_before(position, new, scope)
+    song.insert_before(position, parts, scope)
   } else {
-    song.insert_after(position, new, scope)
+    song.insert_after(position, parts, scope)
   }
 
   expect changes.map(change => change.before.start)
     == occurrences.map(at => if is_before { at } else { at + 1 })
   expect changes.all(
-    change => change.before.is_empty()
-      and song.slice(change.after.start, change.after.end) == [1, 0]
+    change => change.before.is_empty() and song.slice(change.after.start, change.after.end) == new
   )
   check_changes(flat, song.flatten(), changes)
 }
 
-fn check_detach(edit song: Song, position: Int) {
+fn check_detach(edit song: Song, position: Int, depth: Size?) {
   before = snapshot(song)
-  copies = song.detach(position)
+  copies = song.detach(position, depth)
   after = snapshot(song)
-  expect copies.map(made => made.original) == split_path(before, position).1
-  expect after.size == before.size + copies.size and split_path(after, position).1.is_empty()
+
+  (own, shared_ones) = split_path(before, position)
+  count = if depth is some(levels) {
+    (levels + 1 - own.size).clamp(0, shared_ones.size)
+  } else {
+    shared_ones.size
+  }
+
+  expect copies.map(made => made.original) == shared_ones[..count]
+  expect split_path(after, position)
+    == (own + copies.map(made => made.own_copy), copy shared_ones[count..])
+  expect after.size == before.size + copies.size
   expect before.all((id, _) => model.expanded(after, id) == model.expanded(before, id))
 }
 

@@ -45,6 +45,21 @@ test "a depth leaves the inner patterns shared" {
   expect copies.size == 1 and path_to(song, 2) == [root, copies[0].own_copy, riff]
 }
 
+test "a depth copies the patterns that far below the root, and no deeper ones" {
+  var song = Song.new()
+  riff = song.define(notes("ab"))
+  chorus = song.define([:whole(riff)])
+  side = song.define([:whole(chorus)])
+  song.append([:whole(side), :whole(side)])
+
+  depth: Size = each(0, 1, 2, 3, 4, 1 << 56)
+  copies = song.detach(2, depth)
+  originals = [side, chorus, riff]
+  expect copies.map(made => made.original) == originals.first_items(depth)
+  expect path_to(song, 2)[1..] == copies.map(made => made.own_copy) + originals[copies.size..]
+  expect played(song) == "abab"
+}
+
 test "a placement in an unused pattern counts as sharing" {
   var song = Song.new()
   riff = song.define(notes("ab"))

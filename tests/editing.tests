@@ -1,4 +1,4 @@
-import arrangement { Scope, root }
+import arrangement { Part, Scope, root }
 import ./helpers { Song, change, doubled, notes, path_to, played }
 
 // Plays "abc-bc", then "|", and then "c-b".
@@ -42,6 +42,21 @@ test "a trim keeps its items when others come and go before it" {
   expect played(song) == "xyzbcbc|cb"
 }
 
+test "inserting nothing reports no change, though a local edit still detaches" {
+  var song = nested_song()
+  gap = song.define([])
+  nothing: List<Part<Char>> = if each(false, true) { [] } else { [:whole(gap)] }
+  scope = each(Scope.all)
+  changes = if each(false, true) {
+    song.insert_before(4, nothing, scope)
+  } else {
+    song.insert_after(4, nothing, scope)
+  }
+
+  expect changes.is_empty() and played(song) == "abc-bc|c-b"
+  expect song.pattern_count() == if scope is :local { 6 } else { 4 }
+}
+
 test "an edit needs an item" {
   var song = nested_song()
   (position, scope) = (each(-1, 10), each(Scope.all))
@@ -71,4 +86,25 @@ test "a local edit among 2^56 items copies one path, unless it's refused" {
   song.set(1, 'B', :local)
   expect played(song) == "aBab" and song.pattern_count() == 57 + 55
   expect path_to(song, 1)[..2] == [root, longest]
+}
+
+test "an edit is refused if any one pattern on its path is full" {
+  var song = Song.new()
+  beat = song.define(notes("-"))
+  longest = doubled(edit song, beat, 56)
+
+  // Each level shows just the first item of the one below, and one of them is padded to the limit.
+  full_level = each(0..6)
+  var first: Part<Char> = :item('a')
+  for level in 0..6 {
+    var parts: List<Part<Char>> = [first]
+    if level == full_level { parts.push(:trimmed(longest, 1, 1 << 56)) }
+    if level == 5 { song.append(parts) } else { first = :trimmed(song.define(parts), 0, 1) }
+  }
+
+  scope = each(Scope.all)
+  count = song.pattern_count()
+  expect song.insert_after(0, notes("b"), scope) fails :too_long
+  expect song.get(0) == 'a' and song.get(1) != 'b' and song.pattern_count() == count
+  expect song.set(0, 'A', scope) succeeds
 }
