@@ -33,7 +33,8 @@ A pattern is a list of *parts*: `:item(x)`, `:whole(id)` or `:trimmed(id, start,
 - **Each edit returns a `Change` for every occurrence that it affects,** in order. That has the range `before` the edit and the range `after` it. To update a view, go through them in order, and replace `before.size()` items at `after.start`.
 - **A trim follows its items.** When its pattern grows or shrinks, it still goes from the same first item to the same last one. If one of those is replaced, the trim shows the replacement.
 - **A call that can't be done fails with a `Refusal`,** such as `:cycle` if a pattern would contain itself.
-- **An arrangement is a plain value,** so a copy of it serves for undo. When you go back to one, forget the ids that were made since. To save one, write out `parts_of` each of `all_patterns()`, which lists children first, as `define` needs them.
+- **An arrangement is a plain value,** so a copy of it serves for undo. When you go back to one, forget the ids that were made since.
+- **To save one,** write out the `number` and the `parts_of` each of `all_patterns()`, which lists children first. To build it again, go through them in that order, `append` the root's parts, and `define` each of the others. They get new ids, so keep a map from the saved numbers to those, and use it for each placement. tests/saving.tests does this with JSON.
 
 ## Costs
 Repeats take no memory until they're read, and a pattern can have up to 2^56 items. But `flatten` lists every item, and a shared edit lists every occurrence, so those have to fit in memory.

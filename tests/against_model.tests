@@ -3,6 +3,7 @@
 import arrangement { Arrangement, Change, Part, PatternId, Refusal, Scope, root }
 import random { Rng }
 import ./model { Model, Splice }
+import ./saving { check_reload }
 
 type Song = Arrangement<Int>
 
@@ -25,7 +26,7 @@ fn take_step(edit song: Song, edit rng: Rng) {
   id = if rng.below(3) == 0 { root } else { any_pattern(before, edit rng) }
   first = rng.below(before[id].size + 1)
   parts = any_parts(before, edit rng)
-  match rng.below(16) {
+  match rng.below(17) {
     0..=1 => {
       defined = song.define(parts)
       expect not before.has(defined) and snapshot(song)[defined] == parts
@@ -43,6 +44,7 @@ fn take_step(edit song: Song, edit rng: Rng) {
     }
     7 => check_discard(edit song, List.filled_by(rng.below(3), _ => any_pattern(before, edit rng)))
     8 => check_merge(edit song)
+    9 => song = check_reload(song)
     else => if song.size() > 0 {
       position = rng.below(song.size())
       match rng.below(6) {
