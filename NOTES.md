@@ -20,5 +20,6 @@
 - A trim that loses all its items stays as an empty placement, and never shows anything again. It still counts as a use of its pattern.
 - The root can't be placed, even in an unused pattern, and is never merged or discarded.
 - Patterns are identical if their parts are, once their children are merged. Spelling out the same items isn't enough, and a whole placement differs from a trim of everything, since later edits would treat them differently. The oldest of a group keeps its id.
+- `merge_identical_by` takes two items for the same only if they're equal, have equal keys and are written as the same bytes. So it keeps 0.0 apart from -0.0, and never merges a pattern that holds a NaN.
 - An id that was merged away or discarded is refused as an unknown pattern.
 - A call is refused if it would give any pattern, even an unused one, more than 2^56 items.

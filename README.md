@@ -33,6 +33,7 @@ A pattern is a list of *parts*: `:item(x)`, `:whole(id)` or `:trimmed(id, start,
 - **Each edit returns a `Change` for every occurrence that it affects,** in order. That has the range `before` the edit and the range `after` it. To update a view, go through them in order, and replace `before.size()` items at `after.start`.
 - **A trim follows its items.** When its pattern grows or shrinks, it still goes from the same first item to the same last one. If one of those is replaced, the trim shows the replacement.
 - **A call that can't be done fails with a `Refusal`,** such as `:cycle` if a pattern would contain itself.
+- **Items that hold floats or Maps are merged by `merge_identical_by`.** It compares their bytes too, so that 0.0 never stands in for -0.0, whatever the key. So a record of your own needs `import bytes { Bytes }` and a line such as `Cue is Bytes`.
 - **An arrangement is a plain value,** so a copy of it serves for undo. When you go back to one, forget the ids that were made since.
 - **To save one,** write out the `number` and the `parts_of` each of `all_patterns()`, which lists children first. To build it again, go through them in that order, `append` the root's parts, and `define` each of the others. They get new ids, so keep a map from the saved numbers to those, and use it for each placement. tests/saving.tests does this with JSON.
 
@@ -44,7 +45,7 @@ Repeats take no memory until they're read, and a pattern can have up to 2^56 ite
 With a million placements in the root, a local `set` took about 1 µs, and a shared insertion at 1,000 places about 3 ms (test/large.stet).
 
 ## What's proved
-The proofs are checked for items of Int, and are about calls that return.
+The proofs are checked for items of Int, and those about merging for F64 too. They're about calls that return.
 - No pattern contains itself, directly or indirectly, and every placement names a pattern that exists.
 - After detaching, merging or discarding, `size()` is the same, and so is what `get` finds at every position.
 - A local edit adds one pattern for each on its path from the first shared one down. It alters no other existing pattern than those above that one: the root, and patterns that have a single placement. That `locate` finds the right path is only tested.

@@ -5,6 +5,7 @@
 
 pub module
 
+import bytes { Anywhere, Bytes }
 import ./contents { Twins, has_twins, is_twin, item_at, twins_read_alike }
 import ./links { Links }
 import ./nesting {

@@ -44,6 +44,24 @@ pub fn Pattern.first_placed(self, matches: fn(PatternId) -> Bool) -> PatternId? 
   none
 }
 
+// Whether two patterns are equal, and `is_same` can't tell any of their items apart.
+pub fn Pattern.is_same_as<T: Owned + Equal>(
+  self,
+  other: Pattern<T>,
+  is_same: fn(T, T) -> Bool,
+) -> Bool {
+  claim if result { identical(self, other) }
+
+  if self != other { return false }
+  for index, part in @parts {
+    invariant every i in 0..index { identical(@parts[i], other.parts[i]) }
+
+    if part is :item(a) and other.parts[index] is :item(b) and not is_same(a, b) { return false }
+  }
+
+  true
+}
+
 // Replaces each child with its successor.
 pub fn Pattern.redirect<T: Owned + Copy>(edit self, successors: Map<PatternId, PatternId>) {
   claim is_twin(old self, self, :merged(successors))

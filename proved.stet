@@ -16,3 +16,6 @@ pub proof fn no_pattern_contains_itself(song: Arrangement<Int>, chain: [PatternI
 
 // A generic method's claims are only proved for the types that something calls it with.
 pub fn merge_numbers(edit song: Arrangement<Int>) { song.merge_identical() }
+
+// This is the poorest key that there is, and some floats are equal without being the same.
+pub fn merge_levels(edit show: Arrangement<F64>) { show.merge_identical_by(_ => 0) }

@@ -70,15 +70,33 @@ pub fn Arrangement.merge_identical<T: Owned + Copy + Key>(
 ) -> ignorable Map<PatternId, PatternId> {
   claim @reads_like(old self)
 
-  @merge_identical_by(item => item)
+  @merge(item => item, (a, b) => a == b)
 }
 
 // The same, for items that can't be a Map's keys, such as floats. Two items count as the same if
-// they're equal and their keys are too, so a key that tells few items apart only costs time.
-pub fn Arrangement.merge_identical_by<T: Owned + Copy + Equal, K: Owned + Copy + Key>(
+// they're equal, their keys are too, and they're written as the same bytes. So a key that tells few
+// items apart only costs time. A record of your own needs a line such as `Cue is Bytes`.
+pub fn Arrangement.merge_identical_by<T: Owned + Copy + Equal + Bytes<Anywhere>, K: Owned + Copy + Key>(
   edit self,
   key: fn(T) -> K,
 ) -> ignorable Map<PatternId, PatternId> {
+  claim @reads_like(old self)
+
+  @merge(key, (a, b) => is_same_item(a, b))
+}
+
+// `==` isn't enough, since 0.0 equals -0.0, and a Map equals one that's in another order.
+fn is_same_item<T: Equal + Bytes<Anywhere>>(a: T, b: T) -> Bool {
+  claim if result { identical(a, b) }
+
+  a == b and bytes.encode(a) == bytes.encode(b)
+}
+
+fn Arrangement.merge<T: Owned + Copy + Equal, K: Owned + Copy + Key>(
+  edit self,
+  key: fn(T) -> K,
+  is_same: fn(T, T) -> Bool,
+) -> Map<PatternId, PatternId> {
   claim @reads_like(old self)
 
   // Identical patterns are nested equally deeply, so the oldest of them comes first.
@@ -111,7 +129,7 @@ pub fn Arrangement.merge_identical_by<T: Owned + Copy + Equal, K: Owned + Copy +
     if id == root { continue }
 
     pattern = take_redirected(edit waiting, id, successors)
-    twin = find_twin(edit by_keys, kept, id, pattern, key)
+    twin = find_twin(edit by_keys, kept, id, pattern, key, is_same)
     successors[id] = twin else id
     if twin is none {
       kept[id] = pattern
@@ -171,12 +189,13 @@ fn find_twin<T: Owned + Equal, K: Owned + Copy + Key>(
   id: PatternId,
   pattern: Pattern<T>,
   key: fn(T) -> K,
+  is_same: fn(T, T) -> Bool,
 ) -> PatternId? {
-  claim if result is some(twin) { kept.get(twin) == pattern }
+  claim if result is some(twin) { identical(kept.get(twin), some(pattern)) }
 
   edit candidates = by_keys.get_or_insert(pattern.parts.map(part => part.keyed(key)), [])
   for candidate in candidates {
-    if kept[candidate] == pattern { return candidate }
+    if kept[candidate].is_same_as(pattern, is_same) { return candidate }
   }
 
   candidates.push(id)

@@ -1,4 +1,5 @@
 import arrangement { Arrangement, root }
+import bytes { Bytes }
 import ./helpers { Song, notes, path_to, played }
 
 test "discarding removes what the root doesn't contain, unless it's to be kept" {
@@ -59,4 +60,31 @@ test "patterns of floats merge by a key, and a poor key doesn't merge different 
   is_poor = each(false, true)
   successors = show.merge_identical_by(level => if is_poor { 0 } else { level.bits() })
   expect successors == Map.of_pairs([(dim_again, dim)]) and show.flatten() == [0.25, 0.5, 0.25]
+}
+
+test "zeros of different signs aren't merged, even by a key that takes them for the same" {
+  var show = Arrangement<F64>.new()
+  (plus, minus, minus_again) =
+    (show.define([:item(0.0)]), show.define([:item(-0.0)]), show.define([:item(-0.0)]))
+  show.append([:whole(plus), :whole(minus), :whole(minus_again)])
+  successors = show.merge_identical_by(level => level.to_int_clamped(0, 255))
+  expect show.flatten().map(level => level.bits()) == [0, 1 << 63, 1 << 63]
+  expect successors == Map.of_pairs([(minus_again, minus)])
+}
+
+data Cue is Bytes { levels: Map<Text, F64> }
+
+test "items that list the same entries in different orders aren't merged" {
+  var show = Arrangement<Cue>.new()
+  red_first = Cue { levels: Map.of_pairs([("red", 1.0), ("blue", 0.5)]) }
+  blue_first = Cue { levels: Map.of_pairs([("blue", 0.5), ("red", 1.0)]) }
+  for cue in [red_first, blue_first, red_first] { show.append([:whole(show.define([:item(cue)]))]) }
+  expect show.merge_identical_by(cue => cue.levels.size).size == 1
+  expect show.flatten().map(cue => cue.levels.key_at(0)) == ["red", "blue", "red"]
+}
+
+test "a pattern that holds a NaN is never merged" {
+  var show = Arrangement<F64>.new()
+  for _ in 0..2 { show.append([:whole(show.define([:item(0.0 / 0.0)]))]) }
+  expect show.merge_identical_by(level => level.bits()).is_empty()
 }
