@@ -1,7 +1,9 @@
 // An index of the placements, from each pattern to the patterns that place it.
 
 import ./arrangement { Part, PatternId }
-import ./nesting { Patterns, placements, placements_in }
+import ./nesting { Patterns, Ranks, placements, placements_in }
+
+part ordering
 
 // `counts[child][parent]` is how many of the parent's parts place the child. It's never 0.
 pub type Links { counts: Map<PatternId, Map<PatternId, Int>> }
@@ -139,31 +141,4 @@ pub fn Links.containers(self, id: PatternId) -> Set<PatternId> {
   }
 
   found
-}
-
-// Orders a set of patterns that includes all their parents. The least deeply nested come first, and
-// among those that tie, the oldest.
-pub fn Links.children_first(self, ids: Set<PatternId>) -> List<PatternId> {
-  var children_left = Map<PatternId, Int>()
-  for child in ids {
-    parents = @counts.get(child) else continue
-    for parent, _ in parents { children_left.increment(parent) }
-  }
-
-  var order = ids.keys().filter(id => not children_left.has(id)), done = 0
-  while done < order.size {
-    level_end = order.size
-    order[done..].sort_by_int(id => id.number)
-    for at in done..level_end {
-      parents = @counts.get(order[at]) else continue
-      for parent, _ in parents {
-        children_left[parent] -= 1
-        if children_left[parent] == 0 { order.push(parent) }
-      }
-    }
-
-    done = level_end
-  }
-
-  order
 }

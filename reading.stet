@@ -75,7 +75,17 @@ pub fn Arrangement.locate(self, position: Int) -> List<Step> fails Refusal {
 
 // Returns every pattern, including the root, with each one after all those that it places.
 pub fn Arrangement.all_patterns(self) -> List<PatternId> {
-  @links.children_first(Set.of(@patterns.keys()))
+  claim every id: PatternId {
+    result.count_of(id) == if @patterns.has(id) { 1 } else { 0 }
+  }
+
+  claim every at, id in result {
+    every child: PatternId {
+      if placements(@patterns, id, child) > 0 { result[..at].has(child) }
+    }
+  }
+
+  @links.children_first(Set.of(@patterns.keys()), @ranks)
 }
 
 // Returns the number of patterns, including the root and any that are unused.

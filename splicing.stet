@@ -94,9 +94,11 @@ type Plan { refits: Map<PatternId, List<Refit>>, changes: List<Change> }
 
 fn Arrangement.plan(self, edited: PatternId, change: Change, containers: Set<PatternId>) -> Plan
     fails Refusal {
+  proved require @links.has_parents_in(containers.keys())
+
   _ = checked_size(@patterns[edited].size() + change.growth())
   var ripple = Ripple.new(edited, change), refits = Map<PatternId, List<Refit>>()
-  for id in @links.children_first(containers) {
+  for id in @links.children_first(containers, @ranks) {
     if id != edited { refits[id] = spread(edit ripple, id, @patterns[id]) }
   }
 
