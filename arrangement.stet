@@ -14,6 +14,7 @@ import ./nesting {
 }
 import ./pattern { Pattern, Refit }
 import ./ripple { Ripple, Source, Span }
+import ./sizes { has_size, is_measured, offset_in, size_in }
 
 part ranges, reading, defining, splicing, detaching, editing, tidying
 

@@ -12,9 +12,17 @@ pub fn Arrangement.define(edit self, take parts: List<Part<T>>) -> PatternId fai
 // Checks a caller's parts, and works out where each of them ends.
 fn Arrangement.measure(self, take parts: List<Part<T>>) -> Pattern<T> fails Refusal {
   claim if succeeds { can_be_placed(result.parts, @patterns) }
+  claim if succeeds {
+    identical(result.parts, old parts) and is_measured(result, @patterns)
+  }
 
   var ends = List<Size>(), end: Size = 0
-  for part in parts {
+  for at, part in parts {
+    invariant ends.size == at and end == (ends.last() else 0)
+    invariant every i in 0..at {
+      has_size(parts[i], ends[i] - (ends.get(i - 1) else 0), @patterns)
+    }
+
     end = checked_size(end + @part_size(part))
     ends.push(end)
   }
@@ -23,6 +31,8 @@ fn Arrangement.measure(self, take parts: List<Part<T>>) -> Pattern<T> fails Refu
 }
 
 fn Arrangement.part_size(self, part: Part<T>) -> Size fails Refusal {
+  claim if succeeds { has_size(part, result, @patterns) }
+
   id = part.placed() else return 1
 
   // The root has no placement to detach, so a local edit would show in whatever had placed it.

@@ -3,6 +3,9 @@
 import ./arrangement { Part, PatternId }
 import ./contents { is_twin, is_twin_part }
 import ./nesting { placements_in }
+import ./sizes {
+  are_in_order, growth_at, growth_before, is_moved, is_refitted, is_spliced, offset_in, shift_at,
+}
 
 // Part i shows the items from `ends[i - 1]` up to `ends[i]`. An *index* counts parts, and an
 // *offset* counts items.
@@ -78,6 +81,9 @@ pub fn Pattern.redirect<T: Owned + Copy>(edit self, successors: Map<PatternId, P
 // Replaces the parts from `first` up to `past` with those of `new`.
 pub fn Pattern.splice(edit self, first: Int, past: Int, take new: Pattern<T>) {
   claim identical(@parts, (old @parts)[..first] + (old new).parts + (old @parts)[past..])
+  claim if old @ends.size == old @parts.size and (old new).ends.size == (old new).parts.size {
+    is_spliced(old self, self, first, past, old new)
+  }
 
   start = @start_of(first)
   shift_all(edit @ends[past..], start + new.size() - @start_of(past))
@@ -91,8 +97,28 @@ pub fn Pattern.refit(edit self, refits: [Refit]) {
     placements_in(@parts, child) == placements_in(old @parts, child)
   }
 
+  claim if old @ends.size == old @parts.size and are_in_order(refits, old @parts.size) {
+    is_refitted(old self, self, refits)
+  }
+
+  spec is_valid = @ends.size == @parts.size and are_in_order(refits, @parts.size)
   var growth = 0
   for at, refit in refits {
+    spec reached = refits.get(at)?.index else @ends.size
+
+    invariant @parts.size == old @parts.size and @ends.size == old @ends.size
+    invariant growth == refits[..at].sum(done => done.growth)
+    invariant if is_valid {
+      every i in 0..@ends.size {
+        @ends[i]
+          == (old @ends)[i] + if i < reached { growth_before(refits[..at], i + 1) } else { 0 }
+      }
+    }
+
+    invariant every i, part in old @parts {
+      is_moved(part, @parts[i], shift_at(refits[..at], i), growth_at(refits[..at], i))
+    }
+
     if @parts[refit.index] is :trimmed(id, start, end) {
       @parts[refit.index] = :trimmed(id, start + refit.shift, end + refit.shift + refit.growth)
     }
@@ -104,6 +130,8 @@ pub fn Pattern.refit(edit self, refits: [Refit]) {
 }
 
 fn shift_all(edit ends: [Size], shift: Int) {
+  claim ends.size == old ends.size and every i in 0..ends.size { ends[i] == (old ends)[i] + shift }
+
   // This keeps an edit that changes no size from costing time for each later part.
   if shift == 0 { return }
   for edit end in ends { end += shift }
