@@ -5,6 +5,9 @@
 // changes in one window of it.
 
 import ./arrangement { Change, PatternId, Range }
+import ./nesting { Ranks }
+
+part following
 
 // A stretch of a pattern that changed. It's the edit itself, or else a placement that shows it.
 pub data Span { extent: Change, source: Source? = none }
@@ -13,15 +16,44 @@ pub data Span { extent: Change, source: Source? = none }
 pub data Source { pattern: PatternId, skipped_before: Int, skipped_after: Int }
 
 // Each pattern that changes has its spans, in order.
-pub type Ripple { spans: Map<PatternId, List<Span>> }
+pub type Ripple { spans: Spans, ranks: ProofOnly<Ranks> }
 
-pub fn Ripple.new(edited: PatternId, change: Change) -> Ripple {
-  var ripple = Ripple { spans: Map() }
+type Spans = Map<PatternId, List<Span>>
+
+pub fn Ripple.new(edited: PatternId, change: Change, ranks: ProofOnly<Ranks>) -> Ripple {
+  claim if 0 <= change.before.start <= change.before.end
+      and change.before.start == change.after.start <= change.after.end {
+    result.is_sound(ranks)
+  }
+
+  claim every id: PatternId {
+    result.spans_of(id) == if id == edited { [Span { extent: change }] } else { [] }
+  }
+
+  var ripple = Ripple { spans: Map(), ranks }
   ripple.record(edited, [Span { extent: change }])
   ripple
 }
 
 pub fn Ripple.record(edit self, id: PatternId, take spans: List<Span>) {
+  spec is_new = (old self).spans_of(id).is_empty()
+
+  claim if is_new {
+    every other: PatternId {
+      @spans_of(other) == if other == id { old spans } else { (old self).spans_of(other) }
+    }
+  }
+
+  claim @ranks == old @ranks
+  claim if is_new
+      and (old self).is_sound(@ranks)
+      and are_in_order(old spans)
+      and every span in old spans { (old self).can_have(id, span) } {
+    @is_sound(@ranks)
+  } by {
+    recording_keeps_it_sound(old self, self, id, old spans)
+  }
+
   if not spans.is_empty() { @spans[id] = spans }
 }
 
@@ -30,16 +62,41 @@ pub fn Ripple.growth(self, id: PatternId) -> Int? { (try @spans.get(id)).last()?
 
 // Returns the window that goes from the same first item to the same last item after the change.
 pub fn Ripple.follow(self, id: PatternId, window: Range) -> Range {
+  claim if @is_sound(@ranks) and 0 <= window.start <= window.end {
+    0 <= result.start <= result.end and @is_within(id, window, result)
+  } by {
+    if window.start < window.end { images_are_in_order(self, id, window.start, window.end) }
+  }
+
+  claim every size: Size {
+    if @is_sound(@ranks) and 0 <= window.start <= window.end <= size and @reach(id) <= size {
+      result.end <= size + @gain(id)
+    }
+  } by {
+    images_stay_inside(self, @ranks, id, size)
+  }
+
   if window.is_empty() { return Range { start: 0, end: 0 } }
   Range { start: @image(id, window.start).start, end: @image(id, window.end - 1).end }
 }
 
 // Returns the range that one item becomes, which is empty if the item is removed.
 fn Ripple.image(self, outermost: PatternId, item_offset: Int) -> Range {
+  spec wanted = @image_of(outermost, item_offset)
+
+  claim if @is_sound(@ranks) { result.start == wanted.start and result.end == wanted.end }
+
   var id = outermost, offset = item_offset, shift = 0
   loop {
+    invariant if @is_sound(@ranks) { @image_of(id, offset).shifted(shift) == wanted }
+
     spans = @spans[id]
     started = spans.partition_point(span => span.extent.before.start <= offset)
+    proof if @is_sound(@ranks) { started_spans(spans, offset) }
+    prove if @is_sound(@ranks) {
+      started == spans.count(span => span.extent.before.start <= offset)
+    }
+
     span = spans[..started].last() else break
     if offset >= span.extent.before.end {
       shift += span.drift()

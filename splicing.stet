@@ -97,7 +97,7 @@ fn Arrangement.plan(self, edited: PatternId, change: Change, containers: Set<Pat
   proved require @links.has_parents_in(containers.keys())
 
   _ = checked_size(@patterns[edited].size() + change.growth())
-  var ripple = Ripple.new(edited, change), refits = Map<PatternId, List<Refit>>()
+  var ripple = Ripple.new(edited, change, @ranks), refits = Map<PatternId, List<Refit>>()
   for id in @links.children_first(containers, @ranks) {
     if id != edited { refits[id] = spread(edit ripple, id, @patterns[id]) }
   }
