@@ -6,17 +6,25 @@
 pub module
 
 import bytes { Anywhere, Bytes }
-import ./contents { Twins, has_twins, is_twin, item_at, twins_read_alike }
+import ./contents { Twins, has_twins, is_twin, item_at, twin_is_measured, twins_read_alike }
 import ./links { Links }
 import ./nesting {
   Patterns, Ranks, can_be_placed, is_only_placed_by, is_path, is_ranked, is_same_off_path,
   is_unshared, placed_at, placements, placements_in,
 }
+import ./paths {
+  is_edited_along, is_grown, is_on, is_ready_to_edit, is_shown, leads_to, local_edit_keeps_sizes,
+  offset_below,
+}
 import ./pattern { Pattern, Refit }
-import ./ripple { Ripple, Source, Span }
-import ./sizes { has_size, is_measured, offset_in, size_in }
+import ./ripple { Ripple, Source, Span, are_apart, drift_after, images_stay_inside }
+import ./sizes {
+  are_in_order, are_measured, growth_at, growth_before, has_size, is_measured, is_moved,
+  is_refitted, is_spliced, offset_in, offsets_rise, shift_at, size_in, spliced_is_measured,
+  still_measured, will_have_size,
+}
 
-part ranges, reading, defining, splicing, detaching, editing, tidying
+part ranges, reading, defining, splicing, planning, detaching, editing, tidying
 
 // Names a pattern. An id is never used for a second pattern, but nothing ties it to one
 // arrangement, so use it only with the one that it came from, or with later copies of that one.
@@ -65,6 +73,8 @@ pub type Arrangement<T: Owned + Copy> {
   claim @links.is_index_of(@patterns)
   // No pattern contains itself, as proved.stet spells out.
   claim is_ranked(@patterns, @ranks)
+  // Each pattern's ends agree with its parts, and each trim lies within its pattern.
+  claim are_measured(@patterns)
 
 // Returns an arrangement that has only an empty root.
 pub fn Arrangement.new() -> Arrangement<T> {

@@ -3,6 +3,7 @@
 import ./arrangement { Part, PatternId }
 import ./nesting { Patterns, Ranks, is_ranked, placements }
 import ./pattern { Pattern }
+import ./sizes { are_measured, has_size, is_measured, offset_in }
 
 // The item that's reached by following placements down from an offset in a pattern.
 pub spec fn item_at<T: Owned + Copy>(
@@ -94,4 +95,28 @@ pub proof fn twins_read_alike<T: Owned + Copy>(
     inner,
     offset - a[id].start_of(index) + part.skipped(),
   )
+}
+
+pub proof fn twin_is_measured<T: Owned + Copy>(
+  a: Patterns<T>,
+  ranks: Ranks,
+  b: Patterns<T>,
+  twins: Twins,
+  id: PatternId,
+) {
+  require are_measured(a)
+    and is_ranked(a, ranks)
+    and has_twins(a, b, twins)
+    and a.has(id)
+    and twins.of(id) == id
+  claim b.has(id) and is_measured(b[id], b)
+
+  prove is_twin(a[id], b[id], twins) and is_measured(a[id], a)
+  prove every index, part in b[id].parts {
+    has_size(part, offset_in(b[id], index + 1) - offset_in(b[id], index), b)
+  } by {
+    prove is_twin_part(a[id].parts[index], part, twins)
+    prove has_size(a[id].parts[index], offset_in(a[id], index + 1) - offset_in(a[id], index), a)
+    if a[id].parts[index].placed() is some(child) { prove placements(a, id, child) > 0 }
+  }
 }

@@ -48,7 +48,7 @@ fn Arrangement.part_size(self, part: Part<T>) -> Size fails Refusal {
 fn checked_size(size: Int) -> Size fails Refusal { Size.of(size) else fail :too_long }
 
 fn Arrangement.add(edit self, take pattern: Pattern<T>) -> PatternId {
-  proved require can_be_placed(pattern.parts, @patterns)
+  proved require can_be_placed(pattern.parts, @patterns) and is_measured(pattern, @patterns)
   claim @patterns.size == old @patterns.size + 1
   claim not (old @patterns).has(result) and identical(@patterns.get(result), some(old pattern))
   claim every other: PatternId {
@@ -60,5 +60,15 @@ fn Arrangement.add(edit self, take pattern: Pattern<T>) -> PatternId {
   @links.add_all(id, pattern.parts)
   @patterns[id] = pattern
   @ranks = proof_only(:topped(@ranks, id))
+  prove every other: PatternId {
+    if @patterns.get(other) is some(now) { is_measured(now, @patterns) }
+  } by {
+    prove every child: PatternId {
+      if placements(@patterns, other, child) > 0 { child != id }
+    }
+
+    still_measured(@patterns[other], old @patterns, @patterns)
+  }
+
   id
 }

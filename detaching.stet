@@ -41,6 +41,14 @@ fn Arrangement.detach_path(edit self, edit path: List<Step>, first: Size) -> Lis
   claim @reads_like(old self)
   claim is_path(@patterns, path) and is_unshared(@patterns, path, path.size)
   claim path.size == old path.size
+  claim if leads_to(old @patterns, old path, (old path)[0].offset) {
+    leads_to(@patterns, path, (old path)[0].offset)
+  }
+
+  claim every id: PatternId {
+    if (old @patterns).has(id) { size_in(@patterns, id) == size_in(old @patterns, id) }
+  }
+
   claim @patterns.size == old @patterns.size + path.size - first
   claim is_same_off_path(old @patterns, @patterns, (old path)[..first])
   claim every level in 0..first { path[level] == (old path)[level] }
@@ -54,10 +62,25 @@ fn Arrangement.detach_path(edit self, edit path: List<Step>, first: Size) -> Lis
     invariant is_path(@patterns, path) and is_unshared(@patterns, path, level)
     invariant is_same_off_path(old @patterns, @patterns, (old path)[..first])
     invariant every earlier in first..level { not (old @patterns).has(path[earlier].pattern) }
+    invariant if leads_to(old @patterns, old path, (old path)[0].offset) {
+      leads_to(@patterns, path, (old path)[0].offset)
+    }
 
+    invariant every id: PatternId {
+      if (old @patterns).has(id) { size_in(@patterns, id) == size_in(old @patterns, id) }
+    }
+
+    spec before = @patterns
+    spec old_path = path
     original = path[level].pattern
     own_copy = @copy_placed(path[level - 1])
     path[level].pattern = own_copy
+    prove every at, step in path {
+      is_shown(@patterns, step) == is_shown(before, old_path[at])
+        and offset_below(@patterns, step) == offset_below(before, old_path[at])
+        and (placed_at(@patterns, step) is none) == (placed_at(before, old_path[at]) is none)
+    }
+
     copies.push(Detached { original, own_copy })
   }
 
@@ -78,7 +101,12 @@ fn Arrangement.copy_placed(edit self, step: Step) -> PatternId {
 
   claim @patterns.has(step.pattern)
     and (old @patterns).has(step.pattern)
-    and @patterns[step.pattern].parts.size == (old @patterns)[step.pattern].parts.size
+    and @patterns[step.pattern].ends == (old @patterns)[step.pattern].ends
+    and (old @patterns)[step.pattern].parts.get(step.index) is some(part)
+    and identical(
+      @patterns[step.pattern].parts,
+      (old @patterns)[step.pattern].parts.with_item_at(step.index, part.placing(result)),
+    )
   claim is_only_placed_by(@patterns, step.pattern, result)
   claim every child: PatternId {
     child == result
@@ -92,10 +120,18 @@ fn Arrangement.copy_placed(edit self, step: Step) -> PatternId {
   prove placements(@patterns, step.pattern, original) > 0
   spec ranks = @ranks
   own_copy = @add(@patterns[original])
+  spec with_copy = @patterns
   @patterns[step.pattern].parts[step.index] = placement.placing(own_copy)
   @links.remove(step.pattern, original)
   @links.add(step.pattern, own_copy)
   @ranks = proof_only(:copied(ranks, own_copy, original))
+  prove every id: PatternId { size_in(@patterns, id) == size_in(with_copy, id) }
+  prove every id: PatternId {
+    if @patterns.get(id) is some(pattern) { is_measured(pattern, @patterns) }
+  } by {
+    still_measured(with_copy[id], with_copy, @patterns)
+  }
+
   spec twins = Twins.copied(own_copy, original)
   prove every id, pattern in old @patterns {
     every part in pattern.parts { part.placed() != own_copy }

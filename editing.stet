@@ -114,7 +114,6 @@ fn Arrangement.check_local(self, path: [Step], unshared: Size, new: Pattern<T>) 
   if new.first_placed(inner => in_place.has(inner)) is some(inner) { fail :cycle(inner) }
 }
 
-// Once it's detached, each pattern on the path has one placement, so no other part needs a look.
 fn Arrangement.replace_locally(
   edit self,
   take path: List<Step>,
@@ -124,16 +123,27 @@ fn Arrangement.replace_locally(
   proved require is_path(@patterns, path)
     and unshared > 0
     and is_unshared(@patterns, path, unshared)
-  proved require can_be_placed(new.parts, @patterns)
+    and leads_to(@patterns, path, path[0].offset)
+  proved require can_be_placed(new.parts, @patterns) and is_measured(new, @patterns)
   proved require every step in path[..unshared] { placements_in(new.parts, step.pattern) == 0 }
   claim @patterns.size == old @patterns.size + (old path).size - unshared
   claim is_same_off_path(old @patterns, @patterns, (old path)[..unshared])
 
   _ = @detach_path(edit path, unshared)
+  prove every step in path { placements_in(new.parts, step.pattern) == 0 }
+  proof still_measured(new, old @patterns, @patterns)
+  @replace_along(path, new)
+}
+
+// Each pattern on the path has one placement, so no other part needs a look.
+fn Arrangement.replace_along(edit self, path: [Step], take new: Pattern<T>) {
+  proved require is_ready_to_edit(@patterns, path, new) and can_be_placed(new.parts, @patterns)
+  claim @patterns.size == old @patterns.size
+  claim is_edited_along(old @patterns, @patterns, path, old new)
+
   growth = new.size() - 1
   holder = path[path.size - 1]
   spec containers = path.map(step => step.pattern)
-  prove every step in path { placements_in(new.parts, step.pattern) == 0 }
   prove every step in path { containers.has(step.pattern) }
   prove every level in 0..path.size {
     every parent: PatternId {
@@ -143,10 +153,58 @@ fn Arrangement.replace_locally(
     }
   }
 
-  @replace_parts(holder.pattern, Range.at(holder.index, 1), new, proof_only(containers))
-  for step in path[..path.size - 1] {
-    invariant is_same_off_path(old @patterns, @patterns, (old path)[..unshared])
+  prove @links.has_parents_in(containers)
+  prove every child: PatternId {
+    if placements_in(new.parts, child) > 0 { not containers.has(child) }
+  }
 
-    @refit(step.pattern, [Refit { index: step.index, shift: 0, growth }])
+  replace_parts(edit @patterns, edit @links, holder.pattern, Range.at(holder.index, 1), new)
+  grow_placements(edit @patterns, path[..path.size - 1], growth)
+  @ranks = proof_only(:lifted(@ranks, containers))
+  prove is_edited_along(old @patterns, @patterns, path, old new)
+  proof local_edit_keeps_sizes(old @patterns, @patterns, path, old new)
+}
+
+fn grow_placements<T: Owned>(edit patterns: Patterns<T>, steps: [Step], growth: Int) {
+  proved require every at, step in steps {
+    patterns.get(step.pattern) is some(pattern)
+      and 0 <= step.index < pattern.parts.size
+      and pattern.ends.size == pattern.parts.size
+      and every earlier in 0..at { steps[earlier].pattern != step.pattern }
+  }
+
+  claim patterns.size == old patterns.size
+  claim every step in steps {
+    patterns.has(step.pattern)
+      and is_grown((old patterns)[step.pattern], patterns[step.pattern], step.index, growth)
+  }
+
+  claim every id: PatternId {
+    is_on(steps, id) or identical(patterns.get(id), (old patterns).get(id))
+  }
+
+  claim every parent: PatternId {
+    every child: PatternId {
+      placements(patterns, parent, child) == placements(old patterns, parent, child)
+    }
+  }
+
+  for at, step in steps {
+    invariant every done in steps[..at] {
+      patterns.has(done.pattern)
+        and is_grown((old patterns)[done.pattern], patterns[done.pattern], done.index, growth)
+    }
+
+    invariant every id: PatternId {
+      is_on(steps[..at], id) or identical(patterns.get(id), (old patterns).get(id))
+    }
+
+    invariant every parent: PatternId {
+      every child: PatternId {
+        placements(patterns, parent, child) == placements(old patterns, parent, child)
+      }
+    }
+
+    patterns[step.pattern].refit([Refit { index: step.index, shift: 0, growth }])
   }
 }

@@ -51,7 +51,7 @@ spec fn Ripple.image_of(self, id: PatternId, offset: Int) -> Image {
 }
 
 // Whether the spans don't overlap, and the items between them only move.
-pub spec fn are_in_order(spans: [Span]) -> Bool {
+pub spec fn are_apart(spans: [Span]) -> Bool {
   every at, span in spans {
     (before, after) = (span.extent.before, span.extent.after)
     0 <= before.start <= before.end
@@ -100,7 +100,7 @@ pub spec fn Ripple.can_have(self, id: PatternId, span: Span) -> Bool {
 
 pub spec fn Ripple.is_sound(self, ranks: Ranks) -> Bool {
   @ranks == ranks and every id: PatternId {
-    are_in_order(@spans_of(id)) and every span in @spans_of(id) { @can_have(id, span) }
+    are_apart(@spans_of(id)) and every span in @spans_of(id) { @can_have(id, span) }
   }
 }
 
@@ -108,7 +108,7 @@ pub spec fn Ripple.is_sound(self, ranks: Ranks) -> Bool {
 proof fn started_spans(spans: [Span], offset: Int) {
   spec started = spans.count(span => span.extent.before.start <= offset)
 
-  require are_in_order(spans)
+  require are_apart(spans)
 
   claim every at, span in spans { (span.extent.before.start <= offset) == (at < started) }
 
@@ -243,7 +243,7 @@ proof fn recording_keeps_it_sound(before: Ripple, after: Ripple, id: PatternId, 
   require before.is_sound(before.ranks)
     and before.spans_of(id).is_empty()
     and after.ranks == before.ranks
-  require are_in_order(spans) and every span in spans { before.can_have(id, span) }
+  require are_apart(spans) and every span in spans { before.can_have(id, span) }
   require every other: PatternId {
     after.spans_of(other) == if other == id { spans } else { before.spans_of(other) }
   }

@@ -57,18 +57,28 @@ pub data Step { pattern: PatternId, index: Int, offset: Int }
 
 // Returns the path to a flat position, from the root to the pattern that holds the item itself.
 pub fn Arrangement.locate(self, position: Int) -> List<Step> fails Refusal {
-  claim if succeeds { is_path(@patterns, result) }
+  claim if succeeds {
+    is_path(@patterns, result) and leads_to(@patterns, result, position)
+  }
 
   if not 0 <= position < @size() { fail :no_such_position(position) }
 
   var path = List<Step>(), id = root, offset = position
   loop {
     invariant every step in path { @ranks.of(step.pattern) > @ranks.of(id) }
+    invariant offset >= 0 and every step in path { is_shown(@patterns, step) }
+    invariant offset
+      == if path.last() is some(above) { offset_below(@patterns, above) } else { position }
+    invariant every level, step in path {
+      step.offset == if level == 0 { position } else { offset_below(@patterns, path[level - 1]) }
+    }
 
     pattern = @patterns[id]
     index = pattern.index_at(offset)
     path.push(Step { pattern: id, index, offset })
+    prove is_measured(pattern, @patterns)
     id = pattern.parts[index].placed() else return path
+    prove placements(@patterns, path[path.size - 1].pattern, id) > 0
     offset = pattern.inner_offset(index, offset)
   }
 }

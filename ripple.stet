@@ -47,7 +47,7 @@ pub fn Ripple.record(edit self, id: PatternId, take spans: List<Span>) {
   claim @ranks == old @ranks
   claim if is_new
       and (old self).is_sound(@ranks)
-      and are_in_order(old spans)
+      and are_apart(old spans)
       and every span in old spans { (old self).can_have(id, span) } {
     @is_sound(@ranks)
   } by {
@@ -58,7 +58,11 @@ pub fn Ripple.record(edit self, id: PatternId, take spans: List<Span>) {
 }
 
 // Returns how many items a pattern gains, or none if the change doesn't reach it.
-pub fn Ripple.growth(self, id: PatternId) -> Int? { (try @spans.get(id)).last()?.drift() }
+pub fn Ripple.growth(self, id: PatternId) -> Int? {
+  claim result == if @spans_of(id).is_empty() { none } else { @gain(id) }
+
+  (try @spans.get(id)).last()?.drift()
+}
 
 // Returns the window that goes from the same first item to the same last item after the change.
 pub fn Ripple.follow(self, id: PatternId, window: Range) -> Range {

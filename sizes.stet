@@ -1,7 +1,7 @@
 // Terms for the claims about how many items each part shows. None of this is compiled.
 
 import ./arrangement { Part, PatternId }
-import ./nesting { Patterns }
+import ./nesting { Patterns, placements_in }
 import ./pattern { Pattern, Refit }
 
 // The stored offset at which a part starts. The index may be one past the last part's.
@@ -27,6 +27,12 @@ pub spec fn has_size<T: Owned>(part: Part<T>, size: Int, patterns: Patterns<T>) 
 pub spec fn is_measured<T: Owned>(pattern: Pattern<T>, patterns: Patterns<T>) -> Bool {
   pattern.ends.size == pattern.parts.size and every index, part in pattern.parts {
     has_size(part, offset_in(pattern, index + 1) - offset_in(pattern, index), patterns)
+  }
+}
+
+pub spec fn are_measured<T: Owned>(patterns: Patterns<T>) -> Bool {
+  every id: PatternId {
+    if patterns.get(id) is some(pattern) { is_measured(pattern, patterns) }
   }
 }
 
@@ -98,4 +104,88 @@ pub spec fn is_refitted<T: Owned>(before: Pattern<T>, after: Pattern<T>, refits:
     and every index, part in before.parts {
       is_moved(part, after.parts[index], shift_at(refits, index), growth_at(refits, index))
     }
+}
+
+// Whether a part that has its size will still have it, once it's refitted and the pattern that it
+// places has `inner_size` items.
+pub spec fn will_have_size<T: Owned>(
+  part: Part<T>,
+  size: Int,
+  shift: Int,
+  growth: Int,
+  inner_size: Int,
+) -> Bool {
+  match part {
+    :item(_) => growth == 0
+    :whole(_) => size + growth == inner_size
+    :trimmed(_, start, end) => 0 <= start + shift <= end + shift + growth <= inner_size
+  }
+}
+
+pub proof fn offsets_rise<T: Owned>(
+  pattern: Pattern<T>,
+  patterns: Patterns<T>,
+  first: Int,
+  later: Int,
+) {
+  require is_measured(pattern, patterns) and 0 <= first <= later <= pattern.parts.size
+  decreases later
+  claim offset_in(pattern, first) <= offset_in(pattern, later)
+
+  if first < later {
+    offsets_rise(pattern, patterns, first, later - 1)
+    prove has_size(
+      pattern.parts[later - 1],
+      offset_in(pattern, later) - offset_in(pattern, later - 1),
+      patterns,
+    )
+  }
+}
+
+// A pattern stays measured while its children keep their sizes.
+pub proof fn still_measured<T: Owned>(
+  pattern: Pattern<T>,
+  before: Patterns<T>,
+  after: Patterns<T>,
+) {
+  require is_measured(pattern, before)
+  require every child: PatternId {
+    if placements_in(pattern.parts, child) > 0 { size_in(after, child) == size_in(before, child) }
+  }
+
+  claim is_measured(pattern, after)
+
+  prove every part in pattern.parts {
+    if part.placed() is some(child) { placements_in(pattern.parts, child) > 0 }
+  }
+}
+
+pub proof fn spliced_is_measured<T: Owned>(
+  before: Pattern<T>,
+  after: Pattern<T>,
+  first: Int,
+  past: Int,
+  new: Pattern<T>,
+  patterns: Patterns<T>,
+) {
+  require is_spliced(before, after, first, past, new)
+    and is_measured(before, patterns)
+    and is_measured(new, patterns)
+  claim is_measured(after, patterns)
+
+  prove every index, part in after.parts {
+    has_size(part, offset_in(after, index + 1) - offset_in(after, index), patterns)
+  } by {
+    (source, at) = if index < first {
+      (before, index)
+    } else if index < first + new.parts.size {
+      (new, index - first)
+    } else {
+      (before, index - first - new.parts.size + past)
+    }
+
+    prove identical(part, source.parts[at])
+    prove offset_in(after, index + 1) - offset_in(after, index)
+      == offset_in(source, at + 1) - offset_in(source, at)
+  }
 }

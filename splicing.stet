@@ -51,7 +51,7 @@ fn Arrangement.splice(
   indexes: Range,
   take new: Pattern<T>,
 ) -> List<Change> fails Refusal {
-  proved require can_be_placed(new.parts, @patterns)
+  proved require can_be_placed(new.parts, @patterns) and is_measured(new, @patterns)
   claim if fails { identical(self, old self) }
 
   if not indexes.fits(@part_count(id)) { fail :no_such_range(indexes) }
@@ -60,83 +60,83 @@ fn Arrangement.splice(
 
   start = @patterns[id].start_of(indexes.start)
   change = Change.at(start, @patterns[id].start_of(indexes.end) - start, new.size())
+  proof offsets_rise(@patterns[id], @patterns, indexes.start, indexes.end)
+  proof offsets_rise(@patterns[id], @patterns, indexes.end, @patterns[id].parts.size)
   plan = @plan(id, change, containers)
 
   // Nothing has changed up to here, and nothing can be refused from here on.
-  @replace_parts(id, indexes, new, proof_only(containers.keys()))
-  for container, refits in plan.refits { @refit(container, refits) }
+  replace_parts(edit @patterns, edit @links, id, indexes, new)
+  refit_all(edit @patterns, plan.refits)
+  @ranks = proof_only(:lifted(@ranks, containers.keys()))
+  proof plan_keeps_sizes(old self, @patterns, plan, id, indexes, old new)
   plan.changes
 }
 
-fn Arrangement.replace_parts(
-  edit self,
+// This leaves the containers to be refitted, so it can't be given a whole arrangement.
+fn replace_parts<T: Owned>(
+  edit patterns: Patterns<T>,
+  edit links: Links,
   id: PatternId,
   indexes: Range,
   take new: Pattern<T>,
-  containers: ProofOnly<List<PatternId>>,
 ) {
-  proved require can_be_placed(new.parts, @patterns)
-  proved require containers.has(id) and @links.has_parents_in(containers)
-  proved require every child: PatternId {
-    if placements_in(new.parts, child) > 0 { not containers.has(child) }
+  proved require links.is_index_of(patterns)
+  proved require patterns.get(id) is some(pattern)
+    and pattern.ends.size == pattern.parts.size
+    and new.ends.size == new.parts.size
+  claim links.is_index_of(patterns) and patterns.size == old patterns.size
+  claim patterns.has(id)
+    and is_spliced((old patterns)[id], patterns[id], indexes.start, indexes.end, old new)
+  claim every other: PatternId {
+    other == id or identical(patterns.get(other), (old patterns).get(other))
   }
 
-  @links.remove_all(id, @patterns[id].parts[indexes.start..indexes.end])
-  @links.add_all(id, new.parts)
-  @patterns[id].splice(indexes.start, indexes.end, new)
-  @ranks = proof_only(:lifted(@ranks, containers))
-}
-
-fn Arrangement.refit(edit self, id: PatternId, refits: [Refit]) { @patterns[id].refit(refits) }
-
-// What a change to one pattern does to those that contain it, and to the flat sequence.
-type Plan { refits: Map<PatternId, List<Refit>>, changes: List<Change> }
-
-fn Arrangement.plan(self, edited: PatternId, change: Change, containers: Set<PatternId>) -> Plan
-    fails Refusal {
-  proved require @links.has_parents_in(containers.keys())
-
-  _ = checked_size(@patterns[edited].size() + change.growth())
-  var ripple = Ripple.new(edited, change, @ranks), refits = Map<PatternId, List<Refit>>()
-  for id in @links.children_first(containers, @ranks) {
-    if id != edited { refits[id] = spread(edit ripple, id, @patterns[id]) }
+  claim every child: PatternId {
+    placements(patterns, id, child)
+      <= placements(old patterns, id, child) + placements_in((old new).parts, child)
   }
 
-  everything = Change.at(0, @size(), @size() + (ripple.growth(root) else 0))
-  Plan { refits, changes: ripple.changes(root, everything) }
+  links.remove_all(id, patterns[id].parts[indexes.start..indexes.end])
+  links.add_all(id, new.parts)
+  patterns[id].splice(indexes.start, indexes.end, new)
 }
 
-// Adds a pattern to a ripple that has all its children, and returns how its placements must move.
-fn spread<T: Owned>(edit ripple: Ripple, id: PatternId, pattern: Pattern<T>) -> List<Refit>
-    fails Refusal {
-  var spans = List<Span>(), refits = List<Refit>(), size = pattern.size()
-  for index, part in pattern.parts {
-    inner = part.placed() else continue
-    inner_growth = ripple.growth(inner) else continue
-    start = pattern.start_of(index)
-    before = Range.at(part.skipped(), pattern.ends[index] - start)
-    is_whole = part is :whole(_)
-    after = if is_whole {
-      Range.at(0, before.size() + inner_growth)
+fn refit_all<T: Owned>(edit patterns: Patterns<T>, refits: Map<PatternId, List<Refit>>) {
+  proved require every id, moves in refits {
+    patterns.get(id) is some(pattern)
+      and pattern.ends.size == pattern.parts.size
+      and are_in_order(moves, pattern.parts.size)
+  }
+
+  claim every id: PatternId {
+    if refits.get(id) is some(moves) {
+      patterns.has(id) and is_refitted((old patterns)[id], patterns[id], moves)
     } else {
-      ripple.follow(inner, before)
-    }
-
-    window = Change { before, after }
-    if after != before {
-      refits.push(Refit { index, shift: after.start - before.start, growth: window.growth() })
-    }
-
-    if is_whole or ripple.shows(inner, window) {
-      spans.push(Span {
-        extent: Change.at(start, before.size(), after.size()).shifted(0, size - pattern.size()),
-        source: Source { pattern: inner, skipped_before: before.start, skipped_after: after.start },
-      })
-
-      size = checked_size(size + window.growth())
+      identical(patterns.get(id), (old patterns).get(id))
     }
   }
 
-  ripple.record(id, spans)
-  refits
+  claim every parent: PatternId {
+    every child: PatternId {
+      placements(patterns, parent, child) == placements(old patterns, parent, child)
+    }
+  }
+
+  for container, moves in refits {
+    invariant every id: PatternId {
+      if refits.get(id) is some(made) and not _rest.has(id) {
+        patterns.has(id) and is_refitted((old patterns)[id], patterns[id], made)
+      } else {
+        identical(patterns.get(id), (old patterns).get(id))
+      }
+    }
+
+    invariant every parent: PatternId {
+      every child: PatternId {
+        placements(patterns, parent, child) == placements(old patterns, parent, child)
+      }
+    }
+
+    patterns[container].refit(moves)
+  }
 }

@@ -15,6 +15,19 @@ pub fn Arrangement.discard_unused(edit self, keep: [PatternId] = []) -> ignorabl
   unused = @patterns.keys().filter(id => not used.has(id))
   @patterns.retain((id, _) => used.has(id))
   @links = Links.of(@patterns)
+  prove every id: PatternId {
+    if @patterns.get(id) is some(pattern) { is_measured(pattern, @patterns) }
+  } by {
+    prove every child: PatternId {
+      if placements(old @patterns, id, child) > 0 { used.has(child) }
+    }
+
+    still_measured(@patterns[id], old @patterns, @patterns)
+  }
+
+  prove is_ranked(@patterns, @ranks)
+  prove has_twins(@patterns, old @patterns, :same)
+
   prove every position: Int {
     identical(@flat_item(position), (old self).flat_item(position))
   } by {
@@ -112,6 +125,10 @@ fn Arrangement.merge<T: Owned + Copy + Equal, K: Owned + Copy + Key>(
 
     invariant is_ranked(kept, ranks) and not kept.has(root)
     invariant every other: PatternId {
+      if kept.has(other) { successors.get(other) == other }
+    }
+
+    invariant every other: PatternId {
       if waiting.has(other) {
         (old @patterns).has(other) and not kept.has(other) and not successors.has(other)
       }
@@ -140,9 +157,16 @@ fn Arrangement.merge<T: Owned + Copy + Equal, K: Owned + Copy + Key>(
   kept[root] = take_redirected(edit waiting, root, successors)
   successors[root] = root
   prove has_twins(old @patterns, kept, :merged(successors))
+  prove every id: PatternId {
+    if kept.get(id) is some(twin) { is_measured(twin, kept) }
+  } by {
+    twin_is_measured(old @patterns, old @ranks, kept, :merged(successors), id)
+  }
+
   @links = Links.of(kept)
   @patterns = kept
   @ranks = proof_only(:topped(ranks, root))
+  prove is_ranked(@patterns, @ranks)
   prove every position: Int {
     identical(@flat_item(position), (old self).flat_item(position))
   } by {
