@@ -6,7 +6,7 @@
 pub module
 
 import bytes { Anywhere, Bytes }
-import ./contents { Twins, has_twins, is_twin, item_at, twin_is_measured, twins_read_alike }
+import ./contents { Twins, has_twins, is_twin, twin_is_measured, twins_read_alike }
 import ./links { Links }
 import ./nesting {
   Patterns, Ranks, can_be_placed, is_only_placed_by, is_path, is_ranked, is_same_off_path,
@@ -23,6 +23,7 @@ import ./sizes {
   is_refitted, is_spliced, offset_in, offsets_rise, shift_at, size_in, spliced_is_measured,
   still_measured, will_have_size,
 }
+import ./spelling { items_are_spelled, items_in, range_in_part, size_is_right, spelled }
 
 part ranges, reading, defining, splicing, planning, detaching, editing, tidying
 

@@ -4,29 +4,7 @@ import ./arrangement { Part, PatternId }
 import ./nesting { Patterns, Ranks, is_ranked, placements }
 import ./pattern { Pattern }
 import ./sizes { are_measured, has_size, is_measured, offset_in }
-
-// The item that's reached by following placements down from an offset in a pattern.
-pub spec fn item_at<T: Owned + Copy>(
-  patterns: Patterns<T>,
-  ranks: Ranks,
-  id: PatternId,
-  offset: Int,
-) -> T? {
-  decreases ranks.of(id)
-
-  pattern = try patterns.get(id)
-  if not Int.min_value() <= offset <= Int.max_value() { return none }
-  index = pattern.index_at(offset)
-  part = try pattern.parts.get(index)
-  if part is :item(item) { return item }
-  inner = try part.placed()
-
-  // This never happens in an arrangement, and is here to show that the recursion ends.
-  if ranks.of(inner) >= ranks.of(id) { return none }
-
-  start = if index == 0 { 0 } else { try pattern.ends.get(index - 1) }
-  item_at(patterns, ranks, inner, offset - start + part.skipped())
-}
+import ./spelling { items_are_spelled, items_in, part_items }
 
 // Says which pattern in one arrangement is the twin of each pattern in another.
 pub spec type Twins = same | copied(PatternId, PatternId) | merged(Map<PatternId, PatternId>)
@@ -71,30 +49,27 @@ pub proof fn twins_read_alike<T: Owned + Copy>(
   b_ranks: Ranks,
   twins: Twins,
   id: PatternId,
-  offset: Int,
 ) {
   require is_ranked(a, a_ranks) and is_ranked(b, b_ranks) and has_twins(a, b, twins) and a.has(id)
   decreases a_ranks.of(id)
   claim if twins.of(id) is some(other) {
-    identical(item_at(a, a_ranks, id, offset), item_at(b, b_ranks, other, offset))
+    identical(items_in(a, a_ranks, id), items_in(b, b_ranks, other))
   }
 
   other = twins.of(id) else return
-  if not Int.min_value() <= offset <= Int.max_value() { return }
-  index = a[id].index_at(offset)
-  part = a[id].parts.get(index) else return
-  prove is_twin_part(part, b[other].parts[index], twins)
-  inner = part.placed() else return
-  prove placements(a, id, inner) > 0
-  twins_read_alike(
-    a,
-    a_ranks,
-    b,
-    b_ranks,
-    twins,
-    inner,
-    offset - a[id].start_of(index) + part.skipped(),
-  )
+  prove is_twin(a[id], b[other], twins)
+  prove every index, part in a[id].parts {
+    identical(part_items(a, a_ranks, part), part_items(b, b_ranks, b[other].parts[index]))
+  } by {
+    prove is_twin_part(part, b[other].parts[index], twins)
+    if part.placed() is some(inner) {
+      prove placements(a, id, inner) > 0
+      twins_read_alike(a, a_ranks, b, b_ranks, twins, inner)
+    }
+  }
+
+  items_are_spelled(a, a_ranks, id)
+  items_are_spelled(b, b_ranks, other)
 }
 
 pub proof fn twin_is_measured<T: Owned + Copy>(

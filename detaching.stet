@@ -12,7 +12,7 @@ pub data Detached { original: PatternId, own_copy: PatternId }
 // list of parts, which go on sharing their riffs with the other choruses.
 pub fn Arrangement.detach(edit self, position: Int, depth: Size? = none) -> ignorable List<Detached>
     fails Refusal {
-  claim @reads_like(old self)
+  claim identical(@flat(), (old self).flat())
   claim if fails { identical(self, old self) }
 
   var path = @locate(position)
@@ -38,7 +38,7 @@ fn Arrangement.unshared_length(self, path: [Step]) -> Size {
 // Copies the patterns from level `first` on, and leaves the path leading through the copies.
 fn Arrangement.detach_path(edit self, edit path: List<Step>, first: Size) -> List<Detached> {
   proved require is_path(@patterns, path) and first > 0 and is_unshared(@patterns, path, first)
-  claim @reads_like(old self)
+  claim identical(@flat(), (old self).flat())
   claim is_path(@patterns, path) and is_unshared(@patterns, path, path.size)
   claim path.size == old path.size
   claim if leads_to(old @patterns, old path, (old path)[0].offset) {
@@ -91,7 +91,7 @@ fn Arrangement.detach_path(edit self, edit path: List<Step>, first: Size) -> Lis
 fn Arrangement.copy_placed(edit self, step: Step) -> PatternId {
   spec placed = placed_at(old @patterns, step)
 
-  claim @reads_like(old self)
+  claim identical(@flat(), (old self).flat())
   claim @patterns.size == old @patterns.size + 1
   claim not (old @patterns).has(result) and placed_at(@patterns, step) == result
   claim placed is some(original) and identical(@patterns.get(result), (old @patterns).get(original))
@@ -140,11 +140,7 @@ fn Arrangement.copy_placed(edit self, step: Step) -> PatternId {
   }
 
   prove has_twins(@patterns, old @patterns, twins)
-  prove every position: Int {
-    identical(@flat_item(position), (old self).flat_item(position))
-  } by {
-    twins_read_alike(@patterns, @ranks, old @patterns, ranks, twins, root, position)
-  }
+  proof twins_read_alike(@patterns, @ranks, old @patterns, ranks, twins, root)
 
   own_copy
 }

@@ -2,23 +2,36 @@
 
 part of arrangement
 
+// The flat sequence that the placements spell out. The claims are stated in terms of this.
+pub spec fn Arrangement.flat(self) -> [T] { @items_of(root) }
+
+// The items that a pattern spells out.
+pub spec fn Arrangement.items_of(self, id: PatternId) -> [T] { items_in(@patterns, @ranks, id) }
+
+// The items that some parts would show, if they were in a pattern.
+pub spec fn Arrangement.spell(self, parts: [Part<T>]) -> [T] { spelled(@patterns, @ranks, parts) }
+
 // Returns the number of items in the flat sequence.
-pub fn Arrangement.size(self) -> Size { @patterns[root].size() }
+pub fn Arrangement.size(self) -> Size {
+  claim result == @flat().size by { size_is_right(@patterns, @ranks, root) }
+
+  @patterns[root].size()
+}
 
 // Returns the item at a flat position, or none if there's no such position.
 pub fn Arrangement.get(self, position: Int) -> T? {
-  claim identical(result, if 0 <= position < @size() { @flat_item(position) } else { none })
+  claim identical(result, @flat().get(position))
 
   if not 0 <= position < @size() { return none }
 
   var id = root, offset = position
   loop {
-    invariant identical(item_at(@patterns, @ranks, id, offset), @flat_item(position))
+    invariant offset >= 0 and identical(@items_of(id).get(offset), @flat().get(position))
 
     pattern = @patterns[id]
     index = pattern.index_at(offset)
-    prove if pattern.parts.get(index)?.placed() is some(inner) {
-      placements(@patterns, id, inner) > 0
+    proof if index < pattern.parts.size {
+      range_in_part(@patterns, @ranks, id, index, offset, offset + 1)
     }
 
     match pattern.parts[index] {
@@ -30,22 +43,19 @@ pub fn Arrangement.get(self, position: Int) -> T? {
   }
 }
 
-// Whether two arrangements have the same size, and `get` finds the same item at every position.
-pub spec fn Arrangement.reads_like(self, other: Arrangement<T>) -> Bool {
-  @size() == other.size()
-    and every position: Int { identical(@flat_item(position), other.flat_item(position)) }
-}
-
-spec fn Arrangement.flat_item(self, position: Int) -> T? {
-  item_at(@patterns, @ranks, root, position)
-}
-
 // Returns the whole flat sequence.
-pub fn Arrangement.flatten(self) -> List<T> { @expand(root, Range { start: 0, end: @size() }) }
+pub fn Arrangement.flatten(self) -> List<T> {
+  claim identical(result, @flat())
+
+  @expand(root, Range { start: 0, end: @size() })
+}
 
 // Returns the items from `start` up to `end`, in the flat sequence or in another pattern.
 pub fn Arrangement.slice(self, start: Int, end: Int, pattern: PatternId = root) -> List<T>
     fails Refusal {
+  claim succeeds == (@patterns.has(pattern) and 0 <= start <= end <= @items_of(pattern).size)
+  claim if succeeds { identical(result, @items_of(pattern)[start..end]) }
+
   range = Range { start, end }
   if not range.fits(@known_size(pattern)) { fail :no_such_range(range) }
   @expand(pattern, range)
@@ -102,10 +112,21 @@ pub fn Arrangement.all_patterns(self) -> List<PatternId> {
 pub fn Arrangement.pattern_count(self) -> Size { @patterns.size }
 
 // Returns the number of items in a pattern, or none if there's no such pattern.
-pub fn Arrangement.size_of(self, pattern: PatternId) -> Size? { @patterns.get(pattern)?.size() }
+pub fn Arrangement.size_of(self, pattern: PatternId) -> Size? {
+  claim result == if @patterns.has(pattern) { @items_of(pattern).size } else { none } by {
+    size_is_right(@patterns, @ranks, pattern)
+  }
+
+  @patterns.get(pattern)?.size()
+}
 
 // Returns a pattern's parts, or none if there's no such pattern.
 pub fn Arrangement.parts_of(self, pattern: PatternId) -> [Part<T>]? {
+  claim (result is not none) == @patterns.has(pattern)
+  claim if result is some(parts) { identical(@spell(parts), @items_of(pattern)) } by {
+    items_are_spelled(@patterns, @ranks, pattern)
+  }
+
   (try @patterns.get(pattern)).parts[..]
 }
 
@@ -114,12 +135,34 @@ fn Arrangement.known_size(self, id: PatternId) -> Size fails Refusal {
 }
 
 fn Arrangement.expand(self, outermost: PatternId, whole_range: Range) -> List<T> {
+  proved require @has_range(outermost, whole_range)
+  claim identical(result, @items_within(outermost, whole_range))
+
   var found = List<T>(), pending: List<(PatternId, Range)> = [(outermost, whole_range)]
   found.reserve(whole_range.size())
   while pending.pop() is some((id, range)) {
+    invariant every entry in pending { @has_range(entry.0, entry.1) }
+    invariant identical(found + @stacked_items(pending), @items_within(outermost, whole_range))
+
+    spec (earlier, later) = (found, pending)
+    spec items = @items_of(id)
     pattern = @patterns[id]
+    proof size_is_right(@patterns, @ranks, id)
     var offset = range.start, index = pattern.index_at(range.start)
     while offset < range.end and pattern.parts[index] is :item(item) {
+      invariant range.start <= offset <= range.end
+        and identical(found, earlier + items[range.start..offset])
+      invariant 0 <= index and offset_in(pattern, index) <= offset
+      invariant index >= pattern.parts.size
+        or offset == offset_in(pattern, index)
+        or offset < offset_in(pattern, index + 1)
+
+      prove has_size(
+        pattern.parts[index],
+        offset_in(pattern, index + 1) - offset_in(pattern, index),
+        @patterns,
+      )
+      proof range_in_part(@patterns, @ranks, id, index, offset, offset + 1)
       found.push(item)
       offset += 1
       index += 1
@@ -127,12 +170,42 @@ fn Arrangement.expand(self, outermost: PatternId, whole_range: Range) -> List<T>
 
     // The run of items has ended at a placement, which is read before the rest of the range.
     if offset < range.end and pattern.parts[index].placed() is some(inner) {
+      prove has_size(
+        pattern.parts[index],
+        offset_in(pattern, index + 1) - offset_in(pattern, index),
+        @patterns,
+      )
+      proof size_is_right(@patterns, @ranks, inner)
       end = min(pattern.ends[index], range.end)
       if end < range.end { pending.push((id, Range { start: end, end: range.end })) }
+      prove identical(@stacked_items(pending), items[end..range.end] + @stacked_items(later))
       start = pattern.inner_offset(index, offset)
+      proof if offset < end { range_in_part(@patterns, @ranks, id, index, offset, end) }
       pending.push((inner, Range { start, end: start + end - offset }))
+      prove identical(
+        @stacked_items(pending),
+        items[offset..end] + items[end..range.end] + @stacked_items(later),
+      )
+      prove identical(
+        items[range.start..range.end],
+        items[range.start..offset] + items[offset..end] + items[end..range.end],
+      )
     }
   }
 
   found
+}
+
+spec fn Arrangement.has_range(self, id: PatternId, range: Range) -> Bool {
+  0 <= range.start <= range.end <= @items_of(id).size
+}
+
+spec fn Arrangement.items_within(self, id: PatternId, range: Range) -> [T] {
+  if @has_range(id, range) { @items_of(id)[range.start..range.end] } else { [] }
+}
+
+// The items of a stack of ranges, from the top down.
+spec fn Arrangement.stacked_items(self, stack: [(PatternId, Range)]) -> [T] {
+  (id, range) = stack.last() else return []
+  @items_within(id, range) + @stacked_items(stack[..stack.size - 1])
 }

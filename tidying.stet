@@ -6,7 +6,7 @@ part of arrangement
 // as do the patterns that they contain.
 pub fn Arrangement.discard_unused(edit self, keep: [PatternId] = []) -> ignorable List<PatternId>
     fails Refusal {
-  claim @reads_like(old self)
+  claim identical(@flat(), (old self).flat())
   claim if fails { identical(self, old self) }
 
   if keep.first_where(id => not @patterns.has(id)) is some(id) { fail :unknown_pattern(id) }
@@ -28,11 +28,7 @@ pub fn Arrangement.discard_unused(edit self, keep: [PatternId] = []) -> ignorabl
   prove is_ranked(@patterns, @ranks)
   prove has_twins(@patterns, old @patterns, :same)
 
-  prove every position: Int {
-    identical(@flat_item(position), (old self).flat_item(position))
-  } by {
-    twins_read_alike(@patterns, @ranks, old @patterns, @ranks, :same, root, position)
-  }
+  proof twins_read_alike(@patterns, @ranks, old @patterns, @ranks, :same, root)
 
   unused
 }
@@ -81,7 +77,7 @@ fn Arrangement.contents_of(self, take pending: List<PatternId>) -> Set<PatternId
 pub fn Arrangement.merge_identical<T: Owned + Copy + Key>(
   edit self,
 ) -> ignorable Map<PatternId, PatternId> {
-  claim @reads_like(old self)
+  claim identical(@flat(), (old self).flat())
 
   @merge(item => item, (a, b) => a == b)
 }
@@ -93,7 +89,7 @@ pub fn Arrangement.merge_identical_by<T: Owned + Copy + Equal + Bytes<Anywhere>,
   edit self,
   key: fn(T) -> K,
 ) -> ignorable Map<PatternId, PatternId> {
-  claim @reads_like(old self)
+  claim identical(@flat(), (old self).flat())
 
   @merge(key, (a, b) => is_same_item(a, b))
 }
@@ -110,7 +106,7 @@ fn Arrangement.merge<T: Owned + Copy + Equal, K: Owned + Copy + Key>(
   key: fn(T) -> K,
   is_same: fn(T, T) -> Bool,
 ) -> Map<PatternId, PatternId> {
-  claim @reads_like(old self)
+  claim identical(@flat(), (old self).flat())
 
   // Identical patterns are nested equally deeply, so the oldest of them comes first.
   order = @all_patterns()
@@ -167,19 +163,7 @@ fn Arrangement.merge<T: Owned + Copy + Equal, K: Owned + Copy + Key>(
   @patterns = kept
   @ranks = proof_only(:topped(ranks, root))
   prove is_ranked(@patterns, @ranks)
-  prove every position: Int {
-    identical(@flat_item(position), (old self).flat_item(position))
-  } by {
-    twins_read_alike(
-      old @patterns,
-      old @ranks,
-      @patterns,
-      @ranks,
-      :merged(successors),
-      root,
-      position,
-    )
-  }
+  proof twins_read_alike(old @patterns, old @ranks, @patterns, @ranks, :merged(successors), root)
 
   successors.filter((id, successor) => id != successor)
 }

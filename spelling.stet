@@ -1,0 +1,216 @@
+// What the placements spell out, which is defined by the parts alone, without the stored offsets.
+// None of this is compiled.
+
+import ./arrangement { Part, PatternId }
+import ./nesting { Patterns, Ranks, is_ranked, placements }
+import ./pattern { Pattern }
+import ./sizes { are_measured, has_size, is_measured, offset_in, size_in }
+
+// What a part shows, given the items of the pattern that it places.
+pub spec fn shown_by<T: Owned + Copy>(part: Part<T>, inner: [T]) -> [T] {
+  match part {
+    :item(item) => [item]
+    :whole(_) => inner
+    :trimmed(_, start, end) => if 0 <= start <= end <= inner.size { inner[start..end] } else { [] }
+  }
+}
+
+// A pattern's items.
+pub spec fn items_in<T: Owned + Copy>(patterns: Patterns<T>, ranks: Ranks, id: PatternId) -> [T] {
+  opaque
+
+  first_items_in(patterns, ranks, id, patterns.get(id)?.parts.size else 0)
+}
+
+// What a pattern's first `count` parts show. The ranks are only here to show that the recursion
+// ends, since a child always ranks below its parent.
+spec fn first_items_in<T: Owned + Copy>(
+  patterns: Patterns<T>,
+  ranks: Ranks,
+  id: PatternId,
+  count: Int,
+) -> [T] {
+  decreases (ranks.of(id), max(count, 0))
+
+  pattern = patterns.get(id) else return []
+  part = pattern.parts.get(count - 1) else return []
+  inner_items = if part.placed() is some(inner) and ranks.of(inner) < ranks.of(id) {
+    first_items_in(patterns, ranks, inner, patterns.get(inner)?.parts.size else 0)
+  } else {
+    []
+  }
+
+  first_items_in(patterns, ranks, id, count - 1) + shown_by(part, inner_items)
+}
+
+pub spec fn part_items<T: Owned + Copy>(patterns: Patterns<T>, ranks: Ranks, part: Part<T>) -> [T] {
+  shown_by(part, if part.placed() is some(inner) { items_in(patterns, ranks, inner) } else { [] })
+}
+
+pub spec fn spelled<T: Owned + Copy>(patterns: Patterns<T>, ranks: Ranks, parts: [Part<T>]) -> [T] {
+  parts.flat_map(part => part_items(patterns, ranks, part))
+}
+
+pub proof fn items_are_spelled<T: Owned + Copy>(
+  patterns: Patterns<T>,
+  ranks: Ranks,
+  id: PatternId,
+) {
+  require is_ranked(patterns, ranks) and patterns.has(id)
+  claim identical(items_in(patterns, ranks, id), spelled(patterns, ranks, patterns[id].parts))
+
+  unfold items_in(patterns, ranks, id)
+  first_items_are_spelled(patterns, ranks, id, patterns[id].parts.size)
+}
+
+proof fn first_items_are_spelled<T: Owned + Copy>(
+  patterns: Patterns<T>,
+  ranks: Ranks,
+  id: PatternId,
+  count: Int,
+) {
+  require is_ranked(patterns, ranks) and patterns.has(id) and 0 <= count <= patterns[id].parts.size
+  decreases count
+  claim identical(
+    first_items_in(patterns, ranks, id, count),
+    spelled(patterns, ranks, patterns[id].parts[..count]),
+  )
+
+  if count == 0 { return }
+  first_items_are_spelled(patterns, ranks, id, count - 1)
+  parts = patterns[id].parts
+  prove identical(parts[..count], parts[..count - 1] + [parts[count - 1]])
+  inner = parts[count - 1].placed() else return
+  prove placements(patterns, id, inner) > 0
+  unfold items_in(patterns, ranks, inner)
+}
+
+// A pattern's stored size is the number of items that it spells out.
+pub proof fn size_is_right<T: Owned + Copy>(patterns: Patterns<T>, ranks: Ranks, id: PatternId) {
+  require is_ranked(patterns, ranks) and are_measured(patterns)
+  decreases ranks.of(id)
+  claim items_in(patterns, ranks, id).size == size_in(patterns, id)
+
+  unfold items_in(patterns, ranks, id)
+  pattern = patterns.get(id) else return
+  prove every part in pattern.parts {
+    if part.placed() is some(inner) {
+      items_in(patterns, ranks, inner).size == size_in(patterns, inner)
+    }
+  } by {
+    if part.placed() is some(inner) {
+      prove placements(patterns, id, inner) > 0
+      size_is_right(patterns, ranks, inner)
+    }
+  }
+
+  items_are_spelled(patterns, ranks, id)
+  offset_adds_up(patterns, ranks, pattern, pattern.parts.size)
+}
+
+proof fn offset_adds_up<T: Owned + Copy>(
+  patterns: Patterns<T>,
+  ranks: Ranks,
+  pattern: Pattern<T>,
+  index: Int,
+) {
+  require is_measured(pattern, patterns) and 0 <= index <= pattern.parts.size
+  require every part in pattern.parts {
+    if part.placed() is some(inner) {
+      items_in(patterns, ranks, inner).size == size_in(patterns, inner)
+    }
+  }
+
+  decreases index
+  claim spelled(patterns, ranks, pattern.parts[..index]).size == offset_in(pattern, index)
+
+  if index == 0 { return }
+  offset_adds_up(patterns, ranks, pattern, index - 1)
+  part = pattern.parts[index - 1]
+  prove has_size(part, offset_in(pattern, index) - offset_in(pattern, index - 1), patterns)
+  prove identical(pattern.parts[..index], pattern.parts[..index - 1] + [part])
+}
+
+// So is each of its stored offsets.
+pub proof fn offset_is_right<T: Owned + Copy>(
+  patterns: Patterns<T>,
+  ranks: Ranks,
+  pattern: Pattern<T>,
+  index: Int,
+) {
+  require is_ranked(patterns, ranks) and are_measured(patterns)
+  require is_measured(pattern, patterns) and 0 <= index <= pattern.parts.size
+  claim spelled(patterns, ranks, pattern.parts[..index]).size == offset_in(pattern, index)
+
+  prove every id: PatternId { items_in(patterns, ranks, id).size == size_in(patterns, id) } by {
+    size_is_right(patterns, ranks, id)
+  }
+
+  offset_adds_up(patterns, ranks, pattern, index)
+}
+
+// A pattern's items are those before a part, those that it shows, and those after it.
+pub proof fn split_at_part<T: Owned + Copy>(
+  patterns: Patterns<T>,
+  ranks: Ranks,
+  id: PatternId,
+  index: Int,
+) {
+  spec parts = patterns[id].parts
+  spec front = spelled(patterns, ranks, parts[..index])
+  spec middle = part_items(patterns, ranks, parts[index])
+
+  require is_ranked(patterns, ranks) and are_measured(patterns)
+  require patterns.has(id) and 0 <= index < patterns[id].parts.size
+
+  claim identical(
+    items_in(patterns, ranks, id),
+    front + middle + spelled(patterns, ranks, parts[index + 1..]),
+  )
+  claim front.size == offset_in(patterns[id], index)
+    and front.size + middle.size == offset_in(patterns[id], index + 1)
+
+  items_are_spelled(patterns, ranks, id)
+  offset_is_right(patterns, ranks, patterns[id], index)
+  offset_is_right(patterns, ranks, patterns[id], index + 1)
+  prove identical(parts[..index + 1], parts[..index] + [parts[index]])
+  prove identical(parts, parts[..index] + [parts[index]] + parts[index + 1..])
+}
+
+// What lies within one part is that item, or a range of the placed pattern.
+pub proof fn range_in_part<T: Owned + Copy>(
+  patterns: Patterns<T>,
+  ranks: Ranks,
+  id: PatternId,
+  index: Int,
+  start: Int,
+  end: Int,
+) {
+  spec items = items_in(patterns, ranks, id)
+  spec part = patterns[id].parts[index]
+  spec inward = part.skipped() - offset_in(patterns[id], index)
+
+  require is_ranked(patterns, ranks) and are_measured(patterns)
+  require patterns.has(id) and 0 <= index < patterns[id].parts.size
+  require offset_in(patterns[id], index) <= start < end <= offset_in(patterns[id], index + 1)
+
+  claim 0 <= start and end <= items.size
+  claim if part is :item(item) {
+    identical(items[start], item) and offset_in(patterns[id], index + 1) == start + 1
+  }
+
+  claim if part.placed() is some(inner) {
+    inner_items = items_in(patterns, ranks, inner)
+    0 <= start + inward
+      and end + inward <= inner_items.size
+      and identical(items[start..end], inner_items[start + inward..end + inward])
+  }
+
+  split_at_part(patterns, ranks, id, index)
+  prove has_size(
+    part,
+    offset_in(patterns[id], index + 1) - offset_in(patterns[id], index),
+    patterns,
+  )
+  if part.placed() is some(inner) { size_is_right(patterns, ranks, inner) }
+}
