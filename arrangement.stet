@@ -6,7 +6,12 @@
 pub module
 
 import bytes { Anywhere, Bytes }
-import ./contents { Twins, has_twins, is_twin, twin_is_measured, twins_read_alike }
+import ./contents {
+  Twins, has_twins, is_twin, parts_read_alike, twin_is_measured, twins_read_alike,
+}
+import ./copying {
+  copy_keeps_ranks, copy_keeps_sizes, copy_moves_one_placement, copy_reads_alike, is_copied,
+}
 import ./links { Links }
 import ./nesting {
   Patterns, Ranks, can_be_placed, is_only_placed_by, is_path, is_ranked, is_same_off_path,
@@ -14,7 +19,7 @@ import ./nesting {
 }
 import ./paths {
   is_edited_along, is_grown, is_on, is_ready_to_edit, is_shown, leads_to, local_edit_keeps_sizes,
-  offset_below,
+  local_edit_replaces_one_item, offset_below,
 }
 import ./pattern { Pattern, Refit }
 import ./ripple { Ripple, Source, Span, are_apart, drift_after, images_stay_inside }
@@ -23,7 +28,9 @@ import ./sizes {
   is_refitted, is_spliced, offset_in, offsets_rise, shift_at, size_in, spliced_is_measured,
   still_measured, will_have_size,
 }
-import ./spelling { items_are_spelled, items_in, range_in_part, size_is_right, spelled }
+import ./spelling {
+  is_replaced, items_are_spelled, items_in, offset_is_right, range_in_part, size_is_right, spelled,
+}
 
 part ranges, reading, defining, splicing, planning, detaching, editing, tidying
 

@@ -1,17 +1,22 @@
 // Terms for the claims about which item is where. None of this is compiled.
 
 import ./arrangement { Part, PatternId }
-import ./nesting { Patterns, Ranks, is_ranked, placements }
+import ./nesting { Patterns, Ranks, is_ranked, placements, placements_in }
 import ./pattern { Pattern }
 import ./sizes { are_measured, has_size, is_measured, offset_in }
-import ./spelling { items_are_spelled, items_in, part_items }
+import ./spelling { items_are_spelled, items_in, part_items, spelled }
 
 // Says which pattern in one arrangement is the twin of each pattern in another.
-pub spec type Twins = same | copied(PatternId, PatternId) | merged(Map<PatternId, PatternId>)
+pub spec type Twins =
+  | same
+  | same_outside(List<PatternId>)
+  | copied(PatternId, PatternId)
+  | merged(Map<PatternId, PatternId>)
 
 pub spec fn Twins.of(self, id: PatternId) -> PatternId? {
   match self {
     :same => id
+    :same_outside(changed) => if changed.has(id) { none } else { id }
     :copied(own_copy, original) => if id == own_copy { original } else { id }
     :merged(successors) => successors.get(id)
   }
@@ -93,5 +98,68 @@ pub proof fn twin_is_measured<T: Owned + Copy>(
     prove is_twin_part(a[id].parts[index], part, twins)
     prove has_size(a[id].parts[index], offset_in(a[id], index + 1) - offset_in(a[id], index), a)
     if a[id].parts[index].placed() is some(child) { prove placements(a, id, child) > 0 }
+  }
+}
+
+// A change to some patterns doesn't show in those that don't contain them.
+pub proof fn others_read_alike<T: Owned + Copy>(
+  a: Patterns<T>,
+  a_ranks: Ranks,
+  b: Patterns<T>,
+  b_ranks: Ranks,
+  changed: [PatternId],
+) {
+  require is_ranked(a, a_ranks) and is_ranked(b, b_ranks)
+  require every id: PatternId { changed.has(id) or identical(b.get(id), a.get(id)) }
+  require every parent: PatternId {
+    every child: PatternId {
+      if changed.has(child) and placements(a, parent, child) > 0 { changed.has(parent) }
+    }
+  }
+
+  claim every id: PatternId {
+    if a.has(id) and not changed.has(id) {
+      identical(items_in(b, b_ranks, id), items_in(a, a_ranks, id))
+    }
+  }
+
+  twins = Twins.same_outside(changed)
+  prove every id: PatternId {
+    if a.get(id) is some(pattern) and not changed.has(id) {
+      every part in pattern.parts { is_twin_part(part, part, twins) }
+    }
+  } by {
+    prove every part in a[id].parts {
+      if part.placed() is some(child) { placements(a, id, child) > 0 }
+    }
+  }
+
+  prove has_twins(a, b, twins)
+  prove every id: PatternId {
+    if a.has(id) and not changed.has(id) {
+      identical(items_in(b, b_ranks, id), items_in(a, a_ranks, id))
+    }
+  } by {
+    twins_read_alike(a, a_ranks, b, b_ranks, twins, id)
+  }
+}
+
+pub proof fn parts_read_alike<T: Owned + Copy>(
+  a: Patterns<T>,
+  a_ranks: Ranks,
+  b: Patterns<T>,
+  b_ranks: Ranks,
+  parts: [Part<T>],
+) {
+  require every part in parts {
+    if part.placed() is some(child) {
+      identical(items_in(b, b_ranks, child), items_in(a, a_ranks, child))
+    }
+  }
+
+  claim identical(spelled(b, b_ranks, parts), spelled(a, a_ranks, parts))
+
+  prove every part in parts {
+    identical(part_items(b, b_ranks, part), part_items(a, a_ranks, part))
   }
 }

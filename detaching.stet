@@ -13,6 +13,7 @@ pub data Detached { original: PatternId, own_copy: PatternId }
 pub fn Arrangement.detach(edit self, position: Int, depth: Size? = none) -> ignorable List<Detached>
     fails Refusal {
   claim identical(@flat(), (old self).flat())
+  claim @reads_like(old self)
   claim if fails { identical(self, old self) }
 
   var path = @locate(position)
@@ -38,7 +39,7 @@ fn Arrangement.unshared_length(self, path: [Step]) -> Size {
 // Copies the patterns from level `first` on, and leaves the path leading through the copies.
 fn Arrangement.detach_path(edit self, edit path: List<Step>, first: Size) -> List<Detached> {
   proved require is_path(@patterns, path) and first > 0 and is_unshared(@patterns, path, first)
-  claim identical(@flat(), (old self).flat())
+  claim @reads_like(old self)
   claim is_path(@patterns, path) and is_unshared(@patterns, path, path.size)
   claim path.size == old path.size
   claim if leads_to(old @patterns, old path, (old path)[0].offset) {
@@ -53,12 +54,10 @@ fn Arrangement.detach_path(edit self, edit path: List<Step>, first: Size) -> Lis
   claim is_same_off_path(old @patterns, @patterns, (old path)[..first])
   claim every level in 0..first { path[level] == (old path)[level] }
   claim every level in first..path.size { not (old @patterns).has(path[level].pattern) }
-  claim every id: PatternId {
-    if (old @patterns).has(id) { @patterns.has(id) }
-  }
 
   var copies = List<Detached>()
   for level in first..path.size {
+    invariant @reads_like(old self)
     invariant is_path(@patterns, path) and is_unshared(@patterns, path, level)
     invariant is_same_off_path(old @patterns, @patterns, (old path)[..first])
     invariant every earlier in first..level { not (old @patterns).has(path[earlier].pattern) }
@@ -91,22 +90,9 @@ fn Arrangement.detach_path(edit self, edit path: List<Step>, first: Size) -> Lis
 fn Arrangement.copy_placed(edit self, step: Step) -> PatternId {
   spec placed = placed_at(old @patterns, step)
 
-  claim identical(@flat(), (old self).flat())
+  claim @reads_like(old self)
   claim @patterns.size == old @patterns.size + 1
-  claim not (old @patterns).has(result) and placed_at(@patterns, step) == result
-  claim placed is some(original) and identical(@patterns.get(result), (old @patterns).get(original))
-  claim every id: PatternId {
-    id == result or id == step.pattern or identical(@patterns.get(id), (old @patterns).get(id))
-  }
-
-  claim @patterns.has(step.pattern)
-    and (old @patterns).has(step.pattern)
-    and @patterns[step.pattern].ends == (old @patterns)[step.pattern].ends
-    and (old @patterns)[step.pattern].parts.get(step.index) is some(part)
-    and identical(
-      @patterns[step.pattern].parts,
-      (old @patterns)[step.pattern].parts.with_item_at(step.index, part.placing(result)),
-    )
+  claim placed is some(original) and is_copied(old @patterns, @patterns, step, original, result)
   claim is_only_placed_by(@patterns, step.pattern, result)
   claim every child: PatternId {
     child == result
@@ -118,29 +104,18 @@ fn Arrangement.copy_placed(edit self, step: Step) -> PatternId {
   placement = @patterns[step.pattern].parts[step.index]
   original = placement.placed() else panic("only the last step of a path is an item")
   prove placements(@patterns, step.pattern, original) > 0
-  spec ranks = @ranks
   own_copy = @add(@patterns[original])
-  spec with_copy = @patterns
   @patterns[step.pattern].parts[step.index] = placement.placing(own_copy)
   @links.remove(step.pattern, original)
   @links.add(step.pattern, own_copy)
-  @ranks = proof_only(:copied(ranks, own_copy, original))
-  prove every id: PatternId { size_in(@patterns, id) == size_in(with_copy, id) }
-  prove every id: PatternId {
-    if @patterns.get(id) is some(pattern) { is_measured(pattern, @patterns) }
-  } by {
-    still_measured(with_copy[id], with_copy, @patterns)
+  @ranks = proof_only(:copied(old @ranks, own_copy, original))
+  proof {
+    prove is_copied(old @patterns, @patterns, step, original, own_copy)
+    copy_moves_one_placement(old @patterns, old @ranks, @patterns, step, original, own_copy)
+    copy_keeps_ranks(old @patterns, old @ranks, @patterns, step, original, own_copy)
+    copy_keeps_sizes(old @patterns, old @ranks, @patterns, step, original, own_copy)
+    copy_reads_alike(old @patterns, old @ranks, @patterns, step, original, own_copy)
   }
-
-  spec twins = Twins.copied(own_copy, original)
-  prove every id, pattern in old @patterns {
-    every part in pattern.parts { part.placed() != own_copy }
-  } by {
-    prove placements(old @patterns, id, own_copy) == 0
-  }
-
-  prove has_twins(@patterns, old @patterns, twins)
-  proof twins_read_alike(@patterns, @ranks, old @patterns, ranks, twins, root)
 
   own_copy
 }

@@ -15,6 +15,10 @@ pub fn Arrangement.set(
   scope: Scope,
 ) -> ignorable List<Change> fails Refusal {
   claim if fails { identical(self, old self) }
+  claim if succeeds and scope is :local {
+    @has_one_change(old self, result, position, 1, [old item])
+  }
+
   claim if succeeds and scope is :local { @is_local_edit_of(old self, (old self).locate(position)) }
 
   @replace(position, [:item(item)], scope)
@@ -24,6 +28,7 @@ pub fn Arrangement.set(
 pub fn Arrangement.remove(edit self, position: Int, scope: Scope) -> ignorable List<Change>
     fails Refusal {
   claim if fails { identical(self, old self) }
+  claim if succeeds and scope is :local { @has_one_change(old self, result, position, 1, []) }
   claim if succeeds and scope is :local { @is_local_edit_of(old self, (old self).locate(position)) }
 
   @replace(position, [], scope)
@@ -37,6 +42,10 @@ pub fn Arrangement.insert_before(
   scope: Scope,
 ) -> ignorable List<Change> fails Refusal {
   claim if fails { identical(self, old self) }
+  claim if succeeds and scope is :local {
+    @has_one_change(old self, result, position, 0, (old self).spell(old parts))
+  }
+
   claim if succeeds and scope is :local { @is_local_edit_of(old self, (old self).locate(position)) }
 
   changes = @replace(position, parts + [@item_part(position)], scope)
@@ -51,6 +60,10 @@ pub fn Arrangement.insert_after(
   scope: Scope,
 ) -> ignorable List<Change> fails Refusal {
   claim if fails { identical(self, old self) }
+  claim if succeeds and scope is :local {
+    @has_one_change(old self, result, position + 1, 0, (old self).spell(old parts))
+  }
+
   claim if succeeds and scope is :local { @is_local_edit_of(old self, (old self).locate(position)) }
 
   changes = @replace(position, [@item_part(position)].list() + parts, scope)
@@ -65,6 +78,10 @@ pub fn Arrangement.replace(
   scope: Scope,
 ) -> ignorable List<Change> fails Refusal {
   claim if fails { identical(self, old self) }
+  claim if succeeds and scope is :local {
+    @has_one_change(old self, result, position, 1, (old self).spell(old parts))
+  }
+
   claim if succeeds and scope is :local { @is_local_edit_of(old self, (old self).locate(position)) }
 
   path = @locate(position)
@@ -75,6 +92,7 @@ pub fn Arrangement.replace(
       @splice(holder.pattern, Range.at(holder.index, 1), new)
     }
     :local => {
+      proof offset_is_right(@patterns, @ranks, new, new.parts.size)
       change = Change.at(position, 1, new.size())
       unshared = @unshared_length(path)
       @check_local(path, unshared, new)
@@ -82,6 +100,28 @@ pub fn Arrangement.replace(
       [change]
     }
   }
+}
+
+// Whether the flat sequence is as it was, except that `removed` items at `start` have been replaced
+// by the new ones, and `changes` reports just that.
+pub spec fn Arrangement.has_one_change(
+  self,
+  before: Arrangement<T>,
+  changes: [Change],
+  start: Int,
+  removed: Int,
+  new: [T],
+) -> Bool {
+  was = before.flat()
+  0 <= start <= start + removed <= was.size
+    and identical(@flat(), was[..start] + new + was[start + removed..])
+    and changes.size == (if removed + new.size == 0 { 0 } else { 1 })
+    and every change in changes {
+      change.before.start == start
+        and change.before.end == start + removed
+        and change.after.start == start
+        and change.after.end == start + new.size
+    }
 }
 
 // Whether there's one new pattern for each on the path from the first shared one down, and only
@@ -96,6 +136,9 @@ pub spec fn Arrangement.is_local_edit_of(self, before: Arrangement<T>, path: [St
 }
 
 fn Arrangement.item_part(self, position: Int) -> Part<T> fails Refusal {
+  claim succeeds == (0 <= position < @flat().size)
+  claim if succeeds { result is :item(item) and identical(item, @flat()[position]) }
+
   :item(@get(position) else fail :no_such_position(position))
 }
 
@@ -128,8 +171,19 @@ fn Arrangement.replace_locally(
   proved require every step in path[..unshared] { placements_in(new.parts, step.pattern) == 0 }
   claim @patterns.size == old @patterns.size + (old path).size - unshared
   claim is_same_off_path(old @patterns, @patterns, (old path)[..unshared])
+  claim is_replaced(
+    (old self).flat(),
+    @flat(),
+    (old path)[0].offset,
+    (old self).spell((old new).parts),
+  )
 
   _ = @detach_path(edit path, unshared)
+  prove every part in new.parts {
+    if part.placed() is some(child) { placements_in(new.parts, child) > 0 }
+  }
+
+  proof parts_read_alike(old @patterns, old @ranks, @patterns, @ranks, new.parts)
   prove every step in path { placements_in(new.parts, step.pattern) == 0 }
   proof still_measured(new, old @patterns, @patterns)
   @replace_along(path, new)
@@ -140,6 +194,7 @@ fn Arrangement.replace_along(edit self, path: [Step], take new: Pattern<T>) {
   proved require is_ready_to_edit(@patterns, path, new) and can_be_placed(new.parts, @patterns)
   claim @patterns.size == old @patterns.size
   claim is_edited_along(old @patterns, @patterns, path, old new)
+  claim is_replaced((old self).flat(), @flat(), path[0].offset, (old self).spell((old new).parts))
 
   growth = new.size() - 1
   holder = path[path.size - 1]
@@ -163,6 +218,8 @@ fn Arrangement.replace_along(edit self, path: [Step], take new: Pattern<T>) {
   @ranks = proof_only(:lifted(@ranks, containers))
   prove is_edited_along(old @patterns, @patterns, path, old new)
   proof local_edit_keeps_sizes(old @patterns, @patterns, path, old new)
+  prove is_ranked(@patterns, @ranks)
+  proof local_edit_replaces_one_item(old @patterns, old @ranks, @patterns, @ranks, path, old new, 0)
 }
 
 fn grow_placements<T: Owned>(edit patterns: Patterns<T>, steps: [Step], growth: Int) {

@@ -1,7 +1,15 @@
 // Proves what a local edit does to the patterns on its path. None of this is compiled.
 
-import ./arrangement { PatternId, Step }
-import ./nesting { Patterns, is_path, is_unshared, placed_at, placements, placements_in }
+import ./arrangement { Part, PatternId, Step }
+import ./contents { others_read_alike, parts_read_alike }
+import ./spelling {
+  is_replaced, items_are_spelled, items_in, offset_is_right, part_items, shown_by, size_is_right,
+  spelled, split_at_part,
+}
+import ./nesting {
+  Patterns, Ranks, can_be_placed, is_ranked, is_path, is_unshared, placed_at, placements,
+  placements_in,
+}
 import ./pattern { Pattern }
 import ./sizes {
   are_measured, has_size, is_measured, is_moved, is_spliced, offset_in, size_in,
@@ -191,4 +199,167 @@ pub proof fn local_edit_keeps_sizes<T: Owned>(
       still_measured(was, before, after)
     }
   }
+}
+
+// The patterns off the path read as they did.
+pub proof fn local_edit_spares_others<T: Owned + Copy>(
+  before: Patterns<T>,
+  ranks: Ranks,
+  after: Patterns<T>,
+  new_ranks: Ranks,
+  path: [Step],
+  new: Pattern<T>,
+) {
+  require is_ready_to_edit(before, path, new) and is_edited_along(before, after, path, new)
+  require is_ranked(before, ranks) and is_ranked(after, new_ranks)
+  claim every id: PatternId {
+    if before.has(id) and not is_on(path, id) {
+      identical(items_in(after, new_ranks, id), items_in(before, ranks, id))
+    }
+  }
+
+  changed = path.map(step => step.pattern)
+  prove every step in path { changed.has(step.pattern) }
+  prove every id: PatternId { changed.has(id) == is_on(path, id) }
+  prove every level in 0..path.size {
+    every parent: PatternId {
+      if placements(before, parent, path[level].pattern) > 0 {
+        level > 0 and parent == path[level - 1].pattern
+      }
+    }
+  }
+
+  others_read_alike(before, ranks, after, new_ranks, changed)
+}
+
+// Each pattern on the path has just that one item replaced.
+pub proof fn local_edit_replaces_one_item<T: Owned + Copy>(
+  before: Patterns<T>,
+  ranks: Ranks,
+  after: Patterns<T>,
+  new_ranks: Ranks,
+  path: [Step],
+  new: Pattern<T>,
+  level: Int,
+) {
+  require is_ready_to_edit(before, path, new) and is_edited_along(before, after, path, new)
+  require is_ranked(before, ranks)
+    and is_ranked(after, new_ranks)
+    and can_be_placed(new.parts, before)
+  require 0 <= level < path.size
+  decreases path.size - level
+  claim is_replaced(
+    items_in(before, ranks, path[level].pattern),
+    items_in(after, new_ranks, path[level].pattern),
+    path[level].offset,
+    spelled(before, ranks, new.parts),
+  )
+
+  step = path[level]
+  (was, now) = (before[step.pattern], after[step.pattern])
+  (front, back) = (was.parts[..step.index], was.parts[step.index + 1..])
+  part = was.parts[step.index]
+  added = spelled(before, ranks, new.parts)
+
+  local_edit_spares_others(before, ranks, after, new_ranks, path, new)
+  prove every index, other in was.parts {
+    if other.placed() is some(child) and index != step.index {
+      before.has(child) and not is_on(path, child)
+    }
+  } by {
+    only_the_path_leads_in(before, path, new, step.pattern, index)
+    if other.placed() is some(child) { prove placements(before, step.pattern, child) > 0 }
+  }
+
+  parts_read_alike(before, ranks, after, new_ranks, front)
+  parts_read_alike(before, ranks, after, new_ranks, back)
+  split_at_part(before, ranks, step.pattern, step.index)
+  items_are_spelled(after, new_ranks, step.pattern)
+  prove is_shown(before, step)
+  prove has_size(part, offset_in(was, step.index + 1) - offset_in(was, step.index), before)
+
+  middle = if level == path.size - 1 { new.parts } else { [now.parts[step.index]] }
+  within = step.offset - offset_in(was, step.index)
+  if level == path.size - 1 {
+    prove every other in new.parts {
+      if other.placed() is some(child) { placements_in(new.parts, child) > 0 }
+    }
+
+    parts_read_alike(before, ranks, after, new_ranks, new.parts)
+    prove identical(now.parts, front + middle + back)
+    prove is_replaced(
+      part_items(before, ranks, part),
+      spelled(after, new_ranks, middle),
+      within,
+      added,
+    )
+  } else {
+    below = path[level + 1]
+    prove is_grown(was, now, step.index, offset_in(new, new.ends.size) - 1)
+    prove every index, other in was.parts {
+      index == step.index or identical(now.parts[index], other)
+    }
+
+    prove identical(now.parts, front + middle + back)
+    local_edit_replaces_one_item(before, ranks, after, new_ranks, path, new, level + 1)
+    size_is_right(before, ranks, below.pattern)
+    offset_is_right(before, ranks, new, new.parts.size)
+    prove part.placed() == below.pattern and below.offset == within + part.skipped()
+    placement_shows_replacement(
+      part,
+      now.parts[step.index],
+      items_in(before, ranks, below.pattern),
+      items_in(after, new_ranks, below.pattern),
+      below.offset,
+      added,
+    )
+    prove is_replaced(
+      part_items(before, ranks, part),
+      spelled(after, new_ranks, middle),
+      within,
+      added,
+    )
+  }
+
+  prove identical(
+    items_in(after, new_ranks, step.pattern),
+    spelled(before, ranks, front)
+      + spelled(after, new_ranks, middle)
+      + spelled(before, ranks, back),
+  )
+  replaced_in_the_middle(
+    spelled(before, ranks, front),
+    part_items(before, ranks, part),
+    spelled(after, new_ranks, middle),
+    spelled(before, ranks, back),
+    within,
+    added,
+  )
+}
+
+proof fn placement_shows_replacement<T: Owned + Copy>(
+  was: Part<T>,
+  now: Part<T>,
+  before: [T],
+  after: [T],
+  offset: Int,
+  new: [T],
+) {
+  require was.placed() is not none
+    and is_moved(was, now, 0, new.size - 1)
+    and is_replaced(before, after, offset, new)
+  require if was is :trimmed(_, start, end) { 0 <= start <= offset < end <= before.size }
+  claim is_replaced(shown_by(was, before), shown_by(now, after), offset - was.skipped(), new)
+}
+
+proof fn replaced_in_the_middle<T: Owned + Copy>(
+  front: [T],
+  before: [T],
+  after: [T],
+  back: [T],
+  offset: Int,
+  new: [T],
+) {
+  require is_replaced(before, after, offset, new)
+  claim is_replaced(front + before + back, front + after + back, front.size + offset, new)
 }

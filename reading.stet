@@ -11,6 +11,15 @@ pub spec fn Arrangement.items_of(self, id: PatternId) -> [T] { items_in(@pattern
 // The items that some parts would show, if they were in a pattern.
 pub spec fn Arrangement.spell(self, parts: [Part<T>]) -> [T] { spelled(@patterns, @ranks, parts) }
 
+// Whether every pattern that `before` has is still here, and spells out the same items.
+pub spec fn Arrangement.reads_like(self, before: Arrangement<T>) -> Bool {
+  every id: PatternId {
+    if before.patterns.has(id) {
+      @patterns.has(id) and identical(@items_of(id), before.items_of(id))
+    }
+  }
+}
+
 // Returns the number of items in the flat sequence.
 pub fn Arrangement.size(self) -> Size {
   claim result == @flat().size by { size_is_right(@patterns, @ranks, root) }

@@ -214,3 +214,8 @@ pub proof fn range_in_part<T: Owned + Copy>(
   )
   if part.placed() is some(inner) { size_is_right(patterns, ranks, inner) }
 }
+
+// Whether `after` is `before`, with the item at this offset replaced by the new ones.
+pub spec fn is_replaced<T: Owned + Copy>(before: [T], after: [T], offset: Int, new: [T]) -> Bool {
+  0 <= offset < before.size and identical(after, before[..offset] + new + before[offset + 1..])
+}
