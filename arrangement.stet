@@ -7,7 +7,8 @@ pub module
 
 import bytes { Anywhere, Bytes }
 import ./contents {
-  Twins, has_twins, is_twin, parts_read_alike, twin_is_measured, twins_read_alike,
+  Twins, has_twins, is_twin, others_read_alike, parts_read_alike, twin_is_measured,
+  twins_read_alike,
 }
 import ./copying {
   copy_keeps_ranks, copy_keeps_sizes, copy_moves_one_placement, copy_reads_alike, is_copied,
@@ -29,7 +30,8 @@ import ./sizes {
   still_measured, will_have_size,
 }
 import ./spelling {
-  is_replaced, items_are_spelled, items_in, offset_is_right, range_in_part, size_is_right, spelled,
+  is_replaced, items_are_spelled, items_in, offset_is_right, part_items, range_in_part,
+  size_is_right, spelled,
 }
 
 part ranges, reading, defining, splicing, planning, detaching, editing, tidying

@@ -4,13 +4,34 @@ part of arrangement
 
 // Adds a pattern, which isn't placed anywhere yet.
 pub fn Arrangement.define(edit self, take parts: List<Part<T>>) -> PatternId fails Refusal {
+  claim succeeds == (old self).can_hold(old parts)
+  claim if succeeds { @reads_like(old self) and not (old @patterns).has(result) }
+  claim if succeeds {
+    @parts_of(result) is some(stored) and identical(stored, old parts)
+  }
+
   claim if fails { identical(self, old self) }
 
-  @add(@measure(parts))
+  id = @add(@measure(parts))
+  proof others_read_alike(old @patterns, old @ranks, @patterns, @ranks, [id])
+  id
+}
+
+// Whether a pattern can have these parts, leaving aside whether it would contain itself.
+pub spec fn Arrangement.can_hold(self, parts: [Part<T>]) -> Bool {
+  (every part in parts { @can_place(part) }) and @spell(parts).size <= 1 << 56
+}
+
+spec fn Arrangement.can_place(self, part: Part<T>) -> Bool {
+  id = part.placed() else return true
+  @patterns.has(id)
+    and id != root
+    and if part is :trimmed(_, start, end) { 0 <= start <= end <= @items_of(id).size }
 }
 
 // Checks a caller's parts, and works out where each of them ends.
 fn Arrangement.measure(self, take parts: List<Part<T>>) -> Pattern<T> fails Refusal {
+  claim succeeds == @can_hold(old parts)
   claim if succeeds { can_be_placed(result.parts, @patterns) }
   claim if succeeds {
     identical(result.parts, old parts) and is_measured(result, @patterns)
@@ -18,11 +39,18 @@ fn Arrangement.measure(self, take parts: List<Part<T>>) -> Pattern<T> fails Refu
 
   var ends = List<Size>(), end: Size = 0
   for at, part in parts {
+    invariant end == @spell(parts[..at]).size
+      and every earlier in parts[..at] { @can_place(earlier) }
     invariant ends.size == at and end == (ends.last() else 0)
     invariant every i in 0..at {
       has_size(parts[i], ends[i] - (ends.get(i - 1) else 0), @patterns)
     }
 
+    prove identical(
+      @spell(parts[..at + 1]),
+      @spell(parts[..at]) + part_items(@patterns, @ranks, part),
+    )
+    prove identical(@spell(parts), @spell(parts[..at + 1]) + @spell(parts[at + 1..]))
     end = checked_size(end + @part_size(part))
     ends.push(end)
   }
@@ -31,7 +59,9 @@ fn Arrangement.measure(self, take parts: List<Part<T>>) -> Pattern<T> fails Refu
 }
 
 fn Arrangement.part_size(self, part: Part<T>) -> Size fails Refusal {
+  claim succeeds == @can_place(part)
   claim if succeeds { has_size(part, result, @patterns) }
+  claim if succeeds { result == part_items(@patterns, @ranks, part).size }
 
   id = part.placed() else return 1
 
@@ -39,6 +69,7 @@ fn Arrangement.part_size(self, part: Part<T>) -> Size fails Refusal {
   if id == root { fail :root_placed }
 
   size = @known_size(id)
+  proof size_is_right(@patterns, @ranks, id)
   :trimmed(_, start, end) = part else return size
   range = Range { start, end }
   if not range.fits(size) { fail :bad_trim(id, range) }

@@ -14,6 +14,15 @@ pub fn Arrangement.detach(edit self, position: Int, depth: Size? = none) -> igno
     fails Refusal {
   claim identical(@flat(), (old self).flat())
   claim @reads_like(old self)
+  claim succeeds == (0 <= position < (old self).flat().size)
+  claim if succeeds {
+    whole_path = (old self).locate(position)
+    @is_local_edit_of(
+      old self,
+      whole_path[..min(whole_path.size, (depth else whole_path.size) + 1)],
+    )
+  }
+
   claim if fails { identical(self, old self) }
 
   var path = @locate(position)

@@ -14,6 +14,7 @@ pub fn Arrangement.set(
   take item: T,
   scope: Scope,
 ) -> ignorable List<Change> fails Refusal {
+  claim if scope is :local { succeeds == (0 <= position < (old self).flat().size) }
   claim if fails { identical(self, old self) }
   claim if succeeds and scope is :local {
     @has_one_change(old self, result, position, 1, [old item])
@@ -27,6 +28,7 @@ pub fn Arrangement.set(
 // Removes an item.
 pub fn Arrangement.remove(edit self, position: Int, scope: Scope) -> ignorable List<Change>
     fails Refusal {
+  claim if scope is :local { succeeds == (0 <= position < (old self).flat().size) }
   claim if fails { identical(self, old self) }
   claim if succeeds and scope is :local { @has_one_change(old self, result, position, 1, []) }
   claim if succeeds and scope is :local { @is_local_edit_of(old self, (old self).locate(position)) }
@@ -41,6 +43,12 @@ pub fn Arrangement.insert_before(
   take parts: List<Part<T>>,
   scope: Scope,
 ) -> ignorable List<Change> fails Refusal {
+  claim if scope is :local {
+    succeeds
+      == (0 <= position < (old self).flat().size
+        and (old self).allows_local_edit((old self).locate(position), old parts, 0))
+  }
+
   claim if fails { identical(self, old self) }
   claim if succeeds and scope is :local {
     @has_one_change(old self, result, position, 0, (old self).spell(old parts))
@@ -59,6 +67,12 @@ pub fn Arrangement.insert_after(
   take parts: List<Part<T>>,
   scope: Scope,
 ) -> ignorable List<Change> fails Refusal {
+  claim if scope is :local {
+    succeeds
+      == (0 <= position < (old self).flat().size
+        and (old self).allows_local_edit((old self).locate(position), old parts, 0))
+  }
+
   claim if fails { identical(self, old self) }
   claim if succeeds and scope is :local {
     @has_one_change(old self, result, position + 1, 0, (old self).spell(old parts))
@@ -77,6 +91,12 @@ pub fn Arrangement.replace(
   take parts: List<Part<T>>,
   scope: Scope,
 ) -> ignorable List<Change> fails Refusal {
+  claim if scope is :local {
+    succeeds
+      == (0 <= position < (old self).flat().size
+        and (old self).allows_local_edit((old self).locate(position), old parts, 1))
+  }
+
   claim if fails { identical(self, old self) }
   claim if succeeds and scope is :local {
     @has_one_change(old self, result, position, 1, (old self).spell(old parts))
@@ -95,10 +115,28 @@ pub fn Arrangement.replace(
       proof offset_is_right(@patterns, @ranks, new, new.parts.size)
       change = Change.at(position, 1, new.size())
       unshared = @unshared_length(path)
+      prove every step in path { @items_of(step.pattern).size > 0 } by {
+        range_in_part(@patterns, @ranks, step.pattern, step.index, step.offset, step.offset + 1)
+      }
+
       @check_local(path, unshared, new)
       @replace_locally(path, unshared, new)
       [change]
     }
+  }
+}
+
+// Whether these parts can go at the end of a path, in place of `removed` items, without making a
+// pattern too long or putting one inside itself.
+pub spec fn Arrangement.allows_local_edit(
+  self,
+  path: [Step],
+  parts: [Part<T>],
+  removed: Int,
+) -> Bool {
+  @can_hold(parts) and every level, step in path {
+    @items_of(step.pattern).size - removed + @spell(parts).size <= 1 << 56
+      and if is_unshared(@patterns, path, level + 1) { placements_in(parts, step.pattern) == 0 }
   }
 }
 
@@ -144,11 +182,15 @@ fn Arrangement.item_part(self, position: Int) -> Part<T> fails Refusal {
 
 // This comes before the detaching, so that a refused edit leaves no copies behind.
 fn Arrangement.check_local(self, path: [Step], unshared: Size, new: Pattern<T>) fails Refusal {
-  claim if succeeds {
-    every step in path[..unshared] { placements_in(new.parts, step.pattern) == 0 }
-  }
+  proved require unshared <= path.size and every step in path { @items_of(step.pattern).size > 0 }
+  claim succeeds
+    == ((every step in path[..unshared] { placements_in(new.parts, step.pattern) == 0 })
+      and every step in path {
+        @items_of(step.pattern).size + offset_in(new, new.ends.size) - 1 <= 1 << 56
+      })
 
   for step in path {
+    proof size_is_right(@patterns, @ranks, step.pattern)
     _ = checked_size(@patterns[step.pattern].size() + new.size() - 1)
   }
 

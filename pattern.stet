@@ -34,6 +34,7 @@ pub fn Pattern.inner_offset(self, index: Int, offset: Int) -> Int {
 
 // Returns the first pattern that's placed in this one and passes the test.
 pub fn Pattern.first_placed(self, matches: fn(PatternId) -> Bool) -> PatternId? {
+  claim if result is some(id) { placements_in(@parts, id) > 0 and matches(id) }
   claim if result is none {
     every id: PatternId {
       if placements_in(@parts, id) > 0 { not matches(id) }

@@ -76,6 +76,7 @@ pub data Step { pattern: PatternId, index: Int, offset: Int }
 
 // Returns the path to a flat position, from the root to the pattern that holds the item itself.
 pub fn Arrangement.locate(self, position: Int) -> List<Step> fails Refusal {
+  claim succeeds == (0 <= position < @flat().size)
   claim if succeeds {
     is_path(@patterns, result) and leads_to(@patterns, result, position)
   }
