@@ -15,6 +15,10 @@ pub fn Arrangement.set(
   scope: Scope,
 ) -> ignorable List<Change> fails Refusal {
   claim if scope is :local { succeeds == (0 <= position < (old self).flat().size) }
+  claim if succeeds and scope is :shared {
+    @is_shared_edit_at(old self, (old self).locate(position), [:item(old item)])
+  }
+
   claim if fails { identical(self, old self) }
   claim if succeeds and scope is :local {
     @has_one_change(old self, result, position, 1, [old item])
@@ -29,6 +33,10 @@ pub fn Arrangement.set(
 pub fn Arrangement.remove(edit self, position: Int, scope: Scope) -> ignorable List<Change>
     fails Refusal {
   claim if scope is :local { succeeds == (0 <= position < (old self).flat().size) }
+  claim if succeeds and scope is :shared {
+    @is_shared_edit_at(old self, (old self).locate(position), [])
+  }
+
   claim if fails { identical(self, old self) }
   claim if succeeds and scope is :local { @has_one_change(old self, result, position, 1, []) }
   claim if succeeds and scope is :local { @is_local_edit_of(old self, (old self).locate(position)) }
@@ -47,6 +55,14 @@ pub fn Arrangement.insert_before(
     succeeds
       == (0 <= position < (old self).flat().size
         and (old self).allows_local_edit((old self).locate(position), old parts, 0))
+  }
+
+  claim if succeeds and scope is :shared {
+    @is_shared_edit_at(
+      old self,
+      (old self).locate(position),
+      old parts + [:item((old self).flat()[position])],
+    )
   }
 
   claim if fails { identical(self, old self) }
@@ -73,6 +89,14 @@ pub fn Arrangement.insert_after(
         and (old self).allows_local_edit((old self).locate(position), old parts, 0))
   }
 
+  claim if succeeds and scope is :shared {
+    @is_shared_edit_at(
+      old self,
+      (old self).locate(position),
+      [Part<T>.item((old self).flat()[position])] + old parts,
+    )
+  }
+
   claim if fails { identical(self, old self) }
   claim if succeeds and scope is :local {
     @has_one_change(old self, result, position + 1, 0, (old self).spell(old parts))
@@ -95,6 +119,10 @@ pub fn Arrangement.replace(
     succeeds
       == (0 <= position < (old self).flat().size
         and (old self).allows_local_edit((old self).locate(position), old parts, 1))
+  }
+
+  claim if succeeds and scope is :shared {
+    @is_shared_edit_at(old self, (old self).locate(position), old parts)
   }
 
   claim if fails { identical(self, old self) }
@@ -171,6 +199,17 @@ pub spec fn Arrangement.is_local_edit_of(self, before: Arrangement<T>, path: [St
       and @patterns.size == before.patterns.size + path.size - unshared
       and is_same_off_path(before.patterns, @patterns, path[..unshared])
   }
+}
+
+// Whether the item at the end of a path has been replaced in the pattern that holds it.
+pub spec fn Arrangement.is_shared_edit_at(
+  self,
+  before: Arrangement<T>,
+  path: [Step],
+  new: [Part<T>],
+) -> Bool {
+  path.last() is some(holder)
+    and @is_shared_edit_of(before, holder.pattern, holder.index, holder.index + 1, new)
 }
 
 fn Arrangement.item_part(self, position: Int) -> Part<T> fails Refusal {

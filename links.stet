@@ -33,6 +33,15 @@ pub spec fn Links.has_parents_in(self, ids: [PatternId]) -> Bool {
   }
 }
 
+// Whether each of these patterns is `inner`, or places another of them.
+pub spec fn Links.are_containers_of(self, ids: Set<PatternId>, inner: PatternId) -> Bool {
+  every id: PatternId {
+    if ids.has(id) and id != inner {
+      any child: PatternId { ids.has(child) and @count(id, child) > 0 }
+    }
+  }
+}
+
 pub fn Links.new() -> Links { Links { counts: Map() } }
 
 pub fn Links.of<T: Owned>(patterns: Patterns<T>) -> Links {
@@ -115,10 +124,12 @@ pub fn Links.remove_all<T: Owned>(edit self, parent: PatternId, parts: [Part<T>]
 // Returns a pattern, and all those that contain it, directly or indirectly.
 pub fn Links.containers(self, id: PatternId) -> Set<PatternId> {
   claim result.has(id) and @has_parents_in(result.keys())
+  claim @are_containers_of(result, id)
 
   var found = Set.of([id]), pending: List<PatternId> = [id]
   while pending.pop() is some(child) {
-    invariant found.has(id)
+    invariant found.has(id) and @are_containers_of(found, id)
+    invariant every waiting in pending { found.has(waiting) }
     invariant every p: PatternId {
       every c: PatternId {
         if found.has(c) and @count(p, c) > 0 { found.has(p) or pending.has(c) }
@@ -127,7 +138,8 @@ pub fn Links.containers(self, id: PatternId) -> Set<PatternId> {
 
     parents = @counts.get(child) else continue
     for parent, _ in parents {
-      invariant found.has(id)
+      invariant found.has(child) and found.has(id) and @are_containers_of(found, id)
+      invariant every waiting in pending { found.has(waiting) }
       invariant every p: PatternId {
         every c: PatternId {
           if found.has(c) and @count(p, c) > 0 {
@@ -136,6 +148,7 @@ pub fn Links.containers(self, id: PatternId) -> Set<PatternId> {
         }
       }
 
+      prove @count(parent, child) > 0
       if found.add(parent) { pending.push(parent) }
     }
   }

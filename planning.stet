@@ -322,3 +322,62 @@ proof fn plan_keeps_sizes<T: Owned + Copy>(
     }
   }
 }
+
+// None of the edited pattern's children contains it, so they all read as they did.
+proof fn edited_pattern_is_spelled<T: Owned + Copy>(
+  song: Arrangement<T>,
+  after: Patterns<T>,
+  ranks: Ranks,
+  containers: Set<PatternId>,
+  edited: PatternId,
+) {
+  spec before = song.patterns
+
+  require song.links.are_containers_of(containers, edited)
+    and song.links.has_parents_in(containers.keys())
+  require is_ranked(after, ranks) and after.has(edited)
+  require every id: PatternId {
+    containers.has(id) or identical(after.get(id), before.get(id))
+  }
+
+  require every child: PatternId {
+    if placements(after, edited, child) > 0 {
+      placements(before, edited, child) > 0 or not containers.has(child)
+    }
+  }
+
+  claim identical(items_in(after, ranks, edited), song.spell(after[edited].parts))
+
+  others_read_alike(before, song.ranks, after, ranks, containers.keys())
+  prove every part in after[edited].parts {
+    if part.placed() is some(child) { before.has(child) and not containers.has(child) }
+  } by {
+    if part.placed() is some(child) {
+      prove placements(after, edited, child) > 0
+      if containers.has(child) {
+        container_ranks_above(song.links, song.ranks, containers, edited, child)
+      }
+    }
+  }
+
+  parts_read_alike(before, song.ranks, after, ranks, after[edited].parts)
+  items_are_spelled(after, ranks, edited)
+}
+
+proof fn container_ranks_above(
+  links: Links,
+  ranks: Ranks,
+  containers: Set<PatternId>,
+  inner: PatternId,
+  id: PatternId,
+) {
+  require links.is_ranked_by(ranks)
+    and links.are_containers_of(containers, inner)
+    and containers.has(id)
+  decreases ranks.of(id)
+  claim ranks.of(id) >= ranks.of(inner)
+
+  if containers.keys().first_where(child => links.count(id, child) > 0) is some(child) {
+    container_ranks_above(links, ranks, containers, inner, child)
+  }
+}

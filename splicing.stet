@@ -9,6 +9,11 @@ pub fn Arrangement.append(
   take parts: List<Part<T>>,
   pattern: PatternId = root,
 ) -> ignorable List<Change> fails Refusal {
+  claim if succeeds {
+    count = (old self).parts_of(pattern)?.size else 0
+    @is_shared_edit_of(old self, pattern, count, count, old parts)
+  }
+
   claim if fails { identical(self, old self) }
 
   @insert_parts(pattern, @part_count(pattern), parts)
@@ -22,6 +27,10 @@ pub fn Arrangement.insert_parts(
   index: Int,
   take parts: List<Part<T>>,
 ) -> ignorable List<Change> fails Refusal {
+  claim if succeeds {
+    @is_shared_edit_of(old self, pattern, index, index, old parts)
+  }
+
   claim if fails { identical(self, old self) }
 
   @splice(pattern, Range { start: index, end: index }, @measure(parts))
@@ -34,9 +43,43 @@ pub fn Arrangement.remove_parts(
   start: Int,
   end: Int,
 ) -> ignorable List<Change> fails Refusal {
+  claim if succeeds { @is_shared_edit_of(old self, pattern, start, end, []) }
   claim if fails { identical(self, old self) }
 
   @splice(pattern, Range { start, end }, Pattern.empty())
+}
+
+// Whether one pattern's parts from `first` up to `past` have been replaced by the new ones, and
+// nothing else has changed but the windows of trims. So every whole placement shows the edit.
+pub spec fn Arrangement.is_shared_edit_of(
+  self,
+  before: Arrangement<T>,
+  edited: PatternId,
+  first: Int,
+  past: Int,
+  new: [Part<T>],
+) -> Bool {
+  was = before.patterns.get(edited) else return false
+  now = @patterns.get(edited) else return false
+  0 <= first <= past <= was.parts.size
+    and identical(now.parts, was.parts[..first] + new + was.parts[past..])
+    and identical(@items_of(edited), before.spell(now.parts))
+    and every id: PatternId {
+      @patterns.has(id) == before.patterns.has(id)
+        and if id != edited and @patterns.has(id) {
+          differs_only_in_trims(before.patterns[id].parts, @patterns[id].parts)
+        }
+    }
+}
+
+spec fn differs_only_in_trims<T: Owned>(before: [Part<T>], after: [Part<T>]) -> Bool {
+  after.size == before.size and every index, part in before {
+    if part is :trimmed(id, _, _) {
+      after[index] is :trimmed(same, _, _) and same == id
+    } else {
+      identical(after[index], part)
+    }
+  }
 }
 
 fn Arrangement.part_count(self, id: PatternId) -> Size fails Refusal {
@@ -52,6 +95,10 @@ fn Arrangement.splice(
   take new: Pattern<T>,
 ) -> List<Change> fails Refusal {
   proved require can_be_placed(new.parts, @patterns) and is_measured(new, @patterns)
+  claim if succeeds {
+    @is_shared_edit_of(old self, id, indexes.start, indexes.end, (old new).parts)
+  }
+
   claim if fails { identical(self, old self) }
 
   if not indexes.fits(@part_count(id)) { fail :no_such_range(indexes) }
@@ -69,6 +116,18 @@ fn Arrangement.splice(
   refit_all(edit @patterns, plan.refits)
   @ranks = proof_only(:lifted(@ranks, containers.keys()))
   proof plan_keeps_sizes(old self, @patterns, plan, id, indexes, old new)
+  prove is_ranked(@patterns, @ranks)
+  proof edited_pattern_is_spelled(old self, @patterns, @ranks, containers, id)
+  prove every other: PatternId {
+    if other != id and @patterns.has(other) {
+      differs_only_in_trims((old @patterns)[other].parts, @patterns[other].parts)
+    }
+  } by {
+    if plan.refits.get(other) is some(moves) {
+      prove is_refitted((old @patterns)[other], @patterns[other], moves)
+    }
+  }
+
   plan.changes
 }
 

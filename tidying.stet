@@ -7,6 +7,19 @@ part of arrangement
 pub fn Arrangement.discard_unused(edit self, keep: [PatternId] = []) -> ignorable List<PatternId>
     fails Refusal {
   claim identical(@flat(), (old self).flat())
+  claim succeeds == every id in keep { (old @patterns).has(id) }
+  claim if succeeds {
+    every id in keep {
+      @patterns.has(id) and identical(@items_of(id), (old self).items_of(id))
+    }
+  }
+
+  claim if succeeds {
+    every id: PatternId {
+      result.has(id) == ((old @patterns).has(id) and not @patterns.has(id))
+    }
+  }
+
   claim if fails { identical(self, old self) }
 
   if keep.first_where(id => not @patterns.has(id)) is some(id) { fail :unknown_pattern(id) }
@@ -28,7 +41,11 @@ pub fn Arrangement.discard_unused(edit self, keep: [PatternId] = []) -> ignorabl
   prove is_ranked(@patterns, @ranks)
   prove has_twins(@patterns, old @patterns, :same)
 
-  proof twins_read_alike(@patterns, @ranks, old @patterns, @ranks, :same, root)
+  prove every id: PatternId {
+    if @patterns.has(id) { identical(@items_of(id), (old self).items_of(id)) }
+  } by {
+    twins_read_alike(@patterns, @ranks, old @patterns, @ranks, :same, id)
+  }
 
   unused
 }
