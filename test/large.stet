@@ -65,6 +65,19 @@ fn long(size: Int) {
   })
 }
 
+// One verse repeats a riff many times, and the root shows each repeat through its own trim.
+fn sliced(repeats: Int) {
+  var song = Song.new()
+  riff = song.define([:item(0)])
+  verse = song.define(List.filled(repeats, :whole(riff)))
+  song.append(List.filled_by(repeats, n => :trimmed(verse, n, n + 1)))
+
+  // This would take hours if each trim looked at the repeats that it doesn't show.
+  timed("a shared edit through {repeats} trims of one pattern", () => {
+    song.insert_after(0, [:item(1)], :shared).size == repeats and song.flatten().sum() == repeats
+  })
+}
+
 // Each pattern is placed in the next, and the root places the last one twice.
 fn deep(depth: Int, place: fn(PatternId, Int) -> Part<Int>) {
   var song = Song.new(), top = song.define([:item(0)])
@@ -92,6 +105,7 @@ fn tidy(edit song: Song) {
 fn main() {
   wide(1000, 1_000_000)
   long(1_000_000)
+  sliced(500_000)
   deep(100_000, (id, _) => :whole(id))
   deep(3000, (id, size) => :trimmed(id, 0, size))
 }
