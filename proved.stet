@@ -14,6 +14,17 @@ pub proof fn no_pattern_contains_itself(song: Arrangement<Int>, chain: [PatternI
   prove every at in 1..chain.size { song.rank_of(chain[at]) < song.rank_of(chain[at - 1]) }
 }
 
+// In any arrangement, a trim lies within the items that its pattern spells out.
+pub proof fn trims_lie_within_their_patterns(song: Arrangement<Int>, id: PatternId, index: Int) {
+  claim if song.parts_of(id)?.get(index) is some(:trimmed(inner, start, end)) {
+    0 <= start <= end <= song.items_of(inner).size
+  }
+
+  if song.parts_of(id)?.get(index) is some(:trimmed(inner, _, _)) {
+    prove song.size_of(inner) is not none
+  }
+}
+
 // A generic method's claims are only proved for the types that something calls it with.
 pub fn merge_numbers(edit song: Arrangement<Int>) { song.merge_identical() }
 
