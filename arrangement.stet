@@ -7,22 +7,21 @@ pub module
 
 import bytes { Anywhere, Bytes }
 import ./contents {
-  Twins, has_twins, is_twin, others_read_alike, parts_read_alike, twin_is_measured,
-  twins_read_alike,
-}
-import ./copying {
-  copy_keeps_ranks, copy_keeps_sizes, copy_moves_one_placement, copy_reads_alike, is_copied,
+  has_twins, is_twin, others_read_alike, parts_read_alike, twin_is_measured, twins_read_alike,
 }
 import ./links { Links }
 import ./nesting {
   Patterns, Ranks, can_be_placed, is_only_placed_by, is_path, is_ranked, is_same_off_path,
   is_unshared, placed_at, placements, placements_in,
 }
-import ./paths {
+import ./pattern { Pattern, Refit }
+import ./proofs/copying {
+  copy_keeps_ranks, copy_keeps_sizes, copy_moves_one_placement, copy_reads_alike, is_copied,
+}
+import ./proofs/paths {
   is_edited_along, is_grown, is_on, is_ready_to_edit, is_shown, leads_to, local_edit_keeps_sizes,
   local_edit_replaces_one_item, offset_below,
 }
-import ./pattern { Pattern, Refit }
 import ./ripple { Ripple, Source, Span, are_apart, drift_after, images_stay_inside }
 import ./sizes {
   are_in_order, are_measured, growth_at, growth_before, has_size, is_measured, is_moved,
@@ -34,7 +33,7 @@ import ./spelling {
   size_is_right, spelled,
 }
 
-part ranges, reading, defining, splicing, planning, detaching, editing, tidying
+part ranges, reading, defining, splicing, planning, detaching, editing, tidying, proofs/refitting
 
 // Names a pattern. An id is never used for a second pattern, but nothing ties it to one
 // arrangement, so use it only with the one that it came from, or with later copies of that one.

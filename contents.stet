@@ -1,7 +1,7 @@
 // Terms for the claims about which item is where. None of this is compiled.
 
 import ./arrangement { Part, PatternId }
-import ./nesting { Patterns, Ranks, is_ranked, placements, placements_in }
+import ./nesting { Patterns, Ranks, is_ranked, placements }
 import ./pattern { Pattern }
 import ./sizes { are_measured, has_size, is_measured, offset_in }
 import ./spelling { items_are_spelled, items_in, part_items, spelled }

@@ -3,7 +3,7 @@
 import ./arrangement { Part, PatternId }
 import ./nesting { Patterns, Ranks, placements, placements_in }
 
-part ordering
+part ordering, proofs/listing
 
 // `counts[child][parent]` is how many of the parent's parts place the child. It's never 0.
 pub type Links { counts: Map<PatternId, Map<PatternId, Int>> }

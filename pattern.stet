@@ -4,7 +4,7 @@ import ./arrangement { Part, PatternId }
 import ./contents { is_twin, is_twin_part }
 import ./nesting { placements_in }
 import ./sizes {
-  are_in_order, growth_at, growth_before, is_moved, is_refitted, is_spliced, offset_in, shift_at,
+  are_in_order, growth_at, growth_before, is_moved, is_refitted, is_spliced, shift_at,
 }
 
 // Part i shows the items from `ends[i - 1]` up to `ends[i]`. An *index* counts parts, and an

@@ -7,7 +7,7 @@
 import ./arrangement { Change, PatternId, Range }
 import ./nesting { Ranks }
 
-part following
+part proofs/following
 
 // A stretch of a pattern that changed. It's the edit itself, or else a placement that shows it.
 pub data Span { extent: Change, source: Source? = none }

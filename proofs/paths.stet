@@ -1,19 +1,19 @@
 // Proves what a local edit does to the patterns on its path. None of this is compiled.
 
-import ./arrangement { Part, PatternId, Step }
-import ./contents { others_read_alike, parts_read_alike }
-import ./spelling {
-  is_replaced, items_are_spelled, items_in, offset_is_right, part_items, shown_by, size_is_right,
-  spelled, split_at_part,
-}
-import ./nesting {
-  Patterns, Ranks, can_be_placed, is_ranked, is_path, is_unshared, placed_at, placements,
+import ../arrangement { Part, PatternId, Step }
+import ../contents { others_read_alike, parts_read_alike }
+import ../nesting {
+  Patterns, Ranks, can_be_placed, is_path, is_ranked, is_unshared, placed_at, placements,
   placements_in,
 }
-import ./pattern { Pattern }
-import ./sizes {
+import ../pattern { Pattern }
+import ../sizes {
   are_measured, has_size, is_measured, is_moved, is_spliced, offset_in, size_in,
   spliced_is_measured, still_measured,
+}
+import ../spelling {
+  is_replaced, items_are_spelled, items_in, offset_is_right, part_items, shown_by, size_is_right,
+  spelled, split_at_part,
 }
 
 // Whether a step's part shows the item at the step's offset.

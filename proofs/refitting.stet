@@ -1,0 +1,239 @@
+// Proves that carrying out a shared edit's plan leaves every pattern measured. None of this is
+// compiled.
+
+part of arrangement
+
+// Whether one part will have its size, once it's refitted and its pattern has grown.
+spec fn Arrangement.is_right_refit(
+  self,
+  pattern: Pattern<T>,
+  index: Int,
+  refits: [Refit],
+  ripple: Ripple,
+) -> Bool {
+  part = pattern.parts.get(index) else return true
+  will_have_size(
+    part,
+    offset_in(pattern, index + 1) - offset_in(pattern, index),
+    shift_at(refits, index),
+    growth_at(refits, index),
+    if part.placed() is some(inner) { size_in(@patterns, inner) + ripple.gain(inner) } else { 0 },
+  )
+}
+
+spec fn Arrangement.are_right_refits(self, id: PatternId, refits: [Refit], ripple: Ripple) -> Bool {
+  pattern = @patterns.get(id) else return false
+  are_in_order(refits, pattern.parts.size)
+    and growth_before(refits, pattern.parts.size) == ripple.gain(id)
+    and every index in 0..pattern.parts.size { @is_right_refit(pattern, index, refits, ripple) }
+}
+
+// Whether the refits are right, and the ripple has only reached the edited pattern and higher ones
+// that have been given their refits.
+spec fn Arrangement.is_planned(
+  self,
+  edited: PatternId,
+  refits: Map<PatternId, List<Refit>>,
+  ripple: Ripple,
+) -> Bool {
+  (every id: PatternId {
+    if refits.get(id) is some(moves) { @are_right_refits(id, moves, ripple) }
+  })
+    and every id: PatternId {
+      id == edited
+        or ripple.spans_of(id).is_empty()
+        or (refits.has(id) and @ranks.of(id) > @ranks.of(edited))
+    }
+}
+
+proof fn refits_stay_right<T: Owned + Copy>(
+  song: Arrangement<T>,
+  id: PatternId,
+  refits: [Refit],
+  before: Ripple,
+  after: Ripple,
+  added: PatternId,
+) {
+  require song.patterns.has(id) and placements(song.patterns, id, added) == 0
+  require every index in 0..song.patterns[id].parts.size {
+    song.is_right_refit(song.patterns[id], index, refits, before)
+  }
+
+  require every other: PatternId {
+    other == added or after.spans_of(other) == before.spans_of(other)
+  }
+
+  claim every index in 0..song.patterns[id].parts.size {
+    song.is_right_refit(song.patterns[id], index, refits, after)
+  }
+
+  pattern = song.patterns[id]
+  prove every index in 0..pattern.parts.size {
+    song.is_right_refit(pattern, index, refits, after)
+  } by {
+    prove pattern.parts[index].placed() != added
+    prove song.is_right_refit(pattern, index, refits, before)
+  }
+}
+
+// Whether `after` has the patterns that result from a splice and its plan.
+spec fn Arrangement.is_carried_out(
+  self,
+  after: Patterns<T>,
+  plan: Plan,
+  edited: PatternId,
+  indexes: Range,
+  new: Pattern<T>,
+) -> Bool {
+  every id: PatternId {
+    if id == edited {
+      @patterns.has(id)
+        and after.has(id)
+        and is_spliced(@patterns[id], after[id], indexes.start, indexes.end, new)
+    } else if plan.refits.get(id) is some(moves) {
+      @patterns.has(id) and after.has(id) and is_refitted(@patterns[id], after[id], moves)
+    } else {
+      identical(after.get(id), @patterns.get(id))
+    }
+  }
+}
+
+proof fn plan_keeps_sizes<T: Owned + Copy>(
+  song: Arrangement<T>,
+  after: Patterns<T>,
+  plan: Plan,
+  edited: PatternId,
+  indexes: Range,
+  new: Pattern<T>,
+) {
+  spec before = song.patterns
+  spec ripple = plan.ripple
+
+  require song.is_planned(edited, plan.refits, ripple)
+    and song.is_carried_out(after, plan, edited, indexes, new)
+  require is_measured(new, before) and before.has(edited)
+  require ripple.gain(edited)
+    == offset_in(new, new.ends.size)
+      - offset_in(before[edited], indexes.end)
+      + offset_in(before[edited], indexes.start)
+  require every child: PatternId {
+    if placements_in(new.parts, child) > 0 { child != edited and not plan.refits.has(child) }
+  }
+
+  require every parent: PatternId {
+    every child: PatternId {
+      if placements(before, parent, child) > 0 and (child == edited or plan.refits.has(child)) {
+        parent == edited or plan.refits.has(parent)
+      }
+    }
+  }
+
+  claim are_measured(after)
+
+  prove every id: PatternId { size_in(after, id) == size_in(before, id) + ripple.gain(id) } by {
+    if id == edited {
+      prove is_measured(before[id], before)
+    } else if plan.refits.get(id) is some(moves) {
+      prove song.are_right_refits(id, moves, ripple)
+      prove is_measured(before[id], before)
+    }
+  }
+
+  prove every id: PatternId {
+    if after.get(id) is some(pattern) { is_measured(pattern, after) }
+  } by {
+    prove is_measured(before[id], before)
+    if id == edited {
+      prove every child: PatternId {
+        if placements(before, id, child) > 0 { ripple.gain(child) == 0 }
+      }
+
+      still_measured(before[id], before, after)
+      still_measured(new, before, after)
+      spliced_is_measured(before[id], after[id], indexes.start, indexes.end, new, after)
+    } else if plan.refits.get(id) is some(moves) {
+      prove song.are_right_refits(id, moves, ripple)
+      prove every index, part in after[id].parts {
+        has_size(part, offset_in(after[id], index + 1) - offset_in(after[id], index), after)
+      } by {
+        prove song.is_right_refit(before[id], index, moves, ripple)
+        prove has_size(
+          before[id].parts[index],
+          offset_in(before[id], index + 1) - offset_in(before[id], index),
+          before,
+        )
+        prove is_moved(
+          before[id].parts[index],
+          part,
+          shift_at(moves, index),
+          growth_at(moves, index),
+        )
+      }
+    } else {
+      prove every child: PatternId {
+        if placements(before, id, child) > 0 { ripple.gain(child) == 0 }
+      }
+
+      still_measured(before[id], before, after)
+    }
+  }
+}
+
+// None of the edited pattern's children contains it, so they all read as they did.
+proof fn edited_pattern_is_spelled<T: Owned + Copy>(
+  song: Arrangement<T>,
+  after: Patterns<T>,
+  ranks: Ranks,
+  containers: Set<PatternId>,
+  edited: PatternId,
+) {
+  spec before = song.patterns
+
+  require song.links.are_containers_of(containers, edited)
+    and song.links.has_parents_in(containers.keys())
+  require is_ranked(after, ranks) and after.has(edited)
+  require every id: PatternId {
+    containers.has(id) or identical(after.get(id), before.get(id))
+  }
+
+  require every child: PatternId {
+    if placements(after, edited, child) > 0 {
+      placements(before, edited, child) > 0 or not containers.has(child)
+    }
+  }
+
+  claim identical(items_in(after, ranks, edited), song.spell(after[edited].parts))
+
+  others_read_alike(before, song.ranks, after, ranks, containers.keys())
+  prove every part in after[edited].parts {
+    if part.placed() is some(child) { before.has(child) and not containers.has(child) }
+  } by {
+    if part.placed() is some(child) {
+      prove placements(after, edited, child) > 0
+      if containers.has(child) {
+        container_ranks_above(song.links, song.ranks, containers, edited, child)
+      }
+    }
+  }
+
+  parts_read_alike(before, song.ranks, after, ranks, after[edited].parts)
+  items_are_spelled(after, ranks, edited)
+}
+
+proof fn container_ranks_above(
+  links: Links,
+  ranks: Ranks,
+  containers: Set<PatternId>,
+  inner: PatternId,
+  id: PatternId,
+) {
+  require links.is_ranked_by(ranks)
+    and links.are_containers_of(containers, inner)
+    and containers.has(id)
+  decreases ranks.of(id)
+  claim ranks.of(id) >= ranks.of(inner)
+
+  if containers.keys().first_where(child => links.count(id, child) > 0) is some(child) {
+    container_ranks_above(links, ranks, containers, inner, child)
+  }
+}
