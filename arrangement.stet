@@ -24,9 +24,8 @@ import ./proofs/paths {
 }
 import ./ripple { Ripple, Source, Span, are_apart, drift_after, images_stay_inside }
 import ./sizes {
-  are_in_order, are_measured, growth_at, growth_before, has_size, is_measured, is_moved,
-  is_refitted, is_spliced, offset_in, offsets_rise, shift_at, size_in, spliced_is_measured,
-  still_measured, will_have_size,
+  are_in_order, are_measured, growth_at, growth_before, has_size, is_measured, is_refitted,
+  is_spliced, offset_in, offsets_rise, shift_at, size_in, still_measured, will_have_size,
 }
 import ./spelling {
   is_replaced, items_are_spelled, items_in, offset_is_right, part_items, range_in_part,

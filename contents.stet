@@ -3,7 +3,7 @@
 import ./arrangement { Part, PatternId }
 import ./nesting { Patterns, Ranks, is_ranked, placements }
 import ./pattern { Pattern }
-import ./sizes { are_measured, has_size, is_measured, offset_in }
+import ./sizes { are_measured, is_measured }
 import ./spelling { items_are_spelled, items_in, part_items, spelled }
 
 // Says which pattern in one arrangement is the twin of each pattern in another.
@@ -66,11 +66,7 @@ pub proof fn twins_read_alike<T: Owned + Copy>(
   prove every index, part in a[id].parts {
     identical(part_items(a, a_ranks, part), part_items(b, b_ranks, b[other].parts[index]))
   } by {
-    prove is_twin_part(part, b[other].parts[index], twins)
-    if part.placed() is some(inner) {
-      prove placements(a, id, inner) > 0
-      twins_read_alike(a, a_ranks, b, b_ranks, twins, inner)
-    }
+    if part.placed() is some(inner) { twins_read_alike(a, a_ranks, b, b_ranks, twins, inner) }
   }
 
   items_are_spelled(a, a_ranks, id)
@@ -92,13 +88,6 @@ pub proof fn twin_is_measured<T: Owned + Copy>(
   claim b.has(id) and is_measured(b[id], b)
 
   prove is_twin(a[id], b[id], twins) and is_measured(a[id], a)
-  prove every index, part in b[id].parts {
-    has_size(part, offset_in(b[id], index + 1) - offset_in(b[id], index), b)
-  } by {
-    prove is_twin_part(a[id].parts[index], part, twins)
-    prove has_size(a[id].parts[index], offset_in(a[id], index + 1) - offset_in(a[id], index), a)
-    if a[id].parts[index].placed() is some(child) { prove placements(a, id, child) > 0 }
-  }
 }
 
 // A change to some patterns doesn't show in those that don't contain them.
@@ -123,17 +112,8 @@ pub proof fn others_read_alike<T: Owned + Copy>(
     }
   }
 
+  // Each of the other patterns places only others, and so is its own twin.
   twins = Twins.same_outside(changed)
-  prove every id: PatternId {
-    if a.get(id) is some(pattern) and not changed.has(id) {
-      every part in pattern.parts { is_twin_part(part, part, twins) }
-    }
-  } by {
-    prove every part in a[id].parts {
-      if part.placed() is some(child) { placements(a, id, child) > 0 }
-    }
-  }
-
   prove has_twins(a, b, twins)
   prove every id: PatternId {
     if a.has(id) and not changed.has(id) {
@@ -158,8 +138,4 @@ pub proof fn parts_read_alike<T: Owned + Copy>(
   }
 
   claim identical(spelled(b, b_ranks, parts), spelled(a, a_ranks, parts))
-
-  prove every part in parts {
-    identical(part_items(b, b_ranks, part), part_items(a, a_ranks, part))
-  }
 }

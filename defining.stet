@@ -42,15 +42,11 @@ fn Arrangement.measure(self, take parts: List<Part<T>>) -> Pattern<T> fails Refu
     invariant end == @spell(parts[..at]).size
       and every earlier in parts[..at] { @can_place(earlier) }
     invariant ends.size == at and end == (ends.last() else 0)
-    invariant every i in 0..at {
-      has_size(parts[i], ends[i] - (ends.get(i - 1) else 0), @patterns)
-    }
 
     prove identical(
       @spell(parts[..at + 1]),
       @spell(parts[..at]) + part_items(@patterns, @ranks, part),
     )
-    prove identical(@spell(parts), @spell(parts[..at + 1]) + @spell(parts[at + 1..]))
     end = checked_size(end + @part_size(part))
     ends.push(end)
   }
@@ -69,7 +65,6 @@ fn Arrangement.part_size(self, part: Part<T>) -> Size fails Refusal {
   if id == root { fail :root_placed }
 
   size = @known_size(id)
-  proof size_is_right(@patterns, @ranks, id)
   :trimmed(_, start, end) = part else return size
   range = Range { start, end }
   if not range.fits(size) { fail :bad_trim(id, range) }

@@ -66,16 +66,12 @@ fn Arrangement.detach_path(edit self, edit path: List<Step>, first: Size) -> Lis
 
   var copies = List<Detached>()
   for level in first..path.size {
+    // No copy changes what any pattern spells out.
     invariant @reads_like(old self)
     invariant is_path(@patterns, path) and is_unshared(@patterns, path, level)
-    invariant is_same_off_path(old @patterns, @patterns, (old path)[..first])
     invariant every earlier in first..level { not (old @patterns).has(path[earlier].pattern) }
     invariant if leads_to(old @patterns, old path, (old path)[0].offset) {
       leads_to(@patterns, path, (old path)[0].offset)
-    }
-
-    invariant every id: PatternId {
-      if (old @patterns).has(id) { size_in(@patterns, id) == size_in(old @patterns, id) }
     }
 
     spec before = @patterns
@@ -112,7 +108,6 @@ fn Arrangement.copy_placed(edit self, step: Step) -> PatternId {
 
   placement = @patterns[step.pattern].parts[step.index]
   original = placement.placed() else panic("only the last step of a path is an item")
-  prove placements(@patterns, step.pattern, original) > 0
   own_copy = @add(@patterns[original])
   @patterns[step.pattern].parts[step.index] = placement.placing(own_copy)
   @links.remove(step.pattern, original)

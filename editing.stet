@@ -265,7 +265,6 @@ fn Arrangement.replace_locally(
   }
 
   proof parts_read_alike(old @patterns, old @ranks, @patterns, @ranks, new.parts)
-  prove every step in path { placements_in(new.parts, step.pattern) == 0 }
   proof still_measured(new, old @patterns, @patterns)
   @replace_along(path, new)
 }
@@ -297,7 +296,6 @@ fn Arrangement.replace_along(edit self, path: [Step], take new: Pattern<T>) {
   replace_parts(edit @patterns, edit @links, holder.pattern, Range.at(holder.index, 1), new)
   grow_placements(edit @patterns, path[..path.size - 1], growth)
   @ranks = proof_only(:lifted(@ranks, containers))
-  prove is_edited_along(old @patterns, @patterns, path, old new)
   proof local_edit_keeps_sizes(old @patterns, @patterns, path, old new)
   prove is_ranked(@patterns, @ranks)
   proof local_edit_replaces_one_item(old @patterns, old @ranks, @patterns, @ranks, path, old new, 0)

@@ -92,7 +92,6 @@ fn Links.release_parents(
 
   parents = @counts.get(child) else return
   for parent, _ in parents {
-    invariant (old order).is_prefix_of(order)
     invariant every p: PatternId {
       is_done = parents.has(p) and not _rest.has(p)
       left = children_left.get(p) else 0

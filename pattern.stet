@@ -1,7 +1,7 @@
 // One pattern's parts, and where each of them lies among its items.
 
 import ./arrangement { Part, PatternId }
-import ./contents { is_twin, is_twin_part }
+import ./contents { is_twin }
 import ./nesting { placements_in }
 import ./sizes {
   are_in_order, growth_at, growth_before, is_moved, is_refitted, is_spliced, shift_at,
@@ -58,8 +58,6 @@ pub fn Pattern.is_same_as<T: Owned + Equal>(
 
   if self != other { return false }
   for index, part in @parts {
-    invariant every i in 0..index { identical(@parts[i], other.parts[i]) }
-
     if part is :item(a) and other.parts[index] is :item(b) and not is_same(a, b) { return false }
   }
 
@@ -71,10 +69,6 @@ pub fn Pattern.redirect<T: Owned + Copy>(edit self, successors: Map<PatternId, P
   claim is_twin(old self, self, :merged(successors))
 
   for index in 0..@parts.size {
-    invariant every i in 0..index {
-      is_twin_part((old @parts)[i], @parts[i], :merged(successors))
-    }
-
     if @parts[index].placed() is some(id) { @parts[index] = @parts[index].placing(successors[id]) }
   }
 }

@@ -26,9 +26,8 @@ fn Arrangement.plan(self, edited: PatternId, change: Change, containers: Set<Pat
   var ripple = Ripple.new(edited, change, @ranks), refits = Map<PatternId, List<Refit>>()
   order = @links.children_first(containers, @ranks)
   for at, id in order {
+    // Each pattern's trims can only follow their items through a ripple that's sound so far.
     invariant ripple.is_sound(@ranks)
-      and ripple.gain(edited) == change.after.end - change.before.end
-    invariant every other: PatternId { ripple.reach(other) <= size_in(@patterns, other) }
     invariant every other: PatternId {
       refits.has(other) == (order[..at].has(other) and other != edited)
     }

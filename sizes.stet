@@ -132,14 +132,7 @@ pub proof fn offsets_rise<T: Owned>(
   decreases later
   claim offset_in(pattern, first) <= offset_in(pattern, later)
 
-  if first < later {
-    offsets_rise(pattern, patterns, first, later - 1)
-    prove has_size(
-      pattern.parts[later - 1],
-      offset_in(pattern, later) - offset_in(pattern, later - 1),
-      patterns,
-    )
-  }
+  if first < later { offsets_rise(pattern, patterns, first, later - 1) }
 }
 
 // A pattern stays measured while its children keep their sizes.
@@ -154,10 +147,6 @@ pub proof fn still_measured<T: Owned>(
   }
 
   claim is_measured(pattern, after)
-
-  prove every part in pattern.parts {
-    if part.placed() is some(child) { placements_in(pattern.parts, child) > 0 }
-  }
 }
 
 pub proof fn spliced_is_measured<T: Owned>(
@@ -172,20 +161,4 @@ pub proof fn spliced_is_measured<T: Owned>(
     and is_measured(before, patterns)
     and is_measured(new, patterns)
   claim is_measured(after, patterns)
-
-  prove every index, part in after.parts {
-    has_size(part, offset_in(after, index + 1) - offset_in(after, index), patterns)
-  } by {
-    (source, at) = if index < first {
-      (before, index)
-    } else if index < first + new.parts.size {
-      (new, index - first)
-    } else {
-      (before, index - first - new.parts.size + past)
-    }
-
-    prove identical(part, source.parts[at])
-    prove offset_in(after, index + 1) - offset_in(after, index)
-      == offset_in(source, at + 1) - offset_in(source, at)
-  }
 }

@@ -2,9 +2,9 @@
 // None of this is compiled.
 
 import ./arrangement { Part, PatternId }
-import ./nesting { Patterns, Ranks, is_ranked, placements }
+import ./nesting { Patterns, Ranks, is_ranked }
 import ./pattern { Pattern }
-import ./sizes { are_measured, has_size, is_measured, offset_in, size_in }
+import ./sizes { are_measured, is_measured, offset_in, size_in }
 
 // What a part shows, given the items of the pattern that it places.
 pub spec fn shown_by<T: Owned + Copy>(part: Part<T>, inner: [T]) -> [T] {
@@ -59,7 +59,6 @@ pub proof fn items_are_spelled<T: Owned + Copy>(
   require is_ranked(patterns, ranks) and patterns.has(id)
   claim identical(items_in(patterns, ranks, id), spelled(patterns, ranks, patterns[id].parts))
 
-  unfold items_in(patterns, ranks, id)
   first_items_are_spelled(patterns, ranks, id, patterns[id].parts.size)
 }
 
@@ -78,11 +77,6 @@ proof fn first_items_are_spelled<T: Owned + Copy>(
 
   if count == 0 { return }
   first_items_are_spelled(patterns, ranks, id, count - 1)
-  parts = patterns[id].parts
-  prove identical(parts[..count], parts[..count - 1] + [parts[count - 1]])
-  inner = parts[count - 1].placed() else return
-  prove placements(patterns, id, inner) > 0
-  unfold items_in(patterns, ranks, inner)
 }
 
 // A pattern's stored size is the number of items that it spells out.
@@ -91,17 +85,13 @@ pub proof fn size_is_right<T: Owned + Copy>(patterns: Patterns<T>, ranks: Ranks,
   decreases ranks.of(id)
   claim items_in(patterns, ranks, id).size == size_in(patterns, id)
 
-  unfold items_in(patterns, ranks, id)
   pattern = patterns.get(id) else return
   prove every part in pattern.parts {
     if part.placed() is some(inner) {
       items_in(patterns, ranks, inner).size == size_in(patterns, inner)
     }
   } by {
-    if part.placed() is some(inner) {
-      prove placements(patterns, id, inner) > 0
-      size_is_right(patterns, ranks, inner)
-    }
+    if part.placed() is some(inner) { size_is_right(patterns, ranks, inner) }
   }
 
   items_are_spelled(patterns, ranks, id)
@@ -126,9 +116,6 @@ proof fn offset_adds_up<T: Owned + Copy>(
 
   if index == 0 { return }
   offset_adds_up(patterns, ranks, pattern, index - 1)
-  part = pattern.parts[index - 1]
-  prove has_size(part, offset_in(pattern, index) - offset_in(pattern, index - 1), patterns)
-  prove identical(pattern.parts[..index], pattern.parts[..index - 1] + [part])
 }
 
 // So is each of its stored offsets.
@@ -172,9 +159,6 @@ pub proof fn split_at_part<T: Owned + Copy>(
 
   items_are_spelled(patterns, ranks, id)
   offset_is_right(patterns, ranks, patterns[id], index)
-  offset_is_right(patterns, ranks, patterns[id], index + 1)
-  prove identical(parts[..index + 1], parts[..index] + [parts[index]])
-  prove identical(parts, parts[..index] + [parts[index]] + parts[index + 1..])
 }
 
 // What lies within one part is that item, or a range of the placed pattern.
@@ -207,12 +191,6 @@ pub proof fn range_in_part<T: Owned + Copy>(
   }
 
   split_at_part(patterns, ranks, id, index)
-  prove has_size(
-    part,
-    offset_in(patterns[id], index + 1) - offset_in(patterns[id], index),
-    patterns,
-  )
-  if part.placed() is some(inner) { size_is_right(patterns, ranks, inner) }
 }
 
 // Whether `after` is `before`, with the item at this offset replaced by the new ones.

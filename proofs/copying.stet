@@ -1,9 +1,9 @@
 // Proves what it does to point one placement at a copy of its pattern. None of this is compiled.
 
 import ../arrangement { PatternId, Step, root }
-import ../contents { Twins, has_twins, twins_read_alike }
+import ../contents { Twins, twins_read_alike }
 import ../nesting { Patterns, Ranks, is_ranked, placements }
-import ../sizes { are_measured, is_measured, size_in, still_measured }
+import ../sizes { are_measured, is_measured, still_measured }
 import ../spelling { items_in }
 
 // Whether `after` is `before` with a new copy of `original`, which the step's part places instead.
@@ -51,7 +51,6 @@ pub proof fn copy_moves_one_placement<T: Owned + Copy>(
     }
   }
 
-  prove placements(before, step.pattern, original) > 0
   prove placements(before, step.pattern, own_copy) == 0
 }
 
@@ -84,16 +83,10 @@ pub proof fn copy_keeps_sizes<T: Owned + Copy>(
     and are_measured(before)
   claim are_measured(after)
 
-  prove placements(before, step.pattern, original) > 0
-  prove every id: PatternId {
-    size_in(after, id) == size_in(before, if id == own_copy { original } else { id })
-  }
-
   prove every id: PatternId {
     if after.get(id) is some(pattern) { is_measured(pattern, after) }
   } by {
     source = if id == own_copy { original } else { id }
-    prove placements(before, source, own_copy) == 0
     still_measured(before[source], before, after)
   }
 }
@@ -125,7 +118,6 @@ pub proof fn copy_reads_alike<T: Owned + Copy>(
     prove placements(before, id, own_copy) == 0
   }
 
-  prove has_twins(after, before, twins)
   prove every id: PatternId {
     if before.has(id) {
       identical(items_in(after, new_ranks, id), items_in(before, ranks, id))

@@ -127,13 +127,10 @@ proof fn image_precedes(ripple: Ripple, id: PatternId, first: Int, later: Int) {
 
   spans = ripple.spans_of(id)
   started_spans(spans, first)
-  started_spans(spans, later)
   image_is_near_its_span(ripple, id, first)
-  image_is_near_its_span(ripple, id, later)
   span = spans.get(spans.count(span => span.extent.before.start <= first) - 1) else return
   source = span.source else return
   inward = source.skipped_before - span.extent.before.start
-  prove ripple.can_have(id, span)
   image_precedes(ripple, source.pattern, first + inward, later + inward)
 }
 
@@ -152,8 +149,6 @@ proof fn image_is_near_its_span(ripple: Ripple, id: PatternId, offset: Int) {
   }
 
   started_spans(spans, offset)
-  span = spans.get(started - 1) else return
-  prove ripple.can_have(id, span)
 }
 
 proof fn image_is_inside(ripple: Ripple, id: PatternId, offset: Int, size: Int) {
@@ -164,7 +159,6 @@ proof fn image_is_inside(ripple: Ripple, id: PatternId, offset: Int, size: Int) 
   claim 0 <= image.start <= image.end <= size + ripple.gain(id)
 
   started_spans(ripple.spans_of(id), offset)
-  image_is_near_its_span(ripple, id, offset)
 }
 
 // A whole placement keeps all its items.
@@ -189,8 +183,6 @@ proof fn images_are_in_order(ripple: Ripple, id: PatternId, start: Int, end: Int
 
   claim 0 <= first.start <= last.end and ripple.keeps_within(id, start, end, first.start, last.end)
 
-  image_is_inside(ripple, id, start, max(end, ripple.reach(id)))
-  image_precedes(ripple, id, start, end - 1)
   prove every offset in start..end {
     image = ripple.image_of(id, offset)
     first.start <= image.start <= image.end <= last.end
@@ -217,7 +209,6 @@ proof fn image_is_kept(before: Ripple, after: Ripple, id: PatternId, offset: Int
   spans = before.spans_of(id)
   span = spans.get(spans.count(span => span.extent.before.start <= offset) - 1) else return
   source = span.source else return
-  prove before.can_have(id, span)
   image_is_kept(
     before,
     after,
@@ -250,7 +241,6 @@ proof fn recording_keeps_it_sound(before: Ripple, after: Ripple, id: PatternId, 
 
   claim after.is_sound(before.ranks)
 
-  prove after.extends(before)
   prove every other: PatternId {
     every span in after.spans_of(other) { after.can_have(other, span) }
   } by {

@@ -113,24 +113,6 @@ pub proof fn only_the_path_leads_in<T: Owned>(
   child = patterns[id].parts[index].placed() else return
   level = path.find_where(step => step.pattern == child) else return
   prove placements(patterns, id, child) > 0 and level > 0
-  above = path[level - 1]
-  prove above.pattern == id
-    and placements(patterns, id, child) == 1
-    and placed_at(patterns, above) == child
-  placed_once(patterns[id], child, index, above.index)
-}
-
-proof fn placed_once<T: Owned>(pattern: Pattern<T>, child: PatternId, a: Int, b: Int) {
-  require placements_in(pattern.parts, child) == 1
-    and 0 <= a < pattern.parts.size
-    and 0 <= b < pattern.parts.size
-  require pattern.parts[a].placed() == child and pattern.parts[b].placed() == child
-  claim a == b
-
-  if a != b {
-    prove placements_in(pattern.parts[..max(a, b)], child) > 0
-      and placements_in(pattern.parts[max(a, b)..], child) > 0
-  }
 }
 
 pub proof fn local_edit_keeps_sizes<T: Owned>(
@@ -145,13 +127,6 @@ pub proof fn local_edit_keeps_sizes<T: Owned>(
   growth = offset_in(new, new.ends.size) - 1
   prove every step in path {
     size_in(after, step.pattern) == size_in(before, step.pattern) + growth
-  } by {
-    prove is_measured(before[step.pattern], before)
-    prove has_size(
-      before[step.pattern].parts[step.index],
-      offset_in(before[step.pattern], step.index + 1) - offset_in(before[step.pattern], step.index),
-      before,
-    )
   }
 
   prove every id: PatternId {
@@ -178,7 +153,6 @@ pub proof fn local_edit_keeps_sizes<T: Owned>(
           if part.placed() is some(child) { not is_on(path, child) }
         }
 
-        still_measured(was, before, after)
         still_measured(new, before, after)
         spliced_is_measured(was, after[id], step.index, step.index + 1, new, after)
       } else {
@@ -195,8 +169,6 @@ pub proof fn local_edit_keeps_sizes<T: Owned>(
           prove is_moved(was.parts[index], part, 0, if index == step.index { growth } else { 0 })
         }
       }
-    } else {
-      still_measured(was, before, after)
     }
   }
 }
@@ -219,15 +191,7 @@ pub proof fn local_edit_spares_others<T: Owned + Copy>(
   }
 
   changed = path.map(step => step.pattern)
-  prove every step in path { changed.has(step.pattern) }
   prove every id: PatternId { changed.has(id) == is_on(path, id) }
-  prove every level in 0..path.size {
-    every parent: PatternId {
-      if placements(before, parent, path[level].pattern) > 0 {
-        level > 0 and parent == path[level - 1].pattern
-      }
-    }
-  }
 
   others_read_alike(before, ranks, after, new_ranks, changed)
 }

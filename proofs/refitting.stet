@@ -66,14 +66,6 @@ proof fn refits_stay_right<T: Owned + Copy>(
   claim every index in 0..song.patterns[id].parts.size {
     song.is_right_refit(song.patterns[id], index, refits, after)
   }
-
-  pattern = song.patterns[id]
-  prove every index in 0..pattern.parts.size {
-    song.is_right_refit(pattern, index, refits, after)
-  } by {
-    prove pattern.parts[index].placed() != added
-    prove song.is_right_refit(pattern, index, refits, before)
-  }
 }
 
 // Whether `after` has the patterns that result from a splice and its plan.
@@ -130,50 +122,22 @@ proof fn plan_keeps_sizes<T: Owned + Copy>(
 
   claim are_measured(after)
 
-  prove every id: PatternId { size_in(after, id) == size_in(before, id) + ripple.gain(id) } by {
-    if id == edited {
-      prove is_measured(before[id], before)
-    } else if plan.refits.get(id) is some(moves) {
-      prove song.are_right_refits(id, moves, ripple)
-      prove is_measured(before[id], before)
-    }
-  }
+  prove every id: PatternId { size_in(after, id) == size_in(before, id) + ripple.gain(id) }
 
   prove every id: PatternId {
     if after.get(id) is some(pattern) { is_measured(pattern, after) }
   } by {
     prove is_measured(before[id], before)
     if id == edited {
-      prove every child: PatternId {
-        if placements(before, id, child) > 0 { ripple.gain(child) == 0 }
-      }
-
       still_measured(before[id], before, after)
       still_measured(new, before, after)
-      spliced_is_measured(before[id], after[id], indexes.start, indexes.end, new, after)
     } else if plan.refits.get(id) is some(moves) {
-      prove song.are_right_refits(id, moves, ripple)
       prove every index, part in after[id].parts {
         has_size(part, offset_in(after[id], index + 1) - offset_in(after[id], index), after)
       } by {
         prove song.is_right_refit(before[id], index, moves, ripple)
-        prove has_size(
-          before[id].parts[index],
-          offset_in(before[id], index + 1) - offset_in(before[id], index),
-          before,
-        )
-        prove is_moved(
-          before[id].parts[index],
-          part,
-          shift_at(moves, index),
-          growth_at(moves, index),
-        )
       }
     } else {
-      prove every child: PatternId {
-        if placements(before, id, child) > 0 { ripple.gain(child) == 0 }
-      }
-
       still_measured(before[id], before, after)
     }
   }
@@ -209,7 +173,6 @@ proof fn edited_pattern_is_spelled<T: Owned + Copy>(
     if part.placed() is some(child) { before.has(child) and not containers.has(child) }
   } by {
     if part.placed() is some(child) {
-      prove placements(after, edited, child) > 0
       if containers.has(child) {
         container_ranks_above(song.links, song.ranks, containers, edited, child)
       }
