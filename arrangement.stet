@@ -32,7 +32,8 @@ import ./spelling {
   size_is_right, spelled,
 }
 
-part ranges, reading, defining, splicing, planning, detaching, editing, tidying, proofs/refitting
+part ranges, reading, defining, splicing, planning, detaching, editing, editing_locally, tidying
+part proofs/refitting
 
 // Names a pattern. An id is never used for a second pattern, but nothing ties it to one
 // arrangement, so use it only with the one that it came from, or with later copies of that one.

@@ -131,7 +131,8 @@ fn Arrangement.splice(
   plan.changes
 }
 
-// This leaves the containers to be refitted, so it can't be given a whole arrangement.
+// This leaves the pattern's containers to be refitted. An Arrangement's claims don't hold until
+// they have been, so it takes just the fields that it changes.
 fn replace_parts<T: Owned>(
   edit patterns: Patterns<T>,
   edit links: Links,

@@ -1,0 +1,129 @@
+// Replaces the item at the end of one path, and copies the patterns that the path shares.
+
+part of arrangement
+
+// This comes before the detaching, so that a refused edit leaves no copies behind.
+fn Arrangement.check_local(self, path: [Step], unshared: Size, new: Pattern<T>) fails Refusal {
+  proved require unshared <= path.size and every step in path { @items_of(step.pattern).size > 0 }
+  claim succeeds
+    == ((every step in path[..unshared] { placements_in(new.parts, step.pattern) == 0 })
+      and every step in path {
+        @items_of(step.pattern).size + offset_in(new, new.ends.size) - 1 <= 1 << 56
+      })
+
+  for step in path {
+    proof size_is_right(@patterns, @ranks, step.pattern)
+    _ = checked_size(@patterns[step.pattern].size() + new.size() - 1)
+  }
+
+  // The rest of the path will be copied, and it's fine for a copy to contain its original.
+  in_place = Set.of(path[..unshared].map(step => step.pattern))
+  if new.first_placed(inner => in_place.has(inner)) is some(inner) { fail :cycle(inner) }
+}
+
+fn Arrangement.replace_locally(
+  edit self,
+  take path: List<Step>,
+  unshared: Size,
+  take new: Pattern<T>,
+) {
+  proved require is_path(@patterns, path)
+    and unshared > 0
+    and is_unshared(@patterns, path, unshared)
+    and leads_to(@patterns, path, path[0].offset)
+  proved require can_be_placed(new.parts, @patterns) and is_measured(new, @patterns)
+  proved require every step in path[..unshared] { placements_in(new.parts, step.pattern) == 0 }
+  claim @patterns.size == old @patterns.size + (old path).size - unshared
+  claim is_same_off_path(old @patterns, @patterns, (old path)[..unshared])
+  claim is_replaced(
+    (old self).flat(),
+    @flat(),
+    (old path)[0].offset,
+    (old self).spell((old new).parts),
+  )
+
+  _ = @detach_path(edit path, unshared)
+  prove every part in new.parts {
+    if part.placed() is some(child) { placements_in(new.parts, child) > 0 }
+  }
+
+  proof parts_read_alike(old @patterns, old @ranks, @patterns, @ranks, new.parts)
+  proof still_measured(new, old @patterns, @patterns)
+  @replace_along(path, new)
+}
+
+// Each pattern on the path has one placement, so no other part needs a look.
+fn Arrangement.replace_along(edit self, path: [Step], take new: Pattern<T>) {
+  proved require is_ready_to_edit(@patterns, path, new) and can_be_placed(new.parts, @patterns)
+  claim @patterns.size == old @patterns.size
+  claim is_edited_along(old @patterns, @patterns, path, old new)
+  claim is_replaced((old self).flat(), @flat(), path[0].offset, (old self).spell((old new).parts))
+
+  growth = new.size() - 1
+  holder = path[path.size - 1]
+  spec containers = path.map(step => step.pattern)
+  prove every step in path { containers.has(step.pattern) }
+  prove every level in 0..path.size {
+    every parent: PatternId {
+      if placements(@patterns, parent, path[level].pattern) > 0 {
+        level > 0 and parent == path[level - 1].pattern
+      }
+    }
+  }
+
+  prove @links.has_parents_in(containers)
+  prove every child: PatternId {
+    if placements_in(new.parts, child) > 0 { not containers.has(child) }
+  }
+
+  replace_parts(edit @patterns, edit @links, holder.pattern, Range.at(holder.index, 1), new)
+  grow_placements(edit @patterns, path[..path.size - 1], growth)
+  @ranks = proof_only(:lifted(@ranks, containers))
+  proof local_edit_keeps_sizes(old @patterns, @patterns, path, old new)
+  prove is_ranked(@patterns, @ranks)
+  proof local_edit_replaces_one_item(old @patterns, old @ranks, @patterns, @ranks, path, old new, 0)
+}
+
+fn grow_placements<T: Owned>(edit patterns: Patterns<T>, steps: [Step], growth: Int) {
+  proved require every at, step in steps {
+    patterns.get(step.pattern) is some(pattern)
+      and 0 <= step.index < pattern.parts.size
+      and pattern.ends.size == pattern.parts.size
+      and every earlier in 0..at { steps[earlier].pattern != step.pattern }
+  }
+
+  claim patterns.size == old patterns.size
+  claim every step in steps {
+    patterns.has(step.pattern)
+      and is_grown((old patterns)[step.pattern], patterns[step.pattern], step.index, growth)
+  }
+
+  claim every id: PatternId {
+    is_on(steps, id) or identical(patterns.get(id), (old patterns).get(id))
+  }
+
+  claim every parent: PatternId {
+    every child: PatternId {
+      placements(patterns, parent, child) == placements(old patterns, parent, child)
+    }
+  }
+
+  for at, step in steps {
+    invariant every done in steps[..at] {
+      patterns.has(done.pattern)
+        and is_grown((old patterns)[done.pattern], patterns[done.pattern], done.index, growth)
+    }
+
+    invariant every id: PatternId {
+      is_on(steps[..at], id) or identical(patterns.get(id), (old patterns).get(id))
+    }
+
+    invariant every parent: PatternId {
+      every child: PatternId {
+        placements(patterns, parent, child) == placements(old patterns, parent, child)
+      }
+    }
+
+    patterns[step.pattern].refit([Refit { index: step.index, shift: 0, growth }])
+  }
+}
