@@ -1,4 +1,5 @@
 // This file is only here for its proofs, and the package's users can't import it.
+import bytes { Bytes }
 import ./arrangement { Arrangement, PatternId }
 
 spec fn places(song: Arrangement<Int>, parent: PatternId, child: PatternId) -> Bool {
@@ -28,5 +29,7 @@ pub proof fn trims_lie_within_their_patterns(song: Arrangement<Int>, id: Pattern
 // A generic method's claims are only proved for the types that something calls it with.
 pub fn merge_numbers(edit song: Arrangement<Int>) { song.merge_identical() }
 
+pub data Cue is Bytes { channel: Int, level: F64 }
+
 // This is the poorest key that there is, and some floats are equal without being the same.
-pub fn merge_levels(edit show: Arrangement<F64>) { show.merge_identical_by(_ => 0) }
+pub fn merge_cues(edit show: Arrangement<Cue>) { show.merge_identical_by(_ => 0) }

@@ -115,7 +115,16 @@ pub fn Arrangement.merge_identical_by<T: Owned + Copy + Equal + Bytes<Anywhere>,
 fn is_same_item<T: Equal + Bytes<Anywhere>>(a: T, b: T) -> Bool {
   claim if result { identical(a, b) }
 
-  a == b and bytes.encode(a) == bytes.encode(b)
+  if a != b { return false }
+  (left, right) = (bytes.encode(a), bytes.encode(b))
+
+  // Each item can be read back from its bytes, so no two are written alike.
+  proof {
+    prove if bytes.try_decode<T>(left) returns decoded { identical(decoded, some(a)) }
+    prove if bytes.try_decode<T>(right) returns decoded { identical(decoded, some(b)) }
+  }
+
+  left == right
 }
 
 fn Arrangement.merge<T: Owned + Copy + Equal, K: Owned + Copy + Key>(
