@@ -45,16 +45,20 @@ Repeats take no memory until they're read, and a pattern can have up to 2^56 ite
 With a million placements in the root, a local `set` took about 1 µs, and a shared insertion at 1,000 places about 3 ms (test/large.stet).
 
 ## What's proved
-The proofs are checked for items of Int, and those about merging for F64 too. They're about calls that return.
-- No pattern contains itself, directly or indirectly, and every placement names a pattern that exists.
-- After detaching, merging or discarding, `size()` is the same, and so is what `get` finds at every position.
-- A local edit adds one pattern for each on its path from the first shared one down. It alters no other existing pattern than those above that one: the root, and patterns that have a single placement. That `locate` finds the right path is only tested.
-- A refused call changes nothing.
+The claims speak of what the placements spell out, which spelling.stet defines from the parts alone. They're proved for items of Int, and those about merging for a record that holds a float too. They cover the calls that return. That no call panics or runs forever isn't proved, and indexes and sums that aren't proved safe are checked at run time.
+
+- **Structure.** No pattern contains itself, directly or indirectly. Every placement names a pattern that exists, and every trim lies within its pattern.
+- **Reading.** `size`, `size_of`, `get`, `slice` and `flatten` give what the placements spell out, and `locate` gives the path to that position. `all_patterns` lists each pattern once, after those that it places.
+- **A local edit** makes its change at that one position of the flat sequence, leaves the rest as it was, and reports just that range. It adds one pattern for each on its path from the first shared one down. It alters no other existing pattern than those above that one: the root, and patterns that have a single placement.
+- **A shared edit,** `append`, `insert_parts` or `remove_parts` replaces just the parts that it's asked to, in one pattern. Nothing else changes but where trims start and end, so every whole placement shows the edit.
+- **Detaching, merging and discarding** leave the flat sequence exactly as it was, even if `merge_identical_by`'s key tells no items apart. Detaching adds and alters patterns as a local edit does, down to its `depth`. Discarding keeps the patterns in `keep` with their items, and returns just the ids that it removed.
+- **Refusals.** A refused call changes nothing. `define`, `slice`, `locate`, `detach`, `discard_unused` and local edits are refused just when they should be.
 
 The rest is only tested, by examples and by random calls against a plain model (tests/):
-- `get`, `slice` and `flatten` give what the placements spell out.
-- An edit gives the right flat sequence and reports the right ranges, and trims follow their items.
-- Only the calls that should be are refused.
-- Detaching leaves nothing on the path shared, merging finds every identical pattern, and discarding finds every unused one.
+- After a shared edit, or a change to a pattern's parts, trims follow their items and the right ranges are reported. So what a trim shows after such an edit is only tested, and so is when one is refused.
+- Which `Refusal` a call fails with.
+- Detaching leaves nothing on the path shared, and returns the right copies. Merging finds every identical pattern and returns the right ids, and discarding finds every unused one.
+- Merging keeps the order of a Map that's inside an item. If you merge such items, your own `stet prove` can't show that either, and will report this package's `is_same_item`.
+- An arrangement that's saved and built again has the same patterns.
 
-Internal indexes and sums that aren't proved safe are checked at run time.
+`merge_identical_by` can only tell items apart by `==`, their keys and their bytes. So if your type's bytes leave out a field that holds a float, put that float's `bits()` in the key.
