@@ -61,4 +61,4 @@ The rest is only tested, by examples and by random calls against a plain model (
 - Merging keeps the order of a Map that's inside an item. If you merge such items, your own `stet prove` can't show that either, and will report this package's `is_same_item`.
 - An arrangement that's saved and built again has the same patterns.
 
-`merge_identical_by` can only tell items apart by `==`, their keys and their bytes. So if your type's bytes leave out a field that holds a float, put that float's `bits()` in the key.
+`merge_identical_by` can only tell items apart by `==`, their keys and their bytes. So if your type's bytes leave out a field that holds a float or a Map, put the float's `bits()` or the Map's `keys()` in the key.

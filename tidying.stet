@@ -101,7 +101,8 @@ pub fn Arrangement.merge_identical<T: Owned + Copy + Key>(
 
 // The same, for items that can't be a Map's keys, such as floats. Two items count as the same if
 // they're equal, their keys are too, and they're written as the same bytes. So a key that tells few
-// items apart only costs time. A record of your own needs a line such as `Cue is Bytes`.
+// items apart only costs time, as long as the bytes leave out no field that holds a float or a Map.
+// A record of your own needs a line such as `Cue is Bytes`.
 pub fn Arrangement.merge_identical_by<T: Owned + Copy + Equal + Bytes<Anywhere>, K: Owned + Copy + Key>(
   edit self,
   key: fn(T) -> K,
