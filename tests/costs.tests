@@ -1,7 +1,8 @@
 // A call's time should depend on the parts that it's given and the changes that it reports, and not
 // on how often they're repeated. One that's much too slow fails at a test's limit on steps.
 
-import ./helpers { Song, change }
+import arrangement { Change, Part, PatternId }
+import ./helpers { Song, change, notes, played }
 
 test "a shared edit doesn't search the repeats that it has been trimmed from" {
   var song = Song.new()
@@ -18,4 +19,53 @@ test "a shared edit doesn't search the repeats that it has been trimmed from" {
   last = song.size() - 1
   expect song.set(0, '?', :shared)
     == [change((0, 1), (0, 1)), change((last, last + 1), (last, last + 1))]
+}
+
+// Returns a placement in each way that one can keep or lose the items at its ends.
+fn placements_of(song: Song, id: PatternId) -> List<Part<Char>> {
+  size = song.size_of(id) else panic("it's defined")
+  [
+    :whole(id),
+    :trimmed(id, 0, size),
+    :trimmed(id, 1, size),
+    :trimmed(id, 0, size - 1),
+    :trimmed(id, 1, size - 1),
+  ]
+}
+
+// Returns each tower of 40 levels, in which a level places the one below it twice, and the bell
+// that's at the bottom. The root shows the bell, and then a few items from three places on top.
+fn each_tower() -> (Song, PatternId) {
+  var song = Song.new()
+  bell = song.define(notes("!"))
+  slots = List<Part<Char>>.filled_by(3, _ => each(Part<Char>.whole(bell), :item('-')))
+  var top = song.define(slots.map(slot => [slot].list()).join(notes("--")))
+
+  (left, right) = (each(0..5), each(0..5))
+  for _ in 0..40 {
+    placements = placements_of(song, top)
+    top = song.define([placements[left], placements[right]])
+  }
+
+  size = song.size_of(top) else panic("it's defined")
+  song.append([:whole(bell)])
+  for start in [0, size / 2 - 4, size - 8] { song.append([:trimmed(top, start, start + 8)]) }
+  (song, bell)
+}
+
+test "a shared edit at the bottom of any tower only takes time for what the root shows" {
+  var (song, _) = each_tower()
+  before = played(song)
+  new: Str = each("", "?", "??")
+
+  var expected = List<Change>()
+  for at, letter in before.char_list() {
+    start = at + expected.size * (new.size - 1)
+    if letter == '!' {
+      expected.push(change((at, at + 1), (start, start + new.size)))
+    }
+  }
+
+  expect song.replace(0, notes(new), :shared) == expected
+  expect played(song) == before.replace("!", new)
 }
