@@ -101,7 +101,7 @@ pub fn Arrangement.insert_after(
   }
 
   changes = @replace(position, [@item_part(position)].list() + parts, scope)
-  changes.map(change => change.without_first()).filter(change => not change.is_empty())
+  changes.map(change => change.without_first(1)).filter(change => not change.is_empty())
 }
 
 // Replaces an item with any number of parts. A trimmed placement that showed it shows them all.

@@ -102,8 +102,7 @@ fn Arrangement.spread(self, edit ripple: Ripple, id: PatternId) -> List<Refit> f
     proof images_stay_inside(ripple, @ranks, inner, size_in(@patterns, inner))
     start = pattern.start_of(index)
     before = Range.at(part.skipped(), pattern.ends[index] - start)
-    is_whole = part is :whole(_)
-    after = if is_whole {
+    after = if part is :whole(_) {
       Range.at(0, before.size() + inner_growth)
     } else {
       ripple.follow(inner, before)
@@ -129,10 +128,11 @@ fn Arrangement.spread(self, edit ripple: Ripple, id: PatternId) -> List<Refit> f
       and growth_at(refits, index) == after.end - after.start - before.end + before.start
     prove @is_right_refit(pattern, index, refits, ripple)
 
-    // A window that has changed its size must show a change, so there's no need to look for one.
-    if is_whole or window.growth() != 0 or ripple.shows(inner, window) {
+    lead = ripple.lead(inner, window)
+    if not window.without_first(lead).is_empty() {
       spans.push(Span {
         extent: Change.at(start, before.size(), after.size()).shifted(0, size - pattern.size()),
+        lead,
         source: Source { pattern: inner, skipped_before: before.start, skipped_after: after.start },
       })
 

@@ -30,10 +30,10 @@ fn Change.at(start: Int, removed: Int, inserted: Int) -> Change {
 
 fn Change.growth(self) -> Int { @after.size() - @before.size() }
 
-fn Change.without_first(self) -> Change {
+internal fn Change.without_first(self, count: Int) -> Change {
   Change {
-    before: Range { ..@before, start: @before.start + 1 },
-    after: Range { ..@after, start: @after.start + 1 },
+    before: Range { ..@before, start: @before.start + count },
+    after: Range { ..@after, start: @after.start + count },
   }
 }
 

@@ -10,7 +10,8 @@ import ./nesting { Ranks }
 part proofs/following
 
 // A stretch of a pattern that changed. It's the edit itself, or else a placement that shows it.
-pub data Span { extent: Change, source: Source? = none }
+// Its first change comes after `lead` items that stay as they were.
+pub data Span { extent: Change, lead: Int = 0, source: Source? = none }
 
 // The placed pattern, and how many items are trimmed from its front before and after the change.
 pub data Source { pattern: PatternId, skipped_before: Int, skipped_after: Int }
@@ -119,10 +120,18 @@ fn Ripple.image(self, outermost: PatternId, item_offset: Int) -> Range {
 // Returns how far the items that follow this span move.
 fn Span.drift(self) -> Int { @extent.after.end - @extent.before.end }
 
-// Whether any change can be seen through a window onto a pattern.
-pub fn Ripple.shows(self, id: PatternId, window: Change) -> Bool {
+// Returns the part of a span from its first change on.
+fn Span.changed(self) -> Change { @extent.without_first(@lead) }
+
+// Returns how many items a window onto a changed pattern shows before its first change. If it shows
+// no change, that's all of them.
+pub fn Ripple.lead(self, id: PatternId, window: Change) -> Int {
+  // This spares every whole placement a walk down through the patterns inside it.
+  first = @spans[id][0].changed()
+  if first.clipped(window) == first { return first.before.start - window.before.start }
+
   var walk = Walk.new(self, id, window)
-  walk.next(self) is not none
+  (walk.next(self)?.before.start else window.before.end) - window.before.start
 }
 
 // Returns the changes that can be seen through a window onto a pattern, in order.
@@ -132,8 +141,9 @@ pub fn Ripple.changes(self, id: PatternId, window: Change) -> List<Change> {
   changes
 }
 
-// A depth-first search of the spans. Every span shows a change, so only the two at the edges of a
-// window can lead nowhere.
+// A depth-first search of the spans. It enters each at its first change, so only one that began
+// before the window can lead nowhere, and each level has just one of those. If spans could lead
+// nowhere at both edges of a window, each level would double the work.
 type Walk { visits: List<Visit> }
 
 // The shifts convert this pattern's offsets to those of the pattern where the walk began.
@@ -163,10 +173,11 @@ fn Visit.new(
 fn Walk.next(edit self, ripple: Ripple) -> Change? {
   while @visits.pop() is some(visit) {
     span = ripple.spans[visit.pattern].get(visit.next_span) else continue
-    if visit.window.precedes(span.extent) { continue }
+    changed = span.changed()
+    if visit.window.precedes(changed) { continue }
     @visits.push(Visit { ..visit, next_span: visit.next_span + 1 })
 
-    seen = span.extent.clipped(visit.window)
+    seen = changed.clipped(visit.window)
     if seen.is_empty() { continue }
     source = span.source else return seen.shifted(visit.shift_before, visit.shift_after)
 
