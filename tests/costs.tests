@@ -2,7 +2,7 @@
 // on how often they're repeated. One that's much too slow fails at a test's limit on steps.
 
 import arrangement { Change, Part, PatternId }
-import ./helpers { Song, change, notes, played }
+import ./helpers { Song, change, doubled, notes, played }
 
 test "a shared edit doesn't search the repeats that it has been trimmed from" {
   var song = Song.new()
@@ -68,4 +68,18 @@ test "a shared edit at the bottom of any tower only takes time for what the root
 
   expect song.replace(0, notes(new), :shared) == expected
   expect played(song) == before.replace("!", new)
+}
+
+test "removing nothing from a pattern doesn't visit its repeats" {
+  var song = Song.new()
+  beat = song.define(notes("ab"))
+  song.append([:whole(doubled(edit song, beat, 50))])
+  expect song.remove_parts(beat, 1, 1).is_empty()
+}
+
+test "inserting nothing beside an item doesn't visit its repeats" {
+  var song = Song.new()
+  beat = song.define(notes("a"))
+  song.append([:whole(doubled(edit song, beat, 50))])
+  expect song.insert_after(0, [], :shared).is_empty()
 }
