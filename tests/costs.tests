@@ -1,7 +1,7 @@
 // A call's time should depend on the parts that it's given and the changes that it reports, and not
 // on how often they're repeated. One that's much too slow fails at a test's limit on steps.
 
-import arrangement { Change, Part, PatternId }
+import arrangement { Change, Part, PatternId, root }
 import ./helpers { Song, change, doubled, notes, played }
 
 test "a shared edit doesn't search the repeats that it has been trimmed from" {
@@ -82,4 +82,23 @@ test "inserting nothing beside an item doesn't visit its repeats" {
   beat = song.define(notes("a"))
   song.append([:whole(doubled(edit song, beat, 50))])
   expect song.insert_after(0, [], :shared).is_empty()
+}
+
+test "an edit that changes no item is quick, however much of a tower the root shows" {
+  var (song, bell) = each_tower()
+  top = song.parts_of(root)?.last()?.placed() else panic("the root ends with the top level")
+  song.append([:whole(top)])
+  (size, gap) = (song.size(), song.define([]))
+  nothing: List<Part<Char>> = [:whole(gap), :trimmed(song.define(notes("x")), 1, 1)]
+
+  for parts in [[], nothing] {
+    expect song.insert_before(0, parts, :shared).is_empty()
+    expect song.insert_after(0, parts, :shared).is_empty()
+    expect song.insert_parts(bell, 0, parts).is_empty() and song.append(parts, bell).is_empty()
+  }
+
+  expect song.parts_of(bell) is some(parts)
+    and parts == nothing + nothing + notes("!") + nothing + nothing
+  expect song.remove_parts(bell, 0, 4).is_empty() and song.remove_parts(bell, 1, 1).is_empty()
+  expect song.append([], gap).is_empty() and song.size() == size
 }
