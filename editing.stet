@@ -72,7 +72,13 @@ pub fn Arrangement.insert_before(
     @is_shared_edit_at(was, was.locate(position), old parts + [:item(was.flat()[position])])
   }
 
-  changes = @replace(position, parts + [@item_part(position)], scope)
+  item = @item_part(position)
+  if scope is :shared and @shows_nothing(parts) {
+    holder = @holder_of(position)
+    return @insert_parts(holder.pattern, holder.index, parts)
+  }
+
+  changes = @replace(position, parts + [item], scope)
   changes.map(change => change.without_last()).filter(change => not change.is_empty())
 }
 
@@ -100,7 +106,13 @@ pub fn Arrangement.insert_after(
     @is_shared_edit_at(was, was.locate(position), [Part<T>.item(was.flat()[position])] + old parts)
   }
 
-  changes = @replace(position, [@item_part(position)].list() + parts, scope)
+  item = @item_part(position)
+  if scope is :shared and @shows_nothing(parts) {
+    holder = @holder_of(position)
+    return @insert_parts(holder.pattern, holder.index + 1, parts)
+  }
+
+  changes = @replace(position, [item].list() + parts, scope)
   changes.map(change => change.without_first(1)).filter(change => not change.is_empty())
 }
 
@@ -213,4 +225,16 @@ fn Arrangement.item_part(self, position: Int) -> Part<T> fails Refusal {
   claim if succeeds { result is :item(item) and identical(item, @flat()[position]) }
 
   :item(@get(position) else fail :no_such_position(position))
+}
+
+// Returns the last step on the path to a flat position.
+fn Arrangement.holder_of(self, position: Int) -> Step fails Refusal {
+  path = @locate(position)
+  path[path.size - 1]
+}
+
+// A shared insertion of such parts mustn't be made by replacing the item beside them, since that
+// would list every occurrence of the item, only to report none.
+fn Arrangement.shows_nothing(self, parts: [Part<T>]) -> Bool fails Refusal {
+  parts.all(part => @part_size(part) == 0)
 }

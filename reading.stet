@@ -81,12 +81,18 @@ pub fn Arrangement.locate(self, position: Int) -> List<Step> fails Refusal {
     is_path(@patterns, result) and leads_to(@patterns, result, position)
   }
 
+  claim if succeeds {
+    holder = result[result.size - 1]
+    identical(@patterns[holder.pattern].parts[holder.index], :item(@flat()[position]))
+  }
+
   if not 0 <= position < @size() { fail :no_such_position(position) }
 
   var path = List<Step>(), id = root, offset = position
   loop {
     invariant every step in path { @ranks.of(step.pattern) > @ranks.of(id) }
     invariant offset >= 0 and every step in path { is_shown(@patterns, step) }
+    invariant identical(@items_of(id).get(offset), @flat().get(position))
     invariant offset
       == if path.last() is some(above) { offset_below(@patterns, above) } else { position }
     invariant every level, step in path {
@@ -97,6 +103,10 @@ pub fn Arrangement.locate(self, position: Int) -> List<Step> fails Refusal {
     index = pattern.index_at(offset)
     path.push(Step { pattern: id, index, offset })
     prove is_measured(pattern, @patterns)
+    proof if index < pattern.parts.size {
+      range_in_part(@patterns, @ranks, id, index, offset, offset + 1)
+    }
+
     id = pattern.parts[index].placed() else return path
     prove placements(@patterns, path[path.size - 1].pattern, id) > 0
     offset = pattern.inner_offset(index, offset)

@@ -28,11 +28,14 @@ pub fn Ripple.new(edited: PatternId, change: Change, ranks: ProofOnly<Ranks>) ->
   }
 
   claim every id: PatternId {
-    result.spans_of(id) == if id == edited { [Span { extent: change }] } else { [] }
+    result.spans_of(id)
+      == if id == edited and not change.is_empty() { [Span { extent: change }] } else { [] }
   }
 
   var ripple = Ripple { spans: Map(), ranks }
-  ripple.record(edited, [Span { extent: change }])
+
+  // Every span has to show a change, or a walk would go through all its repeats and find nothing.
+  if not change.is_empty() { ripple.record(edited, [Span { extent: change }]) }
   ripple
 }
 
