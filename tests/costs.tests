@@ -102,3 +102,12 @@ test "an edit that changes no item is quick, however much of a tower the root sh
   expect song.remove_parts(bell, 0, 4).is_empty() and song.remove_parts(bell, 1, 1).is_empty()
   expect song.append([], gap).is_empty() and song.size() == size
 }
+
+test "trims that have lost their items don't slow the next shared edit" {
+  var song = Song.new()
+  riff = song.define(notes("ab"))
+  verse = song.define(List.filled(100_000, :whole(riff)))
+  song.append(List.filled_by(100_000, n => :trimmed(verse, 2 * n, 2 * n + 1)))
+  expect song.remove_parts(riff, 0, 1).size == 100_000
+  expect song.append(notes("c"), riff).is_empty()
+}
