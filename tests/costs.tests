@@ -111,3 +111,20 @@ test "trims that have lost their items don't slow the next shared edit" {
   expect song.remove_parts(riff, 0, 1).size == 100_000
   expect song.append(notes("c"), riff).is_empty()
 }
+
+test "a shared edit looks at just the repeats that each of many trims shows" {
+  // Each trim is of a different repeat, and shows none of it, some of it, or all of it.
+  count = 60_000
+  (start, end) = each((0, 0), (1, 1), (0, 1), (1, 2), (0, 2))
+  new: Str = each("", "?", "??")
+
+  var song = Song.new()
+  riff = song.define(notes("!-"))
+  verse = song.define(List.filled(count, :whole(riff)))
+  song.append([:whole(riff)])
+  song.append(List.filled_by(count, n => :trimmed(verse, 2 * n + start, 2 * n + end)))
+
+  expect song.replace(0, notes(new), :shared).size
+    == 1 + if start == 0 and end > 0 { count } else { 0 }
+  expect song.size() == new.size + 1 + count * "!-"[start..end].replace("!", new).size
+}
