@@ -159,7 +159,9 @@ type Visit {
 }
 
 fn Walk.new(ripple: Ripple, id: PatternId, window: Change) -> Walk {
-  Walk { visits: if ripple.spans.has(id) { [Visit.new(ripple, id, window, 0, 0)] } else { [] } }
+  // `follow` moves an empty window to the front, so any number of spans may seem to lie within it.
+  if window.is_empty() or not ripple.spans.has(id) { return Walk { visits: [] } }
+  Walk { visits: [Visit.new(ripple, id, window, 0, 0)] }
 }
 
 fn Visit.new(
@@ -181,7 +183,6 @@ fn Walk.next(edit self, ripple: Ripple) -> Change? {
     @visits.push(Visit { ..visit, next_span: visit.next_span + 1 })
 
     seen = changed.clipped(visit.window)
-    if seen.is_empty() { continue }
     source = span.source else return seen.shifted(visit.shift_before, visit.shift_after)
 
     // These convert the placed pattern's offsets to this one's.
