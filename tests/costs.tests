@@ -1,7 +1,7 @@
 // A call's time should depend on the parts that it's given and the changes that it reports, and not
 // on how often they're repeated. One that's much too slow fails at a test's limit on steps.
 
-import arrangement { Change, Part, PatternId, root }
+import arrangement { Arrangement, Change, Part, PatternId, root }
 import ./helpers { Song, change, doubled, notes, played }
 
 test "a shared edit doesn't search the repeats that it has been trimmed from" {
@@ -127,4 +127,12 @@ test "a shared edit looks at just the repeats that each of many trims shows" {
   expect song.replace(0, notes(new), :shared).size
     == 1 + if start == 0 and end > 0 { count } else { 0 }
   expect song.size() == new.size + 1 + count * "!-"[start..end].replace("!", new).size
+}
+
+test "merging isn't slowed by many copies of a pattern that holds a NaN" {
+  var show = Arrangement<F64>.new()
+  rest = show.define([:item(0.0 / 0.0)])
+  show.append(List.filled(100_000, :whole(rest)))
+  for position in 0..100_000 { show.detach(position) }
+  expect show.merge_identical_by(level => level.bits()).is_empty()
 }
