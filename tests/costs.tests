@@ -136,3 +136,17 @@ test "merging isn't slowed by many copies of a pattern that holds a NaN" {
   for position in 0..100_000 { show.detach(position) }
   expect show.merge_identical_by(level => level.bits()).is_empty()
 }
+
+test "with a key that tells items apart, merging takes time in step with the patterns" {
+  count = 60_000
+  level = each(1.0, 0.0, -0.0, F64.infinity(), 0.0 / 0.0)
+  are_alike = each(true, false)
+
+  var show = Arrangement<F64>.new()
+  for n in 0..count {
+    _ = show.define([:item(level), :item(if are_alike { 0.0 } else { F64(n) })])
+  }
+
+  merged = show.merge_identical_by(item => item.bits())
+  expect merged.size == if are_alike and not level.is_nan() { count - 1 } else { 0 }
+}
