@@ -228,6 +228,9 @@ fn find_twin<T: Owned + Equal, K: Owned + Copy + Key>(
 ) -> PatternId? {
   claim if result is some(twin) { identical(kept.get(twin), some(pattern)) }
 
+  // One that holds a NaN equals nothing, so listing it would only slow each later search.
+  if pattern != pattern { return none }
+
   edit candidates = by_keys.get_or_insert(pattern.parts.map(part => part.keyed(key)), [])
   for candidate in candidates {
     if kept[candidate].is_same_as(pattern, is_same) { return candidate }
