@@ -33,7 +33,7 @@ A pattern is a list of *parts*: `:item(x)`, `:whole(id)` or `:trimmed(id, start,
 - **Each edit returns a `Change` for every occurrence that it affects,** in order. That has the range `before` the edit and the range `after` it. To update a view, go through them in order, and replace `before.size()` items at `after.start`.
 - **A trim follows its items.** When its pattern grows or shrinks, it still goes from the same first item to the same last one. If one of those is replaced, the trim shows the replacement.
 - **A call that can't be done fails with a `Refusal`,** such as `:cycle` if a pattern would contain itself.
-- **Items that hold floats or Maps are merged by `merge_identical_by`.** It compares their bytes too, so that 0.0 never stands in for -0.0, whatever the key. So a record of your own needs `import bytes { Bytes }` and a line such as `Cue is Bytes`.
+- **Items that hold floats or Maps are merged by `merge_identical_by`.** It compares their bytes too, so that 0.0 never stands in for -0.0, whatever the key. So a record of your own needs `import bytes { Bytes }` and a line such as `Cue is Bytes`. If those bytes leave something out, as `skip` does, your `stet prove` and `stet release` refuse the call.
 - **An arrangement is a plain value,** so a copy of it serves for undo. When you go back to one, forget the ids that were made since.
 - **To save one,** write out the `number` and the `parts_of` each of `all_patterns()`, which lists children first. To build it again, go through them in that order, `append` the root's parts, and `define` each of the others. They get new ids, so keep a map from the saved numbers to those, and use it for each placement. tests/saving.tests does this with JSON.
 
@@ -58,7 +58,5 @@ The rest is only tested, by examples and by random calls against a plain model (
 - After a shared edit, or a change to a pattern's parts, trims follow their items and the right ranges are reported. So what a trim shows after such an edit is only tested, and so is when one is refused.
 - Which `Refusal` a call fails with.
 - Detaching leaves nothing on the path shared, and returns the right copies. Merging finds every identical pattern and returns the right ids, and discarding finds every unused one.
-- Merging keeps the order of a Map that's inside an item. If you merge such items, your own `stet prove` can't show that either, and will report this package's `is_same_item`.
+- Merging keeps the flat sequence if its items hold a Map, a Set or a Deque. test/importing.sh checks that a program which merges them passes its own `stet prove`.
 - An arrangement that's saved and built again has the same patterns.
-
-`merge_identical_by` can only tell items apart by `==`, their keys and their bytes. So if your type's bytes leave out a field that holds a float or a Map, put the float's `bits()` or the Map's `keys()` in the key.

@@ -45,6 +45,17 @@ pub spec fn has_twins<T: Owned + Copy>(a: Patterns<T>, b: Patterns<T>, twins: Tw
   }
 }
 
+// The same, except that a twin with another id need only have the same ends.
+pub spec fn has_stand_ins<T: Owned + Copy>(a: Patterns<T>, b: Patterns<T>, twins: Twins) -> Bool {
+  every id: PatternId {
+    if a.get(id) is some(pattern) and twins.of(id) is some(other) {
+      b.get(other) is some(twin)
+        and twin.ends == pattern.ends
+        and if other == id { is_twin(pattern, twin, twins) }
+    }
+  }
+}
+
 // Detaching, merging and discarding each leave the root a twin of what it was, so this covers all
 // three.
 pub proof fn twins_read_alike<T: Owned + Copy>(
@@ -82,7 +93,7 @@ pub proof fn twin_is_measured<T: Owned + Copy>(
 ) {
   require are_measured(a)
     and is_ranked(a, ranks)
-    and has_twins(a, b, twins)
+    and has_stand_ins(a, b, twins)
     and a.has(id)
     and twins.of(id) == id
   claim b.has(id) and is_measured(b[id], b)

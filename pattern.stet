@@ -48,13 +48,16 @@ pub fn Pattern.first_placed(self, matches: fn(PatternId) -> Bool) -> PatternId? 
   none
 }
 
-// Whether two patterns are equal, and `is_same` can't tell any of their items apart.
+// Whether two patterns are equal, and `is_same` can't tell any of their items apart. `is_exact`
+// says that it never takes two different items for the same.
 pub fn Pattern.is_same_as<T: Owned + Equal>(
   self,
   other: Pattern<T>,
   is_same: fn(T, T) -> Bool,
+  is_exact: ProofOnly<Bool>,
 ) -> Bool {
-  claim if result { identical(self, other) }
+  claim if result { @ends == other.ends }
+  claim if result and is_exact { identical(self, other) }
 
   if self != other { return false }
   for index, part in @parts {

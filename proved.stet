@@ -32,4 +32,8 @@ pub fn merge_numbers(edit song: Arrangement<Int>) { song.merge_identical() }
 pub data Cue is Bytes { channel: Int, level: F64 }
 
 // This is the poorest key that there is, and some floats are equal without being the same.
-pub fn merge_cues(edit show: Arrangement<Cue>) { show.merge_identical_by(_ => 0) }
+pub fn merge_cues(edit show: Arrangement<Cue>) {
+  claim identical(show.flat(), (old show).flat())
+
+  show.merge_identical_by(_ => 0)
+}

@@ -96,44 +96,52 @@ pub fn Arrangement.merge_identical<T: Owned + Copy + Key>(
 ) -> ignorable Map<PatternId, PatternId> {
   claim identical(@flat(), (old self).flat())
 
-  @merge(item => item, (a, b) => a == b)
+  @merge(item => item, (a, b) => a == b, proof_only(true))
 }
 
 // The same, for items that can't be a Map's keys, such as floats. Two items count as the same if
 // they're equal, their keys are too, and they're written as the same bytes. So a key that tells few
-// items apart only costs time, as long as the bytes leave out no field that holds a float or a Map.
-// A record of your own needs a line such as `Cue is Bytes`.
+// items apart only costs time. A record of your own needs a line such as `Cue is Bytes`, which
+// mustn't leave out a field.
 pub fn Arrangement.merge_identical_by<T: Owned + Copy + Equal + Bytes<Anywhere>, K: Owned + Copy + Key>(
   edit self,
   key: fn(T) -> K,
 ) -> ignorable Map<PatternId, PatternId> {
-  claim identical(@flat(), (old self).flat())
+  proved require bytes.is_lossless<T>()
 
-  @merge(key, (a, b) => is_same_item(a, b))
+  // Each importer has to prove this again for its own items, so it needs the condition. Items that
+  // hold a Map or a Deque can differ in how they're laid out, though no code can see that.
+  claim if reads_back<T>() { identical(@flat(), (old self).flat()) }
+
+  @merge(key, (a, b) => is_same_item(a, b), proof_only(reads_back<T>()))
 }
 
 // `==` isn't enough, since 0.0 equals -0.0, and a Map equals one that's in another order.
 fn is_same_item<T: Equal + Bytes<Anywhere>>(a: T, b: T) -> Bool {
-  claim if result { identical(a, b) }
+  claim if result and reads_back<T>() { identical(a, b) }
 
-  if a != b { return false }
-  (left, right) = (bytes.encode(a), bytes.encode(b))
+  a == b and bytes.encode(a) == bytes.encode(b)
+}
 
-  // Each item can be read back from its bytes, so no two are written alike.
-  proof {
-    prove if bytes.try_decode<T>(left) returns decoded { identical(decoded, some(a)) }
-    prove if bytes.try_decode<T>(right) returns decoded { identical(decoded, some(b)) }
+// Whether each item is identical to the one that's read from its bytes. If so, no two are written
+// alike.
+pub spec fn reads_back<T: Bytes<Anywhere>>() -> Bool {
+  every item: T {
+    every saved: [u8] {
+      if bytes.spells(saved, item) {
+        bytes.try_decode<T>(saved) returns _ and identical(bytes.try_decode<T>(saved), some(item))
+      }
+    }
   }
-
-  left == right
 }
 
 fn Arrangement.merge<T: Owned + Copy + Equal, K: Owned + Copy + Key>(
   edit self,
   key: fn(T) -> K,
   is_same: fn(T, T) -> Bool,
+  is_exact: ProofOnly<Bool>,
 ) -> Map<PatternId, PatternId> {
-  claim identical(@flat(), (old self).flat())
+  claim if is_exact { identical(@flat(), (old self).flat()) }
 
   // Identical patterns are nested equally deeply, so the oldest of them comes first.
   order = @all_patterns()
@@ -141,7 +149,8 @@ fn Arrangement.merge<T: Owned + Copy + Equal, K: Owned + Copy + Key>(
   var successors = Map<PatternId, PatternId>(), by_keys = Map<List<Part<K>>, List<PatternId>>()
   spec var ranks = Ranks.level
   for id in order {
-    invariant has_twins(old @patterns, kept, :merged(successors)) and not successors.has(root)
+    invariant has_stand_ins(old @patterns, kept, :merged(successors)) and not successors.has(root)
+    invariant if is_exact { has_twins(old @patterns, kept, :merged(successors)) }
     invariant every other: PatternId {
       if waiting.has(other) { identical(waiting.get(other), (old @patterns).get(other)) }
     }
@@ -169,7 +178,7 @@ fn Arrangement.merge<T: Owned + Copy + Equal, K: Owned + Copy + Key>(
     if id == root { continue }
 
     pattern = take_redirected(edit waiting, id, successors)
-    twin = find_twin(edit by_keys, kept, id, pattern, key, is_same)
+    twin = find_twin(edit by_keys, kept, id, pattern, key, is_same, is_exact)
     successors[id] = twin else id
     if twin is none {
       kept[id] = pattern
@@ -179,7 +188,8 @@ fn Arrangement.merge<T: Owned + Copy + Equal, K: Owned + Copy + Key>(
 
   kept[root] = take_redirected(edit waiting, root, successors)
   successors[root] = root
-  prove has_twins(old @patterns, kept, :merged(successors))
+  prove has_stand_ins(old @patterns, kept, :merged(successors))
+  prove if is_exact { has_twins(old @patterns, kept, :merged(successors)) }
   prove every id: PatternId {
     if kept.get(id) is some(twin) { is_measured(twin, kept) }
   } by {
@@ -190,7 +200,9 @@ fn Arrangement.merge<T: Owned + Copy + Equal, K: Owned + Copy + Key>(
   @patterns = kept
   @ranks = proof_only(:topped(ranks, root))
   prove is_ranked(@patterns, @ranks)
-  proof twins_read_alike(old @patterns, old @ranks, @patterns, @ranks, :merged(successors), root)
+  proof if is_exact {
+    twins_read_alike(old @patterns, old @ranks, @patterns, @ranks, :merged(successors), root)
+  }
 
   successors.filter((id, successor) => id != successor)
 }
@@ -225,15 +237,17 @@ fn find_twin<T: Owned + Equal, K: Owned + Copy + Key>(
   pattern: Pattern<T>,
   key: fn(T) -> K,
   is_same: fn(T, T) -> Bool,
+  is_exact: ProofOnly<Bool>,
 ) -> PatternId? {
-  claim if result is some(twin) { identical(kept.get(twin), some(pattern)) }
+  claim if result is some(twin) { kept.has(twin) and kept[twin].ends == pattern.ends }
+  claim if result is some(twin) and is_exact { identical(kept.get(twin), some(pattern)) }
 
   // One that holds a NaN equals nothing, so listing it would only slow each later search.
   if pattern != pattern { return none }
 
   edit candidates = by_keys.get_or_insert(pattern.parts.map(part => part.keyed(key)), [])
   for candidate in candidates {
-    if kept[candidate].is_same_as(pattern, is_same) { return candidate }
+    if kept[candidate].is_same_as(pattern, is_same, is_exact) { return candidate }
   }
 
   candidates.push(id)

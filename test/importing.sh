@@ -17,7 +17,8 @@ import bytes { Bytes }
 import local/arrangement { Arrangement, root }
 
 data Note { name: Text, beats: List<Int> }
-data Cue is Bytes { levels: Map<Text, F64>, tags: Set<Text> }
+data Level is Bytes { name: Text, level: F64 }
+data Cue is Bytes { levels: Map<Text, F64>, tags: Set<Text>, fades: Deque<F64> }
 type Word is Bytes { text: Text }
 Word is Equal { fn equals(self, other: Word) -> Bool { @text.size == other.text.size } }
 
@@ -35,7 +36,7 @@ fn revise<T: Owned + Copy>(edit song: Arrangement<T>, item: T) {
 }
 
 // For floats, a user can also rely on the claim that merging leaves the flat sequence as it was.
-fn merge_levels(edit show: Arrangement<F64>) {
+fn merge_levels(edit show: Arrangement<Level>) {
   claim identical(show.flat(), (old show).flat())
 
   show.merge_identical_by(_ => 0)
@@ -43,8 +44,8 @@ fn merge_levels(edit show: Arrangement<F64>) {
 
 fn main() {
   var song = Arrangement<Note>.new(), show = Arrangement<Cue>.new()
-  var poem = Arrangement<Word>.new(), levels = Arrangement<F64>.new()
-  revise(edit show, Cue { levels: Map(), tags: Set() })
+  var poem = Arrangement<Word>.new(), levels = Arrangement<Level>.new()
+  revise(edit show, Cue { levels: Map(), tags: Set(), fades: Deque() })
   song.merge_identical()
   show.merge_identical_by(cue => cue.levels.size)
   poem.merge_identical_by(word => word.text.size)
@@ -70,4 +71,4 @@ if stet prove > refusal.txt 2>&1; then
   echo "A program that merges items whose bytes leave out a field was proved."
   exit 1
 fi
-grep is_lossless refusal.txt
+grep "doesn't meet this .proved require" refusal.txt
