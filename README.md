@@ -51,12 +51,12 @@ The claims speak of what the placements spell out, which spelling.stet defines f
 - **Reading.** `size`, `size_of`, `get`, `slice` and `flatten` give what the placements spell out, and `locate` gives the path to that position. `all_patterns` lists each pattern once, after those that it places.
 - **A local edit** makes its change at that one position of the flat sequence, leaves the rest as it was, and reports just that range. It adds one pattern for each on its path from the first shared one down. It alters no other existing pattern than those above that one: the root, and patterns that have a single placement.
 - **A shared edit,** `append`, `insert_parts` or `remove_parts` replaces just the parts that it's asked to, in one pattern. Nothing else changes but where trims start and end, so every whole placement shows the edit.
-- **Detaching, merging and discarding** leave the flat sequence exactly as it was, even if `merge_identical_by`'s key tells no items apart. Detaching adds and alters patterns as a local edit does, down to its `depth`. Discarding keeps the patterns in `keep` with their items, and returns just the ids that it removed.
+- **Detaching, merging and discarding** leave the flat sequence exactly as it was, even if `merge_identical_by`'s key tells no items apart. Detaching adds and alters patterns as a local edit does, down to its `depth`. Merging loses no pattern, even an unused one: it returns a successor for just those that it removed, and each spells out the same items. Discarding keeps the patterns in `keep` with their items, alters none that stays, and returns just the ids that it removed.
 - **Refusals.** A refused call changes nothing. `define`, `slice`, `locate`, `detach`, `discard_unused` and local edits are refused just when they should be.
 
 The rest is only tested, by examples and by random calls against a plain model (tests/):
 - After a shared edit, or a change to a pattern's parts, trims follow their items and the right ranges are reported. So what a trim shows after such an edit is only tested, and so is when one is refused.
 - Which `Refusal` a call fails with.
-- Detaching leaves nothing on the path shared, and returns the right copies. Merging finds every identical pattern and returns the right ids, and discarding finds every unused one.
-- Merging keeps the flat sequence if its items hold a Map, a Set or a Deque. test/importing.sh checks that a program which merges them passes its own `stet prove`.
+- Detaching leaves nothing on the path shared, and returns the right copies. Merging finds every identical pattern, merges no others and keeps the oldest, and discarding finds every unused one.
+- Merging keeps the items of each pattern, and so the flat sequence, if they hold a Map, a Set or a Deque. test/importing.sh checks that a program which merges them passes its own `stet prove`.
 - An arrangement that's saved and built again has the same patterns.

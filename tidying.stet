@@ -20,6 +20,10 @@ pub fn Arrangement.discard_unused(edit self, keep: [PatternId] = []) -> ignorabl
     }
   }
 
+  claim every id: PatternId {
+    if @patterns.has(id) { identical(@patterns.get(id), (old @patterns).get(id)) }
+  }
+
   claim if fails { identical(self, old self) }
 
   if keep.first_where(id => not @patterns.has(id)) is some(id) { fail :unknown_pattern(id) }
@@ -94,7 +98,7 @@ fn Arrangement.contents_of(self, take pending: List<PatternId>) -> Set<PatternId
 pub fn Arrangement.merge_identical<T: Owned + Copy + Key>(
   edit self,
 ) -> ignorable Map<PatternId, PatternId> {
-  claim identical(@flat(), (old self).flat())
+  claim identical(@flat(), (old self).flat()) and @is_merge_of(old self, result)
 
   @merge(item => item, (a, b) => a == b, proof_only(true))
 }
@@ -111,9 +115,27 @@ pub fn Arrangement.merge_identical_by<T: Owned + Copy + Equal + Bytes<Anywhere>,
 
   // Each importer has to prove this again for its own items, so it needs the condition. Items that
   // hold a Map or a Deque can differ in how they're laid out, though no code can see that.
-  claim if reads_back<T>() { identical(@flat(), (old self).flat()) }
+  claim if reads_back<T>() {
+    identical(@flat(), (old self).flat()) and @is_merge_of(old self, result)
+  }
 
   @merge(key, (a, b) => is_same_item(a, b), proof_only(reads_back<T>()))
+}
+
+// Whether no pattern has been lost, even an unused one. Each is still here, or else has gone and
+// has a successor, and that spells out the same items.
+pub spec fn Arrangement.is_merge_of(
+  self,
+  before: Arrangement<T>,
+  successors: Map<PatternId, PatternId>,
+) -> Bool {
+  every id: PatternId {
+    successor = successors.get(id) else id
+    successors.has(id) == (before.patterns.has(id) and not @patterns.has(id))
+      and if before.patterns.has(id) {
+        @patterns.has(successor) and identical(@items_of(successor), before.items_of(id))
+      }
+  }
 }
 
 // `==` isn't enough, since 0.0 equals -0.0, and a Map equals one that's in another order.
@@ -141,14 +163,20 @@ fn Arrangement.merge<T: Owned + Copy + Equal, K: Owned + Copy + Key>(
   is_same: fn(T, T) -> Bool,
   is_exact: ProofOnly<Bool>,
 ) -> Map<PatternId, PatternId> {
-  claim if is_exact { identical(@flat(), (old self).flat()) }
+  claim if is_exact {
+    identical(@flat(), (old self).flat()) and @is_merge_of(old self, result)
+  }
 
   // Identical patterns are nested equally deeply, so the oldest of them comes first.
   order = @all_patterns()
   var waiting = replace(edit @patterns, Map()), kept = Patterns<T>()
   var successors = Map<PatternId, PatternId>(), by_keys = Map<List<Part<K>>, List<PatternId>>()
   spec var ranks = Ranks.level
-  for id in order {
+  for at, id in order {
+    invariant every other: PatternId {
+      successors.has(other) == (order[..at].has(other) and other != root)
+    }
+
     invariant has_stand_ins(old @patterns, kept, :merged(successors)) and not successors.has(root)
     invariant if is_exact { has_twins(old @patterns, kept, :merged(successors)) }
     invariant every other: PatternId {
@@ -200,8 +228,13 @@ fn Arrangement.merge<T: Owned + Copy + Equal, K: Owned + Copy + Key>(
   @patterns = kept
   @ranks = proof_only(:topped(ranks, root))
   prove is_ranked(@patterns, @ranks)
-  proof if is_exact {
-    twins_read_alike(old @patterns, old @ranks, @patterns, @ranks, :merged(successors), root)
+  prove every id: PatternId { successors.has(id) == (old @patterns).has(id) }
+  prove every id: PatternId {
+    if is_exact and successors.get(id) is some(successor) {
+      identical(@items_of(successor), (old self).items_of(id))
+    }
+  } by {
+    twins_read_alike(old @patterns, old @ranks, @patterns, @ranks, :merged(successors), id)
   }
 
   successors.filter((id, successor) => id != successor)
