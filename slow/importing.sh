@@ -1,6 +1,6 @@
 #!/bin/sh
 # Proves programs that import this package, as their releases would. Each has to prove some of the
-# package's claims again, for its own type of item.
+# package's claims again, for its own type of item. Run it from the package's folder.
 set -eu
 
 package=$PWD
