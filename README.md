@@ -40,7 +40,7 @@ A pattern is a list of *parts*: `:item(x)`, `:whole(id)` or `:trimmed(id, start,
 ## Costs
 Repeats take no memory until they're read, and a pattern can have up to 2^56 items. But `flatten` lists every item, and a shared edit lists every occurrence, so those have to fit in memory.
 
-`get` does a binary search at each level of nesting. A local edit does too, and makes its copies, and if it changes the size, it moves the later parts of the patterns on its path. A shared edit scans the parts of every pattern that contains the edited one, and walks down from each trimmed placement among them. Merging and discarding scan everything.
+`get` does a binary search at each level of nesting. A local edit does too, and makes its copies, and if it changes the size, it moves the later parts of the patterns on its path. A shared edit scans the parts of every pattern that contains the edited one, and walks down from each trimmed placement among them, and to each change that it reports. `slice` and `flatten` walk down to each run of items. So very deep nesting is slow: a shared edit under 12,000 nested trims took over a second. Merging and discarding scan everything, and merging compares the patterns whose keys are equal with one another.
 
 With a million placements in the root, a local `set` took about 1 µs, and a shared insertion at 1,000 places about 3 ms (test/large.stet).
 
@@ -57,6 +57,7 @@ The claims speak of what the placements spell out, which spelling.stet defines f
 The rest is only tested, by examples and by random calls against a plain model (tests/):
 - After a shared edit, or a change to a pattern's parts, trims follow their items and the right ranges are reported. So what a trim shows after such an edit is only tested, and so is when one is refused.
 - Which `Refusal` a call fails with.
+- A shared edit takes no time for the repeats that it doesn't report, and merging takes time in step with the patterns if its key tells items apart.
 - Detaching leaves nothing on the path shared, and returns the right copies. Merging finds every identical pattern, merges no others and keeps the oldest, and discarding finds every unused one.
 - Merging keeps the items of each pattern, and so the flat sequence, if they hold a Map, a Set or a Deque. slow/importing.sh, which the gate doesn't run, checks that a program which merges them passes its own `stet prove`.
 - An arrangement that's saved and built again has the same patterns.

@@ -108,3 +108,13 @@ test "an edit is refused if any one pattern on its path is full" {
   expect song.get(0) == 'a' and song.get(1) != 'b' and song.pattern_count() == count
   expect song.set(0, 'A', scope) succeeds
 }
+
+test "a local edit can repeat a pattern inside itself only if that pattern is shared" {
+  var song = Song.new()
+  riff = song.define(notes("ab"))
+  song.append([:whole(riff)])
+  expect song.insert_after(1, [:whole(riff)], :local) fails :cycle(_)
+  song.append([:whole(riff)])
+  song.insert_after(1, [:whole(riff)], :local)
+  expect played(song) == "ababab"
+}

@@ -88,3 +88,13 @@ test "a pattern that holds a NaN is never merged" {
   for _ in 0..2 { show.append([:whole(show.define([:item(0.0 / 0.0)]))]) }
   expect show.merge_identical_by(level => level.bits()).is_empty()
 }
+
+test "empty trims at different offsets are only merged once a shared edit has moved them" {
+  var song = Song.new()
+  riff = song.define(notes("ab"))
+  (first, second) = (song.define([:trimmed(riff, 1, 1)]), song.define([:trimmed(riff, 2, 2)]))
+  expect song.merge_identical().is_empty()
+  song.append(notes("c"), riff)
+  expect song.parts_of(first) is some([:trimmed(_, 0, 0)])
+  expect song.merge_identical() == Map.of_pairs([(second, first)])
+}
