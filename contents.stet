@@ -123,8 +123,9 @@ pub proof fn others_read_alike<T: Owned + Copy>(
     }
   }
 
-  // Each of the other patterns places only others, and so is its own twin.
   twins = Twins.same_outside(changed)
+
+  // Each of the other patterns places only others, and so is its own twin.
   prove has_twins(a, b, twins)
   prove every id: PatternId {
     if a.has(id) and not changed.has(id) {
