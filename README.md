@@ -57,7 +57,7 @@ The claims speak of what the placements spell out, which spelling.stet defines f
 The rest is only tested, by examples and by random calls against a plain model (tests/):
 - After a shared edit, or a change to a pattern's parts, trims follow their items and the right ranges are reported. So what a trim shows after such an edit is only tested, and so is when one is refused.
 - Which `Refusal` a call fails with.
-- A shared edit takes no time for the repeats that it doesn't report, and merging takes time in step with the patterns if its key tells items apart.
+- Apart from scanning each pattern's own parts, a shared edit doesn't visit the repeats that it doesn't report, and merging takes time in step with the patterns if its key tells items apart.
 - Detaching leaves nothing on the path shared, and returns the right copies. Merging finds every identical pattern, merges no others and keeps the oldest, and discarding finds every unused one.
 - Merging keeps the items of each pattern, and so the flat sequence, if they hold a Map, a Set or a Deque. slow/importing.sh, which the gate doesn't run, checks that a program which merges them passes its own `stet prove`.
 - An arrangement that's saved and built again has the same patterns.

@@ -83,6 +83,22 @@ test "items that list the same entries in different orders aren't merged" {
   expect show.flatten().map(cue => cue.levels.key_at(0)) == ["red", "blue", "red"]
 }
 
+data Fade is Bytes { lamps: Set<Int>, levels: Deque<F64> }
+
+test "items whose Sets or Deques are equal but not the same aren't merged" {
+  var show = Arrangement<Fade>.new()
+  cases: List<(Int, F64)> = [(1, 0.0), (2, 0.0), (1, -0.0), (1, 0.0)]
+  for (first_lamp, level) in cases {
+    var fade = Fade { lamps: Set.of([first_lamp, 3 - first_lamp]), levels: Deque() }
+    fade.levels.push_back(level)
+    show.append([:whole(show.define([:item(fade)]))])
+  }
+
+  expect show.merge_identical_by(_ => 0).size == 1
+  expect show.flatten().map(fade => (fade.lamps.keys()[0], fade.levels[0].bits()))
+    == cases.map(((lamp, level)) => (lamp, level.bits()))
+}
+
 test "a pattern that holds a NaN is never merged" {
   var show = Arrangement<F64>.new()
   for _ in 0..2 { show.append([:whole(show.define([:item(0.0 / 0.0)]))]) }
