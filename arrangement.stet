@@ -34,6 +34,7 @@ import ./spelling {
 }
 
 part ranges, reading, defining, splicing, planning, detaching, editing, editing_locally, tidying
+part passages
 part proofs/refitting
 
 // Names a pattern. An id is never used for a second pattern, but nothing ties it to one

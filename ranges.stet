@@ -13,14 +13,20 @@ pub fn Range.size(self) -> Int { @end - @start }
 
 pub fn Range.is_empty(self) -> Bool { @start == @end }
 
-fn Range.at(start: Int, size: Int) -> Range { Range { start, end: start + size } }
+internal fn Range.at(start: Int, size: Int) -> Range { Range { start, end: start + size } }
 
 fn Range.fits(self, size: Size) -> Bool { 0 <= @start <= @end <= size }
+
+// Whether this has all of a passage and something more, or, for a gap, the items on both sides.
+fn Range.surrounds(self, passage: Range) -> Bool {
+  if passage.is_empty() { return @start < passage.start < @end }
+  @start <= passage.start and passage.end <= @end and self != passage
+}
 
 internal fn Range.shifted(self, shift: Int) -> Range { Range.at(@start + shift, @size()) }
 
 // Returns what lies within the window. If nothing does, that's an empty range at the nearer edge.
-fn Range.clipped(self, window: Range) -> Range {
+internal fn Range.clipped(self, window: Range) -> Range {
   Range { start: @start.clamp(window.start, window.end), end: @end.clamp(window.start, window.end) }
 }
 

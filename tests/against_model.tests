@@ -1,6 +1,6 @@
 // Makes random calls, and checks each against what the model says of the patterns before it.
 
-import arrangement { Arrangement, Change, Part, PatternId, Refusal, Scope, root }
+import arrangement { Arrangement, Change, Part, PatternId, Range, Refusal, Scope, root }
 import random { Rng }
 import ./model { Model, Splice }
 import ./saving { check_reload }
@@ -14,6 +14,7 @@ test "random calls do what the model says" (seed: u64) {
     for _ in 0..40 {
       take_step(edit song, edit rng)
       check_reading(song, edit rng)
+      check_copy(song, any_passage(song, edit rng))
 
       // The model lists every item, and nesting can double their number at each step.
       if song.all_patterns().any(id => song.size_of(id) is some(size) and size > 150) { break }
@@ -81,6 +82,13 @@ fn any_parts(patterns: Model, edit rng: Rng) -> List<Part<Int>> {
   })
 }
 
+// Half of them are short, so that their holders lie deep.
+fn any_passage(song: Song, edit rng: Rng) -> Range {
+  start = rng.below(song.size() + 1)
+  longest = if rng.below(2) == 0 { min(song.size() - start, 3) } else { song.size() - start }
+  Range { start, end: start + rng.below(longest + 1) }
+}
+
 fn check_reading(song: Song, edit rng: Rng) {
   patterns = snapshot(song)
   flat = model.expanded(patterns, root)
@@ -96,6 +104,13 @@ fn check_reading(song: Song, edit rng: Rng) {
     start = rng.below(end + 1)
     expect song.size_of(id) == items.size and song.slice(start, end, id) == items[start..end]
   }
+}
+
+fn check_copy(song: Song, range: Range) {
+  patterns = snapshot(song)
+  parts = song.copy_passage(range.start, range.end)
+  expect parts == model.pieces(patterns, model.passage(patterns, range.start, range.end)).covered
+  expect model.spelled(patterns, parts) == model.expanded(patterns, root)[range.start..range.end]
 }
 
 fn check_shared_edit(edit song: Song, position: Int, parts: [Part<Int>]) {

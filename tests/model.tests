@@ -118,3 +118,62 @@ pub fn shape(model: Model, id: PatternId) -> Text {
     })
     .join(" ")
 }
+
+// Where a passage lies in its holder, and the pattern and the part's index for each step above it.
+pub data Passage { above: List<(PatternId, Int)>, holder: PatternId, start: Int, end: Int }
+
+pub fn passage(model: Model, start: Int, end: Int, id: PatternId = root) -> Passage {
+  for index, part in model[id] {
+    (from, to) = extent(model, id, index)
+    goes_down = if start == end {
+      from <= start - 1 and start < to
+    } else {
+      from <= start and end <= to and to - from > end - start
+    }
+
+    if goes_down {
+      shift = (if part is :trimmed(_, skipped, _) { skipped } else { 0 }) - from
+      found = passage(model, start + shift, end + shift, children([part])[0])
+      return Passage { ..found, above: [(id, index)].list() + found.above }
+    }
+  }
+
+  Passage { above: [], holder: id, start, end }
+}
+
+fn extent(model: Model, id: PatternId, index: Int) -> (Int, Int) {
+  (spelled(model, model[id][..index]).size, spelled(model, model[id][..index + 1]).size)
+}
+
+// A holder's parts, divided at both ends of a passage.
+pub data Pieces { before: List<Part<Int>>, covered: List<Part<Int>>, after: List<Part<Int>> }
+
+pub fn pieces(model: Model, passage: Passage) -> Pieces {
+  (start, end) = (passage.start, passage.end)
+  var pieces = Pieces { before: [], covered: [], after: [] }
+  for index, part in model[passage.holder] {
+    (from, to) = extent(model, passage.holder, index)
+    if to <= start {
+      pieces.before.push(part)
+    } else if from >= end {
+      pieces.after.push(part)
+    } else if start <= from and to <= end {
+      pieces.covered.push(part)
+    } else {
+      if from < start { pieces.before.push(trim(part, 0, start - from)) }
+      pieces.covered.push(trim(part, max(start, from) - from, min(end, to) - from))
+      if end < to { pieces.after.push(trim(part, end - from, to - from)) }
+    }
+  }
+
+  pieces
+}
+
+// Trims a placement to some of the items that it shows.
+fn trim(part: Part<Int>, start: Int, end: Int) -> Part<Int> {
+  match part {
+    :item(_) => panic("an item is covered or it isn't")
+    :whole(id) => :trimmed(id, start, end)
+    :trimmed(id, skipped, _) => :trimmed(id, skipped + start, skipped + end)
+  }
+}
