@@ -15,7 +15,7 @@ import ./nesting {
   Patterns, Ranks, can_be_placed, is_only_placed_by, is_path, is_ranked, is_same_off_path,
   is_unshared, placed_at, placements, placements_in,
 }
-import ./pattern { Pattern, Refit }
+import ./pattern { Pattern, Refit, Splice }
 import ./proofs/copying {
   copy_keeps_ranks, copy_keeps_sizes, copy_moves_one_placement, copy_reads_alike, is_copied,
 }
@@ -34,7 +34,7 @@ import ./spelling {
 }
 
 part ranges, reading, defining, splicing, planning, detaching, editing, editing_locally, tidying
-part passages
+part passages, editing_passages
 part proofs/refitting
 
 // Names a pattern. An id is never used for a second pattern, but nothing ties it to one

@@ -142,11 +142,10 @@ pub fn Arrangement.replace(
 
   path = @locate(position)
   new = @measure(parts)
+  holder = path[path.size - 1]
+  indexes = Range.at(holder.index, 1)
   match scope {
-    :shared => {
-      holder = path[path.size - 1]
-      @splice(holder.pattern, Range.at(holder.index, 1), new)
-    }
+    :shared => @splice(holder.pattern, indexes, new)
     :local => {
       proof offset_is_right(@patterns, @ranks, new, new.parts.size)
       change = Change.at(position, 1, new.size())
@@ -156,7 +155,7 @@ pub fn Arrangement.replace(
       }
 
       @check_local(path, unshared, new)
-      @replace_locally(path, unshared, new)
+      @replace_locally(path, unshared, @patterns[holder.pattern].splice_of_parts(indexes, new))
       [change]
     }
   }

@@ -1,4 +1,4 @@
-// Replaces the item at the end of one path, and copies the patterns that the path shares.
+// Makes a splice at the end of one path, and copies the patterns that the path shares.
 
 part of arrangement
 
@@ -11,55 +11,69 @@ fn Arrangement.check_local(self, path: [Step], unshared: Size, new: Pattern<T>) 
         @items_of(step.pattern).size + offset_in(new, new.ends.size) - 1 <= 1 << 56
       })
 
-  for step in path {
-    proof size_is_right(@patterns, @ranks, step.pattern)
-    _ = checked_size(@patterns[step.pattern].size() + new.size() - 1)
-  }
+  @check_growth(path, new.size() - 1)
 
   // The rest of the path will be copied, and it's fine for a copy to contain its original.
   in_place = Set.of(path[..unshared].map(step => step.pattern))
   if new.first_placed(inner => in_place.has(inner)) is some(inner) { fail :cycle(inner) }
 }
 
+// Checks that each pattern on a path has room for this many more items.
+fn Arrangement.check_growth(self, path: [Step], growth: Int) fails Refusal {
+  for step in path {
+    proof size_is_right(@patterns, @ranks, step.pattern)
+    _ = checked_size(@patterns[step.pattern].size() + growth)
+  }
+}
+
 fn Arrangement.replace_locally(
   edit self,
   take path: List<Step>,
   unshared: Size,
-  take new: Pattern<T>,
+  take splice: Splice<T>,
 ) {
   proved require is_path(@patterns, path)
     and unshared > 0
     and is_unshared(@patterns, path, unshared)
     and leads_to(@patterns, path, path[0].offset)
-  proved require can_be_placed(new.parts, @patterns) and is_measured(new, @patterns)
-  proved require every step in path[..unshared] { placements_in(new.parts, step.pattern) == 0 }
+  proved require can_be_placed(splice.new.parts, @patterns) and is_measured(splice.new, @patterns)
+  proved require every step in path[..unshared] {
+    placements_in(splice.new.parts, step.pattern) == 0
+  }
+
   claim @patterns.size == old @patterns.size + (old path).size - unshared
   claim is_same_off_path(old @patterns, @patterns, (old path)[..unshared])
   claim is_replaced(
     (old self).flat(),
     @flat(),
     (old path)[0].offset,
-    (old self).spell((old new).parts),
+    (old self).spell((old splice).new.parts),
   )
 
   _ = @detach_path(edit path, unshared)
-  prove every part in new.parts {
-    if part.placed() is some(child) { placements_in(new.parts, child) > 0 }
+  prove every part in splice.new.parts {
+    if part.placed() is some(child) { placements_in(splice.new.parts, child) > 0 }
   }
 
-  proof parts_read_alike(old @patterns, old @ranks, @patterns, @ranks, new.parts)
-  proof still_measured(new, old @patterns, @patterns)
-  @replace_along(path, new)
+  proof parts_read_alike(old @patterns, old @ranks, @patterns, @ranks, splice.new.parts)
+  proof still_measured(splice.new, old @patterns, @patterns)
+  @replace_along(path, splice)
 }
 
 // Each pattern on the path has one placement, so no other part needs a look.
-fn Arrangement.replace_along(edit self, path: [Step], take new: Pattern<T>) {
-  proved require is_ready_to_edit(@patterns, path, new) and can_be_placed(new.parts, @patterns)
+fn Arrangement.replace_along(edit self, path: [Step], take splice: Splice<T>) {
+  proved require is_ready_to_edit(@patterns, path, splice.new)
+    and can_be_placed(splice.new.parts, @patterns)
   claim @patterns.size == old @patterns.size
-  claim is_edited_along(old @patterns, @patterns, path, old new)
-  claim is_replaced((old self).flat(), @flat(), path[0].offset, (old self).spell((old new).parts))
+  claim is_edited_along(old @patterns, @patterns, path, (old splice).new)
+  claim is_replaced(
+    (old self).flat(),
+    @flat(),
+    path[0].offset,
+    (old self).spell((old splice).new.parts),
+  )
 
-  growth = new.size() - 1
+  growth = splice.change.growth()
   holder = path[path.size - 1]
   spec containers = path.map(step => step.pattern)
   prove every step in path { containers.has(step.pattern) }
@@ -73,15 +87,23 @@ fn Arrangement.replace_along(edit self, path: [Step], take new: Pattern<T>) {
 
   prove @links.has_parents_in(containers)
   prove every child: PatternId {
-    if placements_in(new.parts, child) > 0 { not containers.has(child) }
+    if placements_in(splice.new.parts, child) > 0 { not containers.has(child) }
   }
 
-  replace_parts(edit @patterns, edit @links, holder.pattern, Range.at(holder.index, 1), new)
+  replace_parts(edit @patterns, edit @links, holder.pattern, splice.indexes, take splice.new)
   grow_placements(edit @patterns, path[..path.size - 1], growth)
   @ranks = proof_only(:lifted(@ranks, containers))
-  proof local_edit_keeps_sizes(old @patterns, @patterns, path, old new)
+  proof local_edit_keeps_sizes(old @patterns, @patterns, path, (old splice).new)
   prove is_ranked(@patterns, @ranks)
-  proof local_edit_replaces_one_item(old @patterns, old @ranks, @patterns, @ranks, path, old new, 0)
+  proof local_edit_replaces_one_item(
+    old @patterns,
+    old @ranks,
+    @patterns,
+    @ranks,
+    path,
+    (old splice).new,
+    0,
+  )
 }
 
 fn grow_placements<T: Owned>(edit patterns: Patterns<T>, steps: [Step], growth: Int) {

@@ -1,6 +1,6 @@
 // One pattern's parts, and where each of them lies among its items.
 
-import ./arrangement { Part, PatternId, Range }
+import ./arrangement { Change, Part, PatternId, Range }
 import ./contents { is_twin }
 import ./nesting { placements_in }
 import ./sizes {
@@ -13,6 +13,10 @@ pub data Pattern<T: Owned> { parts: List<Part<T>>, ends: List<Size> }
 
 // A placement's window moves by `shift` items, and gains `growth` items at its end.
 pub data Refit { index: Int, shift: Int, growth: Int }
+
+// Replaces the parts at `indexes` with those of `new`. These may begin and end with what's left of
+// the old ones, so `change` says which of the pattern's items are replaced.
+pub data Splice<T: Owned> { indexes: Range, new: Pattern<T>, change: Change }
 
 pub fn Pattern.empty() -> Pattern<T> { Pattern { parts: [], ends: [] } }
 
@@ -103,6 +107,13 @@ pub fn Pattern.redirect<T: Owned + Copy>(edit self, successors: Map<PatternId, P
   for index in 0..@parts.size {
     if @parts[index].placed() is some(id) { @parts[index] = @parts[index].placing(successors[id]) }
   }
+}
+
+// Returns the splice that replaces all that the parts at `indexes` show.
+pub fn Pattern.splice_of_parts(self, indexes: Range, take new: Pattern<T>) -> Splice<T> {
+  start = @start_of(indexes.start)
+  change = Change.at(start, @start_of(indexes.end) - start, new.size())
+  Splice { indexes, new, change }
 }
 
 // Replaces the parts from `first` up to `past` with those of `new`.

@@ -2,6 +2,7 @@
 
 import arrangement { Arrangement, Change, Part, PatternId, Range, Refusal, Scope, root }
 import random { Rng }
+import ./helpers
 import ./model { Model, Splice }
 import ./saving { check_reload }
 
@@ -27,7 +28,7 @@ fn take_step(edit song: Song, edit rng: Rng) {
   id = if rng.below(3) == 0 { root } else { any_pattern(before, edit rng) }
   first = rng.below(before[id].size + 1)
   parts = any_parts(before, edit rng)
-  match rng.below(17) {
+  match rng.below(19) {
     0..=1 => {
       defined = song.define(parts)
       expect not before.has(defined) and snapshot(song)[defined] == parts
@@ -46,6 +47,7 @@ fn take_step(edit song: Song, edit rng: Rng) {
     7 => check_discard(edit song, List.filled_by(rng.below(3), _ => any_pattern(before, edit rng)))
     8 => check_merge(edit song)
     9 => song = check_reload(song)
+    10..=11 => check_local_replacement(edit song, any_passage(song, edit rng), parts)
     else => if song.size() > 0 {
       position = rng.below(song.size())
       match rng.below(6) {
@@ -204,6 +206,32 @@ fn check_local_edit(edit song: Song, position: Int, parts: [Part<Int>]) {
   after = snapshot(song)
   expect after.size == before.size + shared_ones.size
   expect before.all((id, old_parts) => own.has(id) or after[id] == old_parts)
+}
+
+fn check_local_replacement(edit song: Song, range: Range, parts: [Part<Int>]) {
+  before = snapshot(song)
+  changes = song.replace_passage(range.start, range.end, parts)
+  if range.is_empty() and parts.is_empty() {
+    expect changes.is_empty() and snapshot(song) == before
+    return
+  }
+
+  var ids = new_ids(before, song)
+  passage = model.passage(before, range.start, range.end)
+  expect snapshot(song) == model.replaced_locally(before, passage, parts, edit ids)
+
+  flat = model.expanded(before, root)
+  new = model.spelled(before, parts)
+  expect song.flatten() == flat[..range.start] + new + flat[range.end..]
+  expect changes
+    == [helpers.change((range.start, range.end), (range.start, range.start + new.size))].filter(
+      _ => range.size() + new.size > 0
+    )
+}
+
+// Returns the patterns that a song has gained, oldest first.
+fn new_ids(before: Model, song: Song) -> List<PatternId> {
+  song.all_patterns().filter(id => not before.has(id)).sorted_by(id => id.number)
 }
 
 // An insertion is reported beside each occurrence that `set` would report, and removes nothing.

@@ -129,6 +129,14 @@ test "a shared edit looks at just the repeats that each of many trims shows" {
   expect song.size() == new.size + 1 + count * "!-"[start..end].replace("!", new).size
 }
 
+test "cutting all but the ends of 2^50 items doesn't visit them" {
+  var song = Song.new()
+  song.append([:whole(doubled(edit song, song.define(notes("C")), 50))])
+  last = song.size() - 1
+  expect song.replace_passage(1, last, []) == [change((1, last), (1, 1))]
+  expect played(song) == "CC" and song.pattern_count() == 52
+}
+
 test "merging isn't slowed by many copies of a pattern that holds a NaN" {
   var show = Arrangement<F64>.new()
   rest = show.define([:item(0.0 / 0.0)])

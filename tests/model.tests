@@ -177,3 +177,32 @@ fn trim(part: Part<Int>, start: Int, end: Int) -> Part<Int> {
     :trimmed(id, skipped, _) => :trimmed(id, skipped + start, skipped + end)
   }
 }
+
+// Replaces a passage locally. `ids` has the ids for the copies, and loses those that are used.
+pub fn replaced_locally(
+  model: Model,
+  passage: Passage,
+  parts: [Part<Int>],
+  edit ids: List<PatternId>,
+) -> Model {
+  growth = spelled(model, parts).size - (passage.end - passage.start)
+  var next = copy model, id = root, is_shared = false
+  for (_, index) in passage.above {
+    part = next[id][index]
+    original = children([part])[0]
+    is_shared = is_shared or placement_count(model, original) > 1 or children(parts).has(original)
+    inner = if is_shared { ids.remove(0) } else { original }
+    next[inner] = model[original]
+    next[id][index] = if part is :trimmed(_, start, end) {
+      :trimmed(inner, start, end + growth)
+    } else {
+      :whole(inner)
+    }
+
+    id = inner
+  }
+
+  kept = pieces(model, passage)
+  next[id] = kept.before + parts + kept.after
+  next
+}

@@ -43,3 +43,85 @@ test "only a range of the sequence can be copied" {
   (start, end) = each_bad_range()
   expect song.copy_passage(start, end) fails :no_such_range(_)
 }
+
+fn parts_in(song: Song, id: PatternId) -> List<Part<Char>> {
+  copy song.parts_of(id) else panic("it's defined")
+}
+
+// Returns the pattern that one of the root's parts places.
+fn placed_in_root(song: Song, index: Int) -> PatternId {
+  parts_in(song, root)[index].placed() else panic("it's a placement")
+}
+
+test "a local replacement copies its holder, and trims what it partly covers" {
+  var (song, riff, verse) = three_verses()
+  expect song.replace_passage(9, 13, notes("X")) == [change((9, 13), (9, 10))]
+  expect played(song) == "CEGACEG" + "CEXG" + "CEGAC" and song.pattern_count() == 4
+  expect parts_in(song, placed_in_root(song, 1))
+    == [:trimmed(riff, 0, 2), :item('X'), :trimmed(riff, 2, 3)]
+  expect parts_in(song, verse) == [:whole(riff), :item('A'), :whole(riff)]
+  expect parts_in(song, riff) == notes("CEG")
+}
+
+test "an insertion between two verses goes into the root" {
+  var (song, _, verse) = three_verses()
+  expect song.replace_passage(7, 7, notes("F")) == [change((7, 7), (7, 8))]
+  expect parts_in(song, root) == [:whole(verse), :item('F'), :whole(verse), :trimmed(verse, 0, 5)]
+  expect song.pattern_count() == 3
+}
+
+test "a cut across three verses adds no pattern" {
+  var (song, _, verse) = three_verses()
+  expect song.replace_passage(5, 16, []) == [change((5, 16), (5, 5))]
+  expect parts_in(song, root) == [:trimmed(verse, 0, 5), :trimmed(verse, 2, 5)]
+  expect song.pattern_count() == 3
+}
+
+test "an empty arrangement has a gap to insert at" {
+  var song = Song.new()
+  expect song.replace_passage(0, 0, notes("F")) == [change((0, 0), (0, 1))]
+  expect played(song) == "F"
+}
+
+test "new parts go after the empty placements at a gap, and those at a passage's ends stay" {
+  var (song, rest) = with_rests()
+  song.replace_passage(1, 1, notes("X"))
+  expect parts_in(song, root) == [rest, :item('a'), rest, :item('X'), :item('b'), rest]
+  song.replace_passage(0, 3, notes("Y"))
+  expect parts_in(song, root) == [rest, :item('Y'), rest]
+}
+
+test "replacing a gap with no parts does nothing, but parts that show nothing are inserted" {
+  var (song, _, _) = three_verses()
+  rest = song.define([])
+  expect song.replace_passage(1, 1, []).is_empty() and song.pattern_count() == 4
+  expect song.replace_passage(1, 1, [:whole(rest)]).is_empty() and song.pattern_count() == 6
+}
+
+test "a pattern can be pasted into itself locally, since it then counts as shared" {
+  var (song, riff, verse) = three_verses()
+  song.remove_parts(root, 1, 3)
+  expect song.replace_passage(3, 3, [:whole(verse)]) == [change((3, 3), (3, 10))]
+  expect played(song) == "CEG" + "CEGACEG" + "ACEG" and song.pattern_count() == 4
+  expect parts_in(song, placed_in_root(song, 0))
+    == [:whole(riff), :whole(verse), :item('A'), :whole(riff)]
+}
+
+test "a replacement with a bad range or bad parts is refused, and leaves no copies" {
+  var (song, riff, _) = three_verses()
+  longest = doubled(edit song, song.define(notes("-")), 56)
+  gone = song.define([])
+  song.discard_unused([longest])
+  count = song.pattern_count()
+
+  (start, end) = each_bad_range()
+  expect song.replace_passage(start, end, []) fails :no_such_range(_)
+  expect song.replace_passage(9, 13, [:whole(gone)]) fails :unknown_pattern(_)
+  expect song.replace_passage(9, 13, [:trimmed(riff, 2, 4)]) fails :bad_trim(_, _)
+  expect song.replace_passage(9, 13, [:whole(root)]) fails :root_placed
+  expect song.replace_passage(9, 13, [:trimmed(longest, 14, 1 << 56)]) fails :too_long
+  expect played(song) == "CEGACEG" + "CEGACEG" + "CEGAC" and song.pattern_count() == count
+
+  song.replace_passage(9, 13, [:trimmed(longest, 15, 1 << 56)])
+  expect song.size() == 1 << 56
+}
