@@ -5,18 +5,23 @@ part of arrangement
 // Puts parts in a passage's place, so it also cuts, inserts and pastes. A placement that's partly
 // covered is trimmed to what's left. Returns the flat ranges that changed, in order.
 //
-// It detaches the path down to the holder, and no further.
+// A local replacement detaches the path down to the holder, and no further. A shared one changes
+// the holder wherever it's placed, and a trim that showed any of the passage shows all the new
+// items. At a gap, a trim shows them only if it shows both sides.
 pub fn Arrangement.replace_passage(
   edit self,
   start: Int,
   end: Int,
   take parts: List<Part<T>>,
+  scope: Scope,
 ) -> ignorable List<Change> fails Refusal {
   path = @path_to_holder(Range { start, end })
   if start == end and parts.is_empty() { return [] }
 
   holder = path[path.size - 1]
   splice = @splice_of_passage(holder.pattern, Range.at(holder.offset, end - start), parts)
+  if scope is :shared { return @replace_everywhere(holder.pattern, splice) }
+
   change = Change.at(start, end - start, splice.change.after.size())
   @check_growth(path, change.growth())
   @replace_locally(path, @in_place_length(path, splice.new), splice)

@@ -76,10 +76,8 @@ fn Arrangement.spread(self, edit ripple: Ripple, id: PatternId) -> List<Refit> f
   }
 
   pattern = @patterns[id]
-  var spans = List<Span>(), refits = List<Refit>(), size = pattern.size()
+  var spans = List<Span>(), refits = List<Refit>(), gained = 0
   for index, part in pattern.parts {
-    spec gained = size - size_in(@patterns, id)
-
     invariant are_in_order(refits, index) and growth_before(refits, index) == gained
     invariant every i in 0..index { @is_right_refit(pattern, i, refits, ripple) }
     invariant are_apart(spans) and drift_after(spans, spans.size) == gained
@@ -131,15 +129,18 @@ fn Arrangement.spread(self, edit ripple: Ripple, id: PatternId) -> List<Refit> f
     lead = ripple.lead(inner, window)
     if not window.without_first(lead).is_empty() {
       spans.push(Span {
-        extent: Change.at(start, before.size(), after.size()).shifted(0, size - pattern.size()),
+        extent: Change.at(start, before.size(), after.size()).shifted(0, gained),
         lead,
         source: Source { pattern: inner, skipped_before: before.start, skipped_after: after.start },
       })
 
-      size = checked_size(size + window.growth())
+      // A later placement may lose what this one gains, so only this one's end has to fit so far.
+      gained += window.growth()
+      _ = checked_size(pattern.ends[index] + gained)
     }
   }
 
+  _ = checked_size(pattern.size() + gained)
   ripple.record(id, spans)
   prove placements(@patterns, id, id) == 0
   proof refits_stay_right(self, id, refits, old ripple, ripple, id)

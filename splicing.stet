@@ -86,8 +86,7 @@ fn Arrangement.part_count(self, id: PatternId) -> Size fails Refusal {
   (@patterns.get(id) else fail :unknown_pattern(id)).parts.size
 }
 
-// Replaces some of a pattern's parts. If it both removes and inserts, then it removes just one
-// item, since there'd be no saying which new items a trim that ends among the old ones should show.
+// Replaces some of a pattern's parts, and all the items that they show.
 fn Arrangement.splice(
   edit self,
   id: PatternId,
@@ -102,20 +101,31 @@ fn Arrangement.splice(
   claim if fails { identical(self, old self) }
 
   if not indexes.fits(@part_count(id)) { fail :no_such_range(indexes) }
-  containers = @links.containers(id)
-  if new.first_placed(inner => containers.has(inner)) is some(inner) { fail :cycle(inner) }
+  @replace_everywhere(id, @patterns[id].splice_of_parts(indexes, new))
+}
 
-  start = @patterns[id].start_of(indexes.start)
-  change = Change.at(start, @patterns[id].start_of(indexes.end) - start, new.size())
-  proof offsets_rise(@patterns[id], @patterns, indexes.start, indexes.end)
-  proof offsets_rise(@patterns[id], @patterns, indexes.end, @patterns[id].parts.size)
-  plan = @plan(id, change, containers)
+// Makes a splice in a pattern, and refits the patterns that contain it.
+fn Arrangement.replace_everywhere(edit self, id: PatternId, take splice: Splice<T>) -> List<Change>
+    fails Refusal {
+  spec indexes = (old splice).indexes
+  spec new = (old splice).new
+
+  proved require can_be_placed(new.parts, @patterns) and is_measured(new, @patterns)
+  claim if succeeds {
+    @is_shared_edit_of(old self, id, indexes.start, indexes.end, new.parts)
+  }
+
+  claim if fails { identical(self, old self) }
+
+  containers = @links.containers(id)
+  if splice.new.first_placed(inner => containers.has(inner)) is some(inner) { fail :cycle(inner) }
+  plan = @plan(id, splice.change, containers)
 
   // Nothing has changed up to here, and nothing can be refused from here on.
-  replace_parts(edit @patterns, edit @links, id, indexes, new)
+  replace_parts(edit @patterns, edit @links, id, splice.indexes, take splice.new)
   refit_all(edit @patterns, plan.refits)
   @ranks = proof_only(:lifted(@ranks, containers.keys()))
-  proof plan_keeps_sizes(old self, @patterns, plan, id, indexes, old new)
+  proof plan_keeps_sizes(old self, @patterns, plan, id, indexes, new)
   prove is_ranked(@patterns, @ranks)
   proof edited_pattern_is_spelled(old self, @patterns, @ranks, containers, id)
   prove every other: PatternId {

@@ -28,19 +28,17 @@ fn take_step(edit song: Song, edit rng: Rng) {
   id = if rng.below(3) == 0 { root } else { any_pattern(before, edit rng) }
   first = rng.below(before[id].size + 1)
   parts = any_parts(before, edit rng)
-  match rng.below(19) {
+  match rng.below(21) {
     0..=1 => {
       defined = song.define(parts)
       expect not before.has(defined) and snapshot(song)[defined] == parts
     }
-    2..=5 => check_splice(
-      edit song,
-      Splice { pattern: id, first, past: first, parts },
-      (edit s) => { s.insert_parts(id, first, parts) },
-    )
+    2..=5 => check_splice(edit song, Splice.of(before, id, first, first, parts), (edit s) => {
+      s.insert_parts(id, first, parts)
+    })
     6 => {
       past = first + rng.below(before[id].size - first + 1)
-      check_splice(edit song, Splice { pattern: id, first, past, parts: [] }, (edit s) => {
+      check_splice(edit song, Splice.of(before, id, first, past, []), (edit s) => {
         s.remove_parts(id, first, past)
       })
     }
@@ -48,6 +46,7 @@ fn take_step(edit song: Song, edit rng: Rng) {
     8 => check_merge(edit song)
     9 => song = check_reload(song)
     10..=11 => check_local_replacement(edit song, any_passage(song, edit rng), parts)
+    12..=13 => check_shared_replacement(edit song, any_passage(song, edit rng), parts)
     else => if song.size() > 0 {
       position = rng.below(song.size())
       match rng.below(6) {
@@ -117,8 +116,17 @@ fn check_copy(song: Song, range: Range) {
 
 fn check_shared_edit(edit song: Song, position: Int, parts: [Part<Int>]) {
   (pattern, first) = model.path(snapshot(song), position).last() else panic("a path isn't empty")
-  splice = Splice { pattern, first, past: first + 1, parts }
+  splice = Splice.of(snapshot(song), pattern, first, first + 1, parts)
   check_splice(edit song, splice, (edit s) => s.replace(position, parts, :shared))
+}
+
+fn check_shared_replacement(edit song: Song, range: Range, parts: [Part<Int>]) {
+  before = snapshot(song)
+  passage = model.passage(before, range.start, range.end)
+  splice = Splice { pattern: passage.holder, pieces: model.pieces(before, passage), parts }
+  check_splice(edit song, splice, (edit s) => {
+    s.replace_passage(range.start, range.end, parts, :shared)
+  })
 }
 
 fn check_splice(
@@ -136,17 +144,18 @@ fn check_splice(
   changes = call(edit song)
   expect without_empty_trims(snapshot(song)) == without_empty_trims(model.spliced(before, splice))
 
-  // The changes cover exactly the items that were removed, and those that were inserted.
-  var removed = List<Int>(), inserted = List<Int>(), old_at = 0, new_at = 0
+  // There's one change for each occurrence, with just the items that it lost and gained.
+  var expected = List<Change>(), old_at = 0, new_at = 0
   for fate in model.fates(before, splice, root) {
-    if fate.is_changed and fate.had_item { removed.push(old_at) }
-    if fate.is_changed { inserted += positions(new_at, fate.new_size) }
-    if fate.had_item { old_at += 1 }
-    new_at += fate.new_size
+    (old_end, new_end) = (old_at + fate.old_size, new_at + fate.new_size)
+    if fate.is_changed {
+      expected.push(helpers.change((old_at, old_end), (new_at, new_end)))
+    }
+
+    (old_at, new_at) = (old_end, new_end)
   }
 
-  expect changes.flat_map(change => positions(change.before.start, change.before.size())) == removed
-  expect changes.flat_map(change => positions(change.after.start, change.after.size())) == inserted
+  expect changes == expected
   check_changes(model.expanded(before, root), song.flatten(), changes)
 }
 
@@ -210,7 +219,7 @@ fn check_local_edit(edit song: Song, position: Int, parts: [Part<Int>]) {
 
 fn check_local_replacement(edit song: Song, range: Range, parts: [Part<Int>]) {
   before = snapshot(song)
-  changes = song.replace_passage(range.start, range.end, parts)
+  changes = song.replace_passage(range.start, range.end, parts, :local)
   if range.is_empty() and parts.is_empty() {
     expect changes.is_empty() and snapshot(song) == before
     return

@@ -35,9 +35,9 @@ fn placements_of(song: Song, id: PatternId) -> List<Part<Char>> {
 
 // Returns each tower of 40 levels, in which a level places the one below it twice, and the bell
 // that's at the bottom. The root shows the bell, and then a few items from three places on top.
-fn each_tower() -> (Song, PatternId) {
+fn each_tower(bell_notes: Str = "!") -> (Song, PatternId) {
   var song = Song.new()
-  bell = song.define(notes("!"))
+  bell = song.define(notes(bell_notes))
   slots = List<Part<Char>>.filled_by(3, _ => each(Part<Char>.whole(bell), :item('-')))
   var top = song.define(slots.map(slot => [slot].list()).join(notes("--")))
 
@@ -68,6 +68,21 @@ test "a shared edit at the bottom of any tower only takes time for what the root
 
   expect song.replace(0, notes(new), :shared) == expected
   expect played(song) == before.replace("!", new)
+}
+
+test "a shared replacement under any tower only takes time for what the root shows" {
+  // The tower's trims cut through the passage.
+  var (song, _) = each_tower("!!!.")
+  var expected = played(song).char_list()
+  new = each("", "?", "????").char_list()
+
+  for change in song.replace_passage(0, 3, arrangement.items(new), :shared) {
+    (start, end) = (change.after.start, change.after.start + change.before.size())
+    expect 0 < end - start <= 3 and expected[start..end].all(letter => letter == '!')
+    expected.replace_range(start, end, new)
+  }
+
+  expect song.flatten() == expected and not expected.has('!')
 }
 
 test "removing nothing from a pattern doesn't visit its repeats" {
@@ -133,7 +148,7 @@ test "cutting all but the ends of 2^50 items doesn't visit them" {
   var song = Song.new()
   song.append([:whole(doubled(edit song, song.define(notes("C")), 50))])
   last = song.size() - 1
-  expect song.replace_passage(1, last, []) == [change((1, last), (1, 1))]
+  expect song.replace_passage(1, last, [], :local) == [change((1, last), (1, 1))]
   expect played(song) == "CC" and song.pattern_count() == 52
 }
 

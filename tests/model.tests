@@ -46,47 +46,60 @@ pub fn path(model: Model, position: Int, id: PatternId = root) -> List<(PatternI
   panic("the position is past the end")
 }
 
-// Replaces the parts from `first` up to `past` in one pattern.
-pub data Splice { pattern: PatternId, first: Int, past: Int, parts: List<Part<Int>> }
+// Replaces what's covered in one pattern with new parts.
+pub data Splice { pattern: PatternId, pieces: Pieces, parts: List<Part<Int>> }
 
-// What a splice does to one item, or to the gap between two.
-pub data Fate { had_item: Bool, new_size: Int, is_changed: Bool }
+// Returns the splice that replaces the parts from `first` up to `past`.
+pub fn Splice.of(model: Model, id: PatternId, first: Int, past: Int, parts: [Part<Int>]) -> Splice {
+  all = model[id]
+  pieces = Pieces { before: all[..first], covered: all[first..past], after: all[past..] }
+  Splice { pattern: id, pieces, parts }
+}
 
-// Returns a fate for each of a pattern's items, and for each insertion among them.
+// What a splice does to one item that it leaves, or to all that one occurrence shows of those that
+// it replaces.
+pub data Fate { old_size: Int, new_size: Int, is_changed: Bool }
+
+// Returns the fates of a pattern's items, and of each insertion among them.
 pub fn fates(model: Model, splice: Splice, id: PatternId) -> List<Fate> {
-  parts = model[id]
-  if id != splice.pattern { return fates_of_parts(model, splice, parts) }
+  if id != splice.pattern { return fates_of_parts(model, splice, model[id]) }
 
-  removed = spelled(model, parts[splice.first..splice.past]).size
-  inserted = spelled(model, splice.parts).size
-  changed = List.filled(max(removed, min(inserted, 1)), Fate {
-    had_item: removed > 0,
-    new_size: inserted,
+  changed = Fate {
+    old_size: spelled(model, splice.pieces.covered).size,
+    new_size: spelled(model, splice.parts).size,
     is_changed: true,
-  })
+  }
 
-  fates_of_parts(model, splice, parts[..splice.first])
-    + changed
-    + fates_of_parts(model, splice, parts[splice.past..])
+  fates_of_parts(model, splice, splice.pieces.before)
+    + [changed].filter(fate => fate.old_size + fate.new_size > 0)
+    + fates_of_parts(model, splice, splice.pieces.after)
 }
 
 fn fates_of_parts(model: Model, splice: Splice, parts: [Part<Int>]) -> List<Fate> {
   parts.flat_map(part => match part {
-    :item(_) => [Fate { had_item: true, new_size: 1, is_changed: false }].list()
+    :item(_) => [Fate { old_size: 1, new_size: 1, is_changed: false }].list()
     :whole(id) => fates(model, splice, id)
-    :trimmed(id, start, end) => {
-      all = fates(model, splice, id)
-      (first, past) = kept_by_trim(all, start, end)
-      copy all[first..past]
-    }
+    :trimmed(id, start, end) => kept_by_trim(fates(model, splice, id), start, end).1
   })
 }
 
-// A trim shows all that lies from its first item to its last.
-fn kept_by_trim(all: [Fate], start: Int, end: Int) -> (Int, Int) {
-  if start == end { return (0, 0) }
-  items = List.filled_by(all.size, at => at).filter(at => all[at].had_item)
-  (items[start], items[end - 1] + 1)
+// A trim shows all the new items of a fate if it showed any of the old ones, or both sides of a
+// gap. Returns how many new items come before the trim, and the fates that it shows.
+fn kept_by_trim(all: [Fate], start: Int, end: Int) -> (Int, List<Fate>) {
+  if start == end { return (0, []) }
+  var skipped = 0, kept = List<Fate>(), from = 0
+  for fate in all {
+    to = from + fate.old_size
+    if to <= start {
+      skipped += fate.new_size
+    } else if from < end {
+      kept.push(Fate { ..fate, old_size: min(to, end) - max(from, start) })
+    }
+
+    from = to
+  }
+
+  (skipped, kept)
 }
 
 pub fn spliced(model: Model, splice: Splice) -> Model {
@@ -94,17 +107,12 @@ pub fn spliced(model: Model, splice: Splice) -> Model {
   for id, parts in model {
     next[id] = parts.map(part => {
       :trimmed(inner, start, end) = part else return part
-      all = fates(model, splice, inner)
-      (first, past) = kept_by_trim(all, start, end)
-      :trimmed(
-        inner,
-        all[..first].sum(fate => fate.new_size),
-        all[..past].sum(fate => fate.new_size),
-      )
+      (skipped, kept) = kept_by_trim(fates(model, splice, inner), start, end)
+      :trimmed(inner, skipped, skipped + kept.sum(fate => fate.new_size))
     })
   }
 
-  next[splice.pattern].replace_range(splice.first, splice.past, splice.parts)
+  next[splice.pattern] = splice.pieces.before + splice.parts + splice.pieces.after
   next
 }
 

@@ -1,4 +1,4 @@
-import arrangement { Part, PatternId, Range, root }
+import arrangement { Part, PatternId, Scope, root }
 import ./helpers { Song, change, doubled, notes, played }
 
 // Plays "CEGACEG" twice, and then "CEGAC". Returns the song, its riff and its verse.
@@ -55,7 +55,7 @@ fn placed_in_root(song: Song, index: Int) -> PatternId {
 
 test "a local replacement copies its holder, and trims what it partly covers" {
   var (song, riff, verse) = three_verses()
-  expect song.replace_passage(9, 13, notes("X")) == [change((9, 13), (9, 10))]
+  expect song.replace_passage(9, 13, notes("X"), :local) == [change((9, 13), (9, 10))]
   expect played(song) == "CEGACEG" + "CEXG" + "CEGAC" and song.pattern_count() == 4
   expect parts_in(song, placed_in_root(song, 1))
     == [:trimmed(riff, 0, 2), :item('X'), :trimmed(riff, 2, 3)]
@@ -65,43 +65,44 @@ test "a local replacement copies its holder, and trims what it partly covers" {
 
 test "an insertion between two verses goes into the root" {
   var (song, _, verse) = three_verses()
-  expect song.replace_passage(7, 7, notes("F")) == [change((7, 7), (7, 8))]
+  expect song.replace_passage(7, 7, notes("F"), :local) == [change((7, 7), (7, 8))]
   expect parts_in(song, root) == [:whole(verse), :item('F'), :whole(verse), :trimmed(verse, 0, 5)]
   expect song.pattern_count() == 3
 }
 
 test "a cut across three verses adds no pattern" {
   var (song, _, verse) = three_verses()
-  expect song.replace_passage(5, 16, []) == [change((5, 16), (5, 5))]
+  expect song.replace_passage(5, 16, [], :local) == [change((5, 16), (5, 5))]
   expect parts_in(song, root) == [:trimmed(verse, 0, 5), :trimmed(verse, 2, 5)]
   expect song.pattern_count() == 3
 }
 
 test "an empty arrangement has a gap to insert at" {
   var song = Song.new()
-  expect song.replace_passage(0, 0, notes("F")) == [change((0, 0), (0, 1))]
+  expect song.replace_passage(0, 0, notes("F"), :local) == [change((0, 0), (0, 1))]
   expect played(song) == "F"
 }
 
 test "new parts go after the empty placements at a gap, and those at a passage's ends stay" {
   var (song, rest) = with_rests()
-  song.replace_passage(1, 1, notes("X"))
+  song.replace_passage(1, 1, notes("X"), :local)
   expect parts_in(song, root) == [rest, :item('a'), rest, :item('X'), :item('b'), rest]
-  song.replace_passage(0, 3, notes("Y"))
+  song.replace_passage(0, 3, notes("Y"), :local)
   expect parts_in(song, root) == [rest, :item('Y'), rest]
 }
 
 test "replacing a gap with no parts does nothing, but parts that show nothing are inserted" {
   var (song, _, _) = three_verses()
   rest = song.define([])
-  expect song.replace_passage(1, 1, []).is_empty() and song.pattern_count() == 4
-  expect song.replace_passage(1, 1, [:whole(rest)]).is_empty() and song.pattern_count() == 6
+  expect song.replace_passage(1, 1, [], each(Scope.all)).is_empty() and song.pattern_count() == 4
+  expect song.replace_passage(1, 1, [:whole(rest)], :local).is_empty() and song.pattern_count() == 6
 }
 
 test "a pattern can be pasted into itself locally, since it then counts as shared" {
   var (song, riff, verse) = three_verses()
   song.remove_parts(root, 1, 3)
-  expect song.replace_passage(3, 3, [:whole(verse)]) == [change((3, 3), (3, 10))]
+  expect song.replace_passage(3, 3, [:whole(verse)], :shared) fails :cycle(_)
+  expect song.replace_passage(3, 3, [:whole(verse)], :local) == [change((3, 3), (3, 10))]
   expect played(song) == "CEG" + "CEGACEG" + "ACEG" and song.pattern_count() == 4
   expect parts_in(song, placed_in_root(song, 0))
     == [:whole(riff), :whole(verse), :item('A'), :whole(riff)]
@@ -114,14 +115,61 @@ test "a replacement with a bad range or bad parts is refused, and leaves no copi
   song.discard_unused([longest])
   count = song.pattern_count()
 
+  scope = each(Scope.all)
   (start, end) = each_bad_range()
-  expect song.replace_passage(start, end, []) fails :no_such_range(_)
-  expect song.replace_passage(9, 13, [:whole(gone)]) fails :unknown_pattern(_)
-  expect song.replace_passage(9, 13, [:trimmed(riff, 2, 4)]) fails :bad_trim(_, _)
-  expect song.replace_passage(9, 13, [:whole(root)]) fails :root_placed
-  expect song.replace_passage(9, 13, [:trimmed(longest, 14, 1 << 56)]) fails :too_long
+  expect song.replace_passage(start, end, [], scope) fails :no_such_range(_)
+  expect song.replace_passage(9, 13, [:whole(gone)], scope) fails :unknown_pattern(_)
+  expect song.replace_passage(9, 13, [:trimmed(riff, 2, 4)], scope) fails :bad_trim(_, _)
+  expect song.replace_passage(9, 13, [:whole(root)], scope) fails :root_placed
+  expect song.replace_passage(9, 13, [:trimmed(longest, 14, 1 << 56)], scope) fails :too_long
   expect played(song) == "CEGACEG" + "CEGACEG" + "CEGAC" and song.pattern_count() == count
 
-  song.replace_passage(9, 13, [:trimmed(longest, 15, 1 << 56)])
+  song.replace_passage(9, 13, [:trimmed(longest, 15, 1 << 56)], :local)
   expect song.size() == 1 << 56
+}
+
+test "a shared replacement shows in full wherever any of the passage did" {
+  var (song, riff, verse) = three_verses()
+  expect song.replace_passage(9, 13, notes("XY"), :shared)
+    == [change((2, 6), (2, 4)), change((9, 13), (7, 9)), change((16, 19), (12, 14))]
+  expect played(song) == "CEXYG" + "CEXYG" + "CEXY" and song.pattern_count() == 3
+  expect parts_in(song, riff) == notes("CEG")
+  expect parts_in(song, root) == [:whole(verse), :whole(verse), :trimmed(verse, 0, 4)]
+}
+
+test "a trim of just what's left of a partly covered placement doesn't show the new items" {
+  var (song, _, verse) = three_verses()
+  song.remove_parts(root, 1, 3)
+  song.append([:item('|'), :trimmed(verse, 0, 2), :trimmed(verse, 6, 7), :trimmed(verse, 3, 4)])
+  expect song.replace_passage(2, 6, notes("XY"), :shared)
+    == [change((2, 6), (2, 4)), change((11, 12), (9, 11))]
+  expect played(song) == "CEXYG" + "|" + "CE" + "G" + "XY"
+}
+
+test "a shared insertion shows only in the trims that show both sides of the gap" {
+  var (song, _, verse) = three_verses()
+  song.remove_parts(root, 1, 3)
+  song.append([:trimmed(verse, 2, 3), :trimmed(verse, 3, 4), :trimmed(verse, 2, 4)])
+  expect song.replace_passage(3, 3, notes("X"), :shared)
+    == [change((3, 3), (3, 4)), change((10, 10), (11, 12))]
+  expect played(song) == "CEGXACEG" + "G" + "A" + "GXA"
+}
+
+test "a full pattern can gain items in one placement, if it loses as many in another" {
+  var song = Song.new()
+  longest = doubled(edit song, song.define(notes("-")), 56)
+  riff = song.define(notes("abcd"))
+  song.append([:trimmed(riff, 0, 1), :whole(riff), :trimmed(longest, 5, 1 << 56)])
+  expect song.replace_passage(1, 4, notes("XYZ"), :shared) fails :too_long
+  expect song.replace_passage(1, 4, notes("XY"), :shared)
+    == [change((0, 1), (0, 2)), change((1, 4), (2, 4))]
+  expect song.size() == 1 << 56
+}
+
+test "a shared replacement is refused if its gains add up to more than an Int holds" {
+  var song = Song.new()
+  half = doubled(edit song, song.define(notes("-")), 55)
+  riff = song.define(notes("abc"))
+  song.append(List.filled(1000, :whole(riff)))
+  expect song.replace_passage(0, 2, [:whole(half)], :shared) fails :too_long
 }
