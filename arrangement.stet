@@ -58,6 +58,7 @@ pub type Refusal =
   | cycle(PatternId)
   | root_placed
   | too_long
+  | gap_in_passage(Int)
 
 Refusal is Shown {
   fn text(self) -> Text {
@@ -69,6 +70,7 @@ Refusal is Shown {
       :cycle(id) => "pattern {id.number} would contain itself"
       :root_placed => "the root can't be placed in a pattern"
       :too_long => "a pattern can't have more than 2^56 items"
+      :gap_in_passage(gap) => "the gap {gap} is inside the passage that's being moved"
     }
   }
 }

@@ -28,6 +28,41 @@ pub fn Arrangement.replace_passage(
   if change.is_empty() { [] } else { [change] }
 }
 
+// Takes a passage to a gap, where both are counted before the move. It's a local cut, and then a
+// local insertion of the passage's parts, which stay shared. Returns both changes, in order.
+pub fn Arrangement.move_passage(edit self, start: Int, end: Int, gap: Int) -> ignorable List<Change>
+    fails Refusal {
+  source = @path_to_holder(Range { start, end })
+  target = @path_to_holder(Range.at(gap, 0))
+  if start < gap < end { fail :gap_in_passage(gap) }
+  if start == end or gap == start or gap == end { return [] }
+
+  // The cut leaves the items on both sides of the gap where they are, so the path to the gap will
+  // lead through the same patterns, or copies of them. Those on both paths end up the same size.
+  size = end - start
+  @check_growth(target[common_length(source, target)..], size)
+
+  landing = if gap < start { gap } else { gap - size }
+  {
+    parts = @copy_passage(start, end)
+    @replace_passage(start, end, [], :local)
+    @replace_passage(landing, landing, parts, :local)
+  } catch refusal {
+    panic("a move that was checked has been refused: {refusal}")
+  }
+
+  cut = Change.at(start, size, 0)
+  insertion = Change { before: Range.at(gap, 0), after: Range.at(landing, size) }
+  if gap < start { [insertion, cut.shifted(0, size)] } else { [cut, insertion] }
+}
+
+// Returns how many patterns two paths go through together, before they part or one of them ends.
+fn common_length(a: [Step], b: [Step]) -> Int {
+  var length = 1
+  while length < min(a.size, b.size) and a[length - 1].index == b[length - 1].index { length += 1 }
+  length
+}
+
 // Checks a caller's parts, and returns the splice that puts them in place of a holder's items.
 fn Arrangement.splice_of_passage(
   self,

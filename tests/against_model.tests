@@ -28,7 +28,7 @@ fn take_step(edit song: Song, edit rng: Rng) {
   id = if rng.below(3) == 0 { root } else { any_pattern(before, edit rng) }
   first = rng.below(before[id].size + 1)
   parts = any_parts(before, edit rng)
-  match rng.below(21) {
+  match rng.below(23) {
     0..=1 => {
       defined = song.define(parts)
       expect not before.has(defined) and snapshot(song)[defined] == parts
@@ -47,6 +47,7 @@ fn take_step(edit song: Song, edit rng: Rng) {
     9 => song = check_reload(song)
     10..=11 => check_local_replacement(edit song, any_passage(song, edit rng), parts)
     12..=13 => check_shared_replacement(edit song, any_passage(song, edit rng), parts)
+    14..=15 => check_move(edit song, any_passage(song, edit rng), rng.below(song.size() + 1))
     else => if song.size() > 0 {
       position = rng.below(song.size())
       match rng.below(6) {
@@ -236,6 +237,75 @@ fn check_local_replacement(edit song: Song, range: Range, parts: [Part<Int>]) {
     == [helpers.change((range.start, range.end), (range.start, range.start + new.size))].filter(
       _ => range.size() + new.size > 0
     )
+}
+
+fn check_move(edit song: Song, range: Range, gap: Int) {
+  before = snapshot(song)
+  (start, end) = (range.start, range.end)
+  if start < gap < end {
+    expect song.move_passage(start, end, gap) fails :gap_in_passage(_)
+    expect snapshot(song) == before
+    return
+  }
+
+  changes = song.move_passage(start, end, gap)
+  if start == end or gap == start or gap == end {
+    expect changes.is_empty() and snapshot(song) == before
+    return
+  }
+
+  var ids = new_ids(before, song)
+  passage = model.passage(before, start, end)
+  cut = model.replaced_locally(before, passage, [], edit ids)
+  landing = if gap > end { gap - range.size() } else { gap }
+  parts = model.pieces(before, passage).covered
+  expect snapshot(song)
+    == model.replaced_locally(cut, model.passage(cut, landing, landing), parts, edit ids)
+
+  flat = model.expanded(before, root)
+  rest = flat[..start] + flat[end..]
+  expect song.flatten() == rest[..landing] + flat[start..end] + rest[landing..]
+  expect changes.size == 2
+    and changes.any(change => change.before == range and change.after.is_empty())
+  check_changes(flat, song.flatten(), changes)
+}
+
+// A move is refused before it starts, so it has to foresee what its insertion would do.
+test "among full patterns, a move is refused just when a cut and an insertion would be" (
+  seed: u64,
+) {
+  var rng = random.new(seed)
+  var song = Song.new(), padding = song.define([:item(0)])
+  for _ in 0..56 { padding = song.define([:whole(padding), :whole(padding)]) }
+
+  // The placements show only the first few items of each pattern, and hide its padding.
+  var choices: List<Part<Int>> = [:item(1)]
+  for _ in 0..4 {
+    var parts = List.filled_by(3, _ => choices[max(0, choices.size - 1 - rng.below(3))])
+    shown = parts.sum(part => if part is :trimmed(_, _, end) { end } else { 1 })
+    if rng.below(2) == 0 { parts.push(:trimmed(padding, shown + rng.below(3), 1 << 56)) }
+    choices.push(:trimmed(song.define(parts), 0, shown))
+  }
+
+  song.append(choices.reversed().first_items(1 + rng.below(2)))
+  for _ in 0..20 {
+    (range, gap) = (any_passage(song, edit rng), rng.below(song.size() + 1))
+    if range.is_empty() or range.start <= gap <= range.end { continue }
+
+    var by_hand = copy song
+    parts = by_hand.copy_passage(range.start, range.end)
+    by_hand.replace_passage(range.start, range.end, [], :local)
+    landing = if gap > range.end { gap - range.size() } else { gap }
+    _ = by_hand.replace_passage(landing, landing, parts, :local) catch :too_long {
+      before = snapshot(song)
+      expect song.move_passage(range.start, range.end, gap) fails :too_long
+      expect snapshot(song) == before
+      continue
+    }
+
+    song.move_passage(range.start, range.end, gap)
+    expect snapshot(song) == snapshot(by_hand)
+  }
 }
 
 // Returns the patterns that a song has gained, oldest first.

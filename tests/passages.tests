@@ -173,3 +173,52 @@ test "a shared replacement is refused if its gains add up to more than an Int ho
   song.append(List.filled(1000, :whole(riff)))
   expect song.replace_passage(0, 2, [:whole(half)], :shared) fails :too_long
 }
+
+test "moving a whole placement adds no pattern" {
+  var (song, _, verse) = three_verses()
+  expect song.move_passage(14, 19, 0) == [change((0, 0), (0, 5)), change((14, 19), (19, 19))]
+  expect parts_in(song, root) == [:trimmed(verse, 0, 5), :whole(verse), :whole(verse)]
+  expect song.pattern_count() == 3
+}
+
+test "moving an item from one verse to another copies both" {
+  var (song, _, _) = three_verses()
+  expect song.move_passage(3, 4, 10) == [change((3, 4), (3, 3)), change((10, 10), (9, 10))]
+  expect played(song) == "CEGCEG" + "CEGAACEG" + "CEGAC" and song.pattern_count() == 5
+}
+
+test "a passage can be moved into the rest of a placement that it partly covers" {
+  var song = Song.new()
+  riff = song.define(notes("abcd"))
+  song.append([:whole(riff), :item('-')])
+  song.move_passage(3, 5, 1)
+  expect played(song) == "ad-bc" and parts_in(song, riff) == notes("abcd")
+}
+
+test "moving an empty passage, or a passage to its own start or end, does nothing" {
+  var (song, _, _) = three_verses()
+  (start, end, gap) = each((1, 1, 9), (1, 1, 1), (1, 5, 1), (1, 5, 5))
+  expect song.move_passage(start, end, gap).is_empty() and song.pattern_count() == 3
+}
+
+test "a move needs a passage, and a gap that's in the sequence and outside the passage" {
+  var (song, _, _) = three_verses()
+  (start, end) = each_bad_range()
+  expect song.move_passage(start, end, 0) fails :no_such_range(_)
+  expect song.move_passage(1, each(1, 2), each(-1, 20, Int.max_value())) fails :no_such_range(_)
+  expect song.move_passage(14, 19, 15) fails :gap_in_passage(15)
+  expect played(song) == "CEGACEG" + "CEGACEG" + "CEGAC" and song.pattern_count() == 3
+}
+
+test "a move isn't begun if its insertion would make a pattern too long" {
+  var (song, _, _) = three_verses()
+  longest = doubled(edit song, song.define(notes("-")), 56)
+  song.append([:trimmed(song.define(notes("xyz") + [:trimmed(longest, 3, 1 << 56)]), 0, 3)])
+  count = song.pattern_count()
+  expect song.move_passage(1, 2, 20) fails :too_long
+  expect played(song) == "CEGACEG" + "CEGACEG" + "CEGAC" + "xyz" and song.pattern_count() == count
+
+  // Within the full pattern, the cut makes room.
+  song.move_passage(21, 22, 20)
+  expect played(song).ends_with("xzy")
+}
