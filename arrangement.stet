@@ -59,6 +59,7 @@ pub type Refusal =
   | root_placed
   | too_long
   | gap_in_passage(Int)
+  | empty_passage
 
 Refusal is Shown {
   fn text(self) -> Text {
@@ -71,6 +72,7 @@ Refusal is Shown {
       :root_placed => "the root can't be placed in a pattern"
       :too_long => "a pattern can't have more than 2^56 items"
       :gap_in_passage(gap) => "the gap {gap} is inside the passage that's being moved"
+      :empty_passage => "a pattern can't be made of an empty passage"
     }
   }
 }

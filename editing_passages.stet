@@ -63,6 +63,22 @@ fn common_length(a: [Step], b: [Step]) -> Int {
   length
 }
 
+// Puts a passage's parts into a new pattern, and places that whole in their stead, wherever the
+// holder is placed. What's left of a partly covered placement stays beside it. Returns the new id.
+pub fn Arrangement.make_pattern(edit self, start: Int, end: Int) -> PatternId fails Refusal {
+  path = @path_to_holder(Range { start, end })
+  if start == end { fail :empty_passage }
+
+  holder = path[path.size - 1]
+  covered = Range.at(holder.offset, end - start)
+  id = @define(@patterns[holder.pattern].parts_within(covered))
+  splice = @splice_of_passage(holder.pattern, covered, [:whole(id)])
+
+  // The holder's items stay where they are, so no placement of it has to be refitted.
+  replace_parts(edit @patterns, edit @links, holder.pattern, splice.indexes, take splice.new)
+  id
+}
+
 // Checks a caller's parts, and returns the splice that puts them in place of a holder's items.
 fn Arrangement.splice_of_passage(
   self,

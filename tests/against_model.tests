@@ -28,7 +28,7 @@ fn take_step(edit song: Song, edit rng: Rng) {
   id = if rng.below(3) == 0 { root } else { any_pattern(before, edit rng) }
   first = rng.below(before[id].size + 1)
   parts = any_parts(before, edit rng)
-  match rng.below(23) {
+  match rng.below(24) {
     0..=1 => {
       defined = song.define(parts)
       expect not before.has(defined) and snapshot(song)[defined] == parts
@@ -48,6 +48,7 @@ fn take_step(edit song: Song, edit rng: Rng) {
     10..=11 => check_local_replacement(edit song, any_passage(song, edit rng), parts)
     12..=13 => check_shared_replacement(edit song, any_passage(song, edit rng), parts)
     14..=15 => check_move(edit song, any_passage(song, edit rng), rng.below(song.size() + 1))
+    16 => check_make_pattern(edit song, any_passage(song, edit rng))
     else => if song.size() > 0 {
       position = rng.below(song.size())
       match rng.below(6) {
@@ -306,6 +307,26 @@ test "among full patterns, a move is refused just when a cut and an insertion wo
     song.move_passage(range.start, range.end, gap)
     expect snapshot(song) == snapshot(by_hand)
   }
+}
+
+fn check_make_pattern(edit song: Song, range: Range) {
+  before = snapshot(song)
+  if range.is_empty() {
+    expect song.make_pattern(range.start, range.end) fails :empty_passage
+    expect snapshot(song) == before
+    return
+  }
+
+  made = song.make_pattern(range.start, range.end)
+  passage = model.passage(before, range.start, range.end)
+  pieces = model.pieces(before, passage)
+  var expected = copy before
+  expected[made] = pieces.covered
+  expected[passage.holder] = pieces.before + [:whole(made)] + pieces.after
+
+  after = snapshot(song)
+  expect not before.has(made) and after == expected
+  expect before.all((id, _) => model.expanded(after, id) == model.expanded(before, id))
 }
 
 // Returns the patterns that a song has gained, oldest first.

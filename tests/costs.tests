@@ -1,7 +1,7 @@
 // A call's time should depend on the parts that it's given and the changes that it reports, and not
 // on how often they're repeated. One that's much too slow fails at a test's limit on steps.
 
-import arrangement { Arrangement, Change, Part, PatternId, root }
+import arrangement { Arrangement, Change, Part, PatternId, Scope, root }
 import ./helpers { Song, change, doubled, notes, played }
 
 test "a shared edit doesn't search the repeats that it has been trimmed from" {
@@ -150,6 +150,19 @@ test "cutting all but the ends of 2^50 items doesn't visit them" {
   last = song.size() - 1
   expect song.replace_passage(1, last, [], :local) == [change((1, last), (1, 1))]
   expect played(song) == "CC" and song.pattern_count() == 52
+}
+
+test "no call visits the items that a passage's placements spell out" {
+  var song = Song.new()
+  song.append([:whole(doubled(edit song, song.define(notes("ab")), 50))])
+  size = song.size()
+  expect song.copy_passage(1, size - 1).size == 2
+  expect song.move_passage(3, size - 2, 1).size == 2 and song.slice(0, 3) == ['a', 'b', 'a']
+
+  made = song.make_pattern(2, size - 4)
+  expect song.size_of(made) == size - 6
+  expect song.replace_passage(1, size - 1, notes("-"), each(Scope.all)).size == 1
+  expect played(song) == "a-b"
 }
 
 test "merging isn't slowed by many copies of a pattern that holds a NaN" {

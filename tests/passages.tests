@@ -222,3 +222,23 @@ test "a move isn't begun if its insertion would make a pattern too long" {
   song.move_passage(21, 22, 20)
   expect played(song).ends_with("xzy")
 }
+
+test "a pattern that's made of a passage can be placed again, and edited everywhere" {
+  var (song, riff, verse) = three_verses()
+  made = song.make_pattern(3, 6)
+  expect parts_in(song, made) == [:item('A'), :trimmed(riff, 0, 2)]
+  expect parts_in(song, verse) == [:whole(riff), :whole(made), :trimmed(riff, 2, 3)]
+  expect parts_in(song, root) == [:whole(verse), :whole(verse), :trimmed(verse, 0, 5)]
+  expect played(song) == "CEGACEG" + "CEGACEG" + "CEGAC" and song.pattern_count() == 4
+
+  song.append([:whole(made)])
+  expect song.set(19, 'B', :shared).map(changed => changed.after.start) == [3, 10, 17, 19]
+}
+
+test "a pattern can't be made of a gap, or of a bad range" {
+  var (song, _, _) = three_verses()
+  (start, end) = each_bad_range()
+  expect song.make_pattern(start, end) fails :no_such_range(_)
+  expect song.make_pattern(3, 3) fails :empty_passage
+  expect song.pattern_count() == 3
+}
