@@ -95,6 +95,50 @@ fn deep(depth: Int, place: fn(PatternId, Int) -> Part<Int>) {
   if song.pattern_count() != depth + 1 { panic("the copies should have been merged") }
 }
 
+// The root places one riff many times, and each long passage covers nearly all of those.
+fn wide_passages(placements: Int) {
+  var song = Song.new()
+  riff = song.define(arrangement.items([0, 1, 2, 3]))
+  song.append(List.filled(placements, :whole(riff)))
+  size = song.size()
+
+  timed("100,000 short copies", () => {
+    var parts = 0
+    for n in 0..100_000 { parts += song.copy_passage(4 * n + 2, 4 * n + 10).size }
+    parts == 300_000
+  })
+
+  timed("a shared replacement at {placements} places", () => {
+    song.replace_passage(1, 3, [:item(5), :item(6)], :shared).size == placements
+  })
+
+  timed("100 short moves", () => {
+    for n in 0..100 { song.move_passage(8 * n + 1, 8 * n + 3, size - 8 * n - 2) }
+    song.size() == size
+  })
+
+  flat = song.flatten()
+  timed("move {placements} placements", () => song.move_passage(9, size - 9, 0).size == 2)
+  timed("make a pattern of them", () => song.size_of(song.make_pattern(2, size - 2)) == size - 4)
+  if song.flatten() != flat[9..size - 9] + flat[..9] + flat[size - 9..] {
+    panic("the passage should have moved")
+  }
+
+  timed("cut them", () => song.replace_passage(3, size - 3, [], :local).size == 1)
+}
+
+// Each pattern is placed in the next, and the root places the last one three times.
+fn deep_passages(depth: Int) {
+  var song = Song.new(), top = song.define(arrangement.items([0, 0, 0]))
+  for level in 1..depth { top = song.define([:whole(top), :item(level)]) }
+  song.append([:whole(top), :whole(top), :whole(top)])
+
+  timed("make a pattern, {depth} deep", () => song.size_of(song.make_pattern(0, 2)) == 2)
+  timed("a shared replacement", () => song.replace_passage(1, 3, [:item(-1)], :shared).size == 3)
+  timed("a move", () => song.move_passage(0, 1, depth + 2).size == 2)
+  if song.pattern_count() != 3 * depth + 2 { panic("both paths should have been copied") }
+}
+
 fn tidy(edit song: Song) {
   flat = song.flatten()
   timed("merge {song.pattern_count()} patterns", () => not song.merge_identical().is_empty())
@@ -108,4 +152,6 @@ fn main() {
   sliced(500_000)
   deep(100_000, (id, _) => :whole(id))
   deep(3000, (id, size) => :trimmed(id, 0, size))
+  wide_passages(1_000_000)
+  deep_passages(100_000)
 }
