@@ -20,22 +20,24 @@ import ./proofs/copying {
   copy_keeps_ranks, copy_keeps_sizes, copy_moves_one_placement, copy_reads_alike, is_copied,
 }
 import ./proofs/paths {
-  is_edited_along, is_grown, is_on, is_ready_to_edit, is_shown, leads_to, local_edit_keeps_sizes,
-  local_edit_replaces_one_item, offset_below,
+  is_edited_along, is_grown, is_on, is_ready_to_edit, is_same_step, is_shown, leads_down, leads_to,
+  leads_to_splice, local_edit_spares_others, local_edit_keeps_sizes, local_edit_replaces_the_items,
+  offset_below,
 }
 import ./ripple { Ripple, Source, Span, are_apart, drift_after, images_stay_inside }
 import ./sizes {
-  are_in_order, are_measured, growth_at, growth_before, has_size, is_measured, is_refitted,
-  is_spliced, offset_in, offsets_rise, shift_at, size_in, still_measured, will_have_size,
+  are_in_order, are_measured, can_splice, growth_at, growth_before, growth_of, removed_by, has_size,
+  is_measured, is_refitted, is_spliced, offset_in, offsets_rise, shift_at, size_in, still_measured,
+  will_have_size,
 }
 import ./spelling {
-  is_replaced, items_are_spelled, items_in, offset_is_right, part_items, range_in_part,
-  size_is_right, spelled,
+  is_replaced, items_are_spelled, items_in, offset_is_right, part_items, puts_in, range_in_part,
+  split_at_parts, size_is_right, spelled,
 }
 
 part ranges, reading, defining, splicing, planning, detaching, editing, editing_locally, tidying
 part passages, editing_passages
-part proofs/refitting
+part proofs/refitting, proofs/splices
 
 // Names a pattern. An id is never used for a second pattern, but nothing ties it to one
 // arrangement, so use it only with the one that it came from, or with later copies of that one.

@@ -51,9 +51,14 @@ fn Arrangement.detach_path(edit self, edit path: List<Step>, first: Size) -> Lis
   claim @reads_like(old self)
   claim is_path(@patterns, path) and is_unshared(@patterns, path, path.size)
   claim path.size == old path.size
-  claim if leads_to(old @patterns, old path, (old path)[0].offset) {
-    leads_to(@patterns, path, (old path)[0].offset)
+  claim every level, step in path {
+    is_same_step(old @patterns, (old path)[level], @patterns, step)
   }
+
+  claim identical(
+    @patterns.get(path[path.size - 1].pattern),
+    (old @patterns).get((old path)[path.size - 1].pattern),
+  )
 
   claim every id: PatternId {
     if (old @patterns).has(id) { size_in(@patterns, id) == size_in(old @patterns, id) }
@@ -70,20 +75,21 @@ fn Arrangement.detach_path(edit self, edit path: List<Step>, first: Size) -> Lis
     invariant @reads_like(old self)
     invariant is_path(@patterns, path) and is_unshared(@patterns, path, level)
     invariant every earlier in first..level { not (old @patterns).has(path[earlier].pattern) }
-    invariant if leads_to(old @patterns, old path, (old path)[0].offset) {
-      leads_to(@patterns, path, (old path)[0].offset)
+    invariant every at, step in path {
+      is_same_step(old @patterns, (old path)[at], @patterns, step)
     }
+
+    invariant identical(
+      @patterns.get(path[path.size - 1].pattern),
+      (old @patterns).get((old path)[path.size - 1].pattern),
+    )
 
     spec before = @patterns
     spec old_path = path
     original = path[level].pattern
     own_copy = @copy_placed(path[level - 1])
     path[level].pattern = own_copy
-    prove every at, step in path {
-      is_shown(@patterns, step) == is_shown(before, old_path[at])
-        and offset_below(@patterns, step) == offset_below(before, old_path[at])
-        and (placed_at(@patterns, step) is none) == (placed_at(before, old_path[at]) is none)
-    }
+    prove every at, step in path { is_same_step(before, old_path[at], @patterns, step) }
 
     copies.push(Detached { original, own_copy })
   }

@@ -20,58 +20,73 @@ fn Arrangement.check_local(self, path: [Step], unshared: Size, new: Pattern<T>) 
 
 // Checks that each pattern on a path has room for this many more items.
 fn Arrangement.check_growth(self, path: [Step], growth: Int) fails Refusal {
+  claim succeeds == every step in path { 0 <= @items_of(step.pattern).size + growth <= 1 << 56 }
+
   for step in path {
     proof size_is_right(@patterns, @ranks, step.pattern)
     _ = checked_size(@patterns[step.pattern].size() + growth)
   }
 }
 
+// `added` is what the splice puts in place of the items that it replaces.
 fn Arrangement.replace_locally(
   edit self,
   take path: List<Step>,
   unshared: Size,
   take splice: Splice<T>,
+  added: ProofOnly<List<T>>,
 ) {
-  proved require is_path(@patterns, path)
-    and unshared > 0
-    and is_unshared(@patterns, path, unshared)
-    and leads_to(@patterns, path, path[0].offset)
-  proved require can_be_placed(splice.new.parts, @patterns) and is_measured(splice.new, @patterns)
+  proved require leads_to_splice(@patterns, path, splice)
+    and puts_in(@patterns, @ranks, path[path.size - 1].pattern, splice, added)
+  proved require unshared > 0 and is_unshared(@patterns, path, unshared)
   proved require every step in path[..unshared] {
     placements_in(splice.new.parts, step.pattern) == 0
   }
 
   claim @patterns.size == old @patterns.size + (old path).size - unshared
   claim is_same_off_path(old @patterns, @patterns, (old path)[..unshared])
-  claim is_replaced(
-    (old self).flat(),
-    @flat(),
-    (old path)[0].offset,
-    (old self).spell((old splice).new.parts),
-  )
+  claim @reads_like_off_path(old self, old path)
+  claim is_replaced((old self).flat(), @flat(), (old path)[0].offset, removed_by(old splice), added)
 
   _ = @detach_path(edit path, unshared)
-  prove every part in splice.new.parts {
-    if part.placed() is some(child) { placements_in(splice.new.parts, child) > 0 }
+  proof splice_suits_twin(
+    old self,
+    (old path)[path.size - 1].pattern,
+    self,
+    path[path.size - 1].pattern,
+    splice,
+    added,
+  )
+  prove leads_down(@patterns, path, removed_by(splice))
+  prove every id: PatternId {
+    if (old @patterns).has(id) and is_on(path, id) { is_on(old path, id) }
   }
 
-  proof parts_read_alike(old @patterns, old @ranks, @patterns, @ranks, splice.new.parts)
-  proof still_measured(splice.new, old @patterns, @patterns)
-  @replace_along(path, splice)
+  @replace_along(path, splice, added)
+}
+
+// Whether every pattern that `before` has, apart from those on a path, spells out the same items.
+pub spec fn Arrangement.reads_like_off_path(self, before: Arrangement<T>, path: [Step]) -> Bool {
+  every id: PatternId {
+    if before.patterns.has(id) and not is_on(path, id) {
+      identical(@items_of(id), before.items_of(id))
+    }
+  }
 }
 
 // Each pattern on the path has one placement, so no other part needs a look.
-fn Arrangement.replace_along(edit self, path: [Step], take splice: Splice<T>) {
-  proved require is_ready_to_edit(@patterns, path, splice.new)
-    and can_be_placed(splice.new.parts, @patterns)
+fn Arrangement.replace_along(
+  edit self,
+  path: [Step],
+  take splice: Splice<T>,
+  added: ProofOnly<List<T>>,
+) {
+  proved require is_ready_to_edit(@patterns, path, splice)
+    and puts_in(@patterns, @ranks, path[path.size - 1].pattern, splice, added)
   claim @patterns.size == old @patterns.size
-  claim is_edited_along(old @patterns, @patterns, path, (old splice).new)
-  claim is_replaced(
-    (old self).flat(),
-    @flat(),
-    path[0].offset,
-    (old self).spell((old splice).new.parts),
-  )
+  claim is_edited_along(old @patterns, @patterns, path, old splice)
+  claim @reads_like_off_path(old self, path)
+  claim is_replaced((old self).flat(), @flat(), path[0].offset, removed_by(old splice), added)
 
   growth = splice.change.growth()
   holder = path[path.size - 1]
@@ -93,17 +108,21 @@ fn Arrangement.replace_along(edit self, path: [Step], take splice: Splice<T>) {
   replace_parts(edit @patterns, edit @links, holder.pattern, splice.indexes, take splice.new)
   grow_placements(edit @patterns, path[..path.size - 1], growth)
   @ranks = proof_only(:lifted(@ranks, containers))
-  proof local_edit_keeps_sizes(old @patterns, @patterns, path, (old splice).new)
+  proof local_edit_keeps_sizes(old @patterns, @patterns, path, old splice)
   prove is_ranked(@patterns, @ranks)
-  proof local_edit_replaces_one_item(
-    old @patterns,
-    old @ranks,
-    @patterns,
-    @ranks,
-    path,
-    (old splice).new,
-    0,
-  )
+  proof {
+    local_edit_spares_others(old @patterns, old @ranks, @patterns, @ranks, path, old splice)
+    local_edit_replaces_the_items(
+      old @patterns,
+      old @ranks,
+      @patterns,
+      @ranks,
+      path,
+      old splice,
+      added,
+      0,
+    )
+  }
 }
 
 fn grow_placements<T: Owned>(edit patterns: Patterns<T>, steps: [Step], growth: Int) {

@@ -24,7 +24,7 @@ pub fn Arrangement.replace_passage(
 
   change = Change.at(start, end - start, splice.change.after.size())
   @check_growth(path, change.growth())
-  @replace_locally(path, @in_place_length(path, splice.new), splice)
+  @replace_locally(path, @in_place_length(path, splice.new), splice, proof_only(@spell(old parts)))
   if change.is_empty() { [] } else { [change] }
 }
 

@@ -67,12 +67,13 @@ spec fn Ranks.ceiling(self) -> Int {
   }
 }
 
-// Whether these steps start at the root, and each one's part places the next one's pattern.
+// Whether these steps start at the root, and each one's part places the next one's pattern. The
+// last one may be just past its pattern's parts, as the gap at the end of the root is.
 pub spec fn is_path<T: Owned>(patterns: Patterns<T>, path: [Step]) -> Bool {
   path.size > 0
     and path[0].pattern == root
     and (every step in path {
-      patterns.get(step.pattern) is some(pattern) and 0 <= step.index < pattern.parts.size
+      patterns.get(step.pattern) is some(pattern) and 0 <= step.index <= pattern.parts.size
     })
     and (every level in 1..path.size {
       placed_at(patterns, path[level - 1]) == path[level].pattern

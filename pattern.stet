@@ -109,13 +109,6 @@ pub fn Pattern.redirect<T: Owned + Copy>(edit self, successors: Map<PatternId, P
   }
 }
 
-// Returns the splice that replaces all that the parts at `indexes` show.
-pub fn Pattern.splice_of_parts(self, indexes: Range, take new: Pattern<T>) -> Splice<T> {
-  start = @start_of(indexes.start)
-  change = Change.at(start, @start_of(indexes.end) - start, new.size())
-  Splice { indexes, new, change }
-}
-
 // Replaces the parts from `first` up to `past` with those of `new`.
 pub fn Pattern.splice(edit self, first: Int, past: Int, take new: Pattern<T>) {
   claim identical(@parts, (old @parts)[..first] + (old new).parts + (old @parts)[past..])

@@ -30,7 +30,7 @@ internal fn Range.clipped(self, window: Range) -> Range {
   Range { start: @start.clamp(window.start, window.end), end: @end.clamp(window.start, window.end) }
 }
 
-internal fn Change.at(start: Int, removed: Int, inserted: Int) -> Change {
+fn Change.at(start: Int, removed: Int, inserted: Int) -> Change {
   Change { before: Range.at(start, removed), after: Range.at(start, inserted) }
 }
 

@@ -1,8 +1,8 @@
 // Terms for the claims about how many items each part shows. None of this is compiled.
 
 import ./arrangement { Part, PatternId }
-import ./nesting { Patterns, placements_in }
-import ./pattern { Pattern, Refit }
+import ./nesting { Patterns, can_be_placed, placements_in }
+import ./pattern { Pattern, Refit, Splice }
 
 // The stored offset at which a part starts. The index may be one past the last part's.
 pub spec fn offset_in<T: Owned>(pattern: Pattern<T>, index: Int) -> Int {
@@ -62,6 +62,32 @@ pub spec fn is_spliced<T: Owned>(
             - offset_in(before, past)
         }
     }
+}
+
+// How many items a splice replaces.
+pub spec fn removed_by<T: Owned>(splice: Splice<T>) -> Int {
+  splice.change.before.end - splice.change.before.start
+}
+
+// How many items a splice's pattern gains.
+pub spec fn growth_of<T: Owned>(splice: Splice<T>) -> Int {
+  splice.change.after.end - splice.change.before.end
+}
+
+// Whether a splice's parts are sound, and its change lies within the pattern and agrees with them.
+pub spec fn can_splice<T: Owned>(patterns: Patterns<T>, id: PatternId, splice: Splice<T>) -> Bool {
+  pattern = patterns.get(id) else return false
+  (first, past) = (splice.indexes.start, splice.indexes.end)
+  (before, after) = (splice.change.before, splice.change.after)
+  0 <= first <= past <= pattern.parts.size
+    and can_be_placed(splice.new.parts, patterns)
+    and is_measured(splice.new, patterns)
+    and 0 <= before.start <= before.end <= size_in(patterns, id)
+    and before.start == after.start <= after.end
+    and growth_of(splice)
+      == offset_in(splice.new, splice.new.ends.size)
+        - offset_in(pattern, past)
+        + offset_in(pattern, first)
 }
 
 // Whether the refits are in order, and each is for a different one of a pattern's parts.

@@ -3,8 +3,10 @@
 
 import ./arrangement { Part, PatternId }
 import ./nesting { Patterns, Ranks, is_ranked }
-import ./pattern { Pattern }
-import ./sizes { are_measured, is_measured, offset_in, size_in }
+import ./pattern { Pattern, Splice }
+import ./sizes {
+  are_measured, growth_of, is_measured, offset_in, offsets_rise, removed_by, size_in,
+}
 
 // What a part shows, given the items of the pattern that it places.
 pub spec fn shown_by<T: Owned + Copy>(part: Part<T>, inner: [T]) -> [T] {
@@ -193,7 +195,76 @@ pub proof fn range_in_part<T: Owned + Copy>(
   split_at_part(patterns, ranks, id, index)
 }
 
-// Whether `after` is `before`, with the item at this offset replaced by the new ones.
-pub spec fn is_replaced<T: Owned + Copy>(before: [T], after: [T], offset: Int, new: [T]) -> Bool {
-  0 <= offset < before.size and identical(after, before[..offset] + new + before[offset + 1..])
+// Whether `after` is `before`, with `removed` items at this offset replaced by the new ones.
+pub spec fn is_replaced<T: Owned + Copy>(
+  before: [T],
+  after: [T],
+  offset: Int,
+  removed: Int,
+  new: [T],
+) -> Bool {
+  0 <= offset <= offset + removed <= before.size
+    and identical(after, before[..offset] + new + before[offset + removed..])
+}
+
+// Whether a splice's parts would leave a pattern's items as they are, except that `added` takes the
+// place of those that it says it replaces.
+pub spec fn puts_in<T: Owned + Copy>(
+  patterns: Patterns<T>,
+  ranks: Ranks,
+  id: PatternId,
+  splice: Splice<T>,
+  added: [T],
+) -> Bool {
+  pattern = patterns.get(id) else return false
+  (first, past) = (splice.indexes.start, splice.indexes.end)
+  0 <= first <= past <= pattern.parts.size
+    and added.size == removed_by(splice) + growth_of(splice)
+    and is_replaced(
+      items_in(patterns, ranks, id),
+      spelled(patterns, ranks, pattern.parts[..first] + splice.new.parts + pattern.parts[past..]),
+      splice.change.before.start,
+      removed_by(splice),
+      added,
+    )
+}
+
+// The parts between two indexes show the items between their offsets.
+pub proof fn split_at_parts<T: Owned + Copy>(
+  patterns: Patterns<T>,
+  ranks: Ranks,
+  id: PatternId,
+  first: Int,
+  past: Int,
+) {
+  spec pattern = patterns[id]
+  spec items = items_in(patterns, ranks, id)
+
+  require is_ranked(patterns, ranks) and are_measured(patterns)
+  require patterns.has(id) and 0 <= first <= past <= patterns[id].parts.size
+
+  claim 0 <= offset_in(pattern, first) <= offset_in(pattern, past) <= items.size
+    and identical(
+      spelled(patterns, ranks, pattern.parts[..first]),
+      items[..offset_in(pattern, first)],
+    )
+    and identical(
+      spelled(patterns, ranks, pattern.parts[past..]),
+      items[offset_in(pattern, past)..],
+    )
+
+  items_are_spelled(patterns, ranks, id)
+  offset_is_right(patterns, ranks, pattern, first)
+  offset_is_right(patterns, ranks, pattern, past)
+  offsets_rise(pattern, patterns, first, past)
+  prove identical(
+    items,
+    spelled(patterns, ranks, pattern.parts[..first])
+      + spelled(patterns, ranks, pattern.parts[first..]),
+  )
+  prove identical(
+    items,
+    spelled(patterns, ranks, pattern.parts[..past])
+      + spelled(patterns, ranks, pattern.parts[past..]),
+  )
 }

@@ -101,7 +101,30 @@ fn Arrangement.splice(
   claim if fails { identical(self, old self) }
 
   if not indexes.fits(@part_count(id)) { fail :no_such_range(indexes) }
-  @replace_everywhere(id, @patterns[id].splice_of_parts(indexes, new))
+  @replace_everywhere(id, @splice_of_parts(id, indexes, new))
+}
+
+// Returns the splice that replaces all that a pattern's parts at `indexes` show.
+fn Arrangement.splice_of_parts(
+  self,
+  id: PatternId,
+  indexes: Range,
+  take new: Pattern<T>,
+) -> Splice<T> {
+  proved require @patterns.has(id) and 0 <= indexes.start <= indexes.end <= @patterns[id].parts.size
+  proved require can_be_placed(new.parts, @patterns) and is_measured(new, @patterns)
+  claim result.indexes == indexes and identical(result.new, old new)
+  claim result.change.before.start == offset_in(@patterns[id], indexes.start)
+    and result.change.before.end == offset_in(@patterns[id], indexes.end)
+  claim can_splice(@patterns, id, result)
+  claim puts_in(@patterns, @ranks, id, result, @spell((old new).parts))
+
+  proof split_at_parts(@patterns, @ranks, id, indexes.start, indexes.end)
+  proof size_is_right(@patterns, @ranks, id)
+  proof offset_is_right(@patterns, @ranks, new, new.parts.size)
+  start = @patterns[id].start_of(indexes.start)
+  change = Change.at(start, @patterns[id].start_of(indexes.end) - start, new.size())
+  Splice { indexes, new, change }
 }
 
 // Makes a splice in a pattern, and refits the patterns that contain it.
@@ -110,7 +133,7 @@ fn Arrangement.replace_everywhere(edit self, id: PatternId, take splice: Splice<
   spec indexes = (old splice).indexes
   spec new = (old splice).new
 
-  proved require can_be_placed(new.parts, @patterns) and is_measured(new, @patterns)
+  proved require can_splice(@patterns, id, splice)
   claim if succeeds {
     @is_shared_edit_of(old self, id, indexes.start, indexes.end, new.parts)
   }

@@ -6,14 +6,14 @@ import ../nesting {
   Patterns, Ranks, can_be_placed, is_path, is_ranked, is_unshared, placed_at, placements,
   placements_in,
 }
-import ../pattern { Pattern }
+import ../pattern { Pattern, Splice }
 import ../sizes {
-  are_measured, has_size, is_measured, is_moved, is_spliced, offset_in, size_in,
-  spliced_is_measured, still_measured,
+  are_measured, can_splice, growth_of, removed_by, has_size, is_measured, is_moved, is_spliced,
+  offset_in, size_in, spliced_is_measured, still_measured,
 }
 import ../spelling {
-  is_replaced, items_are_spelled, items_in, offset_is_right, part_items, shown_by, size_is_right,
-  spelled, split_at_part,
+  is_replaced, items_are_spelled, items_in, offset_is_right, part_items, puts_in, shown_by,
+  size_is_right, spelled, split_at_part,
 }
 
 // Whether a step's part shows the item at the step's offset.
@@ -40,6 +40,49 @@ pub spec fn leads_to<T: Owned>(patterns: Patterns<T>, path: [Step], position: In
     }
 }
 
+// Whether a step's part shows this many items from the step's offset on.
+pub spec fn shows_all<T: Owned>(patterns: Patterns<T>, step: Step, size: Int) -> Bool {
+  patterns.get(step.pattern) is some(pattern)
+    and offset_in(pattern, step.index) <= step.offset
+    and step.offset + size <= offset_in(pattern, step.index + 1)
+}
+
+// Whether every step is about the same run of `size` items, which each placement on the way shows.
+pub spec fn leads_down<T: Owned>(patterns: Patterns<T>, path: [Step], size: Int) -> Bool {
+  every level in 1..path.size {
+    shows_all(patterns, path[level - 1], size)
+      and path[level].offset == offset_below(patterns, path[level - 1])
+  }
+}
+
+// Whether two steps are at the same place, in patterns whose parts lie at the same offsets.
+pub spec fn is_same_step<T: Owned>(
+  before: Patterns<T>,
+  was: Step,
+  after: Patterns<T>,
+  now: Step,
+) -> Bool {
+  now.index == was.index
+    and now.offset == was.offset
+    and offset_below(after, now) == offset_below(before, was)
+    and before.get(was.pattern) is some(original)
+    and after.get(now.pattern) is some(twin)
+    and twin.ends == original.ends
+}
+
+// Whether a splice can be made in the pattern at the end of a path, and replaces the items that
+// the path leads down to.
+pub spec fn leads_to_splice<T: Owned>(
+  patterns: Patterns<T>,
+  path: [Step],
+  splice: Splice<T>,
+) -> Bool {
+  is_path(patterns, path)
+    and leads_down(patterns, path, removed_by(splice))
+    and path[path.size - 1].offset == splice.change.before.start
+    and can_splice(patterns, path[path.size - 1].pattern, splice)
+}
+
 // Whether `after` is `before`, except that the placement at `index` shows `growth` more items.
 pub spec fn is_grown<T: Owned>(
   before: Pattern<T>,
@@ -57,21 +100,21 @@ pub spec fn is_grown<T: Owned>(
     }
 }
 
-// Whether the item at the end of a path has been replaced, and each placement above it has grown
+// Whether a splice has been made at the end of a path, and each placement above it has grown
 // to match.
 pub spec fn is_edited_along<T: Owned>(
   before: Patterns<T>,
   after: Patterns<T>,
   path: [Step],
-  new: Pattern<T>,
+  splice: Splice<T>,
 ) -> Bool {
   (every level, step in path {
     before.get(step.pattern) is some(was)
       and after.get(step.pattern) is some(now)
       and if level == path.size - 1 {
-        is_spliced(was, now, step.index, step.index + 1, new)
+        is_spliced(was, now, splice.indexes.start, splice.indexes.end, splice.new)
       } else {
-        is_grown(was, now, step.index, offset_in(new, new.ends.size) - 1)
+        is_grown(was, now, step.index, growth_of(splice))
       }
   }) and every id: PatternId { is_on(path, id) or identical(after.get(id), before.get(id)) }
 }
@@ -84,13 +127,11 @@ pub spec fn is_on(path: [Step], id: PatternId) -> Bool {
 pub spec fn is_ready_to_edit<T: Owned>(
   patterns: Patterns<T>,
   path: [Step],
-  new: Pattern<T>,
+  splice: Splice<T>,
 ) -> Bool {
-  is_path(patterns, path)
-    and leads_to(patterns, path, path[0].offset)
+  leads_to_splice(patterns, path, splice)
     and are_measured(patterns)
-    and is_measured(new, patterns)
-    and (every step in path { placements_in(new.parts, step.pattern) == 0 })
+    and (every step in path { placements_in(splice.new.parts, step.pattern) == 0 })
     and is_unshared(patterns, path, path.size)
     and every parent: PatternId { placements(patterns, parent, path[0].pattern) == 0 }
 }
@@ -99,15 +140,15 @@ pub spec fn is_ready_to_edit<T: Owned>(
 pub proof fn only_the_path_leads_in<T: Owned>(
   patterns: Patterns<T>,
   path: [Step],
-  new: Pattern<T>,
+  splice: Splice<T>,
   id: PatternId,
   index: Int,
 ) {
-  require is_ready_to_edit(patterns, path, new)
+  require is_ready_to_edit(patterns, path, splice)
     and patterns.has(id)
     and 0 <= index < patterns[id].parts.size
   claim if patterns[id].parts[index].placed() is some(child) and is_on(path, child) {
-    any step in path { step.pattern == id and step.index == index }
+    any step in path[..path.size - 1] { step.pattern == id and step.index == index }
   }
 
   child = patterns[id].parts[index].placed() else return
@@ -119,12 +160,12 @@ pub proof fn local_edit_keeps_sizes<T: Owned>(
   before: Patterns<T>,
   after: Patterns<T>,
   path: [Step],
-  new: Pattern<T>,
+  splice: Splice<T>,
 ) {
-  require is_ready_to_edit(before, path, new) and is_edited_along(before, after, path, new)
+  require is_ready_to_edit(before, path, splice) and is_edited_along(before, after, path, splice)
   claim are_measured(after)
 
-  growth = offset_in(new, new.ends.size) - 1
+  growth = growth_of(splice)
   prove every step in path {
     size_in(after, step.pattern) == size_in(before, step.pattern) + growth
   }
@@ -136,10 +177,10 @@ pub proof fn local_edit_keeps_sizes<T: Owned>(
     prove is_measured(was, before)
     prove every index, part in was.parts {
       if part.placed() is some(child) and is_on(path, child) {
-        any step in path { step.pattern == id and step.index == index }
+        any step in path[..path.size - 1] { step.pattern == id and step.index == index }
       }
     } by {
-      only_the_path_leads_in(before, path, new, id, index)
+      only_the_path_leads_in(before, path, splice, id, index)
     }
 
     if path.find_where(step => step.pattern == id) is some(level) {
@@ -153,10 +194,18 @@ pub proof fn local_edit_keeps_sizes<T: Owned>(
           if part.placed() is some(child) { not is_on(path, child) }
         }
 
-        still_measured(new, before, after)
-        spliced_is_measured(was, after[id], step.index, step.index + 1, new, after)
+        still_measured(splice.new, before, after)
+        spliced_is_measured(
+          was,
+          after[id],
+          splice.indexes.start,
+          splice.indexes.end,
+          splice.new,
+          after,
+        )
       } else {
-        prove is_grown(was, after[id], step.index, growth) and is_shown(before, step)
+        prove is_grown(was, after[id], step.index, growth)
+          and shows_all(before, step, removed_by(splice))
         prove placed_at(before, step) == path[level + 1].pattern
         prove every index, part in after[id].parts {
           has_size(part, offset_in(after[id], index + 1) - offset_in(after[id], index), after)
@@ -180,9 +229,9 @@ pub proof fn local_edit_spares_others<T: Owned + Copy>(
   after: Patterns<T>,
   new_ranks: Ranks,
   path: [Step],
-  new: Pattern<T>,
+  splice: Splice<T>,
 ) {
-  require is_ready_to_edit(before, path, new) and is_edited_along(before, after, path, new)
+  require is_ready_to_edit(before, path, splice) and is_edited_along(before, after, path, splice)
   require is_ranked(before, ranks) and is_ranked(after, new_ranks)
   claim every id: PatternId {
     if before.has(id) and not is_on(path, id) {
@@ -196,94 +245,95 @@ pub proof fn local_edit_spares_others<T: Owned + Copy>(
   others_read_alike(before, ranks, after, new_ranks, changed)
 }
 
-// Each pattern on the path has just that one item replaced.
-pub proof fn local_edit_replaces_one_item<T: Owned + Copy>(
+// Each pattern on the path has just those items replaced.
+pub proof fn local_edit_replaces_the_items<T: Owned + Copy>(
   before: Patterns<T>,
   ranks: Ranks,
   after: Patterns<T>,
   new_ranks: Ranks,
   path: [Step],
-  new: Pattern<T>,
+  splice: Splice<T>,
+  added: [T],
   level: Int,
 ) {
-  require is_ready_to_edit(before, path, new) and is_edited_along(before, after, path, new)
-  require is_ranked(before, ranks)
-    and is_ranked(after, new_ranks)
-    and can_be_placed(new.parts, before)
+  spec removed = removed_by(splice)
+
+  require is_ready_to_edit(before, path, splice) and is_edited_along(before, after, path, splice)
+  require is_ranked(before, ranks) and is_ranked(after, new_ranks)
+  require puts_in(before, ranks, path[path.size - 1].pattern, splice, added)
   require 0 <= level < path.size
   decreases path.size - level
+
   claim is_replaced(
     items_in(before, ranks, path[level].pattern),
     items_in(after, new_ranks, path[level].pattern),
     path[level].offset,
-    spelled(before, ranks, new.parts),
+    removed,
+    added,
   )
 
   step = path[level]
   (was, now) = (before[step.pattern], after[step.pattern])
-  (front, back) = (was.parts[..step.index], was.parts[step.index + 1..])
-  part = was.parts[step.index]
-  added = spelled(before, ranks, new.parts)
 
-  local_edit_spares_others(before, ranks, after, new_ranks, path, new)
+  local_edit_spares_others(before, ranks, after, new_ranks, path, splice)
   prove every index, other in was.parts {
-    if other.placed() is some(child) and index != step.index {
+    if other.placed() is some(child) and (index != step.index or level == path.size - 1) {
       before.has(child) and not is_on(path, child)
     }
   } by {
-    only_the_path_leads_in(before, path, new, step.pattern, index)
+    only_the_path_leads_in(before, path, splice, step.pattern, index)
     if other.placed() is some(child) { prove placements(before, step.pattern, child) > 0 }
   }
 
+  items_are_spelled(after, new_ranks, step.pattern)
+  if level == path.size - 1 {
+    prove every other in splice.new.parts {
+      if other.placed() is some(child) { placements_in(splice.new.parts, child) > 0 }
+    }
+
+    prove identical(
+      now.parts,
+      was.parts[..splice.indexes.start] + splice.new.parts + was.parts[splice.indexes.end..],
+    )
+    parts_read_alike(before, ranks, after, new_ranks, now.parts)
+    return
+  }
+
+  (front, back) = (was.parts[..step.index], was.parts[step.index + 1..])
+  (part, below) = (was.parts[step.index], path[level + 1])
   parts_read_alike(before, ranks, after, new_ranks, front)
   parts_read_alike(before, ranks, after, new_ranks, back)
   split_at_part(before, ranks, step.pattern, step.index)
-  items_are_spelled(after, new_ranks, step.pattern)
-  prove is_shown(before, step)
+  prove shows_all(before, step, removed)
   prove has_size(part, offset_in(was, step.index + 1) - offset_in(was, step.index), before)
 
-  middle = if level == path.size - 1 { new.parts } else { [now.parts[step.index]] }
+  middle = [now.parts[step.index]]
   within = step.offset - offset_in(was, step.index)
-  if level == path.size - 1 {
-    prove every other in new.parts {
-      if other.placed() is some(child) { placements_in(new.parts, child) > 0 }
-    }
-
-    parts_read_alike(before, ranks, after, new_ranks, new.parts)
-    prove identical(now.parts, front + middle + back)
-    prove is_replaced(
-      part_items(before, ranks, part),
-      spelled(after, new_ranks, middle),
-      within,
-      added,
-    )
-  } else {
-    below = path[level + 1]
-    prove is_grown(was, now, step.index, offset_in(new, new.ends.size) - 1)
-    prove every index, other in was.parts {
-      index == step.index or identical(now.parts[index], other)
-    }
-
-    prove identical(now.parts, front + middle + back)
-    local_edit_replaces_one_item(before, ranks, after, new_ranks, path, new, level + 1)
-    size_is_right(before, ranks, below.pattern)
-    offset_is_right(before, ranks, new, new.parts.size)
-    prove part.placed() == below.pattern and below.offset == within + part.skipped()
-    placement_shows_replacement(
-      part,
-      now.parts[step.index],
-      items_in(before, ranks, below.pattern),
-      items_in(after, new_ranks, below.pattern),
-      below.offset,
-      added,
-    )
-    prove is_replaced(
-      part_items(before, ranks, part),
-      spelled(after, new_ranks, middle),
-      within,
-      added,
-    )
+  prove is_grown(was, now, step.index, growth_of(splice))
+  prove every index, other in was.parts {
+    index == step.index or identical(now.parts[index], other)
   }
+
+  prove identical(now.parts, front + middle + back)
+  local_edit_replaces_the_items(before, ranks, after, new_ranks, path, splice, added, level + 1)
+  size_is_right(before, ranks, below.pattern)
+  prove part.placed() == below.pattern and below.offset == within + part.skipped()
+  placement_shows_replacement(
+    part,
+    now.parts[step.index],
+    items_in(before, ranks, below.pattern),
+    items_in(after, new_ranks, below.pattern),
+    below.offset,
+    removed,
+    added,
+  )
+  prove is_replaced(
+    part_items(before, ranks, part),
+    spelled(after, new_ranks, middle),
+    within,
+    removed,
+    added,
+  )
 
   prove identical(
     items_in(after, new_ranks, step.pattern),
@@ -297,6 +347,7 @@ pub proof fn local_edit_replaces_one_item<T: Owned + Copy>(
     spelled(after, new_ranks, middle),
     spelled(before, ranks, back),
     within,
+    removed,
     added,
   )
 }
@@ -307,13 +358,23 @@ proof fn placement_shows_replacement<T: Owned + Copy>(
   before: [T],
   after: [T],
   offset: Int,
+  removed: Int,
   new: [T],
 ) {
   require was.placed() is not none
-    and is_moved(was, now, 0, new.size - 1)
-    and is_replaced(before, after, offset, new)
-  require if was is :trimmed(_, start, end) { 0 <= start <= offset < end <= before.size }
-  claim is_replaced(shown_by(was, before), shown_by(now, after), offset - was.skipped(), new)
+    and is_moved(was, now, 0, new.size - removed)
+    and is_replaced(before, after, offset, removed, new)
+  require if was is :trimmed(_, start, end) {
+    0 <= start <= offset <= offset + removed <= end <= before.size
+  }
+
+  claim is_replaced(
+    shown_by(was, before),
+    shown_by(now, after),
+    offset - was.skipped(),
+    removed,
+    new,
+  )
 }
 
 proof fn replaced_in_the_middle<T: Owned + Copy>(
@@ -322,8 +383,9 @@ proof fn replaced_in_the_middle<T: Owned + Copy>(
   after: [T],
   back: [T],
   offset: Int,
+  removed: Int,
   new: [T],
 ) {
-  require is_replaced(before, after, offset, new)
-  claim is_replaced(front + before + back, front + after + back, front.size + offset, new)
+  require is_replaced(before, after, offset, removed, new)
+  claim is_replaced(front + before + back, front + after + back, front.size + offset, removed, new)
 }
