@@ -32,7 +32,7 @@ import ./sizes {
 }
 import ./spelling {
   is_replaced, items_are_spelled, items_in, offset_is_right, part_items, puts_in, range_in_part,
-  split_at_parts, size_is_right, spelled,
+  split_at_parts, size_is_right, spelled, split_at_part,
 }
 
 part ranges, reading, defining, splicing, planning, detaching, editing, editing_locally, tidying

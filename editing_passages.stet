@@ -15,7 +15,7 @@ pub fn Arrangement.replace_passage(
   take parts: List<Part<T>>,
   scope: Scope,
 ) -> ignorable List<Change> fails Refusal {
-  path = @path_to_holder(Range { start, end })
+  path = @path_to_holder(start, end)
   if start == end and parts.is_empty() { return [] }
 
   holder = path[path.size - 1]
@@ -32,8 +32,8 @@ pub fn Arrangement.replace_passage(
 // local insertion of the passage's parts, which stay shared. Returns both changes, in order.
 pub fn Arrangement.move_passage(edit self, start: Int, end: Int, gap: Int) -> ignorable List<Change>
     fails Refusal {
-  source = @path_to_holder(Range { start, end })
-  target = @path_to_holder(Range.at(gap, 0))
+  source = @path_to_holder(start, end)
+  target = @path_to_holder(gap, gap)
   if start < gap < end { fail :gap_in_passage(gap) }
   if start == end or gap == start or gap == end { return [] }
 
@@ -66,12 +66,12 @@ fn common_length(a: [Step], b: [Step]) -> Int {
 // Puts a passage's parts into a new pattern, and places that whole in their stead, wherever the
 // holder is placed. What's left of a partly covered placement stays beside it. Returns the new id.
 pub fn Arrangement.make_pattern(edit self, start: Int, end: Int) -> PatternId fails Refusal {
-  path = @path_to_holder(Range { start, end })
+  path = @path_to_holder(start, end)
   if start == end { fail :empty_passage }
 
   holder = path[path.size - 1]
   covered = Range.at(holder.offset, end - start)
-  id = @define(@patterns[holder.pattern].parts_within(covered))
+  id = @define(@parts_within(holder.pattern, covered))
   splice = @splice_of_passage(holder.pattern, covered, [:whole(id)])
 
   // The holder's items stay where they are, so no placement of it has to be refitted.
@@ -87,10 +87,10 @@ fn Arrangement.splice_of_passage(
   take parts: List<Part<T>>,
 ) -> Splice<T> fails Refusal {
   pattern = @patterns[holder]
-  indexes = pattern.indexes_of(covered)
+  indexes = @indexes_of(holder, covered)
   before = Range { start: pattern.start_of(indexes.start), end: covered.start }
   after = Range { start: covered.end, end: pattern.start_of(indexes.end) }
-  new = @measure(pattern.parts_within(before) + parts + pattern.parts_within(after))
+  new = @measure(@parts_within(holder, before) + parts + @parts_within(holder, after))
   inserted = new.size() - before.size() - after.size()
   Splice { indexes, new, change: Change.at(covered.start, covered.size(), inserted) }
 }

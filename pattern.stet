@@ -41,30 +41,6 @@ pub fn Pattern.extent_of(self, index: Int) -> Range {
   Range { start: @start_of(index), end: @ends[index] }
 }
 
-// Returns the indexes of the parts from the one that shows a range's first item to the one that
-// shows its last. An empty range has none, and comes after any empty placements at its offset.
-pub fn Pattern.indexes_of(self, range: Range) -> Range {
-  first = @index_at(range.start)
-  Range { start: first, end: if range.is_empty() { first } else { @index_at(range.end - 1) + 1 } }
-}
-
-// Returns the parts that a range covers, with each trimmed to what's covered.
-pub fn Pattern.parts_within<T: Owned + Copy>(self, range: Range) -> List<Part<T>> {
-  indexes = @indexes_of(range)
-  var parts = List<Part<T>>()
-  for index in indexes.start..indexes.end { parts.push(@part_within(index, range)) }
-  parts
-}
-
-fn Pattern.part_within<T: Owned + Copy>(self, index: Int, range: Range) -> Part<T> {
-  extent = @extent_of(index)
-  covered = extent.clipped(range)
-  if covered == extent { return @parts[index] }
-
-  inner = @parts[index].placed() else panic("an item can't be partly covered")
-  :trimmed(inner, @inner_offset(index, covered.start), @inner_offset(index, covered.end))
-}
-
 // Returns the first pattern that's placed in this one and passes the test.
 pub fn Pattern.first_placed(self, matches: fn(PatternId) -> Bool) -> PatternId? {
   claim if result is some(id) { placements_in(@parts, id) > 0 and matches(id) }

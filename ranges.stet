@@ -13,7 +13,7 @@ pub fn Range.size(self) -> Int { @end - @start }
 
 pub fn Range.is_empty(self) -> Bool { @start == @end }
 
-internal fn Range.at(start: Int, size: Int) -> Range { Range { start, end: start + size } }
+fn Range.at(start: Int, size: Int) -> Range { Range { start, end: start + size } }
 
 fn Range.fits(self, size: Size) -> Bool { 0 <= @start <= @end <= size }
 
@@ -26,7 +26,7 @@ fn Range.surrounds(self, passage: Range) -> Bool {
 internal fn Range.shifted(self, shift: Int) -> Range { Range.at(@start + shift, @size()) }
 
 // Returns what lies within the window. If nothing does, that's an empty range at the nearer edge.
-internal fn Range.clipped(self, window: Range) -> Range {
+fn Range.clipped(self, window: Range) -> Range {
   Range { start: @start.clamp(window.start, window.end), end: @end.clamp(window.start, window.end) }
 }
 
