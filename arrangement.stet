@@ -20,9 +20,9 @@ import ./proofs/copying {
   copy_keeps_ranks, copy_keeps_sizes, copy_moves_one_placement, copy_reads_alike, is_copied,
 }
 import ./proofs/paths {
-  is_edited_along, is_grown, is_on, is_ready_to_edit, is_same_step, is_shown, leads_down, leads_to,
-  leads_to_splice, local_edit_spares_others, local_edit_keeps_sizes, local_edit_replaces_the_items,
-  offset_below,
+  holder_places_nothing_above, is_edited_along, is_grown, is_on, is_ready_to_edit, is_same_step,
+  is_shown, leads_down, leads_to, leads_to_splice, local_edit_spares_others, local_edit_keeps_sizes,
+  local_edit_replaces_the_items, offset_below,
 }
 import ./ripple { Ripple, Source, Span, are_apart, drift_after, images_stay_inside }
 import ./sizes {

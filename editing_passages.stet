@@ -15,7 +15,42 @@ pub fn Arrangement.replace_passage(
   take parts: List<Part<T>>,
   scope: Scope,
 ) -> ignorable List<Change> fails Refusal {
+  spec was = old self
+  spec is_passage = 0 <= start <= end <= was.flat().size
+  spec does_nothing = start == end and (old parts).is_empty()
+
+  claim if fails or does_nothing { identical(self, was) }
+  claim if scope is :local {
+    succeeds
+      == (is_passage
+        and was.can_hold(old parts)
+        and was.has_room(was.path_to_holder(start, end), was.spell(old parts).size - (end - start)))
+  }
+
+  claim if succeeds and scope is :local {
+    @has_one_change(was, result, start, end - start, was.spell(old parts))
+      and @reads_like_off_path(was, was.path_to_holder(start, end))
+  }
+
+  claim if succeeds and scope is :local and not does_nothing {
+    @is_local_replacement_of(was, was.path_to_holder(start, end), old parts)
+  }
+
+  claim if succeeds and scope is :shared and not does_nothing {
+    @is_shared_replacement_of(was, was.path_to_holder(start, end), end - start, old parts)
+  }
+
   path = @path_to_holder(start, end)
+  prove every step in path { end - start <= @items_of(step.pattern).size <= 1 << 56 } by {
+    size_is_right(@patterns, @ranks, step.pattern)
+    offsets_rise(
+      @patterns[step.pattern],
+      @patterns,
+      min(step.index + 1, @patterns[step.pattern].parts.size),
+      @patterns[step.pattern].parts.size,
+    )
+  }
+
   if start == end and parts.is_empty() { return [] }
 
   holder = path[path.size - 1]
@@ -24,8 +59,61 @@ pub fn Arrangement.replace_passage(
 
   change = Change.at(start, end - start, splice.change.after.size())
   @check_growth(path, change.growth())
+  proof holder_places_nothing_above(@patterns, @ranks, path)
+  prove every step in path {
+    (placements_in(splice.new.parts, step.pattern) == 0)
+      == (placements_in(old parts, step.pattern) == 0)
+  }
+
   @replace_locally(path, @in_place_length(path, splice.new), splice, proof_only(@spell(old parts)))
   if change.is_empty() { [] } else { [change] }
+}
+
+// Whether each pattern on a path could have this many more items.
+pub spec fn Arrangement.has_room(self, path: [Step], growth: Int) -> Bool {
+  every step in path { @items_of(step.pattern).size + growth <= 1 << 56 }
+}
+
+// Whether there's one new pattern for each on the path from the first that's shared, or that the
+// new parts place, and only the patterns above that one have changed.
+pub spec fn Arrangement.is_local_replacement_of(
+  self,
+  before: Arrangement<T>,
+  path: [Step],
+  new: [Part<T>],
+) -> Bool {
+  any length in 1..=path.size {
+    before.can_edit_in_place(path, length, new)
+      and not before.can_edit_in_place(path, length + 1, new)
+      and @patterns.size == before.patterns.size + path.size - length
+      and is_same_off_path(before.patterns, @patterns, path[..length])
+  }
+}
+
+spec fn Arrangement.can_edit_in_place(self, path: [Step], length: Int, new: [Part<T>]) -> Bool {
+  0 <= length
+    and is_unshared(@patterns, path, length)
+    and every step in path[..length] { placements_in(new, step.pattern) == 0 }
+}
+
+// Whether `removed` items have been replaced in the pattern at the end of a path, and nothing else
+// has changed but the windows of trims.
+pub spec fn Arrangement.is_shared_replacement_of(
+  self,
+  before: Arrangement<T>,
+  path: [Step],
+  removed: Int,
+  new: [Part<T>],
+) -> Bool {
+  path.last() is some(holder)
+    and is_replaced(
+      before.items_of(holder.pattern),
+      @items_of(holder.pattern),
+      holder.offset,
+      removed,
+      before.spell(new),
+    )
+    and @only_moves_trims_outside(before, holder.pattern)
 }
 
 // Takes a passage to a gap, where both are counted before the move. It's a local cut, and then a
@@ -86,18 +174,63 @@ fn Arrangement.splice_of_passage(
   covered: Range,
   take parts: List<Part<T>>,
 ) -> Splice<T> fails Refusal {
-  pattern = @patterns[holder]
+  spec size = @items_of(holder).size - (covered.end - covered.start) + @spell(old parts).size
+
+  proved require @patterns.has(holder) and @has_range(holder, covered)
+  proved require @is_holder(holder, covered.start, covered.end - covered.start)
+  claim if succeeds { @can_hold(old parts) }
+  claim if @can_hold(old parts) and size <= 1 << 56 { succeeds }
+  claim if succeeds {
+    result.change.before == covered and can_splice(@patterns, holder, result)
+  }
+
+  claim if succeeds {
+    puts_in(@patterns, @ranks, holder, result, @spell(old parts))
+  }
+
+  claim if succeeds {
+    every child: PatternId {
+      if placements(@patterns, holder, child) == 0 {
+        placements_in(result.new.parts, child) == placements_in(old parts, child)
+      }
+    }
+  }
+
   indexes = @indexes_of(holder, covered)
-  before = Range { start: pattern.start_of(indexes.start), end: covered.start }
-  after = Range { start: covered.end, end: pattern.start_of(indexes.end) }
-  new = @measure(@parts_within(holder, before) + parts + @parts_within(holder, after))
+  proof split_at_parts(@patterns, @ranks, holder, indexes.start, indexes.end)
+  proof size_is_right(@patterns, @ranks, holder)
+  prove if indexes.start < @patterns[holder].parts.size {
+    not is_around(@patterns, holder, indexes.start, covered.start, covered.end - covered.start)
+  }
+
+  before = Range { start: @patterns[holder].start_of(indexes.start), end: covered.start }
+  after = Range { start: covered.end, end: @patterns[holder].start_of(indexes.end) }
+  (front, back) = (@parts_within(holder, before), @parts_within(holder, after))
+  spec all = front + parts + back
+  prove identical(@spell(all), @spell(front) + @spell(parts) + @spell(back))
+  prove (every part in all { @can_place(part) }) == every part in parts { @can_place(part) }
+  prove every child: PatternId {
+    if placements(@patterns, holder, child) == 0 {
+      placements_in(all, child) == placements_in(parts, child)
+    }
+  } by {
+    prove placements_in(front, child) == 0 and placements_in(back, child) == 0
+  }
+
+  new = @measure(front + parts + back)
+  proof offset_is_right(@patterns, @ranks, new, new.parts.size)
   inserted = new.size() - before.size() - after.size()
   Splice { indexes, new, change: Change.at(covered.start, covered.size(), inserted) }
 }
 
 // Returns how many patterns on a path come before the first that's shared, or that `new` places.
 fn Arrangement.in_place_length(self, path: [Step], new: Pattern<T>) -> Size {
+  proved require is_path(@patterns, path) and can_be_placed(new.parts, @patterns)
+  claim result > 0 and @can_edit_in_place(path, result, new.parts)
+  claim not @can_edit_in_place(path, result + 1, new.parts)
+
   unshared = @unshared_length(path)
   placed = Set.of(new.parts.filter_map(part => part.placed()))
+  prove every id: PatternId { placed.has(id) == (placements_in(new.parts, id) > 0) }
   path[..unshared].find_where(step => placed.has(step.pattern)) else unshared
 }

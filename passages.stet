@@ -94,11 +94,15 @@ spec fn Arrangement.stops_at_holder(self, path: [Step], size: Int) -> Bool {
     if level < path.size - 1 {
       is_around(@patterns, step.pattern, step.index, step.offset, size)
     } else {
-      @patterns.get(step.pattern) is some(holder) and every index in 0..holder.parts.size {
-        not is_around(@patterns, step.pattern, index, step.offset, size)
-      }
+      @is_holder(step.pattern, step.offset, size)
     }
   }
+}
+
+// Whether none of a pattern's parts surrounds the `size` items from `offset` on.
+spec fn Arrangement.is_holder(self, id: PatternId, offset: Int, size: Int) -> Bool {
+  @patterns.get(id) is some(pattern)
+    and every index in 0..pattern.parts.size { not is_around(@patterns, id, index, offset, size) }
 }
 
 // Whether a part shows `size` items from `offset` on and something more, or both sides of a gap.

@@ -64,12 +64,22 @@ pub spec fn Arrangement.is_shared_edit_of(
   0 <= first <= past <= was.parts.size
     and identical(now.parts, was.parts[..first] + new + was.parts[past..])
     and identical(@items_of(edited), before.spell(now.parts))
-    and every id: PatternId {
-      @patterns.has(id) == before.patterns.has(id)
-        and if id != edited and @patterns.has(id) {
-          differs_only_in_trims(before.patterns[id].parts, @patterns[id].parts)
-        }
-    }
+    and @only_moves_trims_outside(before, edited)
+}
+
+// Whether the patterns are the same ones, and apart from the edited one, differ only in their
+// trims.
+spec fn Arrangement.only_moves_trims_outside(
+  self,
+  before: Arrangement<T>,
+  edited: PatternId,
+) -> Bool {
+  every id: PatternId {
+    @patterns.has(id) == before.patterns.has(id)
+      and if id != edited and @patterns.has(id) {
+        differs_only_in_trims(before.patterns[id].parts, @patterns[id].parts)
+      }
+  }
 }
 
 spec fn differs_only_in_trims<T: Owned>(before: [Part<T>], after: [Part<T>]) -> Bool {

@@ -136,6 +136,27 @@ pub spec fn is_ready_to_edit<T: Owned>(
     and every parent: PatternId { placements(patterns, parent, path[0].pattern) == 0 }
 }
 
+// The pattern at the end of a path lies inside all the others, so it places none of them.
+pub proof fn holder_places_nothing_above<T: Owned>(
+  patterns: Patterns<T>,
+  ranks: Ranks,
+  path: [Step],
+) {
+  spec holder = path[path.size - 1].pattern
+
+  require is_path(patterns, path) and is_ranked(patterns, ranks)
+
+  claim every step in path { placements(patterns, holder, step.pattern) == 0 }
+
+  prove every level in 1..path.size {
+    ranks.of(path[level].pattern) < ranks.of(path[level - 1].pattern)
+  } by {
+    prove placements(patterns, path[level - 1].pattern, path[level].pattern) > 0
+  }
+
+  prove every level in 0..path.size { ranks.of(holder) <= ranks.of(path[level].pattern) }
+}
+
 // A part that places a pattern on the path is one of the path's own steps.
 pub proof fn only_the_path_leads_in<T: Owned>(
   patterns: Patterns<T>,
