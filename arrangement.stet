@@ -27,8 +27,8 @@ import ./proofs/paths {
 import ./ripple { Ripple, Source, Span, are_apart, drift_after, images_stay_inside }
 import ./sizes {
   are_in_order, are_measured, can_splice, growth_at, growth_before, growth_of, removed_by, has_size,
-  is_measured, is_refitted, is_spliced, offset_in, offsets_rise, shift_at, size_in, still_measured,
-  will_have_size,
+  is_measured, is_refitted, is_spliced, offset_in, offsets_rise, shift_at, size_in,
+  spliced_is_measured, still_measured, will_have_size,
 }
 import ./spelling {
   is_replaced, items_are_spelled, items_in, offset_is_right, part_items, puts_in, range_in_part,

@@ -10,6 +10,12 @@ pub fn Arrangement.define(edit self, take parts: List<Part<T>>) -> PatternId fai
     @parts_of(result) is some(stored) and identical(stored, old parts)
   }
 
+  claim if succeeds {
+    @patterns.size == old @patterns.size + 1 and every other: PatternId {
+      other == result or identical(@patterns.get(other), (old @patterns).get(other))
+    }
+  }
+
   claim if fails { identical(self, old self) }
 
   id = @add(@measure(parts))
