@@ -31,8 +31,8 @@ import ./sizes {
   spliced_is_measured, still_measured, will_have_size,
 }
 import ./spelling {
-  is_replaced, items_are_spelled, items_in, offset_is_right, part_items, puts_in, range_in_part,
-  split_at_parts, size_is_right, spelled, split_at_part,
+  added_by, is_replaced, items_are_spelled, items_in, offset_is_right, part_items, puts_in,
+  range_in_part, split_at_parts, size_is_right, spelled, split_at_part,
 }
 
 part ranges, reading, defining, splicing, planning, detaching, editing, editing_locally, tidying

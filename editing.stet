@@ -159,7 +159,7 @@ pub fn Arrangement.replace(
       prove is_shown(@patterns, holder) and is_measured(@patterns[holder.pattern], @patterns)
       prove removed_by(splice) == 1 and splice.change.before.start == holder.offset
       prove leads_down(@patterns, path, 1)
-      @replace_locally(path, unshared, splice, proof_only(@spell(old parts)))
+      @replace_locally(path, unshared, splice)
       [change]
     }
   }

@@ -28,14 +28,15 @@ fn Arrangement.check_growth(self, path: [Step], growth: Int) fails Refusal {
   }
 }
 
-// `added` is what the splice puts in place of the items that it replaces.
 fn Arrangement.replace_locally(
   edit self,
   take path: List<Step>,
   unshared: Size,
   take splice: Splice<T>,
-  added: ProofOnly<List<T>>,
 ) {
+  spec added =
+    added_by(old @patterns, old @ranks, (old path)[(old path).size - 1].pattern, old splice)
+
   proved require leads_to_splice(@patterns, path, splice)
     and puts_in(@patterns, @ranks, path[path.size - 1].pattern, splice, added)
   proved require unshared > 0 and is_unshared(@patterns, path, unshared)
@@ -62,7 +63,7 @@ fn Arrangement.replace_locally(
     if (old @patterns).has(id) and is_on(path, id) { is_on(old path, id) }
   }
 
-  @replace_along(path, splice, added)
+  @replace_along(path, splice)
 }
 
 // Whether every pattern that `before` has, apart from those on a path, spells out the same items.
@@ -75,12 +76,9 @@ pub spec fn Arrangement.reads_like_off_path(self, before: Arrangement<T>, path: 
 }
 
 // Each pattern on the path has one placement, so no other part needs a look.
-fn Arrangement.replace_along(
-  edit self,
-  path: [Step],
-  take splice: Splice<T>,
-  added: ProofOnly<List<T>>,
-) {
+fn Arrangement.replace_along(edit self, path: [Step], take splice: Splice<T>) {
+  spec added = added_by(old @patterns, old @ranks, path[path.size - 1].pattern, old splice)
+
   proved require is_ready_to_edit(@patterns, path, splice)
     and puts_in(@patterns, @ranks, path[path.size - 1].pattern, splice, added)
   claim @patterns.size == old @patterns.size

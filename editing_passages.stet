@@ -65,7 +65,7 @@ pub fn Arrangement.replace_passage(
       == (placements_in(old parts, step.pattern) == 0)
   }
 
-  @replace_locally(path, @in_place_length(path, splice.new), splice, proof_only(@spell(old parts)))
+  @replace_locally(path, @in_place_length(path, splice.new), splice)
   if change.is_empty() { [] } else { [change] }
 }
 

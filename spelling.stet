@@ -207,8 +207,32 @@ pub spec fn is_replaced<T: Owned + Copy>(
     and identical(after, before[..offset] + new + before[offset + removed..])
 }
 
-// Whether a splice's parts would leave a pattern's items as they are, except that `added` takes the
-// place of those that it says it replaces.
+// What a pattern would spell out after a splice.
+spec fn spliced_items<T: Owned + Copy>(
+  patterns: Patterns<T>,
+  ranks: Ranks,
+  id: PatternId,
+  splice: Splice<T>,
+) -> [T] {
+  parts = patterns.get(id)?.parts else return []
+  (first, past) = (splice.indexes.start, splice.indexes.end)
+  if not 0 <= first <= past <= parts.size { return [] }
+  spelled(patterns, ranks, parts[..first] + splice.new.parts + parts[past..])
+}
+
+// The items that a splice says are new.
+pub spec fn added_by<T: Owned + Copy>(
+  patterns: Patterns<T>,
+  ranks: Ranks,
+  id: PatternId,
+  splice: Splice<T>,
+) -> [T] {
+  (items, range) = (spliced_items(patterns, ranks, id, splice), splice.change.after)
+  if 0 <= range.start <= range.end <= items.size { items[range.start..range.end] } else { [] }
+}
+
+// Whether a splice would leave a pattern's items as they are, except that `added` takes the place
+// of those that it says it replaces.
 pub spec fn puts_in<T: Owned + Copy>(
   patterns: Patterns<T>,
   ranks: Ranks,
@@ -216,13 +240,11 @@ pub spec fn puts_in<T: Owned + Copy>(
   splice: Splice<T>,
   added: [T],
 ) -> Bool {
-  pattern = patterns.get(id) else return false
-  (first, past) = (splice.indexes.start, splice.indexes.end)
-  0 <= first <= past <= pattern.parts.size
+  identical(added_by(patterns, ranks, id, splice), added)
     and added.size == removed_by(splice) + growth_of(splice)
     and is_replaced(
       items_in(patterns, ranks, id),
-      spelled(patterns, ranks, pattern.parts[..first] + splice.new.parts + pattern.parts[past..]),
+      spliced_items(patterns, ranks, id, splice),
       splice.change.before.start,
       removed_by(splice),
       added,

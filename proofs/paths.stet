@@ -175,6 +175,10 @@ pub proof fn only_the_path_leads_in<T: Owned>(
   child = patterns[id].parts[index].placed() else return
   level = path.find_where(step => step.pattern == child) else return
   prove placements(patterns, id, child) > 0 and level > 0
+  above = path[level - 1]
+  prove placed_at(patterns, above) == child and above.pattern == id
+  prove above.index == index
+  prove path[..path.size - 1][level - 1] == above
 }
 
 pub proof fn local_edit_keeps_sizes<T: Owned>(
