@@ -29,8 +29,21 @@ fn main() {
   song.merge_identical()
   show("merged", song, undone)
 
-  // Once both verses are cut, nothing uses them or their riff.
-  song.remove_parts(arrangement.root, 0, 3)
+  // The first verse's ending becomes a hook, which is then played after the bar line too.
+  hook = song.make_pattern(2, 5)
+  reused = song.replace_passage(6, 6, [:whole(hook)], :local)
+  show("hook", song, reused)
+
+  // Both verses have that hook, so a shared replacement in it shows three times.
+  varied = song.replace_passage(3, 5, [:item("F")], :shared)
+  show("varied", song, varied)
+
+  // The bar line moves to the end.
+  moved = song.move_passage(4, 5, song.size())
+  show("moved", song, moved)
+
+  // Once everything is cut, nothing uses the verse, the hook or the riff.
+  song.replace_passage(0, song.size(), [], :local)
   song.append([:item("rest")])
   song.discard_unused()
   show("cut", song)

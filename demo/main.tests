@@ -15,6 +15,15 @@ test "the song is revised, and its copies are merged again" {
     "  redraw 11..12",
     "merged   C Eb G C Eb | C Eb G C Eb  (patterns: 3)",
     "  redraw 11..11",
+    "hook     C Eb G C Eb | G C Eb C Eb G C Eb  (patterns: 4)",
+    "  redraw 6..9",
+    "varied   C Eb G F | G F C Eb G F  (patterns: 4)",
+    "  redraw 3..4",
+    "  redraw 6..7",
+    "  redraw 10..11",
+    "moved    C Eb G F G F C Eb G F |  (patterns: 4)",
+    "  redraw 4..4",
+    "  redraw 10..11",
     "cut      rest  (patterns: 1)",
   ]
 }

@@ -30,6 +30,10 @@ fn revise<T: Owned + Copy>(edit song: Arrangement<T>, item: T) {
   song.insert_after(0, [:item(item)], :local)
   song.remove(0, :shared)
   song.detach(0)
+  song.replace_passage(0, 1, song.copy_passage(0, 2), :local)
+  song.replace_passage(0, 1, [:item(item)], :shared)
+  song.move_passage(0, 1, 2)
+  _ = song.make_pattern(0, 2)
   song.remove_parts(root, 0, 1)
   song.discard_unused()
   Console.print("{song.flatten().size} {song.slice(0, 1).size}")
