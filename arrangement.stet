@@ -21,18 +21,18 @@ import ./proofs/copying {
 }
 import ./proofs/paths {
   holder_places_nothing_above, is_edited_along, is_grown, is_on, is_ready_to_edit, is_same_step,
-  is_shown, leads_down, leads_to, leads_to_splice, local_edit_spares_others, local_edit_keeps_sizes,
-  local_edit_replaces_the_items, offset_below,
+  is_shown, leads_down, leads_to, leads_to_splice, local_edit_keeps_sizes,
+  local_edit_replaces_the_items, local_edit_spares_others, offset_below,
 }
 import ./ripple { Ripple, Source, Span, are_apart, drift_after, images_stay_inside }
 import ./sizes {
-  are_in_order, are_measured, can_splice, growth_at, growth_before, growth_of, removed_by, has_size,
-  is_measured, is_refitted, is_spliced, offset_in, offsets_rise, shift_at, size_in,
-  spliced_is_measured, still_measured, will_have_size,
+  are_in_order, are_measured, can_splice, growth_at, growth_before, growth_of, has_size,
+  is_measured, is_refitted, is_spliced, offset_in, offsets_rise, removed_by, shift_at, size_in,
+  still_measured, will_have_size,
 }
 import ./spelling {
   added_by, is_replaced, items_are_spelled, items_in, offset_is_right, part_items, puts_in,
-  range_in_part, split_at_parts, size_is_right, spelled, split_at_part,
+  range_in_part, size_is_right, spelled, split_at_part, split_at_parts,
 }
 
 part ranges, reading, defining, splicing, planning, detaching, editing, editing_locally, tidying

@@ -158,7 +158,6 @@ pub fn Arrangement.replace(
       splice = @splice_of_parts(holder.pattern, indexes, new)
       prove is_shown(@patterns, holder) and is_measured(@patterns[holder.pattern], @patterns)
       prove removed_by(splice) == 1 and splice.change.before.start == holder.offset
-      prove leads_down(@patterns, path, 1)
       @replace_locally(path, unshared, splice)
       [change]
     }

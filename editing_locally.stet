@@ -59,9 +59,6 @@ fn Arrangement.replace_locally(
     added,
   )
   prove leads_down(@patterns, path, removed_by(splice))
-  prove every id: PatternId {
-    if (old @patterns).has(id) and is_on(path, id) { is_on(old path, id) }
-  }
 
   @replace_along(path, splice)
 }
@@ -90,6 +87,8 @@ fn Arrangement.replace_along(edit self, path: [Step], take splice: Splice<T>) {
   holder = path[path.size - 1]
   spec containers = path.map(step => step.pattern)
   prove every step in path { containers.has(step.pattern) }
+
+  // Only the path's own placements lead into it, so it has all of the holder's containers.
   prove every level in 0..path.size {
     every parent: PatternId {
       if placements(@patterns, parent, path[level].pattern) > 0 {

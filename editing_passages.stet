@@ -164,8 +164,6 @@ pub fn Arrangement.move_passage(edit self, start: Int, end: Int, gap: Int) -> ig
     }
 
     proof parts_read_alike(was.patterns, was.ranks, @patterns, @ranks, parts)
-    prove identical(@flat(), was.flat()[..start] + was.flat()[end..])
-    prove identical(@spell(parts), was.flat()[start..end])
     @replace_passage(landing, landing, parts, :local)
   } catch refusal {
     panic("a move that was checked has been refused: {refusal}")
@@ -241,6 +239,8 @@ pub fn Arrangement.make_pattern(edit self, start: Int, end: Int) -> PatternId fa
   holder = path[path.size - 1]
   covered = Range.at(holder.offset, end - start)
   parts = @parts_within(holder.pattern, covered)
+
+  // These keep their order, and will all rank above the new pattern.
   spec above = @patterns.keys().filter(other => @ranks.of(other) >= @ranks.of(holder.pattern))
   prove every other: PatternId {
     above.has(other) == (@patterns.has(other) and @ranks.of(other) >= @ranks.of(holder.pattern))
@@ -251,14 +251,10 @@ pub fn Arrangement.make_pattern(edit self, start: Int, end: Int) -> PatternId fa
   }
 
   proof size_is_right(@patterns, @ranks, holder.pattern)
-  prove @can_hold(parts)
   spec taken = parts
   id = @define(parts)
   proof parts_read_alike(was.patterns, was.ranks, @patterns, @ranks, taken)
   proof items_are_spelled(@patterns, @ranks, id)
-  prove identical(@items_of(id), @items_of(holder.pattern)[covered.start..covered.end])
-  prove identical(@spell([:whole(id)]), @items_of(id)) and @can_hold([:whole(id)])
-  prove @is_holder(holder.pattern, covered.start, covered.end - covered.start)
   prove placements(@patterns, holder.pattern, id) == 0
   splice = @splice_of_passage(holder.pattern, covered, [:whole(id)])
   prove @links.has_parents_in(above)

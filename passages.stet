@@ -139,17 +139,13 @@ fn Arrangement.parts_within(self, id: PatternId, range: Range) -> List<Part<T>> 
 
     invariant range.start <= reached
       and identical(@spell(parts), @items_of(id)[range.start..reached])
-    invariant @are_parts_from(id, parts)
 
     proof offsets_rise(@patterns[id], @patterns, indexes.start + 1, index + 1)
     proof offsets_rise(@patterns[id], @patterns, index, indexes.end - 1)
-    proof offsets_rise(@patterns[id], @patterns, index, index + 1)
     covered = @patterns[id].extent_of(index).clipped(range)
     prove covered.start == reached
       and covered.end == min(offset_in(@patterns[id], index + 1), range.end)
-    spec earlier = parts
     part = @part_within(id, index, covered)
-    prove identical(@spell(earlier + [part]), @spell(earlier) + @spell([part]))
     parts.push(part)
   }
 

@@ -277,8 +277,6 @@ pub proof fn split_at_parts<T: Owned + Copy>(
 
   items_are_spelled(patterns, ranks, id)
   offset_is_right(patterns, ranks, pattern, first)
-  offset_is_right(patterns, ranks, pattern, past)
-  offsets_rise(pattern, patterns, first, past)
   prove identical(
     items,
     spelled(patterns, ranks, pattern.parts[..first])

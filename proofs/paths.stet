@@ -8,8 +8,8 @@ import ../nesting {
 }
 import ../pattern { Pattern, Splice }
 import ../sizes {
-  are_measured, can_splice, growth_of, removed_by, has_size, is_measured, is_moved, is_spliced,
-  offset_in, size_in, spliced_is_measured, still_measured,
+  are_measured, can_splice, growth_of, has_size, is_measured, is_moved, is_spliced, offset_in,
+  removed_by, size_in, spliced_is_measured, still_measured,
 }
 import ../spelling {
   is_replaced, items_are_spelled, items_in, offset_is_right, part_items, puts_in, shown_by,
@@ -150,8 +150,6 @@ pub proof fn holder_places_nothing_above<T: Owned>(
 
   prove every level in 1..path.size {
     ranks.of(path[level].pattern) < ranks.of(path[level - 1].pattern)
-  } by {
-    prove placements(patterns, path[level - 1].pattern, path[level].pattern) > 0
   }
 
   prove every level in 0..path.size { ranks.of(holder) <= ranks.of(path[level].pattern) }
@@ -177,8 +175,6 @@ pub proof fn only_the_path_leads_in<T: Owned>(
   prove placements(patterns, id, child) > 0 and level > 0
   above = path[level - 1]
   prove placed_at(patterns, above) == child and above.pattern == id
-  prove above.index == index
-  prove path[..path.size - 1][level - 1] == above
 }
 
 pub proof fn local_edit_keeps_sizes<T: Owned>(
@@ -215,10 +211,6 @@ pub proof fn local_edit_keeps_sizes<T: Owned>(
       }
 
       if level == path.size - 1 {
-        prove every part in was.parts {
-          if part.placed() is some(child) { not is_on(path, child) }
-        }
-
         still_measured(splice.new, before, after)
         spliced_is_measured(
           was,
@@ -316,10 +308,6 @@ pub proof fn local_edit_replaces_the_items<T: Owned + Copy>(
       if other.placed() is some(child) { placements_in(splice.new.parts, child) > 0 }
     }
 
-    prove identical(
-      now.parts,
-      was.parts[..splice.indexes.start] + splice.new.parts + was.parts[splice.indexes.end..],
-    )
     parts_read_alike(before, ranks, after, new_ranks, now.parts)
     return
   }
@@ -335,13 +323,9 @@ pub proof fn local_edit_replaces_the_items<T: Owned + Copy>(
   middle = [now.parts[step.index]]
   within = step.offset - offset_in(was, step.index)
   prove is_grown(was, now, step.index, growth_of(splice))
-  prove every index, other in was.parts {
-    index == step.index or identical(now.parts[index], other)
-  }
 
   prove identical(now.parts, front + middle + back)
   local_edit_replaces_the_items(before, ranks, after, new_ranks, path, splice, added, level + 1)
-  size_is_right(before, ranks, below.pattern)
   prove part.placed() == below.pattern and below.offset == within + part.skipped()
   placement_shows_replacement(
     part,
@@ -365,15 +349,6 @@ pub proof fn local_edit_replaces_the_items<T: Owned + Copy>(
     spelled(before, ranks, front)
       + spelled(after, new_ranks, middle)
       + spelled(before, ranks, back),
-  )
-  replaced_in_the_middle(
-    spelled(before, ranks, front),
-    part_items(before, ranks, part),
-    spelled(after, new_ranks, middle),
-    spelled(before, ranks, back),
-    within,
-    removed,
-    added,
   )
 }
 
@@ -400,17 +375,4 @@ proof fn placement_shows_replacement<T: Owned + Copy>(
     removed,
     new,
   )
-}
-
-proof fn replaced_in_the_middle<T: Owned + Copy>(
-  front: [T],
-  before: [T],
-  after: [T],
-  back: [T],
-  offset: Int,
-  removed: Int,
-  new: [T],
-) {
-  require is_replaced(before, after, offset, removed, new)
-  claim is_replaced(front + before + back, front + after + back, front.size + offset, removed, new)
 }

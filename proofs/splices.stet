@@ -31,15 +31,10 @@ proof fn splice_suits_twin<T: Owned + Copy>(
     }
   }
 
-  prove every part in splice.new.parts {
-    if part.placed() is some(child) { placements_in(splice.new.parts, child) > 0 }
-  }
-
   still_measured(splice.new, before.patterns, after.patterns)
   parts_read_alike(before.patterns, before.ranks, after.patterns, after.ranks, parts)
   parts_read_alike(before.patterns, before.ranks, after.patterns, after.ranks, spliced)
   items_are_spelled(before.patterns, before.ranks, id)
-  items_are_spelled(after.patterns, after.ranks, twin)
 }
 
 // A splice that doesn't change its pattern's size leaves every pattern measured.
@@ -65,22 +60,6 @@ proof fn regrouping_keeps_sizes<T: Owned>(
   claim are_measured(after)
 
   prove every id: PatternId { size_in(after, id) == size_in(before, id) }
-  prove every id: PatternId {
-    if after.get(id) is some(pattern) { is_measured(pattern, after) }
-  } by {
-    still_measured(before[id], before, after)
-    if id == edited {
-      still_measured(splice.new, before, after)
-      spliced_is_measured(
-        before[id],
-        after[id],
-        splice.indexes.start,
-        splice.indexes.end,
-        splice.new,
-        after,
-      )
-    }
-  }
 }
 
 // If one pattern gets other parts that spell out the same items, every pattern reads as it did.
@@ -108,12 +87,10 @@ proof fn regrouping_reads_alike<T: Owned + Copy>(
     }
   } by {
     if part.placed() is some(child) {
-      prove placements(after, id, child) > 0
       regrouping_reads_alike(before, ranks, after, new_ranks, edited, child)
     }
   }
 
   parts_read_alike(before, ranks, after, new_ranks, after[id].parts)
   items_are_spelled(before, ranks, id)
-  items_are_spelled(after, new_ranks, id)
 }
