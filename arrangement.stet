@@ -36,7 +36,7 @@ import ./spelling {
 }
 
 part ranges, reading, defining, splicing, planning, detaching, editing, editing_locally, tidying
-part passages, editing_passages
+part passages, editing_passages, moving, regrouping
 part proofs/refitting, proofs/splices
 
 // Names a pattern. An id is never used for a second pattern, but nothing ties it to one

@@ -1,4 +1,4 @@
-// Edits a passage of the flat sequence. passages.stet says what a passage and its holder are.
+// Replaces a passage of the flat sequence. passages.stet says what a passage and its holder are.
 
 part of arrangement
 
@@ -114,193 +114,6 @@ pub spec fn Arrangement.is_shared_replacement_of(
       before.spell(new),
     )
     and @only_moves_trims_outside(before, holder.pattern)
-}
-
-// Takes a passage to a gap, where both are counted before the move. It's a local cut, and then a
-// local insertion of the passage's parts, which stay shared. Returns both changes, in order.
-pub fn Arrangement.move_passage(edit self, start: Int, end: Int, gap: Int) -> ignorable List<Change>
-    fails Refusal {
-  spec was = old self
-  spec is_valid =
-    0 <= start <= end <= was.flat().size and 0 <= gap <= was.flat().size and not start < gap < end
-  spec does_nothing = start == end or gap == start or gap == end
-
-  claim if fails or does_nothing { identical(self, was) }
-  claim if succeeds { is_valid }
-  claim if is_valid and was.has_room(was.path_to_holder(gap, gap), end - start) { succeeds }
-  claim if succeeds and does_nothing { result.is_empty() }
-  claim if succeeds and not does_nothing { @has_move(was, result, start, end, gap) }
-
-  // The cut and the insertion each copy just what a local replacement does.
-  claim if succeeds and not does_nothing {
-    at = if gap < start { gap } else { gap - (end - start) }
-    any between: Arrangement<T> {
-      identical(between.flat(), was.flat()[..start] + was.flat()[end..])
-        and between.is_local_replacement_of(was, was.path_to_holder(start, end), [])
-        and between.path_to_holder(at, at) returns path
-        and @is_local_replacement_of(between, path, was.copy_passage(start, end))
-    }
-  }
-
-  source = @path_to_holder(start, end)
-  target = @path_to_holder(gap, gap)
-  if start < gap < end { fail :gap_in_passage(gap) }
-  if start == end or gap == start or gap == end { return [] }
-
-  // The cut leaves the items on both sides of the gap where they are, so the path to the gap will
-  // lead through the same patterns, or copies of them. Those on both paths end up the same size.
-  size = end - start
-  @check_growth(target[common_length(source, target)..], size)
-
-  landing = if gap < start { gap } else { gap - size }
-  {
-    parts = @copy_passage(start, end)
-    proof holder_places_nothing_above(@patterns, @ranks, source)
-    @replace_passage(start, end, [], :local)
-
-    // The cut has changed none of the patterns that the passage's parts place.
-    prove every part in parts {
-      if part.placed() is some(child) { was.patterns.has(child) and not is_on(source, child) }
-    }
-
-    proof parts_read_alike(was.patterns, was.ranks, @patterns, @ranks, parts)
-    @replace_passage(landing, landing, parts, :local)
-  } catch refusal {
-    panic("a move that was checked has been refused: {refusal}")
-  }
-
-  cut = Change.at(start, size, 0)
-  insertion = Change { before: Range.at(gap, 0), after: Range.at(landing, size) }
-  if gap < start { [insertion, cut.shifted(0, size)] } else { [cut, insertion] }
-}
-
-// Whether a passage has changed places with the items between it and a gap, and `changes` reports
-// just that.
-pub spec fn Arrangement.has_move(
-  self,
-  before: Arrangement<T>,
-  changes: [Change],
-  start: Int,
-  end: Int,
-  gap: Int,
-) -> Bool {
-  (was, size) = (before.flat(), end - start)
-  [first, second] = changes else return false
-  if 0 <= gap <= start <= end <= was.size {
-    identical(@flat(), was[..gap] + was[start..end] + was[gap..start] + was[end..])
-      and first.is_from(gap, gap, gap, gap + size)
-      and second.is_from(start, end, end, end)
-  } else {
-    0 <= start <= end <= gap <= was.size
-      and identical(@flat(), was[..start] + was[end..gap] + was[start..end] + was[gap..])
-      and first.is_from(start, end, start, start)
-      and second.is_from(gap, gap, gap - size, gap)
-  }
-}
-
-spec fn Change.is_from(self, start: Int, end: Int, new_start: Int, new_end: Int) -> Bool {
-  @before.start == start
-    and @before.end == end
-    and @after.start == new_start
-    and @after.end == new_end
-}
-
-// Returns how many patterns two paths go through together, before they part or one of them ends.
-fn common_length(a: [Step], b: [Step]) -> Int {
-  var length = 1
-  while length < min(a.size, b.size) and a[length - 1].index == b[length - 1].index { length += 1 }
-  length
-}
-
-// Puts a passage's parts into a new pattern, and places that whole in their stead, wherever the
-// holder is placed. What's left of a partly covered placement stays beside it. Returns the new id.
-pub fn Arrangement.make_pattern(edit self, start: Int, end: Int) -> PatternId fails Refusal {
-  spec was = old self
-
-  claim succeeds == (0 <= start < end <= was.flat().size)
-  claim if fails { identical(self, was) }
-  claim @reads_like(was)
-  claim if succeeds {
-    not was.patterns.has(result)
-      and @patterns.size == was.patterns.size + 1
-      and identical(@items_of(result), was.flat()[start..end])
-  }
-
-  // Only the holder changes, and it places the new pattern.
-  claim if succeeds {
-    was.path_to_holder(start, end).last() is some(holder)
-      and is_same_off_path(was.patterns, @patterns, [holder])
-      and placements(@patterns, holder.pattern, result) == 1
-  }
-
-  path = @path_to_holder(start, end)
-  if start == end { fail :empty_passage }
-
-  holder = path[path.size - 1]
-  covered = Range.at(holder.offset, end - start)
-  parts = @parts_within(holder.pattern, covered)
-
-  // These keep their order, and will all rank above the new pattern.
-  spec above = @patterns.keys().filter(other => @ranks.of(other) >= @ranks.of(holder.pattern))
-  prove every other: PatternId {
-    above.has(other) == (@patterns.has(other) and @ranks.of(other) >= @ranks.of(holder.pattern))
-  }
-
-  prove every child: PatternId {
-    if placements_in(parts, child) > 0 { placements(@patterns, holder.pattern, child) > 0 }
-  }
-
-  proof size_is_right(@patterns, @ranks, holder.pattern)
-  spec taken = parts
-  id = @define(parts)
-  proof parts_read_alike(was.patterns, was.ranks, @patterns, @ranks, taken)
-  proof items_are_spelled(@patterns, @ranks, id)
-  prove placements(@patterns, holder.pattern, id) == 0
-  splice = @splice_of_passage(holder.pattern, covered, [:whole(id)])
-  prove @links.has_parents_in(above)
-  @regroup(holder.pattern, splice, proof_only(above))
-  id
-}
-
-// Makes a splice that leaves a pattern's items as they are, so no placement has to be refitted.
-// `above` has that pattern and all that contain it.
-fn Arrangement.regroup(
-  edit self,
-  id: PatternId,
-  take splice: Splice<T>,
-  above: ProofOnly<List<PatternId>>,
-) {
-  proved require can_splice(@patterns, id, splice)
-    and @has_range(id, splice.change.before)
-    and puts_in(@patterns, @ranks, id, splice, @items_within(id, splice.change.before))
-  proved require above.has(id) and @links.has_parents_in(above)
-  proved require every child: PatternId {
-    if placements_in(splice.new.parts, child) > 0 {
-      placements(@patterns, id, child) > 0 or not above.has(child)
-    }
-  }
-
-  claim @reads_like(old self) and @patterns.size == old @patterns.size
-  claim every other: PatternId {
-    other == id or identical(@patterns.get(other), (old @patterns).get(other))
-  }
-
-  claim every child: PatternId {
-    if placements(old @patterns, id, child) == 0 {
-      placements(@patterns, id, child) == placements_in((old splice).new.parts, child)
-    }
-  }
-
-  replace_parts(edit @patterns, edit @links, id, splice.indexes, take splice.new)
-  @ranks = proof_only(:lifted(@ranks, above))
-  prove is_ranked(@patterns, @ranks)
-  proof regrouping_keeps_sizes(old @patterns, @patterns, id, old splice)
-  prove identical((old self).spell(@patterns[id].parts), (old self).items_of(id))
-  prove every other: PatternId {
-    if (old @patterns).has(other) { identical(@items_of(other), (old self).items_of(other)) }
-  } by {
-    regrouping_reads_alike(old @patterns, old @ranks, @patterns, @ranks, id, other)
-  }
 }
 
 // Checks a caller's parts, and returns the splice that puts them in place of a holder's items.
