@@ -27,6 +27,7 @@ A pattern is a list of *parts*: `:item(x)`, `:whole(id)` or `:trimmed(id, start,
 | Build | `define(parts)`, `append(parts, pattern = root)`, `insert_parts(pattern, index, parts)`, `remove_parts(pattern, start, end)` |
 | Read | `size()`, `get(position)`, `slice(start, end, pattern = root)`, `flatten()` |
 | Edit at a flat position, with a scope of `:local` or `:shared` | `set(position, item, scope)`, `remove(position, scope)`, and `replace`, `insert_before` or `insert_after(position, parts, scope)` |
+| Work with a passage | `copy_passage(start, end)`, `replace_passage(start, end, parts, scope)`, `move_passage(start, end, gap)`, `make_pattern(start, end)` |
 | Look at the structure | `locate(position)`, `parts_of(pattern)`, `size_of(pattern)`, `all_patterns()`, `pattern_count()` |
 | Copy or tidy patterns | `detach(position, depth = none)`, `merge_identical()`, `merge_identical_by(key)` for floats, `discard_unused(keep = [])` |
 
@@ -37,10 +38,37 @@ A pattern is a list of *parts*: `:item(x)`, `:whole(id)` or `:trimmed(id, start,
 - **An arrangement is a plain value,** so a copy of it serves for undo. When you go back to one, forget the ids that were made since.
 - **To save one,** write out the `number` and the `parts_of` each of `all_patterns()`, which lists children first. To build it again, go through them in that order, `append` the root's parts, and `define` each of the others. They get new ids, so keep a map from the saved numbers to those, and use it for each placement. tests/saving.tests does this with JSON.
 
+## Passages
+A *passage* is a flat range. An empty one is a *gap*, anywhere from 0 to the size.
+
+    var song = Arrangement<Text>.new()
+    riff = song.define([:item("C"), :item("E"), :item("G")])
+    song.append([:whole(riff), :item("A"), :whole(riff)])  // C E G A C E G
+
+    parts = song.copy_passage(2, 5)  // The riff's last note, A, and the riff's first note.
+    song.replace_passage(7, 7, parts, :local)  // Paste: C E G A C E G G A C
+    song.replace_passage(1, 6, [], :local)  // Cut: C G G A C
+    song.move_passage(3, 5, 0)  // A C C G G
+
+    hook = song.make_pattern(0, 2)
+    song.append([:whole(hook)])  // A C C G G A C
+    song.replace_passage(0, 1, [:item("B"), :item("D")], :shared)  // B D C C G G B D C
+
+A passage's *holder* is found from the root, by going down into a placement while it shows all of the passage and something more, or, for a gap, the items on both sides. So a passage that's exactly one verse is that verse's placement, and replacing it, even with `:shared`, leaves the verse's pattern alone.
+
+- **`copy_passage`** returns the holder's parts that the passage covers, and trims a placement that's partly covered. A placement that shows nothing counts only if it lies strictly inside. A trim's numbers are for its pattern as it is now, so paste them before you edit that pattern.
+- **`replace_passage`** also cuts, inserts and pastes. A placement that's partly covered is trimmed to what's left, and its pattern isn't copied. At a gap, the new parts go after any empty placements.
+  - With `:local`, it detaches the path down to the holder, and no further. A pattern that the new parts place counts as shared, so it's never refused as a cycle.
+  - With `:shared`, it changes the holder wherever that's placed. A trim that showed any of the passage shows all the new items. At a gap, it shows them only if it shows both sides.
+- **`move_passage`** is a local cut and then a local insertion of the passage's parts, which stay shared. The passage and the gap are both counted before the move. It returns both changes in flat order, or none if the passage is empty or the gap is at its start or end.
+- **`make_pattern`** puts the passage's parts into a new pattern, places that whole in their stead, and returns its id. That's done wherever the holder is placed, and copies nothing.
+
 ## Costs
 Repeats take no memory until they're read, and a pattern can have up to 2^56 items. But `flatten` lists every item, and a shared edit lists every occurrence, so those have to fit in memory.
 
 `get` does a binary search at each level of nesting. A local edit does too, and makes its copies, and if it changes the size, it moves the later parts of the patterns on its path. A shared edit scans the parts of every pattern that contains the edited one, and walks down from each trimmed placement among them, and to each change that it reports. `slice` and `flatten` walk down to each run of items. So very deep nesting is slow: a shared edit under 12,000 nested trims took over a second. Merging and discarding scan everything, and merging compares the patterns whose keys are equal with one another.
+
+A passage's calls take time for its parts and its path, and never for the items that its placements spell out. Beyond that, replacing costs what a local or shared edit does, moving costs two local edits, and making a pattern moves the holder's later parts.
 
 With a million placements in the root, a local `set` took about 1 µs, and a shared insertion at 1,000 places about 3 ms (test/large.stet).
 
@@ -49,14 +77,21 @@ The claims speak of what the placements spell out, which spelling.stet defines f
 
 - **Structure.** No pattern contains itself, directly or indirectly. Every placement names a pattern that exists, and every trim lies within its pattern.
 - **Reading.** `size`, `size_of`, `get`, `slice` and `flatten` give what the placements spell out, and `locate` gives the path to that position. `all_patterns` lists each pattern once, after those that it places.
-- **A local edit** makes its change at that one position of the flat sequence, leaves the rest as it was, and reports just that range. It adds one pattern for each on its path from the first shared one down. It alters no other existing pattern than those above that one: the root, and patterns that have a single placement.
-- **A shared edit,** `append`, `insert_parts` or `remove_parts` replaces just the parts that it's asked to, in one pattern. Nothing else changes but where trims start and end, so every whole placement shows the edit.
+- **A local edit** of an item makes its change at that one position of the flat sequence, leaves the rest as it was, and reports just that range. It adds one pattern for each on its path from the first shared one down. It alters no other existing pattern than those above that one: the root, and patterns that have a single placement.
+- **A shared edit** of an item, `append`, `insert_parts` or `remove_parts` replaces just the parts that it's asked to, in one pattern. Nothing else changes but where trims start and end, so every whole placement shows the edit.
+- **A passage's parts** spell out exactly its items, and its holder is the pattern that's described above.
+- **A local replacement or a move** changes the flat sequence just as it's asked to, and reports just those ranges. A replacement adds one pattern for each on the path to the holder, from the first that's shared or that the new parts place, and alters no other existing pattern than those above that one. A move does that for its cut, and then for its insertion.
+- **A shared replacement** replaces just the passage's items in the holder. No other pattern changes but for where its trims start and end.
+- **Making a pattern** never changes what any existing pattern spells out. It adds one pattern, which spells out the passage, and alters only the holder, which places it once.
 - **Detaching, merging and discarding** leave the flat sequence exactly as it was, even if `merge_identical_by`'s key tells no items apart. Detaching adds and alters patterns as a local edit does, down to its `depth`. Merging loses no pattern, even an unused one: it returns a successor for just those that it removed, and each spells out the same items. Discarding keeps the patterns in `keep` with their items, alters none that stays, and returns just the ids that it removed.
-- **Refusals.** A refused call changes nothing. `define`, `slice`, `locate`, `detach`, `discard_unused` and local edits are refused just when they should be.
+- **Refusals.** A refused call changes nothing. `define`, `slice`, `locate`, `detach`, `discard_unused`, `copy_passage`, `make_pattern`, local edits and local replacements are refused just when they should be. A move is refused if its passage or gap is bad, and otherwise only if a pattern on the path to the gap has no room for the passage.
 
 The rest is only tested, by examples and by random calls against a plain model (tests/):
-- After a shared edit, or a change to a pattern's parts, trims follow their items and the right ranges are reported. So what a trim shows after such an edit is only tested, and so is when one is refused.
+- After a shared edit or replacement, or a change to a pattern's parts, trims follow their items and the right ranges are reported. So what a trim shows after such an edit is only tested, and so is when one is refused.
+- Just which parts a passage's calls return and leave in the holder, such as the empty placements, and that a placement isn't trimmed unless it's partly covered.
+- A move foresees, before it cuts, whether its insertion would make a pattern too long. The insertion checks that again on every call, and would panic rather than be refused halfway.
 - Which `Refusal` a call fails with.
+- A passage's calls don't visit the items that its placements spell out.
 - Apart from scanning each pattern's own parts, a shared edit doesn't visit the repeats that it doesn't report, and merging takes time in step with the patterns if its key tells items apart.
 - Detaching leaves nothing on the path shared, and returns the right copies. Merging finds every identical pattern, merges no others and keeps the oldest, and discarding finds every unused one.
 - Merging keeps the items of each pattern, and so the flat sequence, if they hold a Map, a Set or a Deque. slow/importing.sh, which the gate doesn't run, checks that a program which merges them passes its own `stet prove`.

@@ -242,3 +242,21 @@ test "a pattern can't be made of a gap, or of a bad range" {
   expect song.make_pattern(3, 3) fails :empty_passage
   expect song.pattern_count() == 3
 }
+
+test "README.md's example plays what its comments say" {
+  var song = Song.new()
+  riff = song.define(notes("CEG"))
+  song.append([:whole(riff), :item('A'), :whole(riff)])
+
+  parts = song.copy_passage(2, 5)
+  song.replace_passage(7, 7, parts, :local)
+  expect played(song) == "CEGACEGGAC"
+  song.replace_passage(1, 6, [], :local)
+  song.move_passage(3, 5, 0)
+  expect played(song) == "ACCGG"
+
+  hook = song.make_pattern(0, 2)
+  song.append([:whole(hook)])
+  song.replace_passage(0, 1, notes("BD"), :shared)
+  expect played(song) == "BDCCGGBDC"
+}
