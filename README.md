@@ -57,7 +57,7 @@ A *passage* is a flat range. An empty one is a *gap*, anywhere from 0 to the siz
 A passage's *holder* is found from the root, by going down into a placement while it shows all of the passage and something more, or, for a gap, the items on both sides. So a passage that's exactly one verse is that verse's placement, and replacing it, even with `:shared`, leaves the verse's pattern alone.
 
 - **`copy_passage`** returns the holder's parts that the passage covers, and trims a placement that's partly covered. A placement that shows nothing counts only if it lies strictly inside. A trim's numbers are for its pattern as it is now, so paste them before you edit that pattern.
-- **`replace_passage`** also cuts, inserts and pastes. A placement that's partly covered is trimmed to what's left, and its pattern isn't copied. At a gap, the new parts go after any empty placements.
+- **`replace_passage`** also cuts, inserts and pastes. A placement that's partly covered is trimmed to what's left, and its pattern isn't copied. At a gap, the new parts go after any empty placements. Replacing a gap with no parts does nothing, and copies nothing.
   - With `:local`, it detaches the path down to the holder, and no further. A pattern that the new parts place counts as shared, so it's never refused as a cycle.
   - With `:shared`, it changes the holder wherever that's placed. A trim that showed any of the passage shows all the new items. At a gap, it shows them only if it shows both sides.
 - **`move_passage`** is a local cut and then a local insertion of the passage's parts, which stay shared. The passage and the gap are both counted before the move. It returns both changes in flat order, or none if the passage is empty or the gap is at its start or end.
