@@ -1,7 +1,7 @@
 # Notes
 
 ## Open questions
-None.
+- What should a swap do if the new pattern contains the old one, as a variation that quotes the riff does? Swapping every placement would put the new pattern inside itself, against rule 4, so it's refused as `:cycle`. The other choice is to swap all but the placements that are inside the new pattern.
 
 ## Rules that must always hold
 1. The flat sequence is what my placements spell out, in order, whole or trimmed.
@@ -13,6 +13,8 @@ None.
 7. A local replacement or a move changes the flat sequence just as I asked, and copies only shared patterns on the paths to its holders.
 8. A passage's parts spell out exactly its items.
 9. Making a pattern never changes what any existing pattern spells out.
+10. A swap changes the size of no pattern.
+11. After a swap, the flat sequence differs only inside the ranges that I'm told of.
 
 ## Other rules
 - A shared edit of an item changes the innermost pattern, which holds the item itself.
@@ -30,7 +32,7 @@ None.
 - Items can't be merged if their bytes leave out a field, even a harmless one. A release that tries it is refused.
 - An id that was merged away or discarded is refused as an unknown pattern.
 - A call is refused if it would give any pattern, even an unused one, more than 2^56 items.
-- No call is refused because its answer can't fit in memory. `flatten` of 2^50 items, or a shared edit with that many occurrences, ends the program.
+- No call is refused because its answer can't fit in memory. `flatten` of 2^50 items, or a shared edit or a swap with that many occurrences, ends the program.
 
 ### Passages
 - A passage's holder is found from the root, by going down into a placement while it shows all of the passage and something more, or, for a gap, the items on both sides.
@@ -43,3 +45,10 @@ None.
 - Making a pattern changes the holder wherever it's placed, copies nothing, and moves no trim of the holder.
 - A range that's reversed or outside the sequence is refused as `:no_such_range`, and so is a move's gap that's outside it, even if the passage is empty. A gap strictly inside the passage is `:gap_in_passage`, and making a pattern of a gap is `:empty_passage`.
 - A call's time doesn't grow with the number of items that the passage's placements spell out.
+
+### Swaps
+- A swap turns every placement of the old pattern, even in an unused pattern, into the same placement of the new one. No trim moves, even an empty one, and no pattern is copied or removed.
+- It reports the range of each occurrence of the old pattern that shows any items, in flat order, even if its items stay the same. If the old pattern contains the new one, its occurrences are still reported in full.
+- It's refused for an unknown pattern, then for the root as either pattern (`:root_swapped`), then for different sizes (`:different_sizes`, with the old pattern's first), and then as a cycle.
+- Swapping a pattern for itself does nothing, but is still refused if that's the root or an unknown pattern.
+- It's a cycle even if the new pattern's trims hide all of the old one.
