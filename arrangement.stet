@@ -36,7 +36,7 @@ import ./spelling {
 }
 
 part ranges, reading, defining, splicing, planning, detaching, editing, editing_locally, tidying
-part passages, editing_passages, moving, regrouping
+part passages, editing_passages, moving, regrouping, swapping
 part proofs/refitting, proofs/splices
 
 // Names a pattern. An id is never used for a second pattern, but nothing ties it to one
@@ -62,6 +62,8 @@ pub type Refusal =
   | too_long
   | gap_in_passage(Int)
   | empty_passage
+  | root_swapped
+  | different_sizes(Int, Int)
 
 Refusal is Shown {
   fn text(self) -> Text {
@@ -75,6 +77,9 @@ Refusal is Shown {
       :too_long => "a pattern can't have more than 2^56 items"
       :gap_in_passage(gap) => "the gap {gap} is inside the passage that's being moved"
       :empty_passage => "a pattern can't be made of an empty passage"
+      :root_swapped => "the root can't be swapped with another pattern"
+      :different_sizes(old_size, new_size) =>
+        "a pattern of size {old_size} can't be swapped for one of size {new_size}"
     }
   }
 }

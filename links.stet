@@ -121,6 +121,14 @@ pub fn Links.remove_all<T: Owned>(edit self, parent: PatternId, parts: [Part<T>]
   }
 }
 
+// Counts each placement of one child as a placement of another.
+pub fn Links.swap(edit self, old_child: PatternId, new_child: PatternId) {
+  parents = @counts.swap_remove(old_child) else return
+  for parent, count in parents {
+    @counts.get_or_insert(new_child, Map()).get_or_insert(parent, 0) += count
+  }
+}
+
 // Returns a pattern, and all those that contain it, directly or indirectly.
 pub fn Links.containers(self, id: PatternId) -> Set<PatternId> {
   claim result.has(id) and @has_parents_in(result.keys())

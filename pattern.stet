@@ -85,6 +85,13 @@ pub fn Pattern.redirect<T: Owned + Copy>(edit self, successors: Map<PatternId, P
   }
 }
 
+// Makes each placement of one child into the same placement of another.
+pub fn Pattern.swap<T: Owned + Copy>(edit self, old_child: PatternId, new_child: PatternId) {
+  for edit part in @parts {
+    if part.placed() == old_child { part = part.placing(new_child) }
+  }
+}
+
 // Replaces the parts from `first` up to `past` with those of `new`.
 pub fn Pattern.splice(edit self, first: Int, past: Int, take new: Pattern<T>) {
   claim identical(@parts, (old @parts)[..first] + (old new).parts + (old @parts)[past..])
