@@ -28,7 +28,7 @@ fn take_step(edit song: Song, edit rng: Rng) {
   id = if rng.below(3) == 0 { root } else { any_pattern(before, edit rng) }
   first = rng.below(before[id].size + 1)
   parts = any_parts(before, edit rng)
-  match rng.below(24) {
+  match rng.below(27) {
     0..=1 => {
       defined = song.define(parts)
       expect not before.has(defined) and snapshot(song)[defined] == parts
@@ -49,6 +49,7 @@ fn take_step(edit song: Song, edit rng: Rng) {
     12..=13 => check_shared_replacement(edit song, any_passage(song, edit rng), parts)
     14..=15 => check_move(edit song, any_passage(song, edit rng), rng.below(song.size() + 1))
     16 => check_make_pattern(edit song, any_passage(song, edit rng))
+    17..=19 => check_any_swap(edit song, any_pattern(before, edit rng), edit rng)
     else => if song.size() > 0 {
       position = rng.below(song.size())
       match rng.below(6) {
@@ -400,4 +401,54 @@ fn check_merge(edit song: Song) {
     expect successor == twins.min_by(twin => twin.number)
     expect model.shape(after, successor) == shape
   }
+}
+
+// The new pattern usually has the same size, and is defined for that if none has.
+fn check_any_swap(edit song: Song, old_pattern: PatternId, edit rng: Rng) {
+  patterns = snapshot(song)
+  size = model.expanded(patterns, old_pattern).size
+  fitting = patterns.keys().filter(id => id != old_pattern and song.size_of(id) == size)
+  new_pattern = if rng.below(5) == 0 {
+    any_pattern(patterns, edit rng)
+  } else {
+    rng.choice(fitting) else song.define(List.filled_by(size, _ => :item(rng.below(2))))
+  }
+
+  check_swap(edit song, old_pattern, new_pattern)
+}
+
+fn check_swap(edit song: Song, old_pattern: PatternId, new_pattern: PatternId) {
+  before = snapshot(song)
+  sizes = (model.expanded(before, old_pattern).size, model.expanded(before, new_pattern).size)
+  refusal: Refusal? = if old_pattern == root or new_pattern == root {
+    :root_swapped
+  } else if sizes.0 != sizes.1 {
+    :different_sizes(sizes.0, sizes.1)
+  } else if old_pattern != new_pattern and model.contains(before, new_pattern, old_pattern) {
+    :cycle(new_pattern)
+  } else {
+    none
+  }
+
+  changes = song.swap(old_pattern, new_pattern) catch reason {
+    expect refusal == reason and snapshot(song) == before
+    return
+  }
+
+  after = snapshot(song)
+  expect refusal is none and after == model.swapped(before, old_pattern, new_pattern)
+  expect before.all((id, _) => model.expanded(after, id).size == model.expanded(before, id).size)
+
+  var expected = List<Change>(), start = 0
+  for run in model.routes(before, old_pattern).chunks_by(route => route) {
+    range = (start, start + run.size)
+    if run[0] is not none and old_pattern != new_pattern {
+      expected.push(helpers.change(range, range))
+    }
+
+    start += run.size
+  }
+
+  expect changes == expected
+  check_changes(model.expanded(before, root), song.flatten(), changes)
 }

@@ -214,3 +214,35 @@ pub fn replaced_locally(
   next[id] = kept.before + parts + kept.after
   next
 }
+
+pub fn swapped(model: Model, old_pattern: PatternId, new_pattern: PatternId) -> Model {
+  var next = Model()
+  for id, parts in model {
+    next[id] = parts.map(part => match part {
+      :whole(inner) if inner == old_pattern => :whole(new_pattern)
+      :trimmed(inner, start, end) if inner == old_pattern => :trimmed(new_pattern, start, end)
+      else => part
+    })
+  }
+
+  next
+}
+
+// Returns the route to the occurrence of `inner` that each of a pattern's items is in, if any.
+// A route has the index of each placement on the way down.
+pub fn routes(model: Model, inner: PatternId, id: PatternId = root) -> List<Text?> {
+  if id == inner { return expanded(model, id).map(_ => some("")) }
+
+  var found = List<Text?>()
+  for index, part in model[id] {
+    below = match part {
+      :item(_) => List<Text?>.filled(1, none)
+      :whole(child) => routes(model, inner, child)
+      :trimmed(child, start, end) => copy routes(model, inner, child)[start..end]
+    }
+
+    found += below.map(route => route.map(rest => "{index} {rest}"))
+  }
+
+  found
+}
