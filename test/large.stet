@@ -1,6 +1,6 @@
 // Runs each kind of call on very wide and very deep arrangements, and prints how long it took.
 
-import arrangement { Arrangement, Part, PatternId, root }
+import arrangement { Arrangement, Part, PatternId, Refusal, root }
 
 type Song = Arrangement<Int>
 
@@ -139,6 +139,45 @@ fn deep_passages(depth: Int) {
   if song.pattern_count() != 3 * depth + 2 { panic("both paths should have been copied") }
 }
 
+// Swaps a riff for another and back, and then makes a shared edit of it to compare with.
+fn swaps(label: Str, occurrences: Int, arrange: fn(edit Song, PatternId) fails Refusal) {
+  var song = Song.new()
+  (riff, other) = (song.define([:item(0), :item(0)]), song.define([:item(1), :item(1)]))
+  arrange(edit song, riff)
+
+  timed("a swap, {label}", () => song.swap(riff, other).size == occurrences)
+  if song.flatten().has(0) { panic("each occurrence should have been swapped") }
+  timed("swap back", () => song.swap(other, riff).size == occurrences)
+  timed("a shared edit there", () => song.set(0, 2, :shared).size == occurrences)
+}
+
+fn all_swaps(width: Int, depth: Int, trimmed_depth: Int) {
+  swaps("at {width} placements", width, (edit song, riff) => {
+    song.append(List.filled(width, :whole(riff)))
+  })
+
+  swaps("in {width} patterns", width, (edit song, riff) => {
+    for _ in 0..width { song.append([:whole(song.define([:whole(riff)]))]) }
+  })
+
+  swaps("through {width} trims of one pattern", width, (edit song, riff) => {
+    verse = song.define(List.filled(width, :whole(riff)))
+    song.append(List.filled_by(width, n => :trimmed(verse, 2 * n, 2 * n + 1)))
+  })
+
+  swaps("at {width} placements, {depth} deep", width, (edit song, riff) => {
+    var top = song.define(List.filled(width, :whole(riff)))
+    for _ in 1..depth { top = song.define([:whole(top)]) }
+    song.append([:whole(top)])
+  })
+
+  swaps("under {trimmed_depth} nested trims", 1, (edit song, riff) => {
+    var top = riff
+    for size in 1..=trimmed_depth { top = song.define([:trimmed(top, 0, size), :item(-1)]) }
+    song.append([:whole(top)])
+  })
+}
+
 fn tidy(edit song: Song) {
   flat = song.flatten()
   timed("merge {song.pattern_count()} patterns", () => not song.merge_identical().is_empty())
@@ -154,4 +193,5 @@ fn main() {
   deep(3000, (id, size) => :trimmed(id, 0, size))
   wide_passages(1_000_000)
   deep_passages(100_000)
+  all_swaps(1_000_000, 100_000, 3000)
 }

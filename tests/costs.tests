@@ -85,6 +85,31 @@ test "a shared replacement under any tower only takes time for what the root sho
   expect song.flatten() == expected and not expected.has('!')
 }
 
+test "a swap under any tower only takes time for what the root shows" {
+  // The tower's trims cut through the bell, or hide it.
+  (old_notes, new_notes) = each(("!", "?"), ("!!!", "???"))
+  var (song, bell) = each_tower(old_notes)
+  before = played(song)
+
+  changes = song.swap(bell, song.define(notes(new_notes)))
+  expect played(song) == before.replace("!", "?")
+  expect changes.sum(change => change.before.size()) == before.count("!")
+  for change in changes {
+    expect change.before == change.after
+    expect song.slice(change.after.start, change.after.end).all(letter => letter == '?')
+  }
+}
+
+test "a swap that's refused, or changes no item, doesn't visit the repeats" {
+  var song = Song.new()
+  (beat, rest) = (song.define(notes("a")), song.define([]))
+  top = doubled(edit song, song.define([:whole(beat), :whole(rest)]), 50)
+  song.append([:whole(top)])
+  expect song.swap(beat, beat).is_empty() and song.swap(rest, song.define([])).is_empty()
+  expect song.swap(beat, top) fails :different_sizes(1, _)
+  expect song.swap(beat, song.define([:trimmed(top, 0, 1)])) fails :cycle(_)
+}
+
 test "removing nothing from a pattern doesn't visit its repeats" {
   var song = Song.new()
   beat = song.define(notes("ab"))
