@@ -12,7 +12,7 @@ import ./contents {
 }
 import ./links { Links }
 import ./nesting {
-  Patterns, Ranks, can_be_placed, is_only_placed_by, is_path, is_ranked, is_same_off_path,
+  Patterns, Ranks, can_be_placed, contains, is_only_placed_by, is_path, is_ranked, is_same_off_path,
   is_unshared, placed_at, placements, placements_in,
 }
 import ./pattern { Pattern, Refit, Splice }
@@ -24,6 +24,7 @@ import ./proofs/paths {
   is_shown, leads_down, leads_to, leads_to_splice, local_edit_keeps_sizes,
   local_edit_replaces_the_items, local_edit_spares_others, offset_below,
 }
+import ./proofs/swaps { are_swapped, is_swapped, swap_keeps_sizes, swap_moves_placements }
 import ./ripple { Ripple, Source, Span, are_apart, drift_after, images_stay_inside }
 import ./sizes {
   are_in_order, are_measured, can_splice, growth_at, growth_before, growth_of, has_size,

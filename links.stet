@@ -123,8 +123,24 @@ pub fn Links.remove_all<T: Owned>(edit self, parent: PatternId, parts: [Part<T>]
 
 // Counts each placement of one child as a placement of another.
 pub fn Links.swap(edit self, old_child: PatternId, new_child: PatternId) {
+  claim every p: PatternId {
+    every c: PatternId {
+      @count(p, c)
+        == (if c == old_child { 0 } else { (old self).count(p, c) })
+          + if c == new_child { (old self).count(p, old_child) } else { 0 }
+    }
+  }
+
   parents = @counts.swap_remove(old_child) else return
   for parent, count in parents {
+    invariant every p: PatternId {
+      every c: PatternId {
+        @count(p, c)
+          == (if c == old_child { 0 } else { (old self).count(p, c) })
+            + if c == new_child and not _rest.has(p) { (old self).count(p, old_child) } else { 0 }
+      }
+    }
+
     @counts.get_or_insert(new_child, Map()).get_or_insert(parent, 0) += count
   }
 }

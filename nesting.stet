@@ -39,6 +39,23 @@ pub spec fn is_ranked<T: Owned>(patterns: Patterns<T>, ranks: Ranks) -> Bool {
   }
 }
 
+// Whether `inner` is `outer`, or is somewhere inside it, even where a trim hides it. The ranks are
+// only here to show that the recursion ends.
+pub spec fn contains<T: Owned>(
+  patterns: Patterns<T>,
+  ranks: Ranks,
+  outer: PatternId,
+  inner: PatternId,
+) -> Bool {
+  decreases ranks.of(outer)
+
+  outer == inner or any child: PatternId {
+    placements(patterns, outer, child) > 0
+      and ranks.of(child) < ranks.of(outer)
+      and contains(patterns, ranks, child, inner)
+  }
+}
+
 // Gives each pattern a number. Each case is a change to some earlier ranks: it puts one pattern
 // above all others, lifts a set of patterns above the rest, or gives a copy its original's rank.
 pub spec type Ranks =

@@ -3,6 +3,7 @@
 import ./arrangement { Change, Part, PatternId, Range }
 import ./contents { is_twin }
 import ./nesting { placements_in }
+import ./proofs/swaps { is_swapped }
 import ./sizes {
   are_in_order, growth_at, growth_before, is_moved, is_refitted, is_spliced, shift_at,
 }
@@ -87,6 +88,8 @@ pub fn Pattern.redirect<T: Owned + Copy>(edit self, successors: Map<PatternId, P
 
 // Makes each placement of one child into the same placement of another.
 pub fn Pattern.swap<T: Owned + Copy>(edit self, old_child: PatternId, new_child: PatternId) {
+  claim is_swapped(old self, self, old_child, new_child)
+
   for edit part in @parts {
     if part.placed() == old_child { part = part.placing(new_child) }
   }

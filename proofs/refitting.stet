@@ -200,3 +200,25 @@ proof fn container_ranks_above(
     container_ranks_above(links, ranks, containers, inner, child)
   }
 }
+
+// The containers that the index finds are just those that the parts lead to.
+proof fn containers_are_right<T: Owned + Copy>(
+  song: Arrangement<T>,
+  containers: Set<PatternId>,
+  inner: PatternId,
+  id: PatternId,
+) {
+  require containers.has(inner)
+    and song.links.are_containers_of(containers, inner)
+    and song.links.has_parents_in(containers.keys())
+  decreases song.ranks.of(id)
+  claim containers.has(id) == contains(song.patterns, song.ranks, id, inner)
+
+  prove every child: PatternId {
+    if placements(song.patterns, id, child) > 0 {
+      containers.has(child) == contains(song.patterns, song.ranks, child, inner)
+    }
+  } by {
+    containers_are_right(song, containers, inner, child)
+  }
+}

@@ -1,0 +1,103 @@
+// Proves what it does to swap one pattern for another. None of this is compiled.
+
+import ../arrangement { Part, PatternId }
+import ../nesting { Patterns, Ranks, is_ranked, placements, placements_in }
+import ../pattern { Pattern }
+import ../sizes { are_measured, is_measured, size_in }
+
+// Whether `after` is the same part as `before`, except that it places `to` if that placed `from`.
+spec fn is_swapped_part<T: Owned>(
+  before: Part<T>,
+  after: Part<T>,
+  from: PatternId,
+  to: PatternId,
+) -> Bool {
+  match before {
+    :item(_) => identical(after, before)
+    :whole(id) => identical(after, :whole(if id == from { to } else { id }))
+    :trimmed(id, start, end) =>
+      identical(after, :trimmed(if id == from { to } else { id }, start, end))
+  }
+}
+
+pub spec fn is_swapped<T: Owned>(
+  before: Pattern<T>,
+  after: Pattern<T>,
+  from: PatternId,
+  to: PatternId,
+) -> Bool {
+  after.ends == before.ends
+    and after.parts.size == before.parts.size
+    and every index, part in before.parts { is_swapped_part(part, after.parts[index], from, to) }
+}
+
+// Whether the patterns are the same ones, and differ only in placing `to` wherever they did `from`.
+pub spec fn are_swapped<T: Owned>(
+  before: Patterns<T>,
+  after: Patterns<T>,
+  from: PatternId,
+  to: PatternId,
+) -> Bool {
+  every id: PatternId {
+    after.has(id) == before.has(id)
+      and if before.has(id) { is_swapped(before[id], after[id], from, to) }
+  }
+}
+
+pub proof fn swap_moves_placements<T: Owned>(
+  before: Patterns<T>,
+  after: Patterns<T>,
+  from: PatternId,
+  to: PatternId,
+) {
+  require are_swapped(before, after, from, to) and from != to
+  claim every parent: PatternId {
+    every child: PatternId {
+      placements(after, parent, child)
+        == (if child == from { 0 } else { placements(before, parent, child) })
+          + if child == to { placements(before, parent, from) } else { 0 }
+    }
+  } by {
+    if before.has(parent) {
+      swap_moves_parts(before[parent].parts, after[parent].parts, from, to, child)
+    }
+  }
+}
+
+proof fn swap_moves_parts<T: Owned>(
+  before: [Part<T>],
+  after: [Part<T>],
+  from: PatternId,
+  to: PatternId,
+  child: PatternId,
+) {
+  require from != to and after.size == before.size
+  require every index, part in before { is_swapped_part(part, after[index], from, to) }
+  decreases before.size
+  claim placements_in(after, child)
+    == (if child == from { 0 } else { placements_in(before, child) })
+      + if child == to { placements_in(before, from) } else { 0 }
+
+  if before.size > 0 {
+    swap_moves_parts(before[..before.size - 1], after[..after.size - 1], from, to, child)
+  }
+}
+
+pub proof fn swap_keeps_sizes<T: Owned>(
+  before: Patterns<T>,
+  after: Patterns<T>,
+  from: PatternId,
+  to: PatternId,
+) {
+  require are_swapped(before, after, from, to) and are_measured(before)
+  require size_in(before, from) == size_in(before, to)
+  claim every id: PatternId { size_in(after, id) == size_in(before, id) }
+  claim are_measured(after)
+
+  prove every id: PatternId { size_in(after, id) == size_in(before, id) }
+  prove every id: PatternId {
+    if after.get(id) is some(pattern) { is_measured(pattern, after) }
+  } by {
+    prove is_measured(before[id], before) and is_swapped(before[id], after[id], from, to)
+  }
+}
