@@ -7,7 +7,7 @@
 import ./arrangement { Change, PatternId, Range }
 import ./nesting { Ranks }
 
-part proofs/following
+part proofs/following, proofs/walking
 
 // A stretch of a pattern that changed. It's the edit itself, or else a placement that shows it.
 // Its first change comes after `lead` items that stay as they were.
@@ -129,6 +129,13 @@ fn Span.changed(self) -> Change { @extent.without_first(@lead) }
 // Returns how many items a window onto a changed pattern shows before its first change. If it shows
 // no change, that's all of them.
 pub fn Ripple.lead(self, id: PatternId, window: Change) -> Int {
+  claim if @is_still() and is_in_place(window) {
+    0 <= result <= window.before.end - window.before.start
+      and @spares(id, window.before.start, window.before.start + result)
+  }
+
+  proof if @is_still() { gap_is_spared(self, id, 0) }
+
   // This spares every whole placement a walk down through the patterns inside it.
   first = @spans[id][0].changed()
   if first.clipped(window) == first { return first.before.start - window.before.start }
@@ -139,15 +146,37 @@ pub fn Ripple.lead(self, id: PatternId, window: Change) -> Int {
 
 // Returns the changes that can be seen through a window onto a pattern, in order.
 pub fn Ripple.changes(self, id: PatternId, window: Change) -> List<Change> {
+  spec is_still = @is_still() and is_in_place(window)
+  spec start = window.before.start
+
+  claim if is_still {
+    lie_in_place(result, start, window.before.end) and every offset in start..window.before.end {
+      is_reported(result, offset) == @touches(id, offset)
+    }
+  }
+
   var changes = List<Change>(), walk = Walk.new(self, id, window)
-  while walk.next(self) is some(change) { changes.push(change) }
+  while walk.next(self) is some(change) {
+    invariant walk.outermost == id and walk.end == window.before.end
+    invariant if is_still {
+      walk.is_on_course(self)
+        and start <= walk.reached(self) <= walk.end
+        and lie_in_place(changes, start, walk.reached(self))
+        and every offset in start..walk.reached(self) {
+          is_reported(changes, offset) == @touches(id, offset)
+        }
+    }
+
+    changes.push(change)
+  }
+
   changes
 }
 
 // A depth-first search of the spans. It enters each at its first change, so only one that began
 // before the window can lead nowhere, and each level has just one of those. If spans could lead
 // nowhere at both edges of a window, each level would double the work.
-type Walk { visits: List<Visit> }
+type Walk { visits: List<Visit>, outermost: ProofOnly<PatternId>, end: ProofOnly<Int> }
 
 // The shifts convert this pattern's offsets to those of the pattern where the walk began.
 type Visit {
@@ -159,9 +188,19 @@ type Visit {
 }
 
 fn Walk.new(ripple: Ripple, id: PatternId, window: Change) -> Walk {
+  claim result.outermost == id and result.end == window.before.end
+  claim if ripple.is_still() and is_in_place(window) {
+    result.is_on_course(ripple)
+      and window.before.start <= result.reached(ripple) <= window.before.end
+      and ripple.spares(id, window.before.start, result.reached(ripple))
+  }
+
+  var walk = Walk { visits: [], outermost: proof_only(id), end: proof_only(window.before.end) }
+
   // `follow` moves an empty window to the front, so any number of spans may seem to lie within it.
-  if window.is_empty() or not ripple.spans.has(id) { return Walk { visits: [] } }
-  Walk { visits: [Visit.new(ripple, id, window, 0, 0)] }
+  if window.is_empty() or not ripple.spans.has(id) { return walk }
+  walk.visits.push(Visit.new(ripple, id, window, 0, 0))
+  walk
 }
 
 fn Visit.new(
@@ -171,16 +210,50 @@ fn Visit.new(
   shift_before: Int,
   shift_after: Int,
 ) -> Visit {
+  spec spans = ripple.spans_of(pattern)
+
+  claim result == Visit { pattern, window, shift_before, shift_after, next_span: result.next_span }
+  claim if ripple.is_still() and is_in_place(window) {
+    0 <= result.next_span <= spans.size and every at, span in spans {
+      (at < result.next_span) == (span.extent.before.end <= window.before.start)
+    }
+  }
+
   next_span = ripple.spans[pattern].partition_point(span => span.extent.precedes(window))
   Visit { pattern, window, shift_before, shift_after, next_span }
 }
 
 fn Walk.next(edit self, ripple: Ripple) -> Change? {
+  spec is_on_course = (old self).is_on_course(ripple)
+  spec start = (old self).reached(ripple)
+
+  claim @outermost == old @outermost and @end == old @end
+  claim if is_on_course { @is_on_course(ripple) and start <= @reached(ripple) <= @end }
+  claim if is_on_course and result is none { ripple.spares(@outermost, start, @end) }
+  claim if is_on_course and result is some(change) {
+    change.before == change.after
+      and start <= change.before.start < change.before.end == @reached(ripple)
+      and ripple.spares(@outermost, start, change.before.start)
+      and every position in change.before.start..change.before.end {
+        ripple.touches(@outermost, position)
+      }
+  }
+
   while @visits.pop() is some(visit) {
+    invariant @outermost == old @outermost and @end == old @end
+    invariant if is_on_course { @is_on_course(ripple) }
+    invariant if is_on_course { start <= @reached(ripple) <= @end }
+    invariant if is_on_course { ripple.spares(@outermost, start, @reached(ripple)) }
+
+    proof if is_on_course { gap_is_spared(ripple, visit.pattern, visit.next_span) }
     span = ripple.spans[visit.pattern].get(visit.next_span) else continue
     changed = span.changed()
     if visit.window.precedes(changed) { continue }
     @visits.push(Visit { ..visit, next_span: visit.next_span + 1 })
+
+    proof if is_on_course {
+      span_shows_its_source(ripple, visit.pattern, visit.next_span)
+    }
 
     seen = changed.clipped(visit.window)
     source = span.source else return seen.shifted(visit.shift_before, visit.shift_after)
