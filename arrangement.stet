@@ -24,8 +24,14 @@ import ./proofs/paths {
   is_shown, leads_down, leads_to, leads_to_splice, local_edit_keeps_sizes,
   local_edit_replaces_the_items, local_edit_spares_others, offset_below,
 }
-import ./proofs/swaps { are_swapped, is_swapped, swap_keeps_sizes, swap_moves_placements }
-import ./ripple { Ripple, Source, Span, are_apart, drift_after, images_stay_inside }
+import ./proofs/swaps {
+  are_swapped, is_in_occurrence, is_swapped, swap_keeps_sizes, swap_moves_placements,
+  swap_spares_the_rest,
+}
+import ./ripple {
+  Ripple, Source, Span, are_apart, are_in_place, drift_after, images_stay_inside, is_reported,
+  lie_in_place, recording_adds_touches,
+}
 import ./sizes {
   are_in_order, are_measured, can_splice, growth_at, growth_before, growth_of, has_size,
   is_measured, is_refitted, is_spliced, offset_in, offsets_rise, removed_by, shift_at, size_in,
@@ -38,7 +44,7 @@ import ./spelling {
 
 part ranges, reading, defining, splicing, planning, detaching, editing, editing_locally, tidying
 part passages, editing_passages, moving, regrouping, swapping
-part proofs/refitting, proofs/splices
+part proofs/refitting, proofs/splices, proofs/finding
 
 // Names a pattern. An id is never used for a second pattern, but nothing ties it to one
 // arrangement, so use it only with the one that it came from, or with later copies of that one.

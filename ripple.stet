@@ -17,7 +17,7 @@ pub data Span { extent: Change, lead: Int = 0, source: Source? = none }
 pub data Source { pattern: PatternId, skipped_before: Int, skipped_after: Int }
 
 // Each pattern that changes has its spans, in order.
-pub type Ripple { spans: Spans, ranks: ProofOnly<Ranks> }
+pub type Ripple { spans: Spans, pub readonly ranks: ProofOnly<Ranks> }
 
 type Spans = Map<PatternId, List<Span>>
 

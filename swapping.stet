@@ -22,6 +22,15 @@ pub fn Arrangement.swap(
     size_is_right(@patterns, @ranks, id)
   }
 
+  claim if succeeds {
+    every position in 0..was.flat().size {
+      is_reported(result, position) or identical(@flat().get(position), was.flat().get(position))
+    }
+  }
+
+  claim if succeeds and old_pattern == new_pattern { result.is_empty() }
+  claim if succeeds and old_pattern != new_pattern { was.has_occurrences_at(result, old_pattern) }
+
   (old_size, new_size) = (@known_size(old_pattern), @known_size(new_pattern))
   if old_pattern == root or new_pattern == root { fail :root_swapped }
   if old_size != new_size { fail :different_sizes(old_size, new_size) }
@@ -38,6 +47,17 @@ pub fn Arrangement.swap(
   proof swap_moves_placements(was.patterns, @patterns, old_pattern, new_pattern)
   proof swap_keeps_sizes(was.patterns, @patterns, old_pattern, new_pattern)
   prove is_ranked(@patterns, @ranks)
+  proof size_is_right(was.patterns, was.ranks, root)
+  prove every position in 0..was.flat().size {
+    if not is_reported(changes, position) {
+      identical(@flat().get(position), was.flat().get(position))
+    }
+  } by {
+    swap_spares_the_rest(
+      was.patterns, was.ranks, @patterns, @ranks, old_pattern, new_pattern, root, position,
+    )
+  }
+
   changes
 }
 
@@ -47,6 +67,13 @@ pub spec fn Arrangement.allows_swap(self, old_pattern: PatternId, new_pattern: P
     and @can_place(:whole(new_pattern))
     and @items_of(old_pattern).size == @items_of(new_pattern).size
     and (old_pattern == new_pattern or not contains(@patterns, @ranks, new_pattern, old_pattern))
+}
+
+// Whether the changes are in order, and have just the flat positions that show `inner`.
+pub spec fn Arrangement.has_occurrences_at(self, changes: [Change], inner: PatternId) -> Bool {
+  lie_in_place(changes, 0, @flat().size) and every position in 0..@flat().size {
+    is_reported(changes, position) == is_in_occurrence(@patterns, @ranks, root, position, inner)
+  }
 }
 
 fn swap_in_all<T: Owned + Copy>(
@@ -79,22 +106,78 @@ fn swap_in_all<T: Owned + Copy>(
 // Returns a change for what each occurrence of a pattern shows. A shared edit's plan won't do here,
 // since it would widen a trim that shows some of the pattern to show all of it.
 fn Arrangement.occurrences(self, inner: PatternId, containers: Set<PatternId>) -> List<Change> {
-  proved require @links.has_parents_in(containers.keys())
+  proved require containers.has(inner) and @links.has_parents_in(containers.keys())
+  proved require @links.are_containers_of(containers, inner)
+  claim @has_occurrences_at(result, inner)
 
   size = @patterns[inner].size()
   var ripple = Ripple.new(inner, Change.at(0, size, size), @ranks)
-  for id in @links.children_first(containers, @ranks) {
-    if id != inner { ripple.record(id, spans_in_place(@patterns[id], ripple)) }
+  prove every id: PatternId {
+    every offset: Int {
+      if not containers.has(id) { not is_in_occurrence(@patterns, @ranks, id, offset, inner) }
+    }
+  } by {
+    only_containers_have_occurrences(self, containers, inner, id, offset)
+  }
+
+  order = @links.children_first(containers, @ranks)
+  for at, id in order {
+    invariant ripple.is_still() and ripple.ranks == @ranks
+    invariant every other: PatternId {
+      if other != inner and not order[..at].has(other) { ripple.spans_of(other).is_empty() }
+    }
+
+    invariant every other: PatternId {
+      if other == inner or order[..at].has(other) or not containers.has(other) {
+        @is_traced(ripple, other, inner)
+      }
+    }
+
+    if id == inner { continue }
+    prove order.count_of(id) == 1 and not order[..at].has(id)
+    prove every child: PatternId {
+      if placements(@patterns, id, child) > 0 { @is_traced(ripple, child, inner) }
+    }
+
+    prove @patterns.has(id)
+    spec before = ripple
+    spans = @spans_in_place(id, ripple)
+    spec recorded = spans
+    ripple.record(id, spans)
+    proof recording_adds_touches(before, ripple, id, recorded)
+    prove every offset: Int {
+      ripple.touches(id, offset) == is_in_occurrence(@patterns, @ranks, id, offset, inner)
+    } by {
+      parts_show_the_occurrences(self, before, id, inner, offset)
+    }
   }
 
   ripple.changes(root, Change.at(0, @size(), @size()))
 }
 
 // Returns a span for each placement that shows a change, given that no change moves any item.
-fn spans_in_place<T: Owned>(pattern: Pattern<T>, ripple: Ripple) -> List<Span> {
+fn Arrangement.spans_in_place(self, id: PatternId, ripple: Ripple) -> List<Span> {
+  proved require ripple.is_still() and ripple.ranks == @ranks
+  claim are_in_place(result) and every span in result { ripple.has_source_below(id, span) }
+  claim every offset: Int {
+    ripple.shows_through(result, offset)
+      == shows_change(@patterns[id], @patterns[id].parts.size, ripple, offset)
+  }
+
+  pattern = @patterns[id]
   var spans = List<Span>()
   for index, part in pattern.parts {
+    invariant are_in_place(spans) and every span in spans {
+      ripple.has_source_below(id, span) and span.extent.before.end <= offset_in(pattern, index)
+    }
+
+    invariant every offset: Int {
+      ripple.shows_through(spans, offset) == shows_change(pattern, index, ripple, offset)
+    }
+
+    prove has_size(part, offset_in(pattern, index + 1) - offset_in(pattern, index), @patterns)
     inner = part.placed() else continue
+    prove placements(@patterns, id, inner) > 0
     if ripple.growth(inner) is none { continue }
 
     (extent, skipped) = (pattern.extent_of(index), part.skipped())

@@ -3,7 +3,8 @@
 import ../arrangement { Part, PatternId }
 import ../nesting { Patterns, Ranks, is_ranked, placements, placements_in }
 import ../pattern { Pattern }
-import ../sizes { are_measured, is_measured, size_in }
+import ../sizes { are_measured, is_measured, offset_in, size_in }
+import ../spelling { items_in, range_in_part }
 
 // Whether `after` is the same part as `before`, except that it places `to` if that placed `from`.
 spec fn is_swapped_part<T: Owned>(
@@ -100,4 +101,71 @@ pub proof fn swap_keeps_sizes<T: Owned>(
   } by {
     prove is_measured(before[id], before) and is_swapped(before[id], after[id], from, to)
   }
+}
+
+// Whether one of a pattern's items is in an occurrence of `inner`. The ranks are only here to show
+// that the recursion ends.
+pub spec fn is_in_occurrence<T: Owned>(
+  patterns: Patterns<T>,
+  ranks: Ranks,
+  id: PatternId,
+  offset: Int,
+  inner: PatternId,
+) -> Bool {
+  opaque
+
+  decreases ranks.of(id)
+
+  if id == inner { return 0 <= offset < size_in(patterns, id) }
+  pattern = patterns.get(id) else return false
+  any index, part in pattern.parts {
+    offset_in(pattern, index) <= offset < offset_in(pattern, index + 1)
+      and part.placed() is some(child)
+      and ranks.of(child) < ranks.of(id)
+      and is_in_occurrence(
+        patterns,
+        ranks,
+        child,
+        offset - offset_in(pattern, index) + part.skipped(),
+        inner,
+      )
+  }
+}
+
+// A swap changes no item that's outside the occurrences of the old pattern.
+pub proof fn swap_spares_the_rest<T: Owned + Copy>(
+  before: Patterns<T>,
+  ranks: Ranks,
+  after: Patterns<T>,
+  new_ranks: Ranks,
+  from: PatternId,
+  to: PatternId,
+  id: PatternId,
+  offset: Int,
+) {
+  require are_swapped(before, after, from, to)
+  require is_ranked(before, ranks) and are_measured(before)
+  require is_ranked(after, new_ranks) and are_measured(after)
+  require 0 <= offset < size_in(before, id)
+    and not is_in_occurrence(before, ranks, id, offset, from)
+  decreases ranks.of(id)
+  claim identical(
+    items_in(after, new_ranks, id).get(offset),
+    items_in(before, ranks, id).get(offset),
+  )
+
+  pattern = before[id]
+  prove is_measured(pattern, before) and is_swapped(pattern, after[id], from, to) and id != from
+  index = pattern.ends.find_where(end => end > offset) else return
+  part = pattern.parts[index]
+  prove offset_in(pattern, index) <= offset < offset_in(pattern, index + 1)
+  prove is_swapped_part(part, after[id].parts[index], from, to)
+  range_in_part(before, ranks, id, index, offset, offset + 1)
+  range_in_part(after, new_ranks, id, index, offset, offset + 1)
+  child = part.placed() else return
+  inward = offset - offset_in(pattern, index) + part.skipped()
+  prove placements(before, id, child) > 0 and 0 <= inward < size_in(before, child)
+  prove not is_in_occurrence(before, ranks, child, inward, from)
+  prove child != from
+  swap_spares_the_rest(before, ranks, after, new_ranks, from, to, child, inward)
 }

@@ -131,3 +131,77 @@ proof fn span_shows_its_source(ripple: Ripple, id: PatternId, at: Int) {
       }
   }
 }
+
+// Whether one of these spans shows a changed item at this offset.
+pub spec fn Ripple.shows_through(self, spans: [Span], offset: Int) -> Bool {
+  any span in spans {
+    span.extent.before.start + span.lead <= offset < span.extent.before.end
+      and if span.source is some(source) {
+        @touches(source.pattern, offset - span.extent.before.start + source.skipped_before)
+      }
+  }
+}
+
+// Recording a pattern's spans says which of its items are changed, and no other's.
+pub proof fn recording_adds_touches(before: Ripple, after: Ripple, id: PatternId, spans: [Span]) {
+  require before.is_still() and before.spans_of(id).is_empty() and after.ranks == before.ranks
+  require are_in_place(spans) and every span in spans { before.has_source_below(id, span) }
+  require every other: PatternId {
+    after.spans_of(other) == if other == id { spans } else { before.spans_of(other) }
+  }
+
+  claim after.is_still()
+  claim every other: PatternId {
+    every offset: Int {
+      after.touches(other, offset)
+        == if other == id {
+          before.shows_through(spans, offset)
+        } else {
+          before.touches(other, offset)
+        }
+    }
+  }
+
+  prove every other: PatternId {
+    every offset: Int {
+      if other != id {
+        after.touches(other, offset) == before.touches(other, offset)
+      }
+    }
+  } by {
+    touch_is_kept(before, after, id, other, offset)
+  }
+}
+
+proof fn touch_is_kept(
+  before: Ripple,
+  after: Ripple,
+  added: PatternId,
+  id: PatternId,
+  offset: Int,
+) {
+  require before.is_still() and before.spans_of(added).is_empty() and after.ranks == before.ranks
+  require id != added and every other: PatternId {
+    other == added or after.spans_of(other) == before.spans_of(other)
+  }
+
+  decreases before.ranks.of(id)
+  claim after.touches(id, offset) == before.touches(id, offset)
+
+  prove every span in before.spans_of(id) {
+    if span.source is some(source) {
+      inward = offset - span.extent.before.start + source.skipped_before
+      after.touches(source.pattern, inward) == before.touches(source.pattern, inward)
+    }
+  } by {
+    if span.source is some(source) {
+      touch_is_kept(
+        before,
+        after,
+        added,
+        source.pattern,
+        offset - span.extent.before.start + source.skipped_before,
+      )
+    }
+  }
+}
