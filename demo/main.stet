@@ -42,7 +42,12 @@ fn main() {
   moved = song.move_passage(4, 5, song.size())
   show("moved", song, moved)
 
-  // Once everything is cut, nothing uses the verse, the hook or the riff.
+  // Another hook is tried in all three places. The first is still there to go back to.
+  answer = song.define([:item("Bb"), :item("Ab")])
+  swapped = song.swap(hook, answer)
+  show("swapped", song, swapped)
+
+  // Once everything is cut, nothing uses the verse, the hooks or the riff.
   song.replace_passage(0, song.size(), [], :local)
   song.append([:item("rest")])
   song.discard_unused()

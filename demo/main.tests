@@ -24,6 +24,10 @@ test "the song is revised, and its copies are merged again" {
     "moved    C Eb G F G F C Eb G F |  (patterns: 4)",
     "  redraw 4..4",
     "  redraw 10..11",
+    "swapped  C Eb Bb Ab Bb Ab C Eb Bb Ab |  (patterns: 5)",
+    "  redraw 2..4",
+    "  redraw 4..6",
+    "  redraw 8..10",
     "cut      rest  (patterns: 1)",
   ]
 }

@@ -34,6 +34,7 @@ fn revise<T: Owned + Copy>(edit song: Arrangement<T>, item: T) {
   song.replace_passage(0, 1, [:item(item)], :shared)
   song.move_passage(0, 1, 2)
   _ = song.make_pattern(0, 2)
+  song.swap(riff, song.define([:item(item), :item(item)]))
   song.remove_parts(root, 0, 1)
   song.discard_unused()
   Console.print("{song.flatten().size} {song.slice(0, 1).size}")
