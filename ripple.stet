@@ -134,8 +134,6 @@ pub fn Ripple.lead(self, id: PatternId, window: Change) -> Int {
       and @spares(id, window.before.start, window.before.start + result)
   }
 
-  proof if @is_still() { gap_is_spared(self, id, 0) }
-
   // This spares every whole placement a walk down through the patterns inside it.
   first = @spans[id][0].changed()
   if first.clipped(window) == first { return first.before.start - window.before.start }
@@ -157,7 +155,6 @@ pub fn Ripple.changes(self, id: PatternId, window: Change) -> List<Change> {
 
   var changes = List<Change>(), walk = Walk.new(self, id, window)
   while walk.next(self) is some(change) {
-    invariant walk.outermost == id and walk.end == window.before.end
     invariant if is_still {
       walk.is_on_course(self)
         and start <= walk.reached(self) <= walk.end

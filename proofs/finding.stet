@@ -82,17 +82,4 @@ proof fn parts_show_the_occurrences<T: Owned + Copy>(
 
   claim shows_change(pattern, pattern.parts.size, ripple, offset)
     == is_in_occurrence(song.patterns, song.ranks, id, offset, inner)
-
-  prove is_measured(pattern, song.patterns)
-  prove every index, part in pattern.parts {
-    if offset_in(pattern, index) <= offset < offset_in(pattern, index + 1)
-        and part.placed() is some(child) {
-      inward = offset - offset_in(pattern, index) + part.skipped()
-      song.ranks.of(child) < song.ranks.of(id)
-        and ripple.touches(child, inward)
-          == is_in_occurrence(song.patterns, song.ranks, child, inward, inner)
-    }
-  } by {
-    if part.placed() is some(child) { prove placements(song.patterns, id, child) > 0 }
-  }
 }

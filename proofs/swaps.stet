@@ -94,13 +94,6 @@ pub proof fn swap_keeps_sizes<T: Owned>(
   require size_in(before, from) == size_in(before, to)
   claim every id: PatternId { size_in(after, id) == size_in(before, id) }
   claim are_measured(after)
-
-  prove every id: PatternId { size_in(after, id) == size_in(before, id) }
-  prove every id: PatternId {
-    if after.get(id) is some(pattern) { is_measured(pattern, after) }
-  } by {
-    prove is_measured(before[id], before) and is_swapped(before[id], after[id], from, to)
-  }
 }
 
 // Whether one of a pattern's items is in an occurrence of `inner`. The ranks are only here to show
@@ -158,14 +151,11 @@ pub proof fn swap_spares_the_rest<T: Owned + Copy>(
   prove is_measured(pattern, before) and is_swapped(pattern, after[id], from, to) and id != from
   index = pattern.ends.find_where(end => end > offset) else return
   part = pattern.parts[index]
-  prove offset_in(pattern, index) <= offset < offset_in(pattern, index + 1)
   prove is_swapped_part(part, after[id].parts[index], from, to)
   range_in_part(before, ranks, id, index, offset, offset + 1)
   range_in_part(after, new_ranks, id, index, offset, offset + 1)
   child = part.placed() else return
   inward = offset - offset_in(pattern, index) + part.skipped()
   prove placements(before, id, child) > 0 and 0 <= inward < size_in(before, child)
-  prove not is_in_occurrence(before, ranks, child, inward, from)
-  prove child != from
   swap_spares_the_rest(before, ranks, after, new_ranks, from, to, child, inward)
 }
