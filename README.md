@@ -28,6 +28,7 @@ A pattern is a list of *parts*: `:item(x)`, `:whole(id)` or `:trimmed(id, start,
 | Read | `size()`, `get(position)`, `slice(start, end, pattern = root)`, `flatten()` |
 | Edit at a flat position, with a scope of `:local` or `:shared` | `set(position, item, scope)`, `remove(position, scope)`, and `replace`, `insert_before` or `insert_after(position, parts, scope)` |
 | Work with a passage | `copy_passage(start, end)`, `replace_passage(start, end, parts, scope)`, `move_passage(start, end, gap)`, `make_pattern(start, end)` |
+| Swap one pattern for another, everywhere | `swap(old_pattern, new_pattern)` |
 | Look at the structure | `locate(position)`, `parts_of(pattern)`, `size_of(pattern)`, `all_patterns()`, `pattern_count()` |
 | Copy or tidy patterns | `detach(position, depth = none)`, `merge_identical()`, `merge_identical_by(key)` for floats, `discard_unused(keep = [])` |
 
@@ -63,10 +64,26 @@ A passage's *holder* is found from the root, by going down into a placement whil
 - **`move_passage`** is a local cut and then a local insertion of the passage's parts, which stay shared. The passage and the gap are both counted before the move. It returns both changes in flat order, or none if the passage is empty or the gap is at its start or end.
 - **`make_pattern`** puts the passage's parts into a new pattern, places that whole in their stead, and returns its id. That's done wherever the holder is placed, and copies nothing.
 
-## Costs
-Repeats take no memory until they're read, and a pattern can have up to 2^56 items. But `flatten` lists every item, and a shared edit lists every occurrence, so those have to fit in memory.
+## Swapping
+`swap` makes each placement of one pattern into a placement of another, in used and unused patterns alike.
 
-`get` does a binary search at each level of nesting. A local edit does too, and makes its copies, and if it changes the size, it moves the later parts of the patterns on its path. A shared edit scans the parts of every pattern that contains the edited one, and walks down from each trimmed placement among them, and to each change that it reports. `slice` and `flatten` walk down to each run of items. So very deep nesting is slow: a shared edit under 12,000 nested trims took over a second. Merging and discarding scan everything, and merging compares the patterns whose keys are equal with one another.
+    var song = Arrangement<Text>.new()
+    riff = song.define([:item("C"), :item("E"), :item("G")])
+    other = song.define([:item("D"), :item("F"), :item("B")])
+    song.append([:whole(riff), :item("A"), :trimmed(riff, 0, 2)])  // C E G A C E
+
+    changes = song.swap(riff, other)  // D F B A D F, with changes at 0..3 and 4..6
+    song.swap(other, riff)  // C E G A C E
+
+- **No trim moves, and no pattern is copied or removed.** The old pattern keeps its id and its parts. If it's to outlast `discard_unused`, put it in `keep`. A copy that was detached from it is another pattern, and isn't swapped.
+- **It returns a change for each occurrence of the old pattern that shows any items,** even if they're equal to the new ones. `before` and `after` are both the range that it shows. Swapping a pattern for itself does nothing.
+- **It's refused** for an unknown pattern, for the root (`:root_swapped`), and for patterns of different sizes (`:different_sizes(old_size, new_size)`). If the new pattern contains the old one, it would come to contain itself, so that's refused too, as a `:cycle`.
+- **Swapping back isn't always an undo,** since it also swaps the placements that the new pattern already had.
+
+## Costs
+Repeats take no memory until they're read, and a pattern can have up to 2^56 items. But `flatten` lists every item, and a shared edit or a swap lists every occurrence, so those have to fit in memory.
+
+`get` does a binary search at each level of nesting. A local edit does too, and makes its copies, and if it changes the size, it moves the later parts of the patterns on its path. A shared edit scans the parts of every pattern that contains the edited one, and walks down from each trimmed placement among them, and to each change that it reports. A swap costs about the same. `slice` and `flatten` walk down to each run of items. So very deep nesting is slow: a shared edit under 12,000 nested trims took over a second. Merging and discarding scan everything, and merging compares the patterns whose keys are equal with one another.
 
 A passage's calls take time for its parts and its path, and never for the items that its placements spell out. Beyond that, replacing costs what a local or shared edit does, moving costs two local edits, and making a pattern moves the holder's later parts.
 
@@ -83,16 +100,18 @@ The claims speak of what the placements spell out, which spelling.stet defines f
 - **A local replacement or a move** changes the flat sequence just as it's asked to, and reports just those ranges. A replacement adds one pattern for each on the path to the holder, from the first that's shared or that the new parts place, and alters no other existing pattern than those above that one. A move does that for its cut, and then for its insertion.
 - **A shared replacement** replaces just the passage's items in the holder. No other pattern changes but for where its trims start and end.
 - **Making a pattern** never changes what any existing pattern spells out. It adds one pattern, which spells out the passage, and alters only the holder, which places it once.
+- **A swap** makes each placement of the old pattern into the same placement of the new one, and changes no other part. It adds and removes no pattern, and changes the size of none. The flat sequence differs only inside the ranges that it reports. Those are in order, and have exactly the positions that showed the old pattern. Swapping a pattern for itself changes and reports nothing.
 - **Detaching, merging and discarding** leave the flat sequence exactly as it was, even if `merge_identical_by`'s key tells no items apart. Detaching adds and alters patterns as a local edit does, down to its `depth`. Merging loses no pattern, even an unused one: it returns a successor for just those that it removed, and each spells out the same items. Discarding keeps the patterns in `keep` with their items, alters none that stays, and returns just the ids that it removed.
-- **Refusals.** A refused call changes nothing. `define`, `slice`, `locate`, `detach`, `discard_unused`, `copy_passage`, `make_pattern`, local edits and local replacements are refused just when they should be. A move is refused if its passage or gap is bad, and otherwise only if a pattern on the path to the gap has no room for the passage.
+- **Refusals.** A refused call changes nothing. `define`, `slice`, `locate`, `detach`, `discard_unused`, `copy_passage`, `make_pattern`, `swap`, local edits and local replacements are refused just when they should be. A move is refused if its passage or gap is bad, and otherwise only if a pattern on the path to the gap has no room for the passage.
 
 The rest is only tested, by examples and by random calls against a plain model (tests/):
 - After a shared edit or replacement, or a change to a pattern's parts, trims follow their items and the right ranges are reported. So what a trim shows after such an edit is only tested, and so is when one is refused.
 - Just which parts a passage's calls return and leave in the holder, such as the empty placements, and that a placement isn't trimmed unless it's partly covered.
 - A move foresees, before it cuts, whether its insertion would make a pattern too long. The insertion checks that again on every call, and would panic rather than be refused halfway.
-- Which `Refusal` a call fails with.
+- A swap reports one range for each occurrence, and so neither joins two that touch nor splits one.
+- Which `Refusal` a call fails with, and the sizes that it gives.
 - A passage's calls don't visit the items that its placements spell out.
-- Apart from scanning each pattern's own parts, a shared edit doesn't visit the repeats that it doesn't report, and merging takes time in step with the patterns if its key tells items apart.
+- Apart from scanning each pattern's own parts, a shared edit or a swap doesn't visit the repeats that it doesn't report, and merging takes time in step with the patterns if its key tells items apart.
 - Detaching leaves nothing on the path shared, and returns the right copies. Merging finds every identical pattern, merges no others and keeps the oldest, and discarding finds every unused one.
 - Merging keeps the items of each pattern, and so the flat sequence, if they hold a Map, a Set or a Deque. slow/importing.sh, which the gate doesn't run, checks that a program which merges them passes its own `stet prove`.
 - An arrangement that's saved and built again has the same patterns.
