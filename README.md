@@ -90,22 +90,27 @@ A passage's calls take time for its parts and its path, and never for the items 
 With a million placements in the root, a local `set` took about 1 µs, and a shared insertion at 1,000 places about 3 ms (test/large.stet).
 
 ## What's proved
-The claims speak of what the placements spell out, which spelling.stet defines from the parts alone. They're proved for items of Int, and those about merging for a record that holds a float too. They cover the calls that return. That no call panics or runs forever isn't proved, and indexes and sums that aren't proved safe are checked at run time.
+A pattern *spells out* the items that its parts show, in order (spelling.stet). The rules below are proved for items of Int, and those about merging also for a record that holds a float. They cover the calls that return. It isn't proved that no call panics or runs forever, and any index or sum that isn't proved safe is checked at run time.
+
+Your own `stet prove` and `stet release` prove some of the rules again, for your type of item. **That fails if you merge some kinds of item,** such as a `Set<Int>`, a `Deque<Int>` or a record of just a `Map<Int, F64>`, and your program then can't be released. REVIEWS.md lists the types that were tried.
 
 - **Structure.** No pattern contains itself, directly or indirectly. Every placement names a pattern that exists, and every trim lies within its pattern.
 - **Reading.** `size`, `size_of`, `get`, `slice` and `flatten` give what the placements spell out, and `locate` gives the path to that position. `all_patterns` lists each pattern once, after those that it places.
-- **A local edit** of an item makes its change at that one position of the flat sequence, leaves the rest as it was, and reports just that range. It adds one pattern for each on its path from the first shared one down. It alters no other existing pattern than those above that one: the root, and patterns that have a single placement.
-- **A shared edit** of an item, `append`, `insert_parts` or `remove_parts` replaces just the parts that it's asked to, in one pattern. Nothing else changes but where trims start and end, so every whole placement shows the edit.
+- **A local edit** of an item makes its change at that one position of the flat sequence, leaves the rest as it was, and reports just that range. It adds one new pattern for the first shared pattern on its path, and one for each below that. The only existing patterns that it alters are higher up the path, and aren't shared.
+- **A shared edit** of an item, `append`, `insert_parts` or `remove_parts` replaces just the parts that it's asked to, in one pattern. Nothing else changes but where trims start and end, so every whole placement shows the edit. What the trims then show, and the ranges that are reported, are only tested.
 - **A passage's parts** spell out exactly its items, and its holder is the pattern that's described above.
-- **A local replacement or a move** changes the flat sequence just as it's asked to, and reports just those ranges. A replacement adds one pattern for each on the path to the holder, from the first that's shared or that the new parts place, and alters no other existing pattern than those above that one. A move does that for its cut, and then for its insertion.
-- **A shared replacement** replaces just the passage's items in the holder. No other pattern changes but for where its trims start and end.
+- **A local replacement or a move** changes the flat sequence just as it's asked to, and reports just those ranges. A replacement adds and alters patterns as a local edit does, on the path to the holder, and counts any that the new parts place as shared. A move does that for its cut, and then for its insertion.
+- **A shared replacement** replaces just the passage's items in the holder. No other pattern changes but for where its trims start and end. Here too, the trims and the ranges are only tested.
 - **Making a pattern** never changes what any existing pattern spells out. It adds one pattern, which spells out the passage, and alters only the holder, which places it once.
 - **A swap** makes each placement of the old pattern into the same placement of the new one, and changes no other part. It adds and removes no pattern, and changes the size of none. The flat sequence differs only inside the ranges that it reports. Those are in order, and have exactly the positions that showed the old pattern. Swapping a pattern for itself changes and reports nothing.
-- **Detaching, merging and discarding** leave the flat sequence exactly as it was, even if `merge_identical_by`'s key tells no items apart. Detaching adds and alters patterns as a local edit does, down to its `depth`. Merging loses no pattern, even an unused one: it returns a successor for just those that it removed, and each spells out the same items. Discarding keeps the patterns in `keep` with their items, alters none that stays, and returns just the ids that it removed.
-- **Refusals.** A refused call changes nothing. `define`, `slice`, `locate`, `detach`, `discard_unused`, `copy_passage`, `make_pattern`, `swap`, local edits and local replacements are refused just when they should be. A move is refused if its passage or gap is bad, and otherwise only if a pattern on the path to the gap has no room for the passage.
+- **Detaching, merging and discarding** leave the flat sequence exactly as it was.
+  - Detaching adds and alters patterns as a local edit does, down to its `depth`.
+  - Merging loses no pattern, even an unused one. For each that it removes, it returns the one that takes its place, which spells out the same items. A poor key for `merge_identical_by` can't break these rules. But for items that hold a Map, a Set or a Deque, they're only tested.
+  - Discarding keeps the patterns in `keep` with their items, alters none that stays, and returns just the ids that it removed.
+- **Refusals.** A refused call changes nothing. `define`, `slice`, `locate`, `detach`, `discard_unused`, `copy_passage`, `make_pattern`, `swap`, local edits and local replacements are refused just when an argument is bad, or they'd make a cycle or a pattern that's too long. A move is refused if its passage or gap is bad, and otherwise only if a pattern on the path to the gap has no room for the passage.
 
 The rest is only tested, by examples and by random calls against a plain model (tests/):
-- After a shared edit or replacement, or a change to a pattern's parts, trims follow their items and the right ranges are reported. So what a trim shows after such an edit is only tested, and so is when one is refused.
+- After a shared edit or replacement, or a change to a pattern's parts, trims follow their items and the right ranges are reported. Such a call is refused only when it should be.
 - Just which parts a passage's calls return and leave in the holder, such as the empty placements, and that a placement isn't trimmed unless it's partly covered.
 - A move foresees, before it cuts, whether its insertion would make a pattern too long. The insertion checks that again on every call, and would panic rather than be refused halfway.
 - A swap reports one range for each occurrence, and so neither joins two that touch nor splits one.
@@ -113,5 +118,5 @@ The rest is only tested, by examples and by random calls against a plain model (
 - A passage's calls don't visit the items that its placements spell out.
 - Apart from scanning each pattern's own parts, a shared edit or a swap doesn't visit the repeats that it doesn't report, and merging takes time in step with the patterns if its key tells items apart.
 - Detaching leaves nothing on the path shared, and returns the right copies. Merging finds every identical pattern, merges no others and keeps the oldest, and discarding finds every unused one.
-- Merging keeps the items of each pattern, and so the flat sequence, if they hold a Map, a Set or a Deque. slow/importing.sh, which the gate doesn't run, checks that a program which merges them passes its own `stet prove`.
+- Merging keeps the items of each pattern, and so the flat sequence, if they hold a Map, a Set or a Deque. slow/importing.sh, which the gate doesn't run, checks a program's own `stet prove` for just one such type.
 - An arrangement that's saved and built again has the same patterns.
