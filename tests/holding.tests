@@ -1,6 +1,7 @@
 // Holds a copied passage and pastes it later, in the way that README.md describes.
 
-import arrangement { Arrangement, Part }
+import arrangement { Arrangement, Part, Scope, root }
+import random { Rng }
 
 type Song = Arrangement<Int>
 type Held = List<Part<Int>>
@@ -53,4 +54,108 @@ test "a held passage outlasts a cut, merging and discarding, and can be pasted t
   discard(edit song, held)
   for _ in 0..2 { paste(edit song, held, song.size()) }
   expect song.flatten() == [1, 4, 2, 3, 4, 2, 3, 4]
+}
+
+// There are only two items, so that a held passage is often identical to a pattern of the song.
+fn any_items(edit rng: Rng, count: Int) -> List<Part<Int>> {
+  List.filled_by(count, _ => :item(rng.below(2)))
+}
+
+fn any_song(edit rng: Rng) -> Song {
+  var song = Song.new(), choices = any_items(edit rng, 2)
+  for _ in 0..4 {
+    id = song.define(List.filled_by(1 + rng.below(2), _ => choices[rng.below(choices.size)]))
+    (start, end) = any_range(edit rng, song.size_of(id) else panic("it's defined"))
+    choices.push(if rng.below(2) == 0 { :whole(id) } else { :trimmed(id, start, end) })
+  }
+
+  song.append(List.filled_by(3, _ => choices[1 + rng.below(choices.size - 1)]))
+  song.discard_unused()
+  song
+}
+
+fn any_range(edit rng: Rng, size: Int) -> (Int, Int) {
+  (a, b) = (rng.below(size + 1), rng.below(size + 1))
+  (min(a, b), max(a, b))
+}
+
+// This item is the root's, and no edit reaches it or what follows it.
+const fence = -1
+
+fn fence_in(song: Song) -> Int { song.flatten().find(fence) else panic("it's never edited") }
+
+// Makes an edit that goes by positions alone, so that a seed gives the same one in two songs.
+fn edit_before_fence(edit song: Song, seed: Int, scope: Scope) {
+  var rng = random.new(u64(seed))
+  size = fence_in(song)
+  (start, end) = any_range(edit rng, size)
+  parts = any_items(edit rng, rng.below(3))
+  match rng.below(if start < size { 8 } else { 3 }) {
+    0 => song.replace_passage(start, end, parts, scope)
+    1 => song.move_passage(start, end, if rng.below(2) == 0 { start / 2 } else { (end + size) / 2 })
+    2 => if start < end { _ = song.make_pattern(start, end) }
+    3 => song.replace(start, parts, scope)
+    4 => song.insert_before(start, parts, scope)
+    5 => song.insert_after(start, parts, scope)
+    6 => song.detach(start)
+    else => if scope is :shared and song.locate(start).get(1) is some(step) {
+      count = song.size_of(step.pattern) else panic("it's on the path")
+      song.swap(step.pattern, song.define(any_items(edit rng, count)))
+    }
+  }
+}
+
+// Returns the items that a held passage would paste.
+fn pasted_by(song: Song, held: Held) -> List<Int> {
+  var trial = copy song
+  paste(edit trial, held, song.size())
+  trial.slice(song.size(), trial.size())
+}
+
+test "a held passage pastes what it would show, had it been pasted at once and left alone" (
+  seed: u64,
+) {
+  var rng = random.new(seed)
+  for _ in 0..16 {
+    var song = any_song(edit rng)
+    (start, end) = any_range(edit rng, song.size())
+    song.append([:item(fence)])
+
+    // The twin has the passage after its fence, and gets the same edits.
+    var twin = copy song
+    twin.append(song.copy_passage(start, end))
+    var held = hold(song, start, end)
+
+    for _ in 0..12 {
+      (before, step, scope) = (pasted_by(song, held), rng.below(8), Scope.all[rng.below(2)])
+      match step {
+        0..=1 => {
+          merge(edit song)
+          twin.merge_identical()
+        }
+        2 => {
+          discard(edit song, held)
+          twin.discard_unused()
+        }
+        3 => {
+          gap = rng.below(fence_in(song) + 1)
+          paste(edit song, held, gap)
+          twin.replace_passage(gap, gap, parts_after_fence(twin), :local)
+        }
+        else => {
+          edit_seed = rng.below(1 << 32)
+          edit_before_fence(edit song, edit_seed, scope)
+          edit_before_fence(edit twin, edit_seed, scope)
+        }
+      }
+
+      expect song.flatten() + pasted_by(song, held) == twin.flatten()
+      if step <= 3 or scope is :local { expect pasted_by(song, held) == before }
+    }
+  }
+}
+
+fn parts_after_fence(song: Song) -> List<Part<Int>> {
+  index = song.locate(fence_in(song))[0].index
+  copy (song.parts_of(root) else panic("there's always a root"))[index + 1..]
 }
