@@ -1,7 +1,7 @@
 # Notes
 
 ## Open questions
-- What should a swap do if the new pattern contains the old one, as a variation that quotes the riff does? Swapping every placement would put the new pattern inside itself, against rule 4, so it's refused as `:cycle`. The other choice is to swap all but the placements that are inside the new pattern.
+None.
 
 ## Rules that must always hold
 1. The flat sequence is what my placements spell out, in order, whole or trimmed.
@@ -15,6 +15,7 @@
 9. Making a pattern never changes what any existing pattern spells out.
 10. A swap changes the size of no pattern.
 11. After a swap, the flat sequence differs only inside the ranges that I'm told of.
+12. No local edit or move changes what a held passage pastes.
 
 ## Other rules
 - A shared edit of an item changes the innermost pattern, which holds the item itself.
@@ -51,4 +52,4 @@
 - It reports the range of each occurrence of the old pattern that shows any items, in flat order, even if its items stay the same. If the old pattern contains the new one, its occurrences are still reported in full.
 - It's refused for an unknown pattern, then for the root as either pattern (`:root_swapped`), then for different sizes (`:different_sizes`, with the old pattern's first), and then as a cycle.
 - Swapping a pattern for itself does nothing, but is still refused if that's the root or an unknown pattern.
-- It's a cycle even if the new pattern's trims hide all of the old one.
+- A swap whose new pattern contains the old one is refused as a cycle, even if the new pattern's trims hide all of the old one.

@@ -46,8 +46,9 @@ A *passage* is a flat range. An empty one is a *gap*, anywhere from 0 to the siz
     riff = song.define([:item("C"), :item("E"), :item("G")])
     song.append([:whole(riff), :item("A"), :whole(riff)])  // C E G A C E G
 
-    parts = song.copy_passage(2, 5)  // The riff's last note, A, and the riff's first note.
-    song.replace_passage(7, 7, parts, :local)  // Paste: C E G A C E G G A C
+    held = song.define(song.copy_passage(2, 5))  // Copy G A C, and hold it.
+    song.replace_passage(7, 7, song.parts_of(held) else panic("it's kept"), :local)
+    // That pasted it: C E G A C E G G A C
     song.replace_passage(1, 6, [], :local)  // Cut: C G G A C
     song.move_passage(3, 5, 0)  // A C C G G
 
@@ -57,12 +58,33 @@ A *passage* is a flat range. An empty one is a *gap*, anywhere from 0 to the siz
 
 A passage's *holder* is found from the root, by going down into a placement while it shows all of the passage and something more, or, for a gap, the items on both sides. So a passage that's exactly one verse is that verse's placement, and replacing it, even with `:shared`, leaves the verse's pattern alone.
 
-- **`copy_passage`** returns the holder's parts that the passage covers, and trims a placement that's partly covered. A placement that shows nothing counts only if it lies strictly inside. A trim's numbers are for its pattern as it is now, so paste them before you edit that pattern.
+- **`copy_passage`** returns the holder's parts that the passage covers, and trims a placement that's partly covered. A placement that shows nothing counts only if it lies strictly inside. Parts that you keep loose mean just their numbers, so a later edit can make them show other items. Hold them, as below.
 - **`replace_passage`** also cuts, inserts and pastes. A placement that's partly covered is trimmed to what's left, and its pattern isn't copied. At a gap, the new parts go after any empty placements. Replacing a gap with no parts does nothing, and copies nothing.
   - With `:local`, it detaches the path down to the holder, and no further. A pattern that the new parts place counts as shared, so it's never refused as a cycle.
   - With `:shared`, it changes the holder wherever that's placed. A trim that showed any of the passage shows all the new items. At a gap, it shows them only if it shows both sides.
 - **`move_passage`** is a local cut and then a local insertion of the passage's parts, which stay shared. The passage and the gap are both counted before the move. It returns both changes in flat order, or none if the passage is empty or the gap is at its start or end.
 - **`make_pattern`** puts the passage's parts into a new pattern, places that whole in their stead, and returns its id. That's done wherever the holder is placed, and copies nothing.
+
+### Holding a copy, to paste later
+A *held passage* is a pattern that you `define` from the copied parts, and never place. It pastes what it would show by now, had you pasted it at once, elsewhere, and left it alone. So no local edit or move changes it, and a shared edit or a swap of a pattern that it places does.
+
+    var song = Arrangement<Int>.new()
+    riff = song.define(arrangement.items([1, 2, 3]))
+    song.append([:whole(riff), :item(4)])  // 1 2 3 4
+
+    var held = song.define(song.copy_passage(1, 4))  // Hold 2 3 4.
+    song.replace_passage(1, 3, [], :local)  // 1 4
+
+    successors = song.merge_identical()
+    held = song.define(song.parts_of(successors.get(held) else held) else panic("none is lost"))
+    song.discard_unused(keep: [held])
+
+    song.replace_passage(2, 2, song.parts_of(held) else panic("it's kept"), :local)  // 1 4 2 3 4
+
+- **To paste it,** as often as you like, ask for its `parts_of` each time. Don't place it as `:whole(held)`, since an edit there could change it.
+- **After every merge, hold it again,** as above, even if its id wasn't merged away. It may have become one with an identical pattern that the song places, and edits there would then change it.
+- **When you discard,** put it in `keep`, which also keeps the patterns that it places. To let it go, leave it out.
+- **It's a pattern like any other,** so it's counted, saved and undone with the rest, and the patterns that it places count as shared.
 
 ## Swapping
 `swap` makes each placement of one pattern into a placement of another, in used and unused patterns alike.
@@ -112,6 +134,7 @@ Your own `stet prove` and `stet release` prove some of the rules again, for your
 The rest is only tested, by examples and by random calls against a plain model (tests/):
 - After a shared edit or replacement, or a change to a pattern's parts, trims follow their items and the right ranges are reported. Such a call is refused only when it should be.
 - Just which parts a passage's calls return and leave in the holder, such as the empty placements, and that a placement isn't trimmed unless it's partly covered.
+- A held passage pastes what it would show had it been pasted at once, through edits, moves, swaps, merging and discarding.
 - A move foresees, before it cuts, whether its insertion would make a pattern too long. The insertion checks that again on every call, and would panic rather than be refused halfway.
 - A swap reports one range for each occurrence, and so neither joins two that touch nor splits one.
 - Which `Refusal` a call fails with, and the sizes that it gives.

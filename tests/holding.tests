@@ -1,27 +1,29 @@
 // Holds a copied passage and pastes it later, in the way that README.md describes.
 
-import arrangement { Arrangement, Part, Scope, root }
+import arrangement { Arrangement, Part, PatternId, Scope, root }
 import random { Rng }
 
 type Song = Arrangement<Int>
-type Held = List<Part<Int>>
 
-fn hold(song: Song, start: Int, end: Int) -> Held { song.copy_passage(start, end) }
+fn hold(edit song: Song, start: Int, end: Int) -> PatternId {
+  song.define(song.copy_passage(start, end))
+}
 
-fn paste(edit song: Song, held: Held, gap: Int) { song.replace_passage(gap, gap, held, :local) }
+fn paste(edit song: Song, held: PatternId, gap: Int) {
+  song.replace_passage(gap, gap, song.parts_of(held) else panic("it's kept"), :local)
+}
 
-fn merge(edit song: Song) { song.merge_identical() }
-
-fn discard(edit song: Song, held: Held) {
-  song.discard_unused(keep: held.filter_map(part => part.placed()))
+fn merge(edit song: Song, edit held: PatternId) {
+  successors = song.merge_identical()
+  held = song.define(song.parts_of(successors.get(held) else held) else panic("none is lost"))
 }
 
 // Returns the song 1 2 3 4, whose first three items are a riff, with 2 3 4 held.
-fn song_and_held() -> (Song, Held) {
+fn song_and_held() -> (Song, PatternId) {
   var song = Song.new()
   riff = song.define(arrangement.items([1, 2, 3]))
   song.append([:whole(riff), :item(4)])
-  held = hold(song, 1, 4)
+  held = hold(edit song, 1, 4)
   (song, held)
 }
 
@@ -50,10 +52,30 @@ test "a held passage outlasts a cut, merging and discarding, and can be pasted t
   var (song, held) = song_and_held()
   song.replace_passage(1, 3, [], :local)
   expect song.flatten() == [1, 4]
-  merge(edit song)
-  discard(edit song, held)
+  merge(edit song, edit held)
+  song.discard_unused(keep: [held])
   for _ in 0..2 { paste(edit song, held, song.size()) }
   expect song.flatten() == [1, 4, 2, 3, 4, 2, 3, 4]
+}
+
+test "a held passage is spared by edits of a pattern that it was identical to" {
+  var (song, _) = song_and_held()
+  var held = hold(edit song, 0, 2)
+  song.discard_unused(keep: [held])
+
+  // Merging keeps the older of the two, which is the riff or the held passage.
+  if each(true, false) { song.remove(2, :local) } else { _ = song.make_pattern(0, 2) }
+  merge(edit song, edit held)
+  song.set(0, 9, each(Scope.all))
+  expect pasted_by(song, held) == [1, 2]
+}
+
+test "a shared edit of a pasted item doesn't change the held passage" {
+  var (song, held) = song_and_held()
+  paste(edit song, held, 4)
+  song.set(6, 9, :shared)
+  paste(edit song, held, 7)
+  expect song.flatten() == [1, 2, 3, 4, 2, 3, 9, 2, 3, 4]
 }
 
 // There are only two items, so that a held passage is often identical to a pattern of the song.
@@ -106,7 +128,7 @@ fn edit_before_fence(edit song: Song, seed: Int, scope: Scope) {
 }
 
 // Returns the items that a held passage would paste.
-fn pasted_by(song: Song, held: Held) -> List<Int> {
+fn pasted_by(song: Song, held: PatternId) -> List<Int> {
   var trial = copy song
   paste(edit trial, held, song.size())
   trial.slice(song.size(), trial.size())
@@ -124,17 +146,17 @@ test "a held passage pastes what it would show, had it been pasted at once and l
     // The twin has the passage after its fence, and gets the same edits.
     var twin = copy song
     twin.append(song.copy_passage(start, end))
-    var held = hold(song, start, end)
+    var held = hold(edit song, start, end)
 
     for _ in 0..12 {
       (before, step, scope) = (pasted_by(song, held), rng.below(8), Scope.all[rng.below(2)])
       match step {
         0..=1 => {
-          merge(edit song)
+          merge(edit song, edit held)
           twin.merge_identical()
         }
         2 => {
-          discard(edit song, held)
+          song.discard_unused(keep: [held])
           twin.discard_unused()
         }
         3 => {
