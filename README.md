@@ -123,6 +123,7 @@ Your own `stet prove` and `stet release` prove some of the rules again, for your
 - **A passage's parts** spell out exactly its items, and its holder is the pattern that's described above.
 - **A local replacement or a move** changes the flat sequence just as it's asked to, and reports just those ranges. A replacement adds and alters patterns as a local edit does, on the path to the holder, and counts any that the new parts place as shared. A move does that for its cut, and then for its insertion.
 - **A shared replacement** replaces just the passage's items in the holder. No other pattern changes but for where its trims start and end. Here too, the trims and the ranges are only tested.
+- **A held passage** starts with the items that were copied, and pasting it locally inserts just the items that it has. No local edit or move changes those, so long as you never place it. Holding it again after a merge gives a held passage with the same items.
 - **Making a pattern** never changes what any existing pattern spells out. It adds one pattern, which spells out the passage, and alters only the holder, which places it once.
 - **A swap** makes each placement of the old pattern into the same placement of the new one, and changes no other part. It adds and removes no pattern, and changes the size of none. The flat sequence differs only inside the ranges that it reports. Those are in order, and have exactly the positions that showed the old pattern. Swapping a pattern for itself changes and reports nothing.
 - **Detaching, merging and discarding** leave the flat sequence exactly as it was.
@@ -134,7 +135,7 @@ Your own `stet prove` and `stet release` prove some of the rules again, for your
 The rest is only tested, by examples and by random calls against a plain model (tests/):
 - After a shared edit or replacement, or a change to a pattern's parts, trims follow their items and the right ranges are reported. Such a call is refused only when it should be.
 - Just which parts a passage's calls return and leave in the holder, such as the empty placements, and that a placement isn't trimmed unless it's partly covered.
-- A held passage pastes what it would show had it been pasted at once, through edits, moves, swaps, merging and discarding.
+- A held passage pastes what it would show had it been pasted at once, even after shared edits and swaps.
 - A move foresees, before it cuts, whether its insertion would make a pattern too long. The insertion checks that again on every call, and would panic rather than be refused halfway.
 - A swap reports one range for each occurrence, and so neither joins two that touch nor splits one.
 - Which `Refusal` a call fails with, and the sizes that it gives.

@@ -13,7 +13,7 @@ import ./contents {
 import ./links { Links }
 import ./nesting {
   Patterns, Ranks, can_be_placed, contains, is_only_placed_by, is_path, is_ranked, is_same_off_path,
-  is_unshared, placed_at, placements, placements_in,
+  is_unplaced, is_unshared, placed_at, placements, placements_in,
 }
 import ./pattern { Pattern, Refit, Splice }
 import ./proofs/copying {
@@ -22,7 +22,7 @@ import ./proofs/copying {
 import ./proofs/paths {
   holder_places_nothing_above, is_edited_along, is_grown, is_on, is_ready_to_edit, is_same_step,
   is_shown, leads_down, leads_to, leads_to_splice, local_edit_keeps_sizes,
-  local_edit_replaces_the_items, local_edit_spares_others, offset_below,
+  local_edit_replaces_the_items, local_edit_spares_others, offset_below, path_has_nothing_unplaced,
 }
 import ./proofs/swaps {
   are_swapped, is_in_occurrence, is_swapped, swap_keeps_sizes, swap_moves_placements,

@@ -10,6 +10,8 @@ pub fn Arrangement.define(edit self, take parts: List<Part<T>>) -> PatternId fai
     @parts_of(result) is some(stored) and identical(stored, old parts)
   }
 
+  claim if succeeds { identical(@items_of(result), (old self).spell(old parts)) }
+
   claim if succeeds {
     @patterns.size == old @patterns.size + 1 and every other: PatternId {
       other == result or identical(@patterns.get(other), (old @patterns).get(other))
@@ -20,6 +22,8 @@ pub fn Arrangement.define(edit self, take parts: List<Part<T>>) -> PatternId fai
 
   id = @add(@measure(parts))
   proof others_read_alike(old @patterns, old @ranks, @patterns, @ranks, [id])
+  proof parts_read_alike(old @patterns, old @ranks, @patterns, @ranks, old parts)
+  proof items_are_spelled(@patterns, @ranks, id)
   id
 }
 

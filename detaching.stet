@@ -48,7 +48,7 @@ fn Arrangement.unshared_length(self, path: [Step]) -> Size {
 // Copies the patterns from level `first` on, and leaves the path leading through the copies.
 fn Arrangement.detach_path(edit self, edit path: List<Step>, first: Size) -> List<Detached> {
   proved require is_path(@patterns, path) and first > 0 and is_unshared(@patterns, path, first)
-  claim @reads_like(old self)
+  claim @reads_like(old self) and @spares_held(old self, [])
   claim is_path(@patterns, path) and is_unshared(@patterns, path, path.size)
   claim path.size == old path.size
   claim every level, step in path {
@@ -73,6 +73,7 @@ fn Arrangement.detach_path(edit self, edit path: List<Step>, first: Size) -> Lis
   for level in first..path.size {
     // No copy changes what any pattern spells out.
     invariant @reads_like(old self)
+    invariant @spares_held(old self, [])
     invariant is_path(@patterns, path) and is_unshared(@patterns, path, level)
     invariant every earlier in first..level { not (old @patterns).has(path[earlier].pattern) }
     invariant every at, step in path {
@@ -101,7 +102,7 @@ fn Arrangement.detach_path(edit self, edit path: List<Step>, first: Size) -> Lis
 fn Arrangement.copy_placed(edit self, step: Step) -> PatternId {
   spec placed = placed_at(old @patterns, step)
 
-  claim @reads_like(old self)
+  claim @reads_like(old self) and @spares_held(old self, [])
   claim @patterns.size == old @patterns.size + 1
   claim placed is some(original) and is_copied(old @patterns, @patterns, step, original, result)
   claim is_only_placed_by(@patterns, step.pattern, result)

@@ -24,6 +24,7 @@ pub fn Arrangement.set(
       and @is_local_edit_of(was, was.locate(position))
   }
 
+  claim if scope is :local { @spares_held(was, []) }
   claim if succeeds and scope is :shared {
     @is_shared_edit_at(was, was.locate(position), [:item(old item)])
   }
@@ -43,6 +44,7 @@ pub fn Arrangement.remove(edit self, position: Int, scope: Scope) -> ignorable L
     @has_one_change(was, result, position, 1, []) and @is_local_edit_of(was, was.locate(position))
   }
 
+  claim if scope is :local { @spares_held(was, []) }
   claim if succeeds and scope is :shared { @is_shared_edit_at(was, was.locate(position), []) }
 
   @replace(position, [], scope)
@@ -68,6 +70,7 @@ pub fn Arrangement.insert_before(
       and @is_local_edit_of(was, was.locate(position))
   }
 
+  claim if scope is :local { @spares_held(was, old parts) }
   claim if succeeds and scope is :shared {
     @is_shared_edit_at(was, was.locate(position), old parts + [:item(was.flat()[position])])
   }
@@ -102,6 +105,7 @@ pub fn Arrangement.insert_after(
       and @is_local_edit_of(was, was.locate(position))
   }
 
+  claim if scope is :local { @spares_held(was, old parts) }
   claim if succeeds and scope is :shared {
     @is_shared_edit_at(was, was.locate(position), [Part<T>.item(was.flat()[position])] + old parts)
   }
@@ -136,6 +140,7 @@ pub fn Arrangement.replace(
       and @is_local_edit_of(was, was.locate(position))
   }
 
+  claim if scope is :local { @spares_held(was, old parts) }
   claim if succeeds and scope is :shared {
     @is_shared_edit_at(was, was.locate(position), old parts)
   }

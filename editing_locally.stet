@@ -47,6 +47,7 @@ fn Arrangement.replace_locally(
   claim @patterns.size == old @patterns.size + (old path).size - unshared
   claim is_same_off_path(old @patterns, @patterns, (old path)[..unshared])
   claim @reads_like_off_path(old self, old path)
+  claim @spares_held(old self, (old splice).new.parts)
   claim is_replaced((old self).flat(), @flat(), (old path)[0].offset, removed_by(old splice), added)
 
   _ = @detach_path(edit path, unshared)
@@ -72,6 +73,18 @@ pub spec fn Arrangement.reads_like_off_path(self, before: Arrangement<T>, path: 
   }
 }
 
+// Whether a pattern can serve as a held passage, since it isn't the root and nothing places it.
+pub spec fn Arrangement.is_held(self, id: PatternId) -> Bool { is_unplaced(@patterns, id) }
+
+// Whether each held passage that the new parts don't place is still held, with the same items.
+pub spec fn Arrangement.spares_held(self, before: Arrangement<T>, new: [Part<T>]) -> Bool {
+  every id: PatternId {
+    if before.is_held(id) and placements_in(new, id) == 0 {
+      @is_held(id) and identical(@items_of(id), before.items_of(id))
+    }
+  }
+}
+
 // Each pattern on the path has one placement, so no other part needs a look.
 fn Arrangement.replace_along(edit self, path: [Step], take splice: Splice<T>) {
   spec added = added_by(old @patterns, old @ranks, path[path.size - 1].pattern, old splice)
@@ -81,6 +94,7 @@ fn Arrangement.replace_along(edit self, path: [Step], take splice: Splice<T>) {
   claim @patterns.size == old @patterns.size
   claim is_edited_along(old @patterns, @patterns, path, old splice)
   claim @reads_like_off_path(old self, path)
+  claim @spares_held(old self, (old splice).new.parts)
   claim is_replaced((old self).flat(), @flat(), path[0].offset, removed_by(old splice), added)
 
   growth = splice.change.growth()
@@ -97,6 +111,7 @@ fn Arrangement.replace_along(edit self, path: [Step], take splice: Splice<T>) {
     }
   }
 
+  proof path_has_nothing_unplaced(@patterns, path)
   prove @links.has_parents_in(containers)
   prove every child: PatternId {
     if placements_in(splice.new.parts, child) > 0 { not containers.has(child) }

@@ -36,6 +36,7 @@ pub fn Arrangement.replace_passage(
     @is_local_replacement_of(was, was.path_to_holder(start, end), old parts)
   }
 
+  claim if scope is :local { @spares_held(was, old parts) }
   claim if succeeds and scope is :shared and not does_nothing {
     @is_shared_replacement_of(was, was.path_to_holder(start, end), end - start, old parts)
   }

@@ -16,6 +16,7 @@ pub fn Arrangement.move_passage(edit self, start: Int, end: Int, gap: Int) -> ig
   claim if is_valid and was.has_room(was.path_to_holder(gap, gap), end - start) { succeeds }
   claim if succeeds and does_nothing { result.is_empty() }
   claim if succeeds and not does_nothing { @has_move(was, result, start, end, gap) }
+  claim @spares_held(was, [])
 
   // The cut and the insertion each copy just what a local replacement does.
   claim if succeeds and not does_nothing {

@@ -115,6 +115,13 @@ pub spec fn is_only_placed_by<T: Owned>(
   }
 }
 
+// Whether a pattern exists, and is neither the root nor placed anywhere, as a held passage is.
+pub spec fn is_unplaced<T: Owned>(patterns: Patterns<T>, id: PatternId) -> Bool {
+  patterns.has(id)
+    and id != root
+    and every parent: PatternId { placements(patterns, parent, id) == 0 }
+}
+
 // Whether none of the first `length` patterns on a path is shared.
 pub spec fn is_unshared<T: Owned>(patterns: Patterns<T>, path: [Step], length: Int) -> Bool {
   length <= path.size and every level in 1..length {

@@ -26,9 +26,37 @@ pub proof fn trims_lie_within_their_patterns(song: Arrangement<Int>, id: Pattern
   }
 }
 
-// A generic method's claims are only proved for the types that something calls it with.
-pub fn merge_numbers(edit song: Arrangement<Int>) { song.merge_identical() }
+// These three hold a passage, paste it, and hold it again after a merge, as README.md does.
+pub fn hold(edit song: Arrangement<Int>, start: Int, end: Int) -> PatternId {
+  claim if succeeds {
+    song.is_held(result) and song.items_of(result) == (old song).flat()[start..end]
+  }
 
+  song.define(song.copy_passage(start, end))
+}
+
+pub fn paste(edit song: Arrangement<Int>, held: PatternId, gap: Int) {
+  spec was = old song
+
+  claim if succeeds {
+    song.flat() == was.flat()[..gap] + was.items_of(held) + was.flat()[gap..]
+  }
+
+  claim song.spares_held(was, [])
+
+  song.replace_passage(gap, gap, song.parts_of(held) else panic("it's kept"), :local)
+}
+
+pub fn merge_and_hold(edit song: Arrangement<Int>, held: PatternId) -> PatternId {
+  claim if succeeds and (old song).is_held(held) {
+    song.is_held(result) and song.items_of(result) == (old song).items_of(held)
+  }
+
+  successors = song.merge_identical()
+  song.define(song.parts_of(successors.get(held) else held) else panic("none is lost"))
+}
+
+// A generic method's claims are only proved for the types that something calls it with.
 pub data Cue is Bytes { channel: Int, level: F64 }
 
 // This is the poorest key that there is, and some floats are equal without being the same.

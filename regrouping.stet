@@ -41,10 +41,7 @@ pub fn Arrangement.make_pattern(edit self, start: Int, end: Int) -> PatternId fa
   }
 
   proof size_is_right(@patterns, @ranks, holder.pattern)
-  spec taken = parts
   id = @define(parts)
-  proof parts_read_alike(was.patterns, was.ranks, @patterns, @ranks, taken)
-  proof items_are_spelled(@patterns, @ranks, id)
   prove placements(@patterns, holder.pattern, id) == 0
   splice = @splice_of_passage(holder.pattern, covered, [:whole(id)])
   prove @links.has_parents_in(above)

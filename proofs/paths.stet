@@ -3,8 +3,8 @@
 import ../arrangement { Part, PatternId, Step }
 import ../contents { others_read_alike, parts_read_alike }
 import ../nesting {
-  Patterns, Ranks, can_be_placed, is_path, is_ranked, is_unshared, placed_at, placements,
-  placements_in,
+  Patterns, Ranks, can_be_placed, is_path, is_ranked, is_unplaced, is_unshared, placed_at,
+  placements, placements_in,
 }
 import ../pattern { Pattern, Splice }
 import ../sizes {
@@ -153,6 +153,20 @@ pub proof fn holder_places_nothing_above<T: Owned>(
   }
 
   prove every level in 0..path.size { ranks.of(holder) <= ranks.of(path[level].pattern) }
+}
+
+// Each pattern on a path is the root, or is placed by the one above it.
+pub proof fn path_has_nothing_unplaced<T: Owned>(patterns: Patterns<T>, path: [Step]) {
+  require is_path(patterns, path)
+  claim every id: PatternId {
+    if is_unplaced(patterns, id) { not is_on(path, id) }
+  }
+
+  prove every level in 1..path.size {
+    placements(patterns, path[level - 1].pattern, path[level].pattern) > 0
+  }
+
+  prove every level in 0..path.size { not is_unplaced(patterns, path[level].pattern) }
 }
 
 // A part that places a pattern on the path is one of the path's own steps.
