@@ -8,7 +8,7 @@ None.
 2. A local edit changes exactly one occurrence, and copies only the shared patterns on the path to it.
 3. A shared edit changes every occurrence and nothing else, and I'm told each flat range that changed.
 4. No pattern contains itself, directly or indirectly.
-5. Detaching, merging and discarding unused patterns never change the flat sequence.
+5. Detaching, merging and discarding unused patterns never change the flat sequence, whatever the items are.
 6. A call that's refused changes nothing, even if it's only the second half of a move that can't be done.
 7. A local replacement or a move changes the flat sequence just as I asked, and copies only shared patterns on the paths to its holders.
 8. A passage's parts spell out exactly its items.
@@ -16,6 +16,7 @@ None.
 10. A swap changes the size of no pattern.
 11. After a swap, the flat sequence differs only inside the ranges that I'm told of.
 12. No local edit or move changes what a held passage pastes.
+13. A program that merges items whose bytes leave out a field, even a harmless one, is refused a release.
 
 ## Other rules
 - A shared edit of an item changes the innermost pattern, which holds the item itself.
@@ -30,7 +31,6 @@ None.
 - Patterns are identical if their parts are, once their children are merged. Spelling out the same items isn't enough, and a whole placement differs from a trim of everything, since later edits would treat them differently. The oldest of a group keeps its id.
 - `merge_identical_by` takes two items for the same only if they're equal, have equal keys and are written as the same bytes. So it keeps 0.0 apart from -0.0.
 - A pattern that holds a NaN is identical to no other, so even a detached copy of it is never merged again.
-- Items can't be merged if their bytes leave out a field, even a harmless one. A release that tries it is refused.
 - An id that was merged away or discarded is refused as an unknown pattern.
 - A call is refused if it would give any pattern, even an unused one, more than 2^56 items.
 - No call is refused because its answer can't fit in memory. `flatten` of 2^50 items, or a shared edit or a swap with that many occurrences, ends the program.

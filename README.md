@@ -36,6 +36,7 @@ A pattern is a list of *parts*: `:item(x)`, `:whole(id)` or `:trimmed(id, start,
 - **A trim follows its items.** When its pattern grows or shrinks, it still goes from the same first item to the same last one. If one of those is replaced, the trim shows the replacement.
 - **A call that can't be done fails with a `Refusal`,** such as `:cycle` if a pattern would contain itself.
 - **Items that hold floats or Maps are merged by `merge_identical_by`.** It compares their bytes too, so that 0.0 never stands in for -0.0, whatever the key. So a record of your own needs `import bytes { Bytes }` and a line such as `Cue is Bytes`. If those bytes leave something out, as `skip` does, your `stet prove` and `stet release` refuse the call.
+- **An item's type may contain itself,** as `type Drill = run(F64) | circuit(List<Drill>)` does. `merge_identical_by` leaves a pattern unmerged if one of its items is over 256 levels deep, where a case counts as one level and a record as two. So a run may be inside 255 circuits.
 - **An arrangement is a plain value,** so a copy of it serves for undo. When you go back to one, forget the ids that were made since.
 - **To save one,** write out the `number` and the `parts_of` each of `all_patterns()`, which lists children first. To build it again, go through them in that order, `append` the root's parts, and `define` each of the others. They get new ids, so keep a map from the saved numbers to those, and use it for each placement. tests/saving.tests does this with JSON.
 
@@ -128,7 +129,7 @@ Your own `stet prove` and `stet release` prove some of the rules again, for your
 - **A swap** makes each placement of the old pattern into the same placement of the new one, and changes no other part. It adds and removes no pattern, and changes the size of none. The flat sequence differs only inside the ranges that it reports. Those are in order, and have exactly the positions that showed the old pattern. Swapping a pattern for itself changes and reports nothing.
 - **Detaching, merging and discarding** leave the flat sequence exactly as it was.
   - Detaching adds and alters patterns as a local edit does, down to its `depth`.
-  - Merging loses no pattern, even an unused one. For each that it removes, it returns the one that takes its place, which spells out the same items. A poor key for `merge_identical_by` can't break these rules. But for items that hold a Map, a Set or a Deque, they're only tested.
+  - Merging loses no pattern, even an unused one. For each that it removes, it returns the one that takes its place, which spells out the same items. A poor key for `merge_identical_by` can't break these rules. But if it's given items that hold a Map, a Set or a Deque, or that contain themselves, they're only tested.
   - Discarding keeps the patterns in `keep` with their items, alters none that stays, and returns just the ids that it removed.
 - **Refusals.** A refused call changes nothing. `define`, `slice`, `locate`, `detach`, `discard_unused`, `copy_passage`, `make_pattern`, `swap`, local edits and local replacements are refused just when an argument is bad, or they'd make a cycle or a pattern that's too long. A move is refused if its passage or gap is bad, and otherwise only if a pattern on the path to the gap has no room for the passage.
 
@@ -142,5 +143,5 @@ The rest is only tested, by examples and by random calls against a plain model (
 - A passage's calls don't visit the items that its placements spell out.
 - Apart from scanning each pattern's own parts, a shared edit or a swap doesn't visit the repeats that it doesn't report, and merging takes time in step with the patterns if its key tells items apart.
 - Detaching leaves nothing on the path shared, and returns the right copies. Merging finds every identical pattern, merges no others and keeps the oldest, and discarding finds every unused one.
-- Merging keeps the items of each pattern, and so the flat sequence, if they hold a Map, a Set or a Deque. slow/importing.sh, which the gate doesn't run, checks a program's own `stet prove` for just one such type.
+- Merging keeps the items of each pattern, and so the flat sequence, if they hold a Map, a Set or a Deque, or contain themselves, however deeply. slow/importing.sh, which the gate doesn't run, checks a program's own `stet prove` for just one such type.
 - An arrangement that's saved and built again has the same patterns.

@@ -100,13 +100,13 @@ pub fn Arrangement.merge_identical<T: Owned + Copy + Key>(
 ) -> ignorable Map<PatternId, PatternId> {
   claim identical(@flat(), (old self).flat()) and @is_merge_of(old self, result)
 
-  @merge(item => item, (a, b) => a == b, proof_only(true))
+  @merge(item => item, _ => true, (a, b) => a == b, proof_only(true))
 }
 
 // The same, for items that can't be a Map's keys, such as floats. Two items count as the same if
 // they're equal, their keys are too, and they're written as the same bytes. So a key that tells few
 // items apart only costs time. A record of your own needs a line such as `Cue is Bytes`, which
-// mustn't leave out a field.
+// mustn't leave out a field. A pattern is left unmerged if an item is over 256 levels deep.
 pub fn Arrangement.merge_identical_by<T: Owned + Copy + Equal + Bytes<Anywhere>, K: Owned + Copy + Key>(
   edit self,
   key: fn(T) -> K,
@@ -119,7 +119,12 @@ pub fn Arrangement.merge_identical_by<T: Owned + Copy + Equal + Bytes<Anywhere>,
     identical(@flat(), (old self).flat()) and @is_merge_of(old self, result)
   }
 
-  @merge(key, (a, b) => is_same_item(a, b), proof_only(reads_back<T>()))
+  @merge(
+    key,
+    item => bytes_of(item) is not none,
+    (a, b) => is_same_item(a, b),
+    proof_only(reads_back<T>()),
+  )
 }
 
 // Whether no pattern has been lost, even an unused one. Each is still here, or else has gone and
@@ -142,7 +147,16 @@ pub spec fn Arrangement.is_merge_of(
 fn is_same_item<T: Equal + Bytes<Anywhere>>(a: T, b: T) -> Bool {
   claim if result and reads_back<T>() { identical(a, b) }
 
-  a == b and bytes.encode(a) == bytes.encode(b)
+  a == b and bytes_of(a) is some(saved) and bytes_of(b) == saved
+}
+
+// Returns none if the item is nested too deeply to be written.
+fn bytes_of<T: Bytes<Anywhere>>(item: T) -> List<u8>? {
+  claim if result is some(saved) and bytes.is_lossless<T>() { bytes.spells(saved, item) }
+
+  var saved = List<u8>()
+  bytes.encode_deep_to(item, edit saved) catch _ { return none }
+  saved
 }
 
 // Whether each item is identical to the one that's read from its bytes. If so, no two are written
@@ -160,6 +174,7 @@ pub spec fn reads_back<T: Bytes<Anywhere>>() -> Bool {
 fn Arrangement.merge<T: Owned + Copy + Equal, K: Owned + Copy + Key>(
   edit self,
   key: fn(T) -> K,
+  can_compare: fn(T) -> Bool,
   is_same: fn(T, T) -> Bool,
   is_exact: ProofOnly<Bool>,
 ) -> Map<PatternId, PatternId> {
@@ -206,7 +221,7 @@ fn Arrangement.merge<T: Owned + Copy + Equal, K: Owned + Copy + Key>(
     if id == root { continue }
 
     pattern = take_redirected(edit waiting, id, successors)
-    twin = find_twin(edit by_keys, kept, id, pattern, key, is_same, is_exact)
+    twin = find_twin(edit by_keys, kept, id, pattern, key, can_compare, is_same, is_exact)
     successors[id] = twin else id
     if twin is none {
       kept[id] = pattern
@@ -269,11 +284,15 @@ fn find_twin<T: Owned + Equal, K: Owned + Copy + Key>(
   id: PatternId,
   pattern: Pattern<T>,
   key: fn(T) -> K,
+  can_compare: fn(T) -> Bool,
   is_same: fn(T, T) -> Bool,
   is_exact: ProofOnly<Bool>,
 ) -> PatternId? {
   claim if result is some(twin) { kept.has(twin) and kept[twin].ends == pattern.ends }
   claim if result is some(twin) and is_exact { identical(kept.get(twin), some(pattern)) }
+
+  // This comes first, since `==` recurses, and a deep enough item would overflow the stack.
+  if pattern.parts.any(part => part is :item(item) and not can_compare(item)) { return none }
 
   // One that holds a NaN equals nothing, so listing it would only slow each later search.
   if pattern != pattern { return none }
