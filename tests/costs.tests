@@ -211,3 +211,13 @@ test "with a key that tells items apart, merging takes time in step with the pat
   merged = show.merge_identical_by(item => item.bits())
   expect merged.size == if are_alike and not level.is_nan() { count - 1 } else { 0 }
 }
+
+test "discarding isn't slowed by keeping the pattern that each of many copied parts places" {
+  count = 100_000
+  var song = Song.new()
+  track = song.define(List.filled(count, :whole(song.define(notes("a")))))
+  song.append(List.filled_by(count, n => :trimmed(track, n, n + 1)))
+
+  keep = song.copy_passage(0, count).filter_map(part => part.placed())
+  expect keep.size == count and song.discard_unused(keep).is_empty() and song.pattern_count() == 3
+}
