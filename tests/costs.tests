@@ -221,3 +221,18 @@ test "discarding isn't slowed by keeping the pattern that each of many copied pa
   keep = song.copy_passage(0, count).filter_map(part => part.placed())
   expect keep.size == count and song.discard_unused(keep).is_empty() and song.pattern_count() == 3
 }
+
+test "a repeat in keep costs no more than reading it, whichever patterns it names" {
+  count = 100_000
+  var song = Song.new()
+  beat = song.define(notes("a"))
+  track = song.define(List.filled(count, :whole(beat)))
+  sketch = song.define(List.filled(count, :trimmed(track, 0, 1)))
+  song.append(List.filled(count, :whole(beat)))
+
+  // Two patterns are named by turns. They may be the same one, or one may contain the other.
+  pair = [each(root, beat, track, sketch), each(root, beat, track, sketch)]
+  var named_once = copy song
+  expect song.discard_unused(List.filled_by(count, n => pair[n % 2]))
+    == named_once.discard_unused(pair)
+}
