@@ -106,7 +106,7 @@ A *held passage* is a pattern that you `define` from the copied parts, and never
 ## Costs
 Repeats take no memory until they're read, and a pattern can have up to 2^56 items. But `flatten` lists every item, and a shared edit or a swap lists every occurrence, so those have to fit in memory.
 
-`get` does a binary search at each level of nesting. A local edit does too, and makes its copies, and if it changes the size, it moves the later parts of the patterns on its path. A shared edit scans the parts of every pattern that contains the edited one, and walks down from each trimmed placement among them, and to each change that it reports. A swap costs about the same. `slice` and `flatten` walk down to each run of items. So very deep nesting is slow: a shared edit under 12,000 nested trims took over a second. Merging and discarding scan everything, and merging compares the patterns whose keys are equal with one another.
+`get` does a binary search at each level of nesting. A local edit does too, and makes its copies, and if it changes the size, it moves the later parts of the patterns on its path. A shared edit scans the parts of every pattern that contains the edited one, and walks down from each trimmed placement among them, and to each change that it reports. A swap costs about the same. `slice` and `flatten` walk down to each run of items. So very deep nesting is slow: a shared edit under 12,000 nested trims took over a second. Merging and discarding scan everything once, however often `keep` names a pattern, and merging compares the patterns whose keys are equal with one another.
 
 A passage's calls take time for its parts and its path, and never for the items that its placements spell out. Beyond that, replacing costs what a local or shared edit does, moving costs two local edits, and making a pattern moves the holder's later parts.
 
@@ -140,7 +140,7 @@ The rest is only tested, by examples and by random calls against a plain model (
 - A move foresees, before it cuts, whether its insertion would make a pattern too long. The insertion checks that again on every call, and would panic rather than be refused halfway.
 - A swap reports one range for each occurrence, and so neither joins two that touch nor splits one.
 - Which `Refusal` a call fails with, and the sizes that it gives.
-- A passage's calls don't visit the items that its placements spell out.
+- A passage's calls don't visit the items that its placements spell out, and a repeat in `keep` costs no more than reading it.
 - Apart from scanning each pattern's own parts, a shared edit or a swap doesn't visit the repeats that it doesn't report, and merging takes time in step with the patterns if its key tells items apart.
 - Detaching leaves nothing on the path shared, and returns the right copies. Merging finds every identical pattern, merges no others and keeps the oldest, and discarding finds every unused one.
 - Merging keeps the items of each pattern, and so the flat sequence, if they hold a Map, a Set or a Deque, or contain themselves, however deeply. slow/importing.sh, which the gate doesn't run, checks a program's own `stet prove` for just one such type.

@@ -55,17 +55,17 @@ pub fn Arrangement.discard_unused(edit self, keep: [PatternId] = []) -> ignorabl
 }
 
 // Returns some patterns, and all those that they contain, directly or indirectly.
-fn Arrangement.contents_of(self, take pending: List<PatternId>) -> Set<PatternId> {
-  claim every id in old pending { result.has(id) }
+fn Arrangement.contents_of(self, outermost: [PatternId]) -> Set<PatternId> {
+  claim every id in outermost { result.has(id) }
   claim every p: PatternId {
     every c: PatternId {
       if result.has(p) and placements(@patterns, p, c) > 0 { result.has(c) }
     }
   }
 
-  var found = Set.of(pending)
+  var found = Set.of(outermost), pending = found.keys()
   while pending.pop() is some(id) {
-    invariant every first in old pending { found.has(first) }
+    invariant every first in outermost { found.has(first) }
     invariant every p: PatternId {
       every c: PatternId {
         if found.has(p) and placements(@patterns, p, c) > 0 { found.has(c) or pending.has(p) }
@@ -73,7 +73,7 @@ fn Arrangement.contents_of(self, take pending: List<PatternId>) -> Set<PatternId
     }
 
     for at, part in @patterns[id].parts {
-      invariant every first in old pending { found.has(first) }
+      invariant every first in outermost { found.has(first) }
       invariant every p: PatternId {
         every c: PatternId {
           if found.has(p) and placements(@patterns, p, c) > 0 {

@@ -76,6 +76,11 @@ fn sliced(repeats: Int) {
   timed("a shared edit through {repeats} trims of one pattern", () => {
     song.insert_after(0, [:item(1)], :shared).size == repeats and song.flatten().sum() == repeats
   })
+
+  keep = song.copy_passage(0, song.size()).filter_map(part => part.placed())
+  timed("discard, with one pattern named {keep.size} times", () => {
+    song.discard_unused(keep).is_empty() and song.pattern_count() == 3
+  })
 }
 
 // Each pattern is placed in the next, and the root places the last one twice.
