@@ -1,0 +1,63 @@
+#!/bin/sh
+# Releases small programs that import this package, and runs them. Run it from the package's folder.
+set -eu
+
+package=$PWD
+work=$(mktemp -d)
+trap 'rm -rf "$work"' EXIT
+cd "$work"
+stet new user tool empty > /dev/null
+cd user
+stet add "$package" local/arrangement > /dev/null 2>&1
+failures=0
+
+# Takes a label and what the program should print, and reads the program from standard input.
+releases() {
+  cat > src/main.stet
+  rm -rf saved out proofs
+  if stet accept > log.txt 2>&1 && stet release > log.txt 2>&1 && [ "$(out/main)" = "$2" ]; then
+    echo "ok: $1"
+  else
+    echo "FAILED: $1: $(tail -n 1 log.txt)"
+    failures=$((failures + 1))
+  fi
+}
+
+# Takes a label, the declaration of Item, an item and its key. Detaches the item and merges it again.
+releases_merge() {
+  releases "$1" "1 2" <<END
+import bytes { Bytes }
+import local/arrangement { Arrangement }
+
+$2
+
+fn main() {
+  var song = Arrangement<Item>.new()
+  riff = song.define([:item($3)])
+  song.append([:whole(riff), :whole(riff)])
+  song.detach(0)
+  merged = song.merge_identical_by($4)
+  Console.print("{merged.size} {song.pattern_count()}")
+}
+END
+}
+
+releases_merge "a chord" "data Item is Bytes { notes: Set<Int> }" \
+  "Item { notes: Set.of([60, 64, 67]) }" "chord => chord.notes.keys().sorted()"
+releases_merge "a lighting cue" "data Item is Bytes { levels: Map<Int, F64> }" \
+  "Item { levels: Map.of_pairs([(1, 0.5)]) }" "cue => cue.levels.size"
+releases_merge "a drill" "type Item = run(F64) | circuit(List<Item>)
+Item is Bytes" ":circuit([:run(0.4), :run(0.8)])" "_ => 0"
+
+for item in "Set<Int>" "Deque<Int>" "Map<Int, Int>"; do
+  releases "$item" 0 <<END
+import local/arrangement { Arrangement }
+
+fn main() {
+  var song = Arrangement<$item>.new()
+  Console.print("{song.merge_identical_by(item => item.size).size}")
+}
+END
+done
+
+[ "$failures" = 0 ]
