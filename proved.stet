@@ -65,3 +65,6 @@ pub fn merge_cues(edit show: Arrangement<Cue>) {
 
   show.merge_identical_by(_ => 0)
 }
+
+// Two Sets can be alike and not identical, so proofs that go through for Int may not for them.
+pub fn merge_chords(edit song: Arrangement<Set<Int>>) { song.merge_identical_by(_ => 0) }
