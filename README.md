@@ -115,7 +115,7 @@ With a million placements in the root, a local `set` took about 1 µs, and a sha
 ## What's proved
 A pattern *spells out* the items that its parts show, in order (spelling.stet). The rules below are proved for items of Int, and those about merging also for a record that holds a float. They cover the calls that return. It isn't proved that no call panics or runs forever, and any index or sum that isn't proved safe is checked at run time.
 
-Your own `stet prove` and `stet release` prove some of the rules again, for your type of item. **That fails if you merge some kinds of item,** such as a `Set<Int>`, a `Deque<Int>` or a record of just a `Map<Int, F64>`, and your program then can't be released. REVIEWS.md lists the types that were tried.
+Your own `stet prove` and `stet release` prove some of the rules again, for your type of item. slow/item_types.sh and slow/releasing.sh, which the gate doesn't run, try that for many kinds of item.
 
 - **Structure.** No pattern contains itself, directly or indirectly. Every placement names a pattern that exists, and every trim lies within its pattern.
 - **Reading.** `size`, `size_of`, `get`, `slice` and `flatten` give what the placements spell out, and `locate` gives the path to that position. `all_patterns` lists each pattern once, after those that it places.
@@ -143,5 +143,5 @@ The rest is only tested, by examples and by random calls against a plain model (
 - A passage's calls don't visit the items that its placements spell out, and a repeat in `keep` costs no more than reading it.
 - Apart from scanning each pattern's own parts, a shared edit or a swap doesn't visit the repeats that it doesn't report, and merging takes time in step with the patterns if its key tells items apart.
 - Detaching leaves nothing on the path shared, and returns the right copies. Merging finds every identical pattern, merges no others and keeps the oldest, and discarding finds every unused one.
-- Merging keeps the items of each pattern, and so the flat sequence, if they hold a Map, a Set or a Deque, or contain themselves, however deeply. slow/importing.sh, which the gate doesn't run, checks a program's own `stet prove` for just one such type.
+- Merging keeps the items of each pattern, and so the flat sequence, if they hold a Map, a Set or a Deque, or contain themselves, however deeply.
 - An arrangement that's saved and built again has the same patterns.

@@ -7,8 +7,8 @@ pub module
 
 import bytes { Anywhere, Bytes }
 import ./contents {
-  has_stand_ins, has_twins, is_twin, others_read_alike, parts_read_alike, twin_is_measured,
-  twins_read_alike,
+  has_stand_ins, has_twins, is_exact, is_twin, merges_one_more, others_read_alike, parts_read_alike,
+  twin_is_measured, twins_read_alike,
 }
 import ./links { Links }
 import ./nesting {

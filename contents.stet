@@ -56,6 +56,74 @@ pub spec fn has_stand_ins<T: Owned + Copy>(a: Patterns<T>, b: Patterns<T>, twins
   }
 }
 
+// Whether a comparison never takes two different items for the same.
+pub spec fn is_exact<T: Owned>(is_same: fn(T, T) -> Bool) -> Bool {
+  every a: T {
+    every b: T {
+      if is_same(a, b) returns true { identical(a, b) }
+    }
+  }
+}
+
+// Whether `after` gives one more pattern a successor than `before` does.
+pub spec fn adds_successor(
+  before: Map<PatternId, PatternId>,
+  after: Map<PatternId, PatternId>,
+  id: PatternId,
+) -> Bool {
+  not before.has(id)
+    and after.has(id)
+    and every other: PatternId { other == id or after.get(other) == before.get(other) }
+}
+
+proof fn twin_stays_twin<T: Owned + Copy>(
+  pattern: Pattern<T>,
+  twin: Pattern<T>,
+  before: Map<PatternId, PatternId>,
+  after: Map<PatternId, PatternId>,
+  id: PatternId,
+) {
+  require adds_successor(before, after, id)
+  claim if is_twin(pattern, twin, :merged(before)) { is_twin(pattern, twin, :merged(after)) }
+}
+
+// One step of a merge, in which a pattern is redirected, and is then kept or given a stand-in.
+pub proof fn merges_one_more<T: Owned + Copy>(
+  a: Patterns<T>,
+  was_kept: Patterns<T>,
+  kept: Patterns<T>,
+  before: Map<PatternId, PatternId>,
+  after: Map<PatternId, PatternId>,
+  id: PatternId,
+  redirected: Pattern<T>,
+) {
+  require has_stand_ins(a, was_kept, :merged(before)) and adds_successor(before, after, id)
+  require every other: PatternId {
+    if was_kept.has(other) { identical(kept.get(other), was_kept.get(other)) }
+  }
+
+  require a.has(id) and is_twin(a[id], redirected, :merged(before))
+  require kept.has(after[id]) and kept[after[id]].ends == redirected.ends
+  require if after[id] == id { identical(kept[id], redirected) }
+  claim has_stand_ins(a, kept, :merged(after))
+  claim if has_twins(a, was_kept, :merged(before)) and identical(kept[after[id]], redirected) {
+    has_twins(a, kept, :merged(after))
+  }
+
+  twin_stays_twin(a[id], redirected, before, after, id)
+  prove every other: PatternId {
+    if a.has(other)
+        and before.get(other) is some(successor)
+        and is_twin(a[other], was_kept[successor], :merged(before)) {
+      is_twin(a[other], kept[successor], :merged(after))
+    }
+  } by {
+    if a.has(other) and before.get(other) is some(successor) {
+      twin_stays_twin(a[other], was_kept[successor], before, after, id)
+    }
+  }
+}
+
 // Detaching, merging and discarding each leave the root a twin of what it was, so this covers all
 // three.
 pub proof fn twins_read_alike<T: Owned + Copy>(

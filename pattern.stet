@@ -1,7 +1,7 @@
 // One pattern's parts, and where each of them lies among its items.
 
 import ./arrangement { Change, Part, PatternId, Range }
-import ./contents { is_twin }
+import ./contents { is_exact, is_twin }
 import ./nesting { placements_in }
 import ./proofs/swaps { is_swapped }
 import ./sizes {
@@ -58,16 +58,14 @@ pub fn Pattern.first_placed(self, matches: fn(PatternId) -> Bool) -> PatternId? 
   none
 }
 
-// Whether two patterns are equal, and `is_same` can't tell any of their items apart. `is_exact`
-// says that it never takes two different items for the same.
+// Whether two patterns are equal, and `is_same` can't tell any of their items apart.
 pub fn Pattern.is_same_as<T: Owned + Equal>(
   self,
   other: Pattern<T>,
   is_same: fn(T, T) -> Bool,
-  is_exact: ProofOnly<Bool>,
 ) -> Bool {
   claim if result { @ends == other.ends }
-  claim if result and is_exact { identical(self, other) }
+  claim if result and is_exact(is_same) { identical(self, other) }
 
   if self != other { return false }
   for index, part in @parts {

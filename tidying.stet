@@ -100,7 +100,7 @@ pub fn Arrangement.merge_identical<T: Owned + Copy + Key>(
 ) -> ignorable Map<PatternId, PatternId> {
   claim identical(@flat(), (old self).flat()) and @is_merge_of(old self, result)
 
-  @merge(item => item, _ => true, (a, b) => a == b, proof_only(true))
+  @merge(item => item, _ => true, (a, b) => a == b)
 }
 
 // The same, for items that can't be a Map's keys, such as floats. Two items count as the same if
@@ -119,12 +119,7 @@ pub fn Arrangement.merge_identical_by<T: Owned + Copy + Equal + Bytes<Anywhere>,
     identical(@flat(), (old self).flat()) and @is_merge_of(old self, result)
   }
 
-  @merge(
-    key,
-    item => bytes_of(item) is not none,
-    (a, b) => is_same_item(a, b),
-    proof_only(reads_back<T>()),
-  )
+  @merge(key, item => bytes_of(item) is not none, (a, b) => is_same_item(a, b))
 }
 
 // Whether no pattern has been lost, even an unused one. Each is still here, or else has gone and
@@ -176,9 +171,8 @@ fn Arrangement.merge<T: Owned + Copy + Equal, K: Owned + Copy + Key>(
   key: fn(T) -> K,
   can_compare: fn(T) -> Bool,
   is_same: fn(T, T) -> Bool,
-  is_exact: ProofOnly<Bool>,
 ) -> Map<PatternId, PatternId> {
-  claim if is_exact {
+  claim if is_exact(is_same) {
     identical(@flat(), (old self).flat()) and @is_merge_of(old self, result)
   }
 
@@ -193,7 +187,7 @@ fn Arrangement.merge<T: Owned + Copy + Equal, K: Owned + Copy + Key>(
     }
 
     invariant has_stand_ins(old @patterns, kept, :merged(successors)) and not successors.has(root)
-    invariant if is_exact { has_twins(old @patterns, kept, :merged(successors)) }
+    invariant if is_exact(is_same) { has_twins(old @patterns, kept, :merged(successors)) }
     invariant every other: PatternId {
       if waiting.has(other) { identical(waiting.get(other), (old @patterns).get(other)) }
     }
@@ -221,18 +215,24 @@ fn Arrangement.merge<T: Owned + Copy + Equal, K: Owned + Copy + Key>(
     if id == root { continue }
 
     pattern = take_redirected(edit waiting, id, successors)
-    twin = find_twin(edit by_keys, kept, id, pattern, key, can_compare, is_same, is_exact)
+    spec (was_kept, earlier, redirected) = (kept, successors, pattern)
+    twin = find_twin(edit by_keys, kept, id, pattern, key, can_compare, is_same)
     successors[id] = twin else id
     if twin is none {
       kept[id] = pattern
       spec ranks = :topped(ranks, id)
     }
+
+    // Left to search for this, the prover can give up on an importer's items, such as Sets.
+    proof merges_one_more(old @patterns, was_kept, kept, earlier, successors, id, redirected)
   }
 
+  spec (was_kept, earlier) = (kept, successors)
   kept[root] = take_redirected(edit waiting, root, successors)
   successors[root] = root
-  prove has_stand_ins(old @patterns, kept, :merged(successors))
-  prove if is_exact { has_twins(old @patterns, kept, :merged(successors)) }
+
+  // The root is the last to be merged.
+  proof merges_one_more(old @patterns, was_kept, kept, earlier, successors, root, kept[root])
   prove every id: PatternId {
     if kept.get(id) is some(twin) { is_measured(twin, kept) }
   } by {
@@ -245,7 +245,7 @@ fn Arrangement.merge<T: Owned + Copy + Equal, K: Owned + Copy + Key>(
   prove is_ranked(@patterns, @ranks)
   prove every id: PatternId { successors.has(id) == (old @patterns).has(id) }
   prove every id: PatternId {
-    if is_exact and successors.get(id) is some(successor) {
+    if is_exact(is_same) and successors.get(id) is some(successor) {
       identical(@items_of(successor), (old self).items_of(id))
     }
   } by {
@@ -286,10 +286,9 @@ fn find_twin<T: Owned + Equal, K: Owned + Copy + Key>(
   key: fn(T) -> K,
   can_compare: fn(T) -> Bool,
   is_same: fn(T, T) -> Bool,
-  is_exact: ProofOnly<Bool>,
 ) -> PatternId? {
   claim if result is some(twin) { kept.has(twin) and kept[twin].ends == pattern.ends }
-  claim if result is some(twin) and is_exact { identical(kept.get(twin), some(pattern)) }
+  claim if result is some(twin) and is_exact(is_same) { identical(kept.get(twin), some(pattern)) }
 
   // This comes first, since `==` recurses, and a deep enough item would overflow the stack.
   if pattern.parts.any(part => part is :item(item) and not can_compare(item)) { return none }
@@ -299,7 +298,7 @@ fn find_twin<T: Owned + Equal, K: Owned + Copy + Key>(
 
   edit candidates = by_keys.get_or_insert(pattern.parts.map(part => part.keyed(key)), [])
   for candidate in candidates {
-    if kept[candidate].is_same_as(pattern, is_same, is_exact) { return candidate }
+    if kept[candidate].is_same_as(pattern, is_same) { return candidate }
   }
 
   candidates.push(id)
