@@ -60,4 +60,27 @@ fn main() {
 END
 done
 
+# Takes a label, the declaration of Item, and an item. Sets the item locally, and never merges.
+releases_edit() {
+  releases "$1" 2 <<END
+import local/arrangement { Arrangement }
+
+$2
+
+fn linear(time: F64) -> F64 { time }
+
+fn main() {
+  var show = Arrangement<Item>.new()
+  chase = show.define([:item($3)])
+  show.append([:whole(chase), :whole(chase)])
+  show.set(0, $3, :local)
+  Console.print("{show.size()}")
+}
+END
+}
+
+releases_edit "a cue that's just a function" "data Item { fade: fn(F64) -> F64 }" \
+  "Item { fade: linear }"
+releases_edit "a bare function" "type Item = fn(F64) -> F64" linear
+
 [ "$failures" = 0 ]
