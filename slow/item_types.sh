@@ -15,7 +15,7 @@ cd user
 stet add "$package" local/arrangement > /dev/null 2>&1
 failures=0
 
-# Takes the declaration of Item, an item, and the call that merges it, if one can.
+# Takes the declaration of Item, an item, and one more call, such as the one that merges it.
 proves() {
   case $1 in *"$word"*) ;; *) return ;; esac
   rm -rf proofs
@@ -41,7 +41,7 @@ fn main() {
   song.swap(riff, song.define([:item(item), :item(item)]))
   song.remove_parts(root, 0, 1)
   song.discard_unused()
-  ${3:-}
+  $3
   Console.print("{song.flatten().size} {song.slice(0, 1).size}")
 }
 END
@@ -68,5 +68,24 @@ Item is Bytes" ":dark" "$by_key"
 proves "type Item = run(F64) | circuit(List<Item>)
 Item is Bytes" ":run(0.4)" "$by_key"
 proves "type Item = F64" "0.5" "$by_key"
+
+# The proofs go differently as a program stores one function, several, or one with an argument.
+linear="fn linear(time: F64) -> F64 { time }"
+squared="fn squared(time: F64) -> F64 { time * time }"
+
+proves "type Item = fn(F64) -> F64  // One function.
+$linear" linear ""
+proves "type Item = fn(F64) -> F64  // Two functions.
+$linear
+$squared" linear "song.set(0, squared, :shared)"
+proves "type Item = fn(F64) -> F64  // One has an argument.
+$linear
+fn raised(time: F64, power: i32) -> F64 { time.powi(power) }" linear "song.set(0, raised(_, 3), :shared)"
+for fields in "fade: fn(F64) -> F64" "fade: fn(F64) -> F64, channel: Int = 1" "fade: (fn(F64) -> F64)?"
+do
+  proves "data Item { $fields }
+$linear
+$squared" "Item { fade: linear }" "song.set(0, Item { fade: squared }, :shared)"
+done
 
 [ "$failures" = 0 ]
