@@ -19,6 +19,10 @@ import ./pattern { Pattern, Refit, Splice }
 import ./proofs/copying {
   copy_keeps_ranks, copy_keeps_sizes, copy_moves_one_placement, copy_reads_alike, is_copied,
 }
+import ./proofs/joining {
+  just_the_middle, replaced_with_leftovers, spelled_alone, spelled_in_three, spelled_in_turn,
+  spelled_in_two,
+}
 import ./proofs/paths {
   holder_places_nothing_above, is_edited_along, is_grown, is_on, is_ready_to_edit, is_same_step,
   is_shown, leads_down, leads_to, leads_to_splice, local_edit_keeps_sizes,

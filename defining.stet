@@ -57,6 +57,9 @@ fn Arrangement.measure(self, take parts: List<Part<T>>) -> Pattern<T> fails Refu
       @spell(parts[..at + 1]),
       @spell(parts[..at]) + part_items(@patterns, @ranks, part),
     )
+
+    // For stored functions (proofs/joining.stet).
+    proof spelled_in_two(@patterns, @ranks, parts, at + 1)
     end = checked_size(end + @part_size(part))
     ends.push(end)
   }

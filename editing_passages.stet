@@ -157,7 +157,9 @@ fn Arrangement.splice_of_passage(
   after = Range { start: covered.end, end: @patterns[holder].start_of(indexes.end) }
   (front, back) = (@parts_within(holder, before), @parts_within(holder, after))
   spec all = front + parts + back
-  prove identical(@spell(all), @spell(front) + @spell(parts) + @spell(back))
+
+  // For stored functions (proofs/joining.stet).
+  proof spelled_in_three(@patterns, @ranks, front, parts, back)
   prove (every part in all { @can_place(part) }) == every part in parts { @can_place(part) }
   prove every child: PatternId {
     if placements(@patterns, holder, child) == 0 {
@@ -169,6 +171,22 @@ fn Arrangement.splice_of_passage(
 
   new = @measure(front + parts + back)
   proof offset_is_right(@patterns, @ranks, new, new.parts.size)
+
+  // For stored functions (proofs/joining.stet).
+  proof {
+    (earlier, later) =
+      (@patterns[holder].parts[..indexes.start], @patterns[holder].parts[indexes.end..])
+    spelled_in_three(@patterns, @ranks, earlier, new.parts, later)
+    wider = Range { start: before.start, end: after.end }
+    replaced_with_leftovers(
+      @items_of(holder),
+      @spell(earlier + new.parts + later),
+      wider,
+      covered,
+      @spell(old parts),
+    )
+  }
+
   inserted = new.size() - before.size() - after.size()
   Splice { indexes, new, change: Change.at(covered.start, covered.size(), inserted) }
 }

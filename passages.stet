@@ -146,6 +146,17 @@ fn Arrangement.parts_within(self, id: PatternId, range: Range) -> List<Part<T>> 
     prove covered.start == reached
       and covered.end == min(offset_in(@patterns[id], index + 1), range.end)
     part = @part_within(id, index, covered)
+
+    // For stored functions (proofs/joining.stet).
+    proof {
+      spelled_in_turn(@patterns, @ranks, parts, [part])
+      prove identical(
+        @spell(parts + [part]),
+        @items_of(id)[range.start..reached] + @items_of(id)[reached..covered.end],
+      )
+      prove identical(@spell(parts + [part]), @items_of(id)[range.start..covered.end])
+    }
+
     parts.push(part)
   }
 
@@ -201,6 +212,18 @@ fn Arrangement.part_within(self, id: PatternId, index: Int, covered: Range) -> P
       prove placements(@patterns, id, child) > 0
       size_is_right(@patterns, @ranks, child)
     }
+  }
+
+  // For stored functions (proofs/joining.stet).
+  proof {
+    prove every alone: Part<T> {
+      identical(@spell([alone]), part_items(@patterns, @ranks, alone))
+    } by {
+      spelled_alone(@patterns, @ranks, alone)
+    }
+
+    (front, back) = (@spell(pattern.parts[..index]), @spell(pattern.parts[index + 1..]))
+    just_the_middle(@items_of(id), front, part_items(@patterns, @ranks, part), back)
   }
 
   if covered == pattern.extent_of(index) { return part }

@@ -92,7 +92,10 @@ pub fn Arrangement.locate(self, position: Int) -> List<Step> fails Refusal {
   loop {
     invariant every step in path { @ranks.of(step.pattern) > @ranks.of(id) }
     invariant offset >= 0 and every step in path { is_shown(@patterns, step) }
-    invariant identical(@items_of(id).get(offset), @flat().get(position))
+
+    // This compares ranges of one item, since `get` isn't proved for stored functions.
+    invariant offset < @items_of(id).size
+      and identical(@items_of(id)[offset..offset + 1], @flat()[position..position + 1])
     invariant offset
       == if path.last() is some(above) { offset_below(@patterns, above) } else { position }
     invariant every level, step in path {

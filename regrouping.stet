@@ -43,6 +43,13 @@ pub fn Arrangement.make_pattern(edit self, start: Int, end: Int) -> PatternId fa
   proof size_is_right(@patterns, @ranks, holder.pattern)
   id = @define(parts)
   prove placements(@patterns, holder.pattern, id) == 0
+
+  // For stored functions (proofs/joining.stet).
+  proof {
+    spelled_alone(@patterns, @ranks, :whole(id))
+    prove identical(@spell([:whole(id)]), @items_within(holder.pattern, covered))
+  }
+
   splice = @splice_of_passage(holder.pattern, covered, [:whole(id)])
   prove @links.has_parents_in(above)
   @regroup(holder.pattern, splice, proof_only(above))
@@ -82,6 +89,16 @@ fn Arrangement.regroup(
   @ranks = proof_only(:lifted(@ranks, above))
   prove is_ranked(@patterns, @ranks)
   proof regrouping_keeps_sizes(old @patterns, @patterns, id, old splice)
+
+  // For stored functions (proofs/joining.stet).
+  proof {
+    (items, range) = ((old self).items_of(id), (old splice).change.before)
+    prove identical(
+      items,
+      items[..range.start] + items[range.start..range.end] + items[range.end..],
+    )
+  }
+
   prove identical((old self).spell(@patterns[id].parts), (old self).items_of(id))
   prove every other: PatternId {
     if (old @patterns).has(other) { identical(@items_of(other), (old self).items_of(other)) }

@@ -4,6 +4,9 @@
 import ./arrangement { Part, PatternId }
 import ./nesting { Patterns, Ranks, is_ranked }
 import ./pattern { Pattern, Splice }
+import ./proofs/joining {
+  cut_apart, range_of_middle, range_of_shown, spelled_in_two, spelled_with_one_more,
+}
 import ./sizes {
   are_measured, growth_of, is_measured, offset_in, offsets_rise, removed_by, size_in,
 }
@@ -161,6 +164,13 @@ pub proof fn split_at_part<T: Owned + Copy>(
 
   items_are_spelled(patterns, ranks, id)
   offset_is_right(patterns, ranks, patterns[id], index)
+
+  // For stored functions (proofs/joining.stet).
+  proof {
+    spelled_in_two(patterns, ranks, parts, index + 1)
+    spelled_with_one_more(patterns, ranks, parts[..index], parts[index])
+    prove identical(parts[..index + 1], parts[..index] + [parts[index]])
+  }
 }
 
 // What lies within one part is that item, or a range of the placed pattern.
@@ -193,6 +203,27 @@ pub proof fn range_in_part<T: Owned + Copy>(
   }
 
   split_at_part(patterns, ranks, id, index)
+
+  // For stored functions (proofs/joining.stet).
+  proof {
+    range_of_middle(
+      items,
+      spelled(patterns, ranks, patterns[id].parts[..index]),
+      part_items(patterns, ranks, part),
+      spelled(patterns, ranks, patterns[id].parts[index + 1..]),
+      start,
+      end,
+    )
+
+    if part.placed() is some(inner) {
+      lead = offset_in(patterns[id], index)
+      range_of_shown(part, items_in(patterns, ranks, inner), start - lead, end - lead)
+      prove identical(
+        items[start..end],
+        part_items(patterns, ranks, part)[start - lead..end - lead],
+      )
+    }
+  }
 }
 
 // Whether `after` is `before`, with `removed` items at this offset replaced by the new ones.
@@ -277,14 +308,17 @@ pub proof fn split_at_parts<T: Owned + Copy>(
 
   items_are_spelled(patterns, ranks, id)
   offset_is_right(patterns, ranks, pattern, first)
-  prove identical(
-    items,
-    spelled(patterns, ranks, pattern.parts[..first])
-      + spelled(patterns, ranks, pattern.parts[first..]),
-  )
-  prove identical(
-    items,
-    spelled(patterns, ranks, pattern.parts[..past])
-      + spelled(patterns, ranks, pattern.parts[past..]),
-  )
+
+  // For stored functions (proofs/joining.stet).
+  proof {
+    offset_is_right(patterns, ranks, pattern, past)
+    offsets_rise(pattern, patterns, first, past)
+    spelled_in_two(patterns, ranks, pattern.parts, first)
+    spelled_in_two(patterns, ranks, pattern.parts, past)
+    cut_apart(
+      items,
+      spelled(patterns, ranks, pattern.parts[..past]),
+      spelled(patterns, ranks, pattern.parts[past..]),
+    )
+  }
 }

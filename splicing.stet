@@ -132,6 +132,19 @@ fn Arrangement.splice_of_parts(
   proof split_at_parts(@patterns, @ranks, id, indexes.start, indexes.end)
   proof size_is_right(@patterns, @ranks, id)
   proof offset_is_right(@patterns, @ranks, new, new.parts.size)
+
+  // For stored functions (proofs/joining.stet).
+  proof {
+    (front, back) = (@patterns[id].parts[..indexes.start], @patterns[id].parts[indexes.end..])
+    spelled_in_three(@patterns, @ranks, front, new.parts, back)
+    just_the_middle(
+      @spell(front + new.parts + back),
+      @spell(front),
+      @spell(new.parts),
+      @spell(back),
+    )
+  }
+
   start = @patterns[id].start_of(indexes.start)
   change = Change.at(start, @patterns[id].start_of(indexes.end) - start, new.size())
   Splice { indexes, new, change }

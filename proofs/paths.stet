@@ -15,6 +15,7 @@ import ../spelling {
   is_replaced, items_are_spelled, items_in, offset_is_right, part_items, puts_in, shown_by,
   size_is_right, spelled, split_at_part,
 }
+import ./joining { replaced_in_middle, replaced_in_window, spelled_alone, spelled_in_three }
 
 // Whether a step's part shows the item at the step's offset.
 pub spec fn is_shown<T: Owned>(patterns: Patterns<T>, step: Step) -> Bool {
@@ -350,6 +351,9 @@ pub proof fn local_edit_replaces_the_items<T: Owned + Copy>(
     removed,
     added,
   )
+
+  // For stored functions (proofs/joining.stet).
+  spelled_alone(after, new_ranks, now.parts[step.index])
   prove is_replaced(
     part_items(before, ranks, part),
     spelled(after, new_ranks, middle),
@@ -358,12 +362,26 @@ pub proof fn local_edit_replaces_the_items<T: Owned + Copy>(
     added,
   )
 
-  prove identical(
-    items_in(after, new_ranks, step.pattern),
-    spelled(before, ranks, front)
-      + spelled(after, new_ranks, middle)
-      + spelled(before, ranks, back),
-  )
+  // For stored functions (proofs/joining.stet).
+  proof {
+    spelled_in_three(after, new_ranks, front, middle, back)
+    prove identical(
+      items_in(after, new_ranks, step.pattern),
+      spelled(before, ranks, front)
+        + spelled(after, new_ranks, middle)
+        + spelled(before, ranks, back),
+    )
+
+    replaced_in_middle(
+      spelled(before, ranks, front),
+      part_items(before, ranks, part),
+      spelled(after, new_ranks, middle),
+      spelled(before, ranks, back),
+      within,
+      removed,
+      added,
+    )
+  }
 }
 
 proof fn placement_shows_replacement<T: Owned + Copy>(
@@ -389,4 +407,9 @@ proof fn placement_shows_replacement<T: Owned + Copy>(
     removed,
     new,
   )
+
+  // For stored functions (proofs/joining.stet).
+  if was is :trimmed(_, start, end) {
+    replaced_in_window(before, after, start, end, offset, removed, new)
+  }
 }
