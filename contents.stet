@@ -110,16 +110,19 @@ pub proof fn merges_one_more<T: Owned + Copy>(
     has_twins(a, kept, :merged(after))
   }
 
-  twin_stays_twin(a[id], redirected, before, after, id)
-  prove every other: PatternId {
-    if a.has(other)
-        and before.get(other) is some(successor)
-        and is_twin(a[other], was_kept[successor], :merged(before)) {
-      is_twin(a[other], kept[successor], :merged(after))
-    }
-  } by {
-    if a.has(other) and before.get(other) is some(successor) {
-      twin_stays_twin(a[other], was_kept[successor], before, after, id)
+  // The new successor makes no difference to this pattern's twin, or to any earlier one.
+  proof {
+    twin_stays_twin(a[id], redirected, before, after, id)
+    prove every other: PatternId {
+      if a.has(other)
+          and before.get(other) is some(successor)
+          and is_twin(a[other], was_kept[successor], :merged(before)) {
+        is_twin(a[other], kept[successor], :merged(after))
+      }
+    } by {
+      if a.has(other) and before.get(other) is some(successor) {
+        twin_stays_twin(a[other], was_kept[successor], before, after, id)
+      }
     }
   }
 }

@@ -23,7 +23,6 @@ pub fn Arrangement.define(edit self, take parts: List<Part<T>>) -> PatternId fai
   id = @add(@measure(parts))
   proof others_read_alike(old @patterns, old @ranks, @patterns, @ranks, [id])
   proof parts_read_alike(old @patterns, old @ranks, @patterns, @ranks, old parts)
-  proof items_are_spelled(@patterns, @ranks, id)
   id
 }
 
@@ -53,13 +52,15 @@ fn Arrangement.measure(self, take parts: List<Part<T>>) -> Pattern<T> fails Refu
       and every earlier in parts[..at] { @can_place(earlier) }
     invariant ends.size == at and end == (ends.last() else 0)
 
-    prove identical(
-      @spell(parts[..at + 1]),
-      @spell(parts[..at]) + part_items(@patterns, @ranks, part),
-    )
-
     // For stored functions (proofs/joining.stet).
-    proof spelled_in_two(@patterns, @ranks, parts, at + 1)
+    proof {
+      prove identical(
+        @spell(parts[..at + 1]),
+        @spell(parts[..at]) + part_items(@patterns, @ranks, part),
+      )
+      spelled_in_two(@patterns, @ranks, parts, at + 1)
+    }
+
     end = checked_size(end + @part_size(part))
     ends.push(end)
   }

@@ -73,7 +73,6 @@ fn Arrangement.detach_path(edit self, edit path: List<Step>, first: Size) -> Lis
   for level in first..path.size {
     // No copy changes what any pattern spells out.
     invariant @reads_like(old self)
-    invariant @spares_held(old self, [])
     invariant is_path(@patterns, path) and is_unshared(@patterns, path, level)
     invariant every earlier in first..level { not (old @patterns).has(path[earlier].pattern) }
     invariant every at, step in path {

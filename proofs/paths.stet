@@ -162,12 +162,6 @@ pub proof fn path_has_nothing_unplaced<T: Owned>(patterns: Patterns<T>, path: [S
   claim every id: PatternId {
     if is_unplaced(patterns, id) { not is_on(path, id) }
   }
-
-  prove every level in 1..path.size {
-    placements(patterns, path[level - 1].pattern, path[level].pattern) > 0
-  }
-
-  prove every level in 0..path.size { not is_unplaced(patterns, path[level].pattern) }
 }
 
 // A part that places a pattern on the path is one of the path's own steps.
@@ -342,25 +336,27 @@ pub proof fn local_edit_replaces_the_items<T: Owned + Copy>(
   prove identical(now.parts, front + middle + back)
   local_edit_replaces_the_items(before, ranks, after, new_ranks, path, splice, added, level + 1)
   prove part.placed() == below.pattern and below.offset == within + part.skipped()
-  placement_shows_replacement(
-    part,
-    now.parts[step.index],
-    items_in(before, ranks, below.pattern),
-    items_in(after, new_ranks, below.pattern),
-    below.offset,
-    removed,
-    added,
-  )
 
-  // For stored functions (proofs/joining.stet).
-  spelled_alone(after, new_ranks, now.parts[step.index])
-  prove is_replaced(
-    part_items(before, ranks, part),
-    spelled(after, new_ranks, middle),
-    within,
-    removed,
-    added,
-  )
+  // The placement shows the replacement that's been made below it.
+  proof {
+    placement_shows_replacement(
+      part,
+      now.parts[step.index],
+      items_in(before, ranks, below.pattern),
+      items_in(after, new_ranks, below.pattern),
+      below.offset,
+      removed,
+      added,
+    )
+    spelled_alone(after, new_ranks, now.parts[step.index])
+    prove is_replaced(
+      part_items(before, ranks, part),
+      spelled(after, new_ranks, middle),
+      within,
+      removed,
+      added,
+    )
+  }
 
   // For stored functions (proofs/joining.stet).
   proof {
