@@ -147,8 +147,6 @@ fn is_same_item<T: Equal + Bytes<Anywhere>>(a: T, b: T) -> Bool {
 
 // Returns none if the item is nested too deeply to be written.
 fn bytes_of<T: Bytes<Anywhere>>(item: T) -> List<u8>? {
-  claim if result is some(saved) and bytes.is_lossless<T>() { bytes.spells(saved, item) }
-
   var saved = List<u8>()
   bytes.encode_deep_to(item, edit saved) catch _ { return none }
   saved
