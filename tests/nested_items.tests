@@ -61,7 +61,8 @@ fn nested(depth: Int) -> Drill {
 }
 
 test "a pattern whose item is over 256 levels deep is left unmerged, and the rest are merged" {
-  circuits = each(1, 255, 256, 257, 200_000)
+  // The last is deep enough for `==` to overflow the stack.
+  circuits = each(1, 255, 256, 257, 5_000_000)
   var plan = Plan.new()
   for _ in 0..2 {
     rest = plan.define([:item(:run(0.0))])
