@@ -103,6 +103,11 @@ A *held passage* is a pattern that you `define` from the copied parts, and never
 - **It's refused** for an unknown pattern, for the root (`:root_swapped`), and for patterns of different sizes (`:different_sizes(old_size, new_size)`). If the new pattern contains the old one, it would come to contain itself, so that's refused too, as a `:cycle`.
 - **Swapping back isn't always an undo,** since it also swaps the placements that the new pattern already had.
 
+## Items that need a way round
+- **Some items can't be merged:** those that hold a stored function, those whose bytes leave out a field, and those over 256 levels deep. Keep them in a List of your own, and arrange their indexes. With `fades: List<fn(F64) -> F64>`, an `Arrangement<Int>` merges by `merge_identical()`, and `show.flatten().map(index => fades[index](0.5))` plays it.
+- **`merge_identical` has no limit on an item's depth,** so one that's millions of levels deep can overflow the stack, and end the program. A browser's stack holds far fewer. If your items could be that deep, use `merge_identical_by`, with a key that doesn't recurse.
+- **A claim of your own about the items may not be proved if they're stored functions,** or records of them, and that stops your release. Put the function in a case, as in `type Cue = rest | fade(fn(F64) -> F64)`. A program that makes no such claim needs no change.
+
 ## Costs
 Repeats take no memory until they're read, and a pattern can have up to 2^56 items. But `flatten` lists every item, and a shared edit or a swap lists every occurrence, so those have to fit in memory.
 
@@ -124,7 +129,7 @@ Your own `stet prove` and `stet release` prove some of the rules again, for your
 - **A passage's parts** spell out exactly its items, and its holder is the pattern that's described above.
 - **A local replacement or a move** changes the flat sequence just as it's asked to, and reports just those ranges. A replacement adds and alters patterns as a local edit does, on the path to the holder, and counts any that the new parts place as shared. A move does that for its cut, and then for its insertion.
 - **A shared replacement** replaces just the passage's items in the holder. No other pattern changes but for where its trims start and end. Here too, the trims and the ranges are only tested.
-- **A held passage** starts with the items that were copied, and pasting it locally inserts just the items that it has. No local edit or move changes those, so long as you never place it. Holding it again after a merge gives a held passage with the same items.
+- **A held passage** starts with the items that were copied, and pasting it locally inserts just the items that it has. While it's unplaced, no local edit or move changes those or places it, unless you give it as a part. Holding it again after a merge gives a held passage with the same items.
 - **Making a pattern** never changes what any existing pattern spells out. It adds one pattern, which spells out the passage, and alters only the holder, which places it once.
 - **A swap** makes each placement of the old pattern into the same placement of the new one, and changes no other part. It adds and removes no pattern, and changes the size of none. The flat sequence differs only inside the ranges that it reports. Those are in order, and have exactly the positions that showed the old pattern. Swapping a pattern for itself changes and reports nothing.
 - **Detaching, merging and discarding** leave the flat sequence exactly as it was.
@@ -136,7 +141,7 @@ Your own `stet prove` and `stet release` prove some of the rules again, for your
 The rest is only tested, by examples and by random calls against a plain model (tests/):
 - After a shared edit or replacement, or a change to a pattern's parts, trims follow their items and the right ranges are reported. Such a call is refused only when it should be.
 - Just which parts a passage's calls return and leave in the holder, such as the empty placements, and that a placement isn't trimmed unless it's partly covered.
-- A held passage pastes what it would show had it been pasted at once, even after shared edits and swaps.
+- A held passage pastes what it would show had it been pasted at once, even after shared edits and swaps, and no other call places it.
 - A move foresees, before it cuts, whether its insertion would make a pattern too long. The insertion checks that again on every call, and would panic rather than be refused halfway.
 - A swap reports one range for each occurrence, and so neither joins two that touch nor splits one.
 - Which `Refusal` a call fails with, and the sizes that it gives.

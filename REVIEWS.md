@@ -1,4 +1,5 @@
 # Reviews
+The bugs below have since been fixed, and the owner has settled the questions. README.md and NOTES.md say what holds today.
 
 ## 2027-01-09, at 587afd8 (after `swap`)
 I found one bug, which stops some programs from being released. I found no wrong answer at run time.

@@ -7,7 +7,8 @@
 part of arrangement
 
 // Returns the parts that spell out a passage, to be placed elsewhere. They're the holder's own,
-// except that a placement that's partly covered is trimmed to what's covered.
+// except that a placement that's partly covered is trimmed to what's covered. To paste them after
+// an edit, hold them as a pattern, as README.md shows.
 pub fn Arrangement.copy_passage(self, start: Int, end: Int) -> List<Part<T>> fails Refusal {
   claim succeeds == (0 <= start <= end <= @flat().size)
   claim if succeeds { identical(@spell(result), @flat()[start..end]) }

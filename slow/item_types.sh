@@ -1,8 +1,8 @@
 #!/bin/sh
 # Proves a program that makes every call, for each kind of item. An importer proves some of this
 # package's claims again for its own type, and a proof that's left to search can fail for just some.
-# So this doesn't pass --thorough, and a release has room to spare. Run it from the package's folder.
-# Given a word, it tries just the types that have that word.
+# So this doesn't pass --thorough, and a release has room to spare. Run it from the package's
+# folder. Given a word, it tries just the types that have that word.
 set -eu
 
 package=$PWD
@@ -80,9 +80,10 @@ $linear
 $squared" linear "song.set(0, squared, :shared)"
 proves "type Item = fn(F64) -> F64  // One has an argument.
 $linear
-fn raised(time: F64, power: i32) -> F64 { time.powi(power) }" linear "song.set(0, raised(_, 3), :shared)"
-for fields in "fade: fn(F64) -> F64" "fade: fn(F64) -> F64, channel: Int = 1" "fade: (fn(F64) -> F64)?"
-do
+fn raised(time: F64, power: i32) -> F64 { time.powi(power) }" linear \
+  "song.set(0, raised(_, 3), :shared)"
+for fields in "fade: fn(F64) -> F64" "fade: fn(F64) -> F64, channel: Int = 1" \
+  "fade: (fn(F64) -> F64)?"; do
   proves "data Item { $fields }
 $linear
 $squared" "Item { fade: linear }" "song.set(0, Item { fade: squared }, :shared)"

@@ -23,7 +23,7 @@ releases() {
   fi
 }
 
-# Takes a label, the declaration of Item, an item and its key. Detaches the item and merges it again.
+# Takes a label, the declaration of Item, an item and its key. Detaches it and merges it again.
 releases_merge() {
   releases "$1" "1 2" <<END
 import bytes { Bytes }
@@ -82,5 +82,44 @@ END
 releases_edit "a cue that's just a function" "data Item { fade: fn(F64) -> F64 }" \
   "Item { fade: linear }"
 releases_edit "a bare function" "type Item = fn(F64) -> F64" linear
+
+# README.md gives these two ways round.
+releases "functions that are merged by their indexes" "1 [0.5, 0.25, 0.5, 0.25]" <<'END'
+import local/arrangement { Arrangement }
+
+fn linear(time: F64) -> F64 { time }
+
+fn squared(time: F64) -> F64 { time * time }
+
+fn main() {
+  fades: List<fn(F64) -> F64> = [linear, squared]
+  var show = Arrangement<Int>.new()
+  chase = show.define([:item(0), :item(1)])
+  show.append([:whole(chase), :whole(chase)])
+  show.detach(0)
+  merged = show.merge_identical()
+  Console.print("{merged.size} {show.flatten().map(index => fades[index](0.5))}")
+}
+END
+
+releases "a claim about functions that are in a case" 2 <<'END'
+import local/arrangement { Arrangement }
+
+type Cue = rest | fade(fn(F64) -> F64)
+
+fn linear(time: F64) -> F64 { time }
+
+fn cues_of(show: Arrangement<Cue>) -> List<Cue> {
+  claim identical(result, show.flat())
+
+  show.flatten()
+}
+
+fn main() {
+  var show = Arrangement<Cue>.new()
+  show.append([:item(:fade(linear)), :item(:rest)])
+  Console.print("{cues_of(show).size}")
+}
+END
 
 [ "$failures" = 0 ]
