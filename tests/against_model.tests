@@ -1,21 +1,19 @@
 // Makes random calls, and checks each against what the model says of the patterns before it.
 
-import arrangement { Arrangement, Change, Part, PatternId, Range, Refusal, Scope, root }
+import arrangement { Change, Part, PatternId, Range, Refusal, Scope, root }
 import random { Rng }
-import ./helpers
+import ./helpers { Numbers, any_range, snapshot }
 import ./model { Model, Splice }
 import ./saving { check_reload }
-
-type Song = Arrangement<Int>
 
 test "random calls do what the model says" (seed: u64) {
   var rng = random.new(seed)
   for _ in 0..16 {
-    var song = Song.new()
+    var song = Numbers.new()
     for _ in 0..40 {
       take_step(edit song, edit rng)
       check_reading(song, edit rng)
-      check_copy(song, any_passage(song, edit rng))
+      check_copy(song, any_range(edit rng, song.size(), often_short: true))
 
       // The model lists every item, and nesting can double their number at each step.
       if song.all_patterns().any(id => song.size_of(id) is some(size) and size > 150) { break }
@@ -23,11 +21,12 @@ test "random calls do what the model says" (seed: u64) {
   }
 }
 
-fn take_step(edit song: Song, edit rng: Rng) {
+fn take_step(edit song: Numbers, edit rng: Rng) {
   before = snapshot(song)
   id = if rng.below(3) == 0 { root } else { any_pattern(before, edit rng) }
   first = rng.below(before[id].size + 1)
   parts = any_parts(before, edit rng)
+  passage = any_range(edit rng, song.size(), often_short: true)
   match rng.below(27) {
     0..=1 => {
       defined = song.define(parts)
@@ -45,10 +44,10 @@ fn take_step(edit song: Song, edit rng: Rng) {
     7 => check_discard(edit song, List.filled_by(rng.below(3), _ => any_pattern(before, edit rng)))
     8 => check_merge(edit song)
     9 => song = check_reload(song)
-    10..=11 => check_local_replacement(edit song, any_passage(song, edit rng), parts)
-    12..=13 => check_shared_replacement(edit song, any_passage(song, edit rng), parts)
-    14..=15 => check_move(edit song, any_passage(song, edit rng), rng.below(song.size() + 1))
-    16 => check_make_pattern(edit song, any_passage(song, edit rng))
+    10..=11 => check_local_replacement(edit song, passage, parts)
+    12..=13 => check_shared_replacement(edit song, passage, parts)
+    14..=15 => check_move(edit song, passage, rng.below(song.size() + 1))
+    16 => check_make_pattern(edit song, passage)
     17..=19 => check_any_swap(edit song, any_pattern(before, edit rng), edit rng)
     else => if song.size() > 0 {
       position = rng.below(song.size())
@@ -66,10 +65,6 @@ fn take_step(edit song: Song, edit rng: Rng) {
   }
 }
 
-fn snapshot(song: Song) -> Model {
-  Map.of(song.all_patterns(), id => (id, copy song.parts_of(id) else panic("it's listed")))
-}
-
 fn any_pattern(patterns: Model, edit rng: Rng) -> PatternId {
   patterns.key_at(rng.below(patterns.size))
 }
@@ -80,20 +75,12 @@ fn any_parts(patterns: Model, edit rng: Rng) -> List<Part<Int>> {
     id = any_pattern(patterns, edit rng)
     if id == root or rng.below(3) == 0 { return :item(rng.below(2)) }
     if rng.below(2) == 0 { return :whole(id) }
-    size = model.expanded(patterns, id).size
-    (a, b) = (rng.below(size + 1), rng.below(size + 1))
-    :trimmed(id, min(a, b), max(a, b))
+    shown = any_range(edit rng, model.expanded(patterns, id).size)
+    :trimmed(id, shown.start, shown.end)
   })
 }
 
-// Half of them are short, so that their holders lie deep.
-fn any_passage(song: Song, edit rng: Rng) -> Range {
-  start = rng.below(song.size() + 1)
-  longest = if rng.below(2) == 0 { min(song.size() - start, 3) } else { song.size() - start }
-  Range { start, end: start + rng.below(longest + 1) }
-}
-
-fn check_reading(song: Song, edit rng: Rng) {
+fn check_reading(song: Numbers, edit rng: Rng) {
   patterns = snapshot(song)
   flat = model.expanded(patterns, root)
   expect song.flatten() == flat and song.size() == flat.size
@@ -110,20 +97,20 @@ fn check_reading(song: Song, edit rng: Rng) {
   }
 }
 
-fn check_copy(song: Song, range: Range) {
+fn check_copy(song: Numbers, range: Range) {
   patterns = snapshot(song)
   parts = song.copy_passage(range.start, range.end)
   expect parts == model.pieces(patterns, model.passage(patterns, range.start, range.end)).covered
   expect model.spelled(patterns, parts) == model.expanded(patterns, root)[range.start..range.end]
 }
 
-fn check_shared_edit(edit song: Song, position: Int, parts: [Part<Int>]) {
+fn check_shared_edit(edit song: Numbers, position: Int, parts: [Part<Int>]) {
   (pattern, first) = model.path(snapshot(song), position).last() else panic("a path isn't empty")
   splice = Splice.of(snapshot(song), pattern, first, first + 1, parts)
   check_splice(edit song, splice, (edit s) => s.replace(position, parts, :shared))
 }
 
-fn check_shared_replacement(edit song: Song, range: Range, parts: [Part<Int>]) {
+fn check_shared_replacement(edit song: Numbers, range: Range, parts: [Part<Int>]) {
   before = snapshot(song)
   passage = model.passage(before, range.start, range.end)
   splice = Splice { pattern: passage.holder, pieces: model.pieces(before, passage), parts }
@@ -133,9 +120,9 @@ fn check_shared_replacement(edit song: Song, range: Range, parts: [Part<Int>]) {
 }
 
 fn check_splice(
-  edit song: Song,
+  edit song: Numbers,
   splice: Splice,
-  call: fn(edit Song) -> List<Change> fails Refusal,
+  call: fn(edit Numbers) -> List<Change> fails Refusal,
 ) {
   before = snapshot(song)
   if model.children(splice.parts).any(id => model.contains(before, id, splice.pattern)) {
@@ -199,7 +186,7 @@ fn split_path(patterns: Model, position: Int) -> (List<PatternId>, List<PatternI
   (path[..own], path[own..])
 }
 
-fn check_local_edit(edit song: Song, position: Int, parts: [Part<Int>]) {
+fn check_local_edit(edit song: Numbers, position: Int, parts: [Part<Int>]) {
   before = snapshot(song)
   (own, shared_ones) = split_path(before, position)
   if model.children(parts).any(id => own.has(id)) {
@@ -220,7 +207,7 @@ fn check_local_edit(edit song: Song, position: Int, parts: [Part<Int>]) {
   expect before.all((id, old_parts) => own.has(id) or after[id] == old_parts)
 }
 
-fn check_local_replacement(edit song: Song, range: Range, parts: [Part<Int>]) {
+fn check_local_replacement(edit song: Numbers, range: Range, parts: [Part<Int>]) {
   before = snapshot(song)
   changes = song.replace_passage(range.start, range.end, parts, :local)
   if range.is_empty() and parts.is_empty() {
@@ -241,7 +228,7 @@ fn check_local_replacement(edit song: Song, range: Range, parts: [Part<Int>]) {
     )
 }
 
-fn check_move(edit song: Song, range: Range, gap: Int) {
+fn check_move(edit song: Numbers, range: Range, gap: Int) {
   before = snapshot(song)
   (start, end) = (range.start, range.end)
   if start < gap < end {
@@ -277,7 +264,7 @@ test "among full patterns, a move is refused just when a cut and an insertion wo
   seed: u64,
 ) {
   var rng = random.new(seed)
-  var song = Song.new(), padding = song.define([:item(0)])
+  var song = Numbers.new(), padding = song.define([:item(0)])
   for _ in 0..56 { padding = song.define([:whole(padding), :whole(padding)]) }
 
   // The placements show only the first few items of each pattern, and hide its padding.
@@ -291,7 +278,8 @@ test "among full patterns, a move is refused just when a cut and an insertion wo
 
   song.append(choices.reversed().first_items(1 + rng.below(2)))
   for _ in 0..20 {
-    (range, gap) = (any_passage(song, edit rng), rng.below(song.size() + 1))
+    range = any_range(edit rng, song.size(), often_short: true)
+    gap = rng.below(song.size() + 1)
     if range.is_empty() or range.start <= gap <= range.end { continue }
 
     var by_hand = copy song
@@ -310,7 +298,7 @@ test "among full patterns, a move is refused just when a cut and an insertion wo
   }
 }
 
-fn check_make_pattern(edit song: Song, range: Range) {
+fn check_make_pattern(edit song: Numbers, range: Range) {
   before = snapshot(song)
   if range.is_empty() {
     expect song.make_pattern(range.start, range.end) fails :empty_passage
@@ -331,13 +319,13 @@ fn check_make_pattern(edit song: Song, range: Range) {
 }
 
 // Returns the patterns that a song has gained, oldest first.
-fn new_ids(before: Model, song: Song) -> List<PatternId> {
+fn new_ids(before: Model, song: Numbers) -> List<PatternId> {
   song.all_patterns().filter(id => not before.has(id)).sorted_by(id => id.number)
 }
 
 // An insertion is reported beside each occurrence that `set` would report, and removes nothing.
 // If it inserts nothing, it isn't reported.
-fn check_insertion(edit song: Song, position: Int, new: [Int], scope: Scope, is_before: Bool) {
+fn check_insertion(edit song: Numbers, position: Int, new: [Int], scope: Scope, is_before: Bool) {
   var trial = copy song
   trial.set(position, -1, scope)
   occurrences = positions(0, trial.size()).filter(at => trial.get(at) == -1 and not new.is_empty())
@@ -358,7 +346,7 @@ fn check_insertion(edit song: Song, position: Int, new: [Int], scope: Scope, is_
   check_changes(flat, song.flatten(), changes)
 }
 
-fn check_detach(edit song: Song, position: Int, depth: Size?) {
+fn check_detach(edit song: Numbers, position: Int, depth: Size?) {
   before = snapshot(song)
   copies = song.detach(position, depth)
   after = snapshot(song)
@@ -377,7 +365,7 @@ fn check_detach(edit song: Song, position: Int, depth: Size?) {
   expect before.all((id, _) => model.expanded(after, id) == model.expanded(before, id))
 }
 
-fn check_discard(edit song: Song, keep: [PatternId]) {
+fn check_discard(edit song: Numbers, keep: [PatternId]) {
   before = snapshot(song)
   discarded = song.discard_unused(keep)
   wanted =
@@ -386,7 +374,7 @@ fn check_discard(edit song: Song, keep: [PatternId]) {
   expect Set.of(discarded) == Set.of(before.keys().filter(id => not wanted.has(id)))
 }
 
-fn check_merge(edit song: Song) {
+fn check_merge(edit song: Numbers) {
   before = snapshot(song)
   successors = song.merge_identical()
   after = snapshot(song)
@@ -404,7 +392,7 @@ fn check_merge(edit song: Song) {
 }
 
 // The new pattern usually has the same size, and is defined for that if none has.
-fn check_any_swap(edit song: Song, old_pattern: PatternId, edit rng: Rng) {
+fn check_any_swap(edit song: Numbers, old_pattern: PatternId, edit rng: Rng) {
   patterns = snapshot(song)
   size = model.expanded(patterns, old_pattern).size
   fitting = patterns.keys().filter(id => id != old_pattern and song.size_of(id) == size)
@@ -417,7 +405,7 @@ fn check_any_swap(edit song: Song, old_pattern: PatternId, edit rng: Rng) {
   check_swap(edit song, old_pattern, new_pattern)
 }
 
-fn check_swap(edit song: Song, old_pattern: PatternId, new_pattern: PatternId) {
+fn check_swap(edit song: Numbers, old_pattern: PatternId, new_pattern: PatternId) {
   before = snapshot(song)
   sizes = (model.expanded(before, old_pattern).size, model.expanded(before, new_pattern).size)
   refusal: Refusal? = if old_pattern == root or new_pattern == root {

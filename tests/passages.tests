@@ -1,14 +1,5 @@
 import arrangement { Part, PatternId, Scope, root }
-import ./helpers { Song, change, doubled, notes, played }
-
-// Plays "CEGACEG" twice, and then "CEGAC". Returns the song, its riff and its verse.
-fn three_verses() -> (Song, PatternId, PatternId) {
-  var song = Song.new()
-  riff = song.define(notes("CEG"))
-  verse = song.define([:whole(riff), :item('A'), :whole(riff)])
-  song.append([:whole(verse), :whole(verse), :trimmed(verse, 0, 5)])
-  (song, riff, verse)
-}
+import ./helpers { Song, change, doubled, notes, played, snapshot, three_verses }
 
 // Plays "ab", with an empty placement at each gap. Returns the song, and that placement.
 fn with_rests() -> (Song, Part<Char>) {
@@ -44,36 +35,32 @@ test "only a range of the sequence can be copied" {
   expect song.copy_passage(start, end) fails :no_such_range(_)
 }
 
-fn parts_in(song: Song, id: PatternId) -> List<Part<Char>> {
-  copy song.parts_of(id) else panic("it's defined")
-}
-
 // Returns the pattern that one of the root's parts places.
 fn placed_in_root(song: Song, index: Int) -> PatternId {
-  parts_in(song, root)[index].placed() else panic("it's a placement")
+  snapshot(song)[root][index].placed() else panic("it's a placement")
 }
 
 test "a local replacement copies its holder, and trims what it partly covers" {
   var (song, riff, verse) = three_verses()
   expect song.replace_passage(9, 13, notes("X"), :local) == [change((9, 13), (9, 10))]
   expect played(song) == "CEGACEG" + "CEXG" + "CEGAC" and song.pattern_count() == 4
-  expect parts_in(song, placed_in_root(song, 1))
+  expect snapshot(song)[placed_in_root(song, 1)]
     == [:trimmed(riff, 0, 2), :item('X'), :trimmed(riff, 2, 3)]
-  expect parts_in(song, verse) == [:whole(riff), :item('A'), :whole(riff)]
-  expect parts_in(song, riff) == notes("CEG")
+  expect snapshot(song)[verse] == [:whole(riff), :item('A'), :whole(riff)]
+  expect snapshot(song)[riff] == notes("CEG")
 }
 
 test "an insertion between two verses goes into the root" {
   var (song, _, verse) = three_verses()
   expect song.replace_passage(7, 7, notes("F"), :local) == [change((7, 7), (7, 8))]
-  expect parts_in(song, root) == [:whole(verse), :item('F'), :whole(verse), :trimmed(verse, 0, 5)]
+  expect snapshot(song)[root] == [:whole(verse), :item('F'), :whole(verse), :trimmed(verse, 0, 5)]
   expect song.pattern_count() == 3
 }
 
 test "a cut across three verses adds no pattern" {
   var (song, _, verse) = three_verses()
   expect song.replace_passage(5, 16, [], :local) == [change((5, 16), (5, 5))]
-  expect parts_in(song, root) == [:trimmed(verse, 0, 5), :trimmed(verse, 2, 5)]
+  expect snapshot(song)[root] == [:trimmed(verse, 0, 5), :trimmed(verse, 2, 5)]
   expect song.pattern_count() == 3
 }
 
@@ -86,9 +73,9 @@ test "an empty arrangement has a gap to insert at" {
 test "new parts go after the empty placements at a gap, and those at a passage's ends stay" {
   var (song, rest) = with_rests()
   song.replace_passage(1, 1, notes("X"), :local)
-  expect parts_in(song, root) == [rest, :item('a'), rest, :item('X'), :item('b'), rest]
+  expect snapshot(song)[root] == [rest, :item('a'), rest, :item('X'), :item('b'), rest]
   song.replace_passage(0, 3, notes("Y"), :local)
-  expect parts_in(song, root) == [rest, :item('Y'), rest]
+  expect snapshot(song)[root] == [rest, :item('Y'), rest]
 }
 
 test "replacing a gap with no parts does nothing, but parts that show nothing are inserted" {
@@ -104,7 +91,7 @@ test "a pattern can be pasted into itself locally, since it then counts as share
   expect song.replace_passage(3, 3, [:whole(verse)], :shared) fails :cycle(_)
   expect song.replace_passage(3, 3, [:whole(verse)], :local) == [change((3, 3), (3, 10))]
   expect played(song) == "CEG" + "CEGACEG" + "ACEG" and song.pattern_count() == 4
-  expect parts_in(song, placed_in_root(song, 0))
+  expect snapshot(song)[placed_in_root(song, 0)]
     == [:whole(riff), :whole(verse), :item('A'), :whole(riff)]
 }
 
@@ -133,8 +120,8 @@ test "a shared replacement shows in full wherever any of the passage did" {
   expect song.replace_passage(9, 13, notes("XY"), :shared)
     == [change((2, 6), (2, 4)), change((9, 13), (7, 9)), change((16, 19), (12, 14))]
   expect played(song) == "CEXYG" + "CEXYG" + "CEXY" and song.pattern_count() == 3
-  expect parts_in(song, riff) == notes("CEG")
-  expect parts_in(song, root) == [:whole(verse), :whole(verse), :trimmed(verse, 0, 4)]
+  expect snapshot(song)[riff] == notes("CEG")
+  expect snapshot(song)[root] == [:whole(verse), :whole(verse), :trimmed(verse, 0, 4)]
 }
 
 test "a trim of just what's left of a partly covered placement doesn't show the new items" {
@@ -177,7 +164,7 @@ test "a shared replacement is refused if its gains add up to more than an Int ho
 test "moving a whole placement adds no pattern" {
   var (song, _, verse) = three_verses()
   expect song.move_passage(14, 19, 0) == [change((0, 0), (0, 5)), change((14, 19), (19, 19))]
-  expect parts_in(song, root) == [:trimmed(verse, 0, 5), :whole(verse), :whole(verse)]
+  expect snapshot(song)[root] == [:trimmed(verse, 0, 5), :whole(verse), :whole(verse)]
   expect song.pattern_count() == 3
 }
 
@@ -192,7 +179,7 @@ test "a passage can be moved into the rest of a placement that it partly covers"
   riff = song.define(notes("abcd"))
   song.append([:whole(riff), :item('-')])
   song.move_passage(3, 5, 1)
-  expect played(song) == "ad-bc" and parts_in(song, riff) == notes("abcd")
+  expect played(song) == "ad-bc" and snapshot(song)[riff] == notes("abcd")
 }
 
 test "moving an empty passage, or a passage to its own start or end, does nothing" {
@@ -226,9 +213,9 @@ test "a move isn't begun if its insertion would make a pattern too long" {
 test "a pattern that's made of a passage can be placed again, and edited everywhere" {
   var (song, riff, verse) = three_verses()
   made = song.make_pattern(3, 6)
-  expect parts_in(song, made) == [:item('A'), :trimmed(riff, 0, 2)]
-  expect parts_in(song, verse) == [:whole(riff), :whole(made), :trimmed(riff, 2, 3)]
-  expect parts_in(song, root) == [:whole(verse), :whole(verse), :trimmed(verse, 0, 5)]
+  expect snapshot(song)[made] == [:item('A'), :trimmed(riff, 0, 2)]
+  expect snapshot(song)[verse] == [:whole(riff), :whole(made), :trimmed(riff, 2, 3)]
+  expect snapshot(song)[root] == [:whole(verse), :whole(verse), :trimmed(verse, 0, 5)]
   expect played(song) == "CEGACEG" + "CEGACEG" + "CEGAC" and song.pattern_count() == 4
 
   song.append([:whole(made)])

@@ -1,14 +1,13 @@
 // Saves an arrangement as JSON and builds it again, in the way that README.md describes.
 
-import arrangement { Arrangement, Part, PatternId, root }
+import arrangement { Part, PatternId, root }
 import json { Json }
-
-type Song = Arrangement<Int>
+import ./helpers { Numbers }
 
 type SavedPart = item(Int) | whole(Int) | trimmed(Int, Int, Int)
 data SavedPattern is Json { number: Int, parts: List<SavedPart> }
 
-fn save(song: Song) -> Text {
+fn save(song: Numbers) -> Text {
   json.encode(song.all_patterns().map(id => SavedPattern {
     number: id.number,
     parts: (song.parts_of(id) else panic("it's listed")).map(part => match part {
@@ -20,8 +19,8 @@ fn save(song: Song) -> Text {
 }
 
 // Returns the arrangement, and the id that each saved number has in it.
-fn load(text: Str) -> (Song, Map<Int, PatternId>) {
-  var song = Song.new(), ids = Map.of_pairs([(root.number, root)])
+fn load(text: Str) -> (Numbers, Map<Int, PatternId>) {
+  var song = Numbers.new(), ids = Map.of_pairs([(root.number, root)])
   for saved in json.decode<List<SavedPattern>>(text) {
     parts: List<Part<Int>> = saved.parts.map(part => match part {
       :item(item) => :item(item)
@@ -40,7 +39,7 @@ fn load(text: Str) -> (Song, Map<Int, PatternId>) {
 }
 
 // Returns a reloaded copy, once it's seen to have the same patterns under their new ids.
-pub fn check_reload(song: Song) -> Song {
+pub fn check_reload(song: Numbers) -> Numbers {
   (loaded, ids) = load(save(song))
   expect loaded.flatten() == song.flatten() and loaded.pattern_count() == song.pattern_count()
   for id in song.all_patterns() {
@@ -59,7 +58,7 @@ pub fn check_reload(song: Song) -> Song {
 }
 
 test "a saved arrangement is built again with new ids, and shares what it shared" {
-  var song = Song.new()
+  var song = Numbers.new()
   _ = song.define([])
   verse = song.define([:item(0)])
   riff = song.define(arrangement.items([1, 2, 3]))
@@ -76,4 +75,4 @@ test "a saved arrangement is built again with new ids, and shares what it shared
   expect loaded.flatten() == [0, 1, 9, 3, 9, 3, 0, 1, 9, 3, 9, 3]
 }
 
-test "an empty arrangement can be saved" { expect check_reload(Song.new()).size() == 0 }
+test "an empty arrangement can be saved" { expect check_reload(Numbers.new()).size() == 0 }

@@ -1,26 +1,13 @@
-// Holds a copied passage and pastes it later, in the way that README.md describes.
+// Holds a copied passage and pastes it later, in the way that README.md describes. The calls that
+// do so are those of proved.stet.
 
-import arrangement { Arrangement, Part, PatternId, Scope, root }
 import random { Rng }
-
-type Song = Arrangement<Int>
-
-fn hold(edit song: Song, start: Int, end: Int) -> PatternId {
-  song.define(song.copy_passage(start, end))
-}
-
-fn paste(edit song: Song, held: PatternId, gap: Int) {
-  song.replace_passage(gap, gap, song.parts_of(held) else panic("it's kept"), :local)
-}
-
-fn merge(edit song: Song, edit held: PatternId) {
-  successors = song.merge_identical()
-  held = song.define(song.parts_of(successors.get(held) else held) else panic("none is lost"))
-}
+import ./arrangement { Part, PatternId, Range, Scope, root }
+import ./tests/helpers { Numbers, any_range }
 
 // Returns the song 1 2 3 4, whose first three items are a riff, with 2 3 4 held.
-fn song_and_held() -> (Song, PatternId) {
-  var song = Song.new()
+fn song_and_held() -> (Numbers, PatternId) {
+  var song = Numbers.new()
   riff = song.define(arrangement.items([1, 2, 3]))
   song.append([:whole(riff), :item(4)])
   held = hold(edit song, 1, 4)
@@ -52,7 +39,7 @@ test "a held passage outlasts a cut, merging and discarding, and can be pasted t
   var (song, held) = song_and_held()
   song.replace_passage(1, 3, [], :local)
   expect song.flatten() == [1, 4]
-  merge(edit song, edit held)
+  held = merge_and_hold(edit song, held)
   song.discard_unused(keep: [held])
   for _ in 0..2 { paste(edit song, held, song.size()) }
   expect song.flatten() == [1, 4, 2, 3, 4, 2, 3, 4]
@@ -65,7 +52,7 @@ test "a held passage is spared by edits of a pattern that it was identical to" {
 
   // Merging keeps the older of the two, which is the riff or the held passage.
   if each(true, false) { song.remove(2, :local) } else { _ = song.make_pattern(0, 2) }
-  merge(edit song, edit held)
+  held = merge_and_hold(edit song, held)
   song.set(0, 9, each(Scope.all))
   expect pasted_by(song, held) == [1, 2]
 }
@@ -83,12 +70,12 @@ fn any_items(edit rng: Rng, count: Int) -> List<Part<Int>> {
   List.filled_by(count, _ => :item(rng.below(2)))
 }
 
-fn any_song(edit rng: Rng) -> Song {
-  var song = Song.new(), choices = any_items(edit rng, 2)
+fn any_song(edit rng: Rng) -> Numbers {
+  var song = Numbers.new(), choices = any_items(edit rng, 2)
   for _ in 0..4 {
     id = song.define(List.filled_by(1 + rng.below(2), _ => choices[rng.below(choices.size)]))
-    (start, end) = any_range(edit rng, song.size_of(id) else panic("it's defined"))
-    choices.push(if rng.below(2) == 0 { :whole(id) } else { :trimmed(id, start, end) })
+    shown = any_range(edit rng, song.size_of(id) else panic("it's defined"))
+    choices.push(if rng.below(2) == 0 { :whole(id) } else { :trimmed(id, shown.start, shown.end) })
   }
 
   song.append(List.filled_by(3, _ => choices[1 + rng.below(choices.size - 1)]))
@@ -96,21 +83,16 @@ fn any_song(edit rng: Rng) -> Song {
   song
 }
 
-fn any_range(edit rng: Rng, size: Int) -> (Int, Int) {
-  (a, b) = (rng.below(size + 1), rng.below(size + 1))
-  (min(a, b), max(a, b))
-}
-
 // This item is the root's, and no edit reaches it or what follows it.
 const fence = -1
 
-fn fence_in(song: Song) -> Int { song.flatten().find(fence) else panic("it's never edited") }
+fn fence_in(song: Numbers) -> Int { song.flatten().find(fence) else panic("it's never edited") }
 
 // Makes an edit that goes by positions alone, so that a seed gives the same one in two songs.
-fn edit_before_fence(edit song: Song, seed: Int, scope: Scope) {
+fn edit_before_fence(edit song: Numbers, seed: Int, scope: Scope) {
   var rng = random.new(u64(seed))
   size = fence_in(song)
-  (start, end) = any_range(edit rng, size)
+  Range { start, end } = any_range(edit rng, size)
   parts = any_items(edit rng, rng.below(3))
   match rng.below(if start < size { 8 } else { 3 }) {
     0 => song.replace_passage(start, end, parts, scope)
@@ -128,7 +110,7 @@ fn edit_before_fence(edit song: Song, seed: Int, scope: Scope) {
 }
 
 // Returns the items that a held passage would paste.
-fn pasted_by(song: Song, held: PatternId) -> List<Int> {
+fn pasted_by(song: Numbers, held: PatternId) -> List<Int> {
   var trial = copy song
   paste(edit trial, held, song.size())
   trial.slice(song.size(), trial.size())
@@ -140,7 +122,7 @@ test "a held passage pastes what it would show, had it been pasted at once and l
   var rng = random.new(seed)
   for _ in 0..16 {
     var song = any_song(edit rng)
-    (start, end) = any_range(edit rng, song.size())
+    Range { start, end } = any_range(edit rng, song.size())
     song.append([:item(fence)])
 
     // The twin has the passage after its fence, and gets the same edits.
@@ -152,7 +134,7 @@ test "a held passage pastes what it would show, had it been pasted at once and l
       (before, step, scope) = (pasted_by(song, held), rng.below(8), Scope.all[rng.below(2)])
       match step {
         0..=1 => {
-          merge(edit song, edit held)
+          held = merge_and_hold(edit song, held)
           twin.merge_identical()
         }
         2 => {
@@ -177,7 +159,7 @@ test "a held passage pastes what it would show, had it been pasted at once and l
   }
 }
 
-fn parts_after_fence(song: Song) -> List<Part<Int>> {
+fn parts_after_fence(song: Numbers) -> List<Part<Int>> {
   index = song.locate(fence_in(song))[0].index
   copy (song.parts_of(root) else panic("there's always a root"))[index + 1..]
 }
