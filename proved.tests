@@ -3,40 +3,35 @@
 
 import random { Rng }
 import ./arrangement { Part, PatternId, Range, Scope, root }
-import ./tests/helpers { Numbers, any_range }
-
-// Returns the song 1 2 3 4, whose first three items are a riff, with 2 3 4 held.
-fn song_and_held() -> (Numbers, PatternId) {
-  var song = Numbers.new()
-  riff = song.define(arrangement.items([1, 2, 3]))
-  song.append([:whole(riff), :item(4)])
-  held = hold(edit song, 1, 4)
-  (song, held)
-}
+import ./tests/helpers { Numbers, any_range, change, riff_and_four }
 
 test "an insertion before a held passage doesn't change what it pastes" {
-  var (song, held) = song_and_held()
+  var (song, _) = riff_and_four()
+  held = hold(edit song, 1, 4)
   song.insert_before(0, [:item(0)], each(:local, :shared))
   paste(edit song, held, song.size())
   expect song.flatten() == [0, 1, 2, 3, 4, 2, 3, 4]
 }
 
 test "a held passage doesn't show a local edit" {
-  var (song, held) = song_and_held()
+  var (song, _) = riff_and_four()
+  held = hold(edit song, 1, 4)
   song.set(1, 9, :local)
   paste(edit song, held, song.size())
   expect song.flatten() == [1, 9, 3, 4, 2, 3, 4]
 }
 
 test "a held passage shows a shared edit of a pattern that it places" {
-  var (song, held) = song_and_held()
+  var (song, _) = riff_and_four()
+  held = hold(edit song, 1, 4)
   song.set(1, 9, :shared)
   paste(edit song, held, song.size())
   expect song.flatten() == [1, 9, 3, 4, 9, 3, 4]
 }
 
 test "a held passage outlasts a cut, merging and discarding, and can be pasted twice" {
-  var (song, held) = song_and_held()
+  var (song, _) = riff_and_four()
+  var held = hold(edit song, 1, 4)
   song.replace_passage(1, 3, [], :local)
   expect song.flatten() == [1, 4]
   held = merge_and_hold(edit song, held)
@@ -46,7 +41,7 @@ test "a held passage outlasts a cut, merging and discarding, and can be pasted t
 }
 
 test "a held passage is spared by edits of a pattern that it was identical to" {
-  var (song, _) = song_and_held()
+  var (song, _) = riff_and_four()
   var held = hold(edit song, 0, 2)
   song.discard_unused(keep: [held])
 
@@ -58,11 +53,41 @@ test "a held passage is spared by edits of a pattern that it was identical to" {
 }
 
 test "a shared edit of a pasted item doesn't change the held passage" {
-  var (song, held) = song_and_held()
+  var (song, _) = riff_and_four()
+  held = hold(edit song, 1, 4)
   paste(edit song, held, 4)
   song.set(6, 9, :shared)
   paste(edit song, held, 7)
   expect song.flatten() == [1, 2, 3, 4, 2, 3, 9, 2, 3, 4]
+}
+
+test "a held passage shows a swap of a pattern that it places" {
+  var (song, riff) = riff_and_four()
+  held = hold(edit song, 1, 4)
+  expect song.swap(riff, song.define(arrangement.items([7, 8, 9]))) == [change((0, 3), (0, 3))]
+  paste(edit song, held, song.size())
+  expect song.flatten() == [7, 8, 9, 4, 8, 9, 4]
+}
+
+test "a held passage keeps the patterns that it places, until it's let go" {
+  var (song, riff) = riff_and_four()
+  held = hold(edit song, 1, 4)
+  song.replace_passage(0, 4, [], :local)
+  expect song.discard_unused(keep: [held]).is_empty() and pasted_by(song, held) == [2, 3, 4]
+  expect song.discard_unused() == [riff, held] and song.all_patterns() == [root]
+}
+
+test "going back to a copy undoes a shared edit of a held passage too" {
+  var (song, _) = riff_and_four()
+  held = hold(edit song, 1, 4)
+  earlier = song
+  song.remove(1, :shared)
+  paste(edit song, held, song.size())
+  expect song.flatten() == [1, 3, 4, 3, 4]
+
+  song = copy earlier
+  paste(edit song, held, song.size())
+  expect song.flatten() == [1, 2, 3, 4, 2, 3, 4]
 }
 
 // There are only two items, so that a held passage is often identical to a pattern of the song.

@@ -264,8 +264,8 @@ test "among full patterns, a move is refused just when a cut and an insertion wo
   seed: u64,
 ) {
   var rng = random.new(seed)
-  var song = Numbers.new(), padding = song.define([:item(0)])
-  for _ in 0..56 { padding = song.define([:whole(padding), :whole(padding)]) }
+  var song = Numbers.new()
+  padding = helpers.doubled(edit song, song.define([:item(0)]), 56)
 
   // The placements show only the first few items of each pattern, and hide its padding.
   var choices: List<Part<Int>> = [:item(1)]

@@ -1,5 +1,5 @@
 import arrangement { Part, Scope, root }
-import ./helpers { Song, change, doubled, notes, path_to, played }
+import ./helpers { Song, change, doubled, notes, path_to, played, riff_and_four }
 
 // Plays "abc-bc", then "|", and then "c-b".
 fn nested_song() -> Song {
@@ -117,4 +117,12 @@ test "a local edit can repeat a pattern inside itself only if that pattern is sh
   song.append([:whole(riff)])
   song.insert_after(1, [:whole(riff)], :local)
   expect played(song) == "ababab"
+}
+
+test "a local edit of an item refuses a cycle, where one of a passage copies the pattern" {
+  var (song, riff) = riff_and_four()
+  expect song.replace(1, [:whole(riff)], :local) fails :cycle(_)
+  expect song.replace_passage(1, 2, [:whole(riff)], :local) == [change((1, 2), (1, 4))]
+  expect song.flatten() == [1, 1, 2, 3, 3, 4] and song.pattern_count() == 3
+  expect song.slice(0, 3, riff) == [1, 2, 3] and song.size_of(riff) == 3
 }

@@ -28,7 +28,11 @@ pub fn path_to(song: Song, position: Int) -> List<PatternId> {
 }
 
 // Returns a pattern that repeats `first` 2^times times.
-pub fn doubled(edit song: Song, first: PatternId, times: Int) -> PatternId {
+pub fn doubled<T: Owned + Copy>(
+  edit song: Arrangement<T>,
+  first: PatternId,
+  times: Int,
+) -> PatternId {
   var id = first
   for _ in 0..times { id = song.define([:whole(id), :whole(id)]) }
   id
@@ -46,6 +50,14 @@ pub fn three_verses() -> (Song, PatternId, PatternId) {
   verse = song.define([:whole(riff), :item('A'), :whole(riff)])
   song.append([:whole(verse), :whole(verse), :trimmed(verse, 0, 5)])
   (song, riff, verse)
+}
+
+// Plays 1 2 3 4, whose first three items are a riff. Returns the song and that riff.
+pub fn riff_and_four() -> (Numbers, PatternId) {
+  var song = Numbers.new()
+  riff = song.define(arrangement.items([1, 2, 3]))
+  song.append([:whole(riff), :item(4)])
+  (song, riff)
 }
 
 // Draws a range of `size` items. With `often_short`, half of them have at most three items, so that

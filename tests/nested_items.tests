@@ -73,6 +73,26 @@ test "a pattern whose item is over 256 levels deep is left unmerged, and the res
   expect plan.size() == 4 and plan.locate(0)[2].pattern == plan.locate(2)[2].pattern
 }
 
+data Stage is Bytes { level: F64, stages: List<Stage> }
+
+test "a record counts as two levels, so a chain of 128 is the longest that's merged" {
+  count = each(128, 129)
+  var chain = Stage { level: 0.5, stages: [] }
+  for _ in 1..count { chain = Stage { level: 0.5, stages: [chain] } }
+
+  var show = Arrangement<Stage>.new()
+  for _ in 0..2 { _ = show.define([:item(chain)]) }
+  expect show.merge_identical_by(_ => 0).size == if count == 128 { 1 } else { 0 }
+}
+
+test "a key isn't asked for any item of a pattern that holds a NaN or one that's too deep" {
+  var plan = Plan.new()
+  _ = plan.define([:item(:run(0.4)), :item(each(nested(256), Drill.run(0.0 / 0.0)))])
+  expect plan.merge_identical_by(unwanted_key).is_empty()
+}
+
+fn unwanted_key(_drill: Drill) -> Int { panic("the key was asked for") }
+
 test "merging isn't slowed by many copies of a pattern that's too deep to compare" {
   var plan = Plan.new()
   drill = nested(256)

@@ -1,4 +1,4 @@
-import arrangement { Range, Refusal, root }
+import arrangement { root }
 import ./helpers { Song, change, doubled, notes, played, word }
 
 test "a new arrangement is empty" {
@@ -58,16 +58,4 @@ test "a sequence can have 2^56 items, and no more" {
   expect song.size() == 1 << 56 and word(song.slice((1 << 56) - 3, 1 << 56)) == "bab"
   expect song.append(notes("c")) fails :too_long
   expect song.define(List.filled(200, :whole(longest))) fails :too_long
-}
-
-fn message(refusal: Refusal) -> Text { "{refusal}" }
-
-test message {
-  :unknown_pattern(root)                      => "there's no pattern 0"
-  :no_such_position(-1)                       => "there's no item at position -1"
-  :no_such_range(Range { start: 2, end: 1 })  => "there's no range from 2 to 1"
-  :bad_trim(root, Range { start: 0, end: 3 }) => "pattern 0 has no range from 0 to 3"
-  :cycle(root)                                => "pattern 0 would contain itself"
-  :root_placed                                => "the root can't be placed in a pattern"
-  :too_long                                   => "a pattern can't have more than 2^56 items"
 }

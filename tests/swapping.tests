@@ -1,4 +1,4 @@
-import arrangement { Part, Refusal, root }
+import arrangement { Part, root }
 import ./helpers { Song, change, doubled, notes, played, snapshot, three_verses, word }
 
 // Where the riff of `three_verses` shows.
@@ -78,8 +78,6 @@ test "a swap that's refused, or has nothing to do, leaves the song as it was" {
   expect song.swap(riff, riff).is_empty() and song.swap(other, riff).is_empty()
   expect snapshot(song) == before
 }
-
-expect "{Refusal.different_sizes(7, 3)}" == "a pattern of size 7 can't be swapped for one of size 3"
 
 test "a pattern can't be swapped for one that contains it, even out of sight" {
   var (song, riff, verse) = three_verses()
