@@ -120,7 +120,7 @@ With a million placements in the root, a local `set` took about 1 µs, and a sha
 ## What's proved
 A pattern *spells out* the items that its parts show, in order (spelling.stet). The rules below are proved for items of Int, and those about merging also for a record that holds a float. They cover the calls that return. It isn't proved that no call panics or runs forever, and any index or sum that isn't proved safe is checked at run time.
 
-Your own `stet prove` and `stet release` prove some of the rules again, for your type of item. slow/item_types.sh and slow/releasing.sh, which the gate doesn't run, try that for many kinds of item.
+Your own `stet prove` and `stet release` prove some of the rules again, for your type of item. slow/prove_every_call.sh and slow/release_and_run.sh, which the gate doesn't run, try that for many kinds of item.
 
 - **Structure.** No pattern contains itself, directly or indirectly. Every placement names a pattern that exists, and every trim lies within its pattern.
 - **Reading.** `size`, `size_of`, `get`, `slice` and `flatten` give what the placements spell out, and `locate` gives the path to that position. `all_patterns` lists each pattern once, after those that it places.

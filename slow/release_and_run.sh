@@ -1,27 +1,15 @@
 #!/bin/sh
-# Releases small programs that import this package, and runs them. Run it from the package's folder.
-set -eu
+# Releases small programs that import this package, and checks what they print. Run it from the
+# package's folder. Given a word, it tries just the programs whose labels have that word.
+. slow/setup.sh
 
-package=$PWD
-work=$(mktemp -d)
-trap 'rm -rf "$work"' EXIT
-cd "$work"
-stet new user tool empty > /dev/null
-cd user
-stet add "$package" local/arrangement > /dev/null 2>&1
-failures=0
+release_prints() {
+  stet accept && stet release && printed=$(out/main) && echo "It printed: $printed" &&
+    [ "$printed" = "$1" ]
+}
 
 # Takes a label and what the program should print, and reads the program from standard input.
-releases() {
-  cat > src/main.stet
-  rm -rf saved out proofs
-  if stet accept > log.txt 2>&1 && stet release > log.txt 2>&1 && [ "$(out/main)" = "$2" ]; then
-    echo "ok: $1"
-  else
-    echo "FAILED: $1: $(tail -n 1 log.txt)"
-    failures=$((failures + 1))
-  fi
-}
+releases() { check "$1" release_prints "$2"; }
 
 # Takes a label, the declaration of Item, an item and its key. Detaches it and merges it again.
 releases_merge() {
@@ -119,6 +107,24 @@ fn main() {
   var show = Arrangement<Cue>.new()
   show.append([:item(:fade(linear)), :item(:rest)])
   Console.print("{cues_of(show).size}")
+}
+END
+
+is_refused() {
+  ! stet prove > refusal.txt 2>&1 && grep "doesn't meet this .proved require" refusal.txt
+}
+
+# Merging couldn't tell these items apart if one level were 0.0 and the other -0.0.
+check "items whose bytes leave out a field can't be merged" is_refused <<'END'
+import bytes { Bytes }
+import local/arrangement { Arrangement }
+
+data Cue { channel: Int, level: F64 = 0.0 }
+Cue is Bytes { skip level }
+
+fn main() {
+  var show = Arrangement<Cue>.new()
+  show.merge_identical_by(cue => cue.channel)
 }
 END
 
