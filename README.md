@@ -118,7 +118,7 @@ A passage's calls take time for its parts and its path, and never for the items 
 With a million placements in the root, a local `set` took about 1 µs, and a shared insertion at 1,000 places about 3 ms (test/large.stet).
 
 ## What's proved
-A pattern *spells out* the items that its parts show, in order (spelling.stet). The rules below are proved for items of Int, and those about merging also for a record that holds a float. They cover the calls that return. It isn't proved that no call panics or runs forever, and any index or sum that isn't proved safe is checked at run time.
+A pattern *spells out* the items that its parts show, in order (proofs/spelling.stet). The rules below are proved for items of Int, and those about merging also for a record that holds a float. They cover the calls that return. It isn't proved that no call panics or runs forever, and any index or sum that isn't proved safe is checked at run time.
 
 Your own `stet prove` and `stet release` prove some of the rules again, for your type of item. slow/prove_every_call.sh and slow/release_and_run.sh, which the gate doesn't run, try that for many kinds of item.
 

@@ -2,52 +2,70 @@
 // and choruses, and is read as one flat sequence.
 //
 // Patterns may be nested to any depth, so nothing in this package recurses.
+//
+// Start here, with the types and the rules that every arrangement keeps. Then read pattern.stet,
+// which stores one pattern, and reading.stet. The other calls are in the parts that are listed
+// below. Whatever is only there for the proofs is in proofs/, apart from the laws in proved.stet,
+// and the terms that stand beside the calls whose claims use them.
 
 pub module
 
 import bytes { Anywhere, Bytes }
-import ./contents {
-  has_stand_ins, has_twins, is_exact, is_twin, merges_one_more, others_read_alike, parts_read_alike,
-  twin_is_measured, twins_read_alike,
-}
 import ./links { Links }
-import ./nesting {
-  Patterns, Ranks, can_be_placed, contains, is_only_placed_by, is_path, is_ranked, is_same_off_path,
-  is_unplaced, is_unshared, placed_at, placements, placements_in,
+import ./pattern { Pattern, Patterns, Refit, Splice }
+import ./ripple {
+  Ripple, Source, Span, are_apart, are_in_place, drift_after, images_stay_inside, is_reported,
+  lie_in_place, recording_adds_touches,
 }
-import ./pattern { Pattern, Refit, Splice }
 import ./proofs/copying {
   copy_keeps_ranks, copy_keeps_sizes, copy_moves_one_placement, copy_reads_alike, is_copied,
+}
+import ./proofs/counterparts {
+  has_stand_ins, has_twins, is_exact, is_twin, merges_one_more, others_read_alike, parts_read_alike,
+  twin_is_measured, twins_read_alike,
 }
 import ./proofs/joining {
   just_the_middle, replaced_with_leftovers, spelled_alone, spelled_in_three, spelled_in_turn,
   spelled_in_two,
+}
+import ./proofs/nesting {
+  Ranks, can_be_placed, contains, is_only_placed_by, is_path, is_ranked, is_same_off_path,
+  is_unplaced, is_unshared, placed_at, placements, placements_in,
 }
 import ./proofs/paths {
   holder_places_nothing_above, is_edited_along, is_grown, is_on, is_ready_to_edit, is_same_step,
   is_shown, leads_down, leads_to, leads_to_splice, local_edit_keeps_sizes,
   local_edit_replaces_the_items, local_edit_spares_others, offset_below, path_has_nothing_unplaced,
 }
-import ./proofs/swaps {
-  are_swapped, is_in_occurrence, is_swapped, swap_keeps_sizes, swap_moves_placements,
-  swap_spares_the_rest,
-}
-import ./ripple {
-  Ripple, Source, Span, are_apart, are_in_place, drift_after, images_stay_inside, is_reported,
-  lie_in_place, recording_adds_touches,
-}
-import ./sizes {
+import ./proofs/sizes {
   are_in_order, are_measured, can_splice, growth_at, growth_before, growth_of, has_size,
   is_measured, is_refitted, is_spliced, offset_in, offsets_rise, removed_by, shift_at, size_in,
   still_measured, will_have_size,
 }
-import ./spelling {
+import ./proofs/spelling {
   added_by, is_replaced, items_are_spelled, items_in, offset_is_right, part_items, puts_in,
   range_in_part, size_is_right, spelled, split_at_part, split_at_parts,
 }
+import ./proofs/swaps {
+  are_swapped, is_in_occurrence, is_swapped, swap_keeps_sizes, swap_moves_placements,
+  swap_spares_the_rest,
+}
 
-part ranges, reading, defining, splicing, planning, detaching, editing, editing_locally, tidying
-part passages, editing_passages, moving, regrouping, swapping
+// Building and reading.
+part ranges, reading, defining
+
+// Shared edits. ripple.stet follows one up through the patterns that links.stet finds.
+part splicing, planning
+
+// Local edits.
+part detaching, editing_locally
+
+// The calls that edit an item or a passage, with either scope.
+part editing, passages, editing_passages, moving
+
+// The calls that rearrange the patterns themselves.
+part regrouping, swapping, tidying
+
 part proofs/refitting, proofs/splices, proofs/finding
 
 // Names a pattern. An id is never used for a second pattern, but nothing ties it to one

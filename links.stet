@@ -1,7 +1,8 @@
 // An index of the placements, from each pattern to the patterns that place it.
 
 import ./arrangement { Part, PatternId }
-import ./nesting { Patterns, Ranks, placements, placements_in }
+import ./pattern { Patterns }
+import ./proofs/nesting { Ranks, placements, placements_in }
 
 part ordering, proofs/listing
 

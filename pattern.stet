@@ -1,16 +1,18 @@
 // One pattern's parts, and where each of them lies among its items.
 
 import ./arrangement { Change, Part, PatternId, Range }
-import ./contents { is_exact, is_twin }
-import ./nesting { placements_in }
-import ./proofs/swaps { is_swapped }
-import ./sizes {
+import ./proofs/counterparts { is_exact, is_twin }
+import ./proofs/nesting { placements_in }
+import ./proofs/sizes {
   are_in_order, growth_at, growth_before, is_moved, is_refitted, is_spliced, shift_at,
 }
+import ./proofs/swaps { is_swapped }
 
 // Part i shows the items from `ends[i - 1]` up to `ends[i]`. An *index* counts parts, and an
 // *offset* counts items.
 pub data Pattern<T: Owned> { parts: List<Part<T>>, ends: List<Size> }
+
+pub type Patterns<T: Owned> = Map<PatternId, Pattern<T>>
 
 // A placement's window moves by `shift` items, and gains `growth` items at its end.
 pub data Refit { index: Int, shift: Int, growth: Int }

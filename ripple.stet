@@ -5,7 +5,7 @@
 // changes in one window of it.
 
 import ./arrangement { Change, PatternId, Range }
-import ./nesting { Ranks }
+import ./proofs/nesting { Ranks }
 
 part proofs/following, proofs/walking
 

@@ -1,10 +1,11 @@
 // Proves what it does to point one placement at a copy of its pattern. None of this is compiled.
 
 import ../arrangement { PatternId, Step, root }
-import ../contents { Twins, twins_read_alike }
-import ../nesting { Patterns, Ranks, is_ranked, placements }
-import ../sizes { are_measured, is_measured, still_measured }
-import ../spelling { items_in }
+import ../pattern { Patterns }
+import ./counterparts { Twins, twins_read_alike }
+import ./nesting { Ranks, is_ranked, placements }
+import ./sizes { are_measured, is_measured, still_measured }
+import ./spelling { items_in }
 
 // Whether `after` is `before` with a new copy of `original`, which the step's part places instead.
 pub spec fn is_copied<T: Owned + Copy>(

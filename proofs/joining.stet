@@ -5,8 +5,9 @@
 // without these steps, so each has a comment, which keeps it from being pruned.
 
 import ../arrangement { Part, Range }
-import ../nesting { Patterns, Ranks }
-import ../spelling { is_replaced, part_items, shown_by, spelled }
+import ../pattern { Patterns }
+import ./nesting { Ranks }
+import ./spelling { is_replaced, part_items, shown_by, spelled }
 
 pub proof fn spelled_alone<T: Owned + Copy>(patterns: Patterns<T>, ranks: Ranks, part: Part<T>) {
   claim identical(spelled(patterns, ranks, [part]), part_items(patterns, ranks, part))

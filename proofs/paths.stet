@@ -1,21 +1,19 @@
 // Proves what a local edit does to the patterns on its path. None of this is compiled.
 
 import ../arrangement { Part, PatternId, Step }
-import ../contents { others_read_alike, parts_read_alike }
-import ../nesting {
-  Patterns, Ranks, can_be_placed, is_path, is_ranked, is_unplaced, is_unshared, placed_at,
-  placements, placements_in,
+import ../pattern { Pattern, Patterns, Splice }
+import ./counterparts { others_read_alike, parts_read_alike }
+import ./joining { replaced_in_middle, replaced_in_window, spelled_alone, spelled_in_three }
+import ./nesting {
+  Ranks, is_path, is_ranked, is_unplaced, is_unshared, placed_at, placements, placements_in,
 }
-import ../pattern { Pattern, Splice }
-import ../sizes {
+import ./sizes {
   are_measured, can_splice, growth_of, has_size, is_measured, is_moved, is_spliced, offset_in,
   removed_by, size_in, spliced_is_measured, still_measured,
 }
-import ../spelling {
-  is_replaced, items_are_spelled, items_in, offset_is_right, part_items, puts_in, shown_by,
-  size_is_right, spelled, split_at_part,
+import ./spelling {
+  is_replaced, items_are_spelled, items_in, part_items, puts_in, shown_by, spelled, split_at_part,
 }
-import ./joining { replaced_in_middle, replaced_in_window, spelled_alone, spelled_in_three }
 
 // Whether a step's part shows the item at the step's offset.
 pub spec fn is_shown<T: Owned>(patterns: Patterns<T>, step: Step) -> Bool {

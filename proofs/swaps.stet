@@ -1,10 +1,10 @@
 // Proves what it does to swap one pattern for another. None of this is compiled.
 
 import ../arrangement { Part, PatternId }
-import ../nesting { Patterns, Ranks, is_ranked, placements, placements_in }
-import ../pattern { Pattern }
-import ../sizes { are_measured, is_measured, offset_in, size_in }
-import ../spelling { items_in, range_in_part }
+import ../pattern { Pattern, Patterns }
+import ./nesting { Ranks, is_ranked, placements, placements_in }
+import ./sizes { are_measured, is_measured, offset_in, size_in }
+import ./spelling { items_in, range_in_part }
 
 // Whether `after` is the same part as `before`, except that it places `to` if that placed `from`.
 spec fn is_swapped_part<T: Owned>(

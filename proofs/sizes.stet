@@ -1,8 +1,8 @@
 // Terms for the claims about how many items each part shows. None of this is compiled.
 
-import ./arrangement { Part, PatternId }
-import ./nesting { Patterns, can_be_placed, placements_in }
-import ./pattern { Pattern, Refit, Splice }
+import ../arrangement { Part, PatternId }
+import ../pattern { Pattern, Patterns, Refit, Splice }
+import ./nesting { can_be_placed, placements_in }
 
 // The stored offset at which a part starts. The index may be one past the last part's.
 pub spec fn offset_in<T: Owned>(pattern: Pattern<T>, index: Int) -> Int {

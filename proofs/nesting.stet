@@ -1,9 +1,7 @@
 // Terms for the claims about which patterns place which. None of this is compiled.
 
-import ./arrangement { Part, PatternId, Step, root }
-import ./pattern { Pattern }
-
-pub type Patterns<T: Owned> = Map<PatternId, Pattern<T>>
+import ../arrangement { Part, PatternId, Step, root }
+import ../pattern { Patterns }
 
 // How many of these parts place the child.
 pub spec fn placements_in<T: Owned>(parts: [Part<T>], child: PatternId) -> Int {

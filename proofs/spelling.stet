@@ -1,12 +1,12 @@
 // What the placements spell out, which is defined by the parts alone, without the stored offsets.
 // None of this is compiled.
 
-import ./arrangement { Part, PatternId }
-import ./nesting { Patterns, Ranks, is_ranked }
-import ./pattern { Pattern, Splice }
-import ./proofs/joining {
+import ../arrangement { Part, PatternId }
+import ../pattern { Pattern, Patterns, Splice }
+import ./joining {
   cut_apart, range_of_middle, range_of_shown, spelled_in_two, spelled_with_one_more,
 }
+import ./nesting { Ranks, is_ranked }
 import ./sizes {
   are_measured, growth_of, is_measured, offset_in, offsets_rise, removed_by, size_in,
 }

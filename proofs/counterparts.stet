@@ -1,8 +1,9 @@
-// Terms for the claims about which item is where. None of this is compiled.
+// Pairs the patterns of one arrangement with those of another, and proves that a pair spells out
+// the same items. None of this is compiled.
 
-import ./arrangement { Part, PatternId }
-import ./nesting { Patterns, Ranks, is_ranked, placements }
-import ./pattern { Pattern }
+import ../arrangement { Part, PatternId }
+import ../pattern { Pattern, Patterns }
+import ./nesting { Ranks, is_ranked, placements }
 import ./sizes { are_measured, is_measured }
 import ./spelling { items_are_spelled, items_in, part_items, spelled }
 
