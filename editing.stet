@@ -75,14 +75,7 @@ pub fn Arrangement.insert_before(
     @is_shared_edit_at(was, was.locate(position), old parts + [:item(was.flat()[position])])
   }
 
-  item = @item_part(position)
-  if scope is :shared and @shows_nothing(parts) {
-    holder = @holder_of(position)
-    return @insert_parts(holder.pattern, holder.index, parts)
-  }
-
-  changes = @replace(position, parts + [item], scope)
-  changes.map(change => change.without_last()).filter(change => not change.is_empty())
+  @insert_beside(position, :before, parts, scope)
 }
 
 // Inserts parts just after an item. A trimmed placement shows them if it shows that item.
@@ -110,14 +103,7 @@ pub fn Arrangement.insert_after(
     @is_shared_edit_at(was, was.locate(position), [Part<T>.item(was.flat()[position])] + old parts)
   }
 
-  item = @item_part(position)
-  if scope is :shared and @shows_nothing(parts) {
-    holder = @holder_of(position)
-    return @insert_parts(holder.pattern, holder.index + 1, parts)
-  }
-
-  changes = @replace(position, [item].list() + parts, scope)
-  changes.map(change => change.without_first(1)).filter(change => not change.is_empty())
+  @insert_beside(position, :after, parts, scope)
 }
 
 // Replaces an item with any number of parts. A trimmed placement that showed it shows them all.
@@ -227,21 +213,37 @@ pub spec fn Arrangement.is_shared_edit_at(
     and @is_shared_edit_of(before, holder.pattern, holder.index, holder.index + 1, new)
 }
 
+type Side = before | after
+
+// Replaces an item with itself and the new parts, and leaves the item out of what's reported.
+fn Arrangement.insert_beside(
+  edit self,
+  position: Int,
+  side: Side,
+  take parts: List<Part<T>>,
+  scope: Scope,
+) -> List<Change> fails Refusal {
+  item = @item_part(position)
+
+  // If the parts show nothing, that would list every occurrence of the item, only to report none.
+  if scope is :shared and parts.all(part => @part_size(part) == 0) {
+    path = @locate(position)
+    holder = path[path.size - 1]
+    return @insert_parts(holder.pattern, holder.index + if side is :after { 1 } else { 0 }, parts)
+  }
+
+  changes = match side {
+    :before => @replace(position, parts + [item], scope).map(change => change.without_last())
+    :after =>
+      @replace(position, [item].list() + parts, scope).map(change => change.without_first(1))
+  }
+
+  changes.filter(change => not change.is_empty())
+}
+
 fn Arrangement.item_part(self, position: Int) -> Part<T> fails Refusal {
   claim succeeds == (0 <= position < @flat().size)
   claim if succeeds { result is :item(item) and identical(item, @flat()[position]) }
 
   :item(@get(position) else fail :no_such_position(position))
-}
-
-// Returns the last step on the path to a flat position.
-fn Arrangement.holder_of(self, position: Int) -> Step fails Refusal {
-  path = @locate(position)
-  path[path.size - 1]
-}
-
-// A shared insertion of such parts mustn't be made by replacing the item beside them, since that
-// would list every occurrence of the item, only to report none.
-fn Arrangement.shows_nothing(self, parts: [Part<T>]) -> Bool fails Refusal {
-  parts.all(part => @part_size(part) == 0)
 }
