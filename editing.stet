@@ -132,73 +132,13 @@ pub fn Arrangement.replace(
   }
 
   path = @locate(position)
-  new = @measure(parts)
   holder = path[path.size - 1]
-  indexes = Range.at(holder.index, 1)
+  splice = @splice_of_parts(holder.pattern, Range.at(holder.index, 1), @measure(parts))
+  prove is_measured(@patterns[holder.pattern], @patterns)
+  prove removed_by(splice) == 1 and splice.change.before.start == holder.offset
   match scope {
-    :shared => @splice(holder.pattern, indexes, new)
-    :local => {
-      proof offset_is_right(@patterns, @ranks, new, new.parts.size)
-      change = Change.at(position, 1, new.size())
-      unshared = @unshared_length(path)
-      prove every step in path { @items_of(step.pattern).size > 0 } by {
-        range_in_part(@patterns, @ranks, step.pattern, step.index, step.offset, step.offset + 1)
-      }
-
-      @check_local(path, unshared, new)
-      splice = @splice_of_parts(holder.pattern, indexes, new)
-      prove is_shown(@patterns, holder) and is_measured(@patterns[holder.pattern], @patterns)
-      prove removed_by(splice) == 1 and splice.change.before.start == holder.offset
-      @replace_locally(path, unshared, splice)
-      [change]
-    }
-  }
-}
-
-// Whether these parts can go at the end of a path, in place of `removed` items, without making a
-// pattern too long or putting one inside itself.
-pub spec fn Arrangement.allows_local_edit(
-  self,
-  path: [Step],
-  parts: [Part<T>],
-  removed: Int,
-) -> Bool {
-  @can_hold(parts) and every level, step in path {
-    @items_of(step.pattern).size - removed + @spell(parts).size <= 1 << 56
-      and if is_unshared(@patterns, path, level + 1) { placements_in(parts, step.pattern) == 0 }
-  }
-}
-
-// Whether the flat sequence is as it was, except that `removed` items at `start` have been replaced
-// by the new ones, and `changes` reports just that.
-pub spec fn Arrangement.has_one_change(
-  self,
-  before: Arrangement<T>,
-  changes: [Change],
-  start: Int,
-  removed: Int,
-  new: [T],
-) -> Bool {
-  was = before.flat()
-  0 <= start <= start + removed <= was.size
-    and identical(@flat(), was[..start] + new + was[start + removed..])
-    and changes.size == (if removed + new.size == 0 { 0 } else { 1 })
-    and every change in changes {
-      change.before.start == start
-        and change.before.end == start + removed
-        and change.after.start == start
-        and change.after.end == start + new.size
-    }
-}
-
-// Whether there's one new pattern for each on the path from the first shared one down, and only
-// the patterns above that one have changed.
-pub spec fn Arrangement.is_local_edit_of(self, before: Arrangement<T>, path: [Step]) -> Bool {
-  any unshared in 1..=path.size {
-    is_unshared(before.patterns, path, unshared)
-      and not is_unshared(before.patterns, path, unshared + 1)
-      and @patterns.size == before.patterns.size + path.size - unshared
-      and is_same_off_path(before.patterns, @patterns, path[..unshared])
+    :shared => @replace_everywhere(holder.pattern, splice)
+    :local => @replace_locally(path, splice, on_cycle: :refuse)
   }
 }
 

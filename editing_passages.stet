@@ -42,59 +42,21 @@ pub fn Arrangement.replace_passage(
   }
 
   path = @path_to_holder(start, end)
-  prove every step in path { end - start <= @items_of(step.pattern).size <= 1 << 56 } by {
-    size_is_right(@patterns, @ranks, step.pattern)
-    offsets_rise(
-      @patterns[step.pattern],
-      @patterns,
-      min(step.index + 1, @patterns[step.pattern].parts.size),
-      @patterns[step.pattern].parts.size,
-    )
-  }
-
+  proof path_has_the_items(@patterns, @ranks, path, end - start)
   if start == end and parts.is_empty() { return [] }
 
   holder = path[path.size - 1]
   splice = @splice_of_passage(holder.pattern, Range.at(holder.offset, end - start), parts)
-  if scope is :shared { return @replace_everywhere(holder.pattern, splice) }
-
-  change = Change.at(start, end - start, splice.change.after.size())
-  @check_growth(path, change.growth())
   proof holder_places_nothing_above(@patterns, @ranks, path)
   prove every step in path {
     (placements_in(splice.new.parts, step.pattern) == 0)
       == (placements_in(old parts, step.pattern) == 0)
   }
 
-  @replace_locally(path, @in_place_length(path, splice.new), splice)
-  if change.is_empty() { [] } else { [change] }
-}
-
-// Whether each pattern on a path could have this many more items.
-pub spec fn Arrangement.has_room(self, path: [Step], growth: Int) -> Bool {
-  every step in path { @items_of(step.pattern).size + growth <= 1 << 56 }
-}
-
-// Whether there's one new pattern for each on the path from the first that's shared, or that the
-// new parts place, and only the patterns above that one have changed.
-pub spec fn Arrangement.is_local_replacement_of(
-  self,
-  before: Arrangement<T>,
-  path: [Step],
-  new: [Part<T>],
-) -> Bool {
-  any length in 1..=path.size {
-    before.can_edit_in_place(path, length, new)
-      and not before.can_edit_in_place(path, length + 1, new)
-      and @patterns.size == before.patterns.size + path.size - length
-      and is_same_off_path(before.patterns, @patterns, path[..length])
+  match scope {
+    :shared => @replace_everywhere(holder.pattern, splice)
+    :local => @replace_locally(path, splice, on_cycle: :detach)
   }
-}
-
-spec fn Arrangement.can_edit_in_place(self, path: [Step], length: Int, new: [Part<T>]) -> Bool {
-  0 <= length
-    and is_unshared(@patterns, path, length)
-    and every step in path[..length] { placements_in(new, step.pattern) == 0 }
 }
 
 // Whether `removed` items have been replaced in the pattern at the end of a path, and nothing else
@@ -189,16 +151,4 @@ fn Arrangement.splice_of_passage(
 
   inserted = new.size() - before.size() - after.size()
   Splice { indexes, new, change: Change.at(covered.start, covered.size(), inserted) }
-}
-
-// Returns how many patterns on a path come before the first that's shared, or that `new` places.
-fn Arrangement.in_place_length(self, path: [Step], new: Pattern<T>) -> Size {
-  proved require is_path(@patterns, path) and can_be_placed(new.parts, @patterns)
-  claim result > 0 and @can_edit_in_place(path, result, new.parts)
-  claim not @can_edit_in_place(path, result + 1, new.parts)
-
-  unshared = @unshared_length(path)
-  placed = Set.of(new.parts.filter_map(part => part.placed()))
-  prove every id: PatternId { placed.has(id) == (placements_in(new.parts, id) > 0) }
-  path[..unshared].find_where(step => placed.has(step.pattern)) else unshared
 }

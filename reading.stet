@@ -91,7 +91,7 @@ pub fn Arrangement.locate(self, position: Int) -> List<Step> fails Refusal {
   var path = List<Step>(), id = root, offset = position
   loop {
     invariant every step in path { @ranks.of(step.pattern) > @ranks.of(id) }
-    invariant offset >= 0 and every step in path { is_shown(@patterns, step) }
+    invariant offset >= 0 and every step in path { shows_all(@patterns, step, 1) }
 
     // This compares ranges of one item, since `get` isn't proved for stored functions.
     invariant offset < @items_of(id).size

@@ -9,16 +9,11 @@ import ./nesting {
 }
 import ./sizes {
   are_measured, can_splice, growth_of, has_size, is_measured, is_moved, is_spliced, offset_in,
-  removed_by, size_in, spliced_is_measured, still_measured,
+  offsets_rise, removed_by, size_in, spliced_is_measured, still_measured,
 }
 import ./spelling {
-  is_replaced, items_are_spelled, items_in, part_items, puts_in, shown_by, spelled, split_at_part,
-}
-
-// Whether a step's part shows the item at the step's offset.
-pub spec fn is_shown<T: Owned>(patterns: Patterns<T>, step: Step) -> Bool {
-  patterns.get(step.pattern) is some(pattern)
-    and offset_in(pattern, step.index) <= step.offset < offset_in(pattern, step.index + 1)
+  is_replaced, items_are_spelled, items_in, part_items, puts_in, shown_by, size_is_right, spelled,
+  split_at_part,
 }
 
 // Where a step's item is in the pattern that the step's part places.
@@ -26,17 +21,6 @@ pub spec fn offset_below<T: Owned>(patterns: Patterns<T>, step: Step) -> Int {
   pattern = patterns.get(step.pattern) else return 0
   skipped = if pattern.parts.get(step.index) is some(:trimmed(_, start, _)) { start } else { 0 }
   step.offset - offset_in(pattern, step.index) + skipped
-}
-
-// Whether every step is about the item at this flat position, and the last one holds it.
-pub spec fn leads_to<T: Owned>(patterns: Patterns<T>, path: [Step], position: Int) -> Bool {
-  path.size > 0
-    and path[0].offset == position
-    and placed_at(patterns, path[path.size - 1]) is none
-    and (every step in path { is_shown(patterns, step) })
-    and every level in 1..path.size {
-      path[level].offset == offset_below(patterns, path[level - 1])
-    }
 }
 
 // Whether a step's part shows this many items from the step's offset on.
@@ -52,6 +36,15 @@ pub spec fn leads_down<T: Owned>(patterns: Patterns<T>, path: [Step], size: Int)
     shows_all(patterns, path[level - 1], size)
       and path[level].offset == offset_below(patterns, path[level - 1])
   }
+}
+
+// Whether every step is about the item at this flat position, and the last one holds it.
+pub spec fn leads_to<T: Owned>(patterns: Patterns<T>, path: [Step], position: Int) -> Bool {
+  path.size > 0
+    and path[0].offset == position
+    and leads_down(patterns, path, 1)
+    and shows_all(patterns, path[path.size - 1], 1)
+    and placed_at(patterns, path[path.size - 1]) is none
 }
 
 // Whether two steps are at the same place, in patterns whose parts lie at the same offsets.
@@ -133,6 +126,26 @@ pub spec fn is_ready_to_edit<T: Owned>(
     and (every step in path { placements_in(splice.new.parts, step.pattern) == 0 })
     and is_unshared(patterns, path, path.size)
     and every parent: PatternId { placements(patterns, parent, path[0].pattern) == 0 }
+}
+
+// Each pattern on a path has all the items that the path leads down to.
+pub proof fn path_has_the_items<T: Owned + Copy>(
+  patterns: Patterns<T>,
+  ranks: Ranks,
+  path: [Step],
+  size: Int,
+) {
+  require is_ranked(patterns, ranks) and are_measured(patterns)
+  require is_path(patterns, path) and leads_down(patterns, path, size)
+  require size <= items_in(patterns, ranks, path[path.size - 1].pattern).size
+  claim every step in path {
+    size <= items_in(patterns, ranks, step.pattern).size <= 1 << 56
+  } by {
+    pattern = patterns[step.pattern]
+    size_is_right(patterns, ranks, step.pattern)
+    offsets_rise(pattern, patterns, 0, step.index)
+    offsets_rise(pattern, patterns, min(step.index + 1, pattern.parts.size), pattern.parts.size)
+  }
 }
 
 // The pattern at the end of a path lies inside all the others, so it places none of them.

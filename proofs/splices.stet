@@ -3,15 +3,16 @@
 part of arrangement
 
 // A splice does the same in a pattern's copy as it would have in the original.
-proof fn splice_suits_twin<T: Owned + Copy>(
+proof fn splice_suits_copy<T: Owned + Copy>(
   before: Arrangement<T>,
   id: PatternId,
   after: Arrangement<T>,
-  twin: PatternId,
+  own_copy: PatternId,
   splice: Splice<T>,
   added: [T],
 ) {
-  require after.reads_like(before) and identical(after.patterns.get(twin), before.patterns.get(id))
+  require after.reads_like(before)
+    and identical(after.patterns.get(own_copy), before.patterns.get(id))
   require every other: PatternId {
     if before.patterns.has(other) {
       size_in(after.patterns, other) == size_in(before.patterns, other)
@@ -20,8 +21,8 @@ proof fn splice_suits_twin<T: Owned + Copy>(
 
   require can_splice(before.patterns, id, splice)
     and puts_in(before.patterns, before.ranks, id, splice, added)
-  claim can_splice(after.patterns, twin, splice)
-  claim puts_in(after.patterns, after.ranks, twin, splice, added)
+  claim can_splice(after.patterns, own_copy, splice)
+  claim puts_in(after.patterns, after.ranks, own_copy, splice, added)
 
   parts = before.patterns[id].parts
   spliced = parts[..splice.indexes.start] + splice.new.parts + parts[splice.indexes.end..]
