@@ -39,8 +39,8 @@ import ./proofs/paths {
 }
 import ./proofs/sizes {
   are_in_order, are_measured, can_splice, growth_at, growth_before, growth_of, has_size,
-  is_measured, is_refitted, is_spliced, offset_in, offsets_rise, removed_by, shift_at, size_in,
-  still_measured, will_have_size,
+  is_measured, is_refitted, is_spliced, offset_in, offsets_rise, part_has_its_size, removed_by,
+  shift_at, size_in, still_measured, will_have_size,
 }
 import ./proofs/spelling {
   added_by, is_replaced, items_are_spelled, items_in, offset_is_right, part_items, puts_in,
@@ -66,7 +66,7 @@ part editing, passages, editing_passages, moving
 // The calls that rearrange the patterns themselves.
 part regrouping, swapping, tidying
 
-part proofs/refitting, proofs/splices, proofs/finding
+part proofs/refitting, proofs/cutting, proofs/splices, proofs/finding
 
 // Names a pattern. An id is never used for a second pattern, but nothing ties it to one
 // arrangement, so use it only with the one that it came from, or with later copies of that one.

@@ -132,32 +132,16 @@ fn Arrangement.parts_within(self, id: PatternId, range: Range) -> List<Part<T>> 
   indexes = @indexes_of(id, range)
   var parts = List<Part<T>>()
   for index in indexes.start..indexes.end {
-    spec reached = if index == indexes.start {
-      range.start
-    } else {
-      min(offset_in(@patterns[id], index), range.end)
-    }
+    spec reached = max(range.start, min(offset_in(@patterns[id], index), range.end))
 
-    invariant range.start <= reached
-      and identical(@spell(parts), @items_of(id)[range.start..reached])
+    invariant identical(@spell(parts), @items_of(id)[range.start..reached])
 
-    proof offsets_rise(@patterns[id], @patterns, indexes.start + 1, index + 1)
-    proof offsets_rise(@patterns[id], @patterns, index, indexes.end - 1)
+    proof part_meets_range(self, id, range, indexes, index)
     covered = @patterns[id].extent_of(index).clipped(range)
-    prove covered.start == reached
-      and covered.end == min(offset_in(@patterns[id], index + 1), range.end)
     part = @part_within(id, index, covered)
 
-    // For stored functions (proofs/joining.stet).
-    proof {
-      spelled_in_turn(@patterns, @ranks, parts, [part])
-      prove identical(
-        @spell(parts + [part]),
-        @items_of(id)[range.start..reached] + @items_of(id)[reached..covered.end],
-      )
-      prove identical(@spell(parts + [part]), @items_of(id)[range.start..covered.end])
-    }
-
+    // Only importers need this: the parts so far and this one spell out both of their ranges.
+    proof ranges_are_joined(self, id, parts, part, range.start, covered)
     parts.push(part)
   }
 
@@ -167,66 +151,27 @@ fn Arrangement.parts_within(self, id: PatternId, range: Range) -> List<Part<T>> 
 // Returns the indexes of the parts from the one that shows a range's first item to the one that
 // shows its last. An empty range has none, and comes after any empty placements at its offset.
 fn Arrangement.indexes_of(self, id: PatternId, range: Range) -> Range {
-  spec pattern = @patterns[id]
-
   proved require @patterns.has(id) and @has_range(id, range)
-  claim 0 <= result.start <= result.end <= pattern.parts.size
-  claim offset_in(pattern, result.start) <= range.start
-  claim if result.start < pattern.parts.size { range.start < offset_in(pattern, result.start + 1) }
-  claim if range.start == range.end {
-    result.start == result.end
-  } else {
-    result.start < result.end
-      and offset_in(pattern, result.end - 1) < range.end <= offset_in(pattern, result.end)
-  }
+  claim are_indexes_of(@patterns[id], range, result)
 
   proof size_is_right(@patterns, @ranks, id)
   first = @patterns[id].index_at(range.start)
   if range.is_empty() { return Range.at(first, 0) }
   last = @patterns[id].index_at(range.end - 1)
-  proof if last < first { offsets_rise(pattern, @patterns, last + 1, first) }
+  proof if last < first { offsets_rise(@patterns[id], @patterns, last + 1, first) }
   Range { start: first, end: last + 1 }
 }
 
 // Returns a part as it is if it's wholly covered, and otherwise trims it.
 fn Arrangement.part_within(self, id: PatternId, index: Int, covered: Range) -> Part<T> {
-  proved require @patterns.has(id)
-    and 0 <= index < @patterns[id].parts.size
-    and @has_range(id, covered)
-  proved require offset_in(@patterns[id], index) <= covered.start
-    and covered.end <= offset_in(@patterns[id], index + 1)
-  proved require covered.start < covered.end
-    or offset_in(@patterns[id], index) == offset_in(@patterns[id], index + 1)
+  proved require @is_in_part(id, index, covered)
   claim identical(@spell([result]), @items_of(id)[covered.start..covered.end])
-  claim @are_parts_from(id, [result])
+      and @are_parts_from(id, [result]) by {
+    cut_part_is_spelled(self, id, index, covered, result)
+  }
 
   pattern = @patterns[id]
   part = pattern.parts[index]
-  proof {
-    split_at_part(@patterns, @ranks, id, index)
-    if covered.start < covered.end {
-      range_in_part(@patterns, @ranks, id, index, covered.start, covered.end)
-    }
-
-    prove has_size(part, offset_in(pattern, index + 1) - offset_in(pattern, index), @patterns)
-    if part.placed() is some(child) {
-      prove placements(@patterns, id, child) > 0
-      size_is_right(@patterns, @ranks, child)
-    }
-  }
-
-  // For stored functions (proofs/joining.stet).
-  proof {
-    prove every alone: Part<T> {
-      identical(@spell([alone]), part_items(@patterns, @ranks, alone))
-    } by {
-      spelled_alone(@patterns, @ranks, alone)
-    }
-
-    (front, back) = (@spell(pattern.parts[..index]), @spell(pattern.parts[index + 1..]))
-    just_the_middle(@items_of(id), front, part_items(@patterns, @ranks, part), back)
-  }
-
   if covered == pattern.extent_of(index) { return part }
   inner = part.placed() else panic("an item can't be partly covered")
   :trimmed(

@@ -92,7 +92,7 @@ fn Arrangement.spread(self, edit ripple: Ripple, id: PatternId) -> List<Refit> f
       placements(@patterns, id, child) > 0 and not ripple.spans_of(child).is_empty()
     }
 
-    prove has_size(part, offset_in(pattern, index + 1) - offset_in(pattern, index), @patterns)
+    proof part_has_its_size(pattern, @patterns, index)
     prove shift_at(refits, index) == 0 and growth_before(refits, index + 1) == gained
     inner = part.placed() else continue
     inner_growth = ripple.growth(inner) else continue

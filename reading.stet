@@ -180,11 +180,7 @@ fn Arrangement.expand(self, outermost: PatternId, whole_range: Range) -> List<T>
         or offset == offset_in(pattern, index)
         or offset < offset_in(pattern, index + 1)
 
-      prove has_size(
-        pattern.parts[index],
-        offset_in(pattern, index + 1) - offset_in(pattern, index),
-        @patterns,
-      )
+      proof part_has_its_size(pattern, @patterns, index)
       proof range_in_part(@patterns, @ranks, id, index, offset, offset + 1)
       found.push(item)
       offset += 1
@@ -193,11 +189,7 @@ fn Arrangement.expand(self, outermost: PatternId, whole_range: Range) -> List<T>
 
     // The run of items has ended at a placement, which is read before the rest of the range.
     if offset < range.end and pattern.parts[index].placed() is some(inner) {
-      prove has_size(
-        pattern.parts[index],
-        offset_in(pattern, index + 1) - offset_in(pattern, index),
-        @patterns,
-      )
+      proof part_has_its_size(pattern, @patterns, index)
       proof size_is_right(@patterns, @ranks, inner)
       end = min(pattern.ends[index], range.end)
       if end < range.end { pending.push((id, Range { start: end, end: range.end })) }

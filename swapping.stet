@@ -175,7 +175,7 @@ fn Arrangement.spans_in_place(self, id: PatternId, ripple: Ripple) -> List<Span>
       ripple.shows_through(spans, offset) == shows_change(pattern, index, ripple, offset)
     }
 
-    prove has_size(part, offset_in(pattern, index + 1) - offset_in(pattern, index), @patterns)
+    proof part_has_its_size(pattern, @patterns, index)
     inner = part.placed() else continue
     prove placements(@patterns, id, inner) > 0
     if ripple.growth(inner) is none { continue }

@@ -9,7 +9,7 @@ import ./nesting {
 }
 import ./sizes {
   are_measured, can_splice, growth_of, has_size, is_measured, is_moved, is_spliced, offset_in,
-  offsets_rise, removed_by, size_in, spliced_is_measured, still_measured,
+  offsets_rise, part_has_its_size, removed_by, size_in, spliced_is_measured, still_measured,
 }
 import ./spelling {
   is_replaced, items_are_spelled, items_in, part_items, puts_in, shown_by, size_is_right, spelled,
@@ -247,11 +247,7 @@ pub proof fn local_edit_keeps_sizes<T: Owned>(
         prove every index, part in after[id].parts {
           has_size(part, offset_in(after[id], index + 1) - offset_in(after[id], index), after)
         } by {
-          prove has_size(
-            was.parts[index],
-            offset_in(was, index + 1) - offset_in(was, index),
-            before,
-          )
+          part_has_its_size(was, before, index)
           prove is_moved(was.parts[index], part, 0, if index == step.index { growth } else { 0 })
         }
       }
@@ -338,7 +334,7 @@ pub proof fn local_edit_replaces_the_items<T: Owned + Copy>(
   parts_read_alike(before, ranks, after, new_ranks, back)
   split_at_part(before, ranks, step.pattern, step.index)
   prove shows_all(before, step, removed)
-  prove has_size(part, offset_in(was, step.index + 1) - offset_in(was, step.index), before)
+  part_has_its_size(was, before, step.index)
 
   middle = [now.parts[step.index]]
   within = step.offset - offset_in(was, step.index)

@@ -148,6 +148,17 @@ pub spec fn will_have_size<T: Owned>(
   }
 }
 
+// A part shows as many items as its pattern's ends say, and if it's a trim, lies within its
+// pattern.
+pub proof fn part_has_its_size<T: Owned>(pattern: Pattern<T>, patterns: Patterns<T>, index: Int) {
+  require is_measured(pattern, patterns) and 0 <= index < pattern.parts.size
+  claim has_size(
+    pattern.parts[index],
+    offset_in(pattern, index + 1) - offset_in(pattern, index),
+    patterns,
+  )
+}
+
 pub proof fn offsets_rise<T: Owned>(
   pattern: Pattern<T>,
   patterns: Patterns<T>,
