@@ -93,62 +93,22 @@ fn Arrangement.splice_of_passage(
   claim if succeeds { @can_hold(old parts) }
   claim if @can_hold(old parts) and size <= 1 << 56 { succeeds }
   claim if succeeds {
-    result.change.before == covered and can_splice(@patterns, holder, result)
-  }
-
-  claim if succeeds {
-    puts_in(@patterns, @ranks, holder, result, @spell(old parts))
-  }
-
-  claim if succeeds {
-    every child: PatternId {
-      if placements(@patterns, holder, child) == 0 {
-        placements_in(result.new.parts, child) == placements_in(old parts, child)
-      }
-    }
+    result.change.before == covered and @is_splice_of(holder, result, old parts)
   }
 
   indexes = @indexes_of(holder, covered)
-  proof split_at_parts(@patterns, @ranks, holder, indexes.start, indexes.end)
-  proof size_is_right(@patterns, @ranks, holder)
-  prove if indexes.start < @patterns[holder].parts.size {
-    not is_around(@patterns, holder, indexes.start, covered.start, covered.end - covered.start)
-  }
-
   before = Range { start: @patterns[holder].start_of(indexes.start), end: covered.start }
   after = Range { start: covered.end, end: @patterns[holder].start_of(indexes.end) }
+  proof leftovers_lie_in_holder(self, holder, covered, indexes)
+
+  // What's left of a partly covered placement goes back in, beside the new parts.
   (front, back) = (@parts_within(holder, before), @parts_within(holder, after))
-  spec all = front + parts + back
-
-  // For stored functions (proofs/joining.stet).
-  proof spelled_in_three(@patterns, @ranks, front, parts, back)
-  prove (every part in all { @can_place(part) }) == every part in parts { @can_place(part) }
-  prove every child: PatternId {
-    if placements(@patterns, holder, child) == 0 {
-      placements_in(all, child) == placements_in(parts, child)
-    }
-  } by {
-    prove placements_in(front, child) == 0 and placements_in(back, child) == 0
-  }
-
+  proof leftovers_add_no_fault(self, holder, front, parts, back)
+  spec leftovers = (front, back)
   new = @measure(front + parts + back)
-  proof offset_is_right(@patterns, @ranks, new, new.parts.size)
-
-  // For stored functions (proofs/joining.stet).
-  proof {
-    (earlier, later) =
-      (@patterns[holder].parts[..indexes.start], @patterns[holder].parts[indexes.end..])
-    spelled_in_three(@patterns, @ranks, earlier, new.parts, later)
-    wider = Range { start: before.start, end: after.end }
-    replaced_with_leftovers(
-      @items_of(holder),
-      @spell(earlier + new.parts + later),
-      wider,
-      covered,
-      @spell(old parts),
-    )
-  }
 
   inserted = new.size() - before.size() - after.size()
-  Splice { indexes, new, change: Change.at(covered.start, covered.size(), inserted) }
+  splice = Splice { indexes, new, change: Change.at(covered.start, covered.size(), inserted) }
+  proof splice_keeps_its_leftovers(self, holder, splice, old parts, leftovers)
+  splice
 }

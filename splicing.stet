@@ -126,23 +126,8 @@ fn Arrangement.splice_of_parts(
   claim result.indexes == indexes and identical(result.new, old new)
   claim result.change.before.start == offset_in(@patterns[id], indexes.start)
     and result.change.before.end == offset_in(@patterns[id], indexes.end)
-  claim can_splice(@patterns, id, result)
-  claim puts_in(@patterns, @ranks, id, result, @spell((old new).parts))
-
-  proof split_at_parts(@patterns, @ranks, id, indexes.start, indexes.end)
-  proof size_is_right(@patterns, @ranks, id)
-  proof offset_is_right(@patterns, @ranks, new, new.parts.size)
-
-  // For stored functions (proofs/joining.stet).
-  proof {
-    (front, back) = (@patterns[id].parts[..indexes.start], @patterns[id].parts[indexes.end..])
-    spelled_in_three(@patterns, @ranks, front, new.parts, back)
-    just_the_middle(
-      @spell(front + new.parts + back),
-      @spell(front),
-      @spell(new.parts),
-      @spell(back),
-    )
+  claim @is_splice_of(id, result, (old new).parts) by {
+    splice_replaces_its_parts(self, id, result)
   }
 
   start = @patterns[id].start_of(indexes.start)
