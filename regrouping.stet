@@ -28,31 +28,12 @@ pub fn Arrangement.make_pattern(edit self, start: Int, end: Int) -> PatternId fa
 
   holder = path[path.size - 1]
   covered = Range.at(holder.offset, end - start)
-  parts = @parts_within(holder.pattern, covered)
-
-  // These keep their order, and will all rank above the new pattern.
-  spec above = @patterns.keys().filter(other => @ranks.of(other) >= @ranks.of(holder.pattern))
-  prove every other: PatternId {
-    above.has(other) == (@patterns.has(other) and @ranks.of(other) >= @ranks.of(holder.pattern))
-  }
-
-  prove every child: PatternId {
-    if placements_in(parts, child) > 0 { placements(@patterns, holder.pattern, child) > 0 }
-  }
-
   proof size_is_right(@patterns, @ranks, holder.pattern)
-  id = @define(parts)
-  prove placements(@patterns, holder.pattern, id) == 0
+  id = @define(@parts_within(holder.pattern, covered))
 
-  // For stored functions (proofs/joining.stet).
-  proof {
-    spelled_alone(@patterns, @ranks, :whole(id))
-    prove identical(@spell([:whole(id)]), @items_within(holder.pattern, covered))
-  }
-
+  proof new_pattern_fits_in(was, self, holder.pattern, id)
   splice = @splice_of_passage(holder.pattern, covered, [:whole(id)])
-  prove @links.has_parents_in(above)
-  @regroup(holder.pattern, splice, proof_only(above))
+  @regroup(holder.pattern, splice, proof_only(was.ranked_from(holder.pattern)))
   id
 }
 
@@ -89,20 +70,5 @@ fn Arrangement.regroup(
   @ranks = proof_only(:lifted(@ranks, above))
   prove is_ranked(@patterns, @ranks)
   proof regrouping_keeps_sizes(old @patterns, @patterns, id, old splice)
-
-  // For stored functions (proofs/joining.stet).
-  proof {
-    (items, range) = ((old self).items_of(id), (old splice).change.before)
-    prove identical(
-      items,
-      items[..range.start] + items[range.start..range.end] + items[range.end..],
-    )
-  }
-
-  prove identical((old self).spell(@patterns[id].parts), (old self).items_of(id))
-  prove every other: PatternId {
-    if (old @patterns).has(other) { identical(@items_of(other), (old self).items_of(other)) }
-  } by {
-    regrouping_reads_alike(old @patterns, old @ranks, @patterns, @ranks, id, other)
-  }
+  proof regrouping_keeps_items(old self, @patterns, @ranks, id, old splice)
 }
