@@ -26,7 +26,7 @@ import ./proofs/counterparts {
 }
 import ./proofs/joining {
   just_the_middle, replaced_with_leftovers, spelled_alone, spelled_in_three, spelled_in_turn,
-  spelled_in_two,
+  spelled_up_to,
 }
 import ./proofs/nesting {
   Ranks, can_be_placed, contains, is_only_placed_by, is_path, is_ranked, is_same_off_path,

@@ -52,15 +52,8 @@ fn Arrangement.measure(self, take parts: List<Part<T>>) -> Pattern<T> fails Refu
       and every earlier in parts[..at] { @can_place(earlier) }
     invariant ends.size == at and end == (ends.last() else 0)
 
-    // For stored functions (proofs/joining.stet).
-    proof {
-      prove identical(
-        @spell(parts[..at + 1]),
-        @spell(parts[..at]) + part_items(@patterns, @ranks, part),
-      )
-      spelled_in_two(@patterns, @ranks, parts, at + 1)
-    }
-
+    // Only importers need this: one more part spells out its items after the others'.
+    proof spelled_up_to(@patterns, @ranks, parts, at)
     end = checked_size(end + @part_size(part))
     ends.push(end)
   }

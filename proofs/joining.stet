@@ -1,8 +1,9 @@
 // Joins and cuts lists of items, a step at a time. None of this is compiled.
 //
 // For most items the prover knows all this. It doesn't for stored functions that have no arguments,
-// and an importer has to prove some of our claims for its own items. The package's own proof passes
-// without these steps, so each has a comment, which keeps it from being pruned.
+// and an importer has to prove some of our claims again for its own items. So the steps that call
+// these lemmas say "Only importers need this". The gate passes without them, and only the scripts
+// in slow/ would fail. Their comments also keep `stet prove --prune` from removing them.
 
 import ../arrangement { Part, Range }
 import ../pattern { Patterns }
@@ -75,6 +76,30 @@ pub proof fn spelled_in_two<T: Owned + Copy>(
   proof {
     spelled_in_turn(patterns, ranks, parts[..index], parts[index..])
     prove identical(parts, parts[..index] + parts[index..])
+  }
+}
+
+pub proof fn spelled_up_to<T: Owned + Copy>(
+  patterns: Patterns<T>,
+  ranks: Ranks,
+  parts: [Part<T>],
+  index: Int,
+) {
+  require 0 <= index < parts.size
+  claim identical(
+    spelled(patterns, ranks, parts[..index + 1]),
+    spelled(patterns, ranks, parts[..index]) + part_items(patterns, ranks, parts[index]),
+  )
+  claim identical(
+    spelled(patterns, ranks, parts),
+    spelled(patterns, ranks, parts[..index + 1]) + spelled(patterns, ranks, parts[index + 1..]),
+  )
+
+  // Cut after the part, and then take it off the front half.
+  proof {
+    spelled_in_two(patterns, ranks, parts, index + 1)
+    spelled_with_one_more(patterns, ranks, parts[..index], parts[index])
+    prove identical(parts[..index + 1], parts[..index] + [parts[index]])
   }
 }
 

@@ -365,7 +365,7 @@ pub proof fn local_edit_replaces_the_items<T: Owned + Copy>(
     )
   }
 
-  // For stored functions (proofs/joining.stet).
+  // Only importers need this: a replacement in what one part shows is one in all the items.
   proof {
     spelled_in_three(after, new_ranks, front, middle, back)
     prove identical(
@@ -411,7 +411,7 @@ proof fn placement_shows_replacement<T: Owned + Copy>(
     new,
   )
 
-  // For stored functions (proofs/joining.stet).
+  // Only importers need this: a trim is a window that has all the replaced items.
   if was is :trimmed(_, start, end) {
     replaced_in_window(before, after, start, end, offset, removed, new)
   }

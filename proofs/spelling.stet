@@ -3,9 +3,7 @@
 
 import ../arrangement { Part, PatternId }
 import ../pattern { Pattern, Patterns, Splice }
-import ./joining {
-  cut_apart, range_of_middle, range_of_shown, spelled_in_two, spelled_with_one_more,
-}
+import ./joining { cut_apart, range_of_middle, range_of_shown, spelled_in_two, spelled_up_to }
 import ./nesting { Ranks, is_ranked }
 import ./sizes {
   are_measured, growth_of, is_measured, offset_in, offsets_rise, removed_by, size_in,
@@ -165,12 +163,8 @@ pub proof fn split_at_part<T: Owned + Copy>(
   items_are_spelled(patterns, ranks, id)
   offset_is_right(patterns, ranks, patterns[id], index)
 
-  // For stored functions (proofs/joining.stet).
-  proof {
-    spelled_in_two(patterns, ranks, parts, index + 1)
-    spelled_with_one_more(patterns, ranks, parts[..index], parts[index])
-    prove identical(parts[..index + 1], parts[..index] + [parts[index]])
-  }
+  // Only importers need this: cutting the parts on both sides of one cuts their items there too.
+  spelled_up_to(patterns, ranks, parts, index)
 }
 
 // What lies within one part is that item, or a range of the placed pattern.
@@ -204,7 +198,7 @@ pub proof fn range_in_part<T: Owned + Copy>(
 
   split_at_part(patterns, ranks, id, index)
 
-  // For stored functions (proofs/joining.stet).
+  // Only importers need this: the range is one of the part's items, and so of its pattern's.
   proof {
     range_of_middle(
       items,
@@ -309,7 +303,7 @@ pub proof fn split_at_parts<T: Owned + Copy>(
   items_are_spelled(patterns, ranks, id)
   offset_is_right(patterns, ranks, pattern, first)
 
-  // For stored functions (proofs/joining.stet).
+  // Only importers need this: cutting the parts at either index cuts the items at its offset.
   proof {
     offset_is_right(patterns, ranks, pattern, past)
     offsets_rise(pattern, patterns, first, past)
