@@ -97,41 +97,18 @@ fn Arrangement.replace_along(edit self, path: [Step], take splice: Splice<T>) {
 
   growth = splice.change.growth()
   holder = path[path.size - 1]
+  spec (before, ranks) = (@patterns, @ranks)
   spec containers = path.map(step => step.pattern)
-  prove every step in path { containers.has(step.pattern) }
-
-  // Only the path's own placements lead into it, so it has all of the holder's containers.
-  prove every level in 0..path.size {
-    every parent: PatternId {
-      if placements(@patterns, parent, path[level].pattern) > 0 {
-        level > 0 and parent == path[level - 1].pattern
-      }
-    }
-  }
-
-  proof path_has_nothing_unplaced(@patterns, path)
-  prove @links.has_parents_in(containers)
-  prove every child: PatternId {
-    if placements_in(splice.new.parts, child) > 0 { not containers.has(child) }
-  }
+  proof path_has_all_containers(self, path, splice)
 
   replace_parts(edit @patterns, edit @links, holder.pattern, splice.indexes, take splice.new)
   grow_placements(edit @patterns, path[..path.size - 1], growth)
   @ranks = proof_only(:lifted(@ranks, containers))
-  proof local_edit_keeps_sizes(old @patterns, @patterns, path, old splice)
   prove is_ranked(@patterns, @ranks)
   proof {
-    local_edit_spares_others(old @patterns, old @ranks, @patterns, @ranks, path, old splice)
-    local_edit_replaces_the_items(
-      old @patterns,
-      old @ranks,
-      @patterns,
-      @ranks,
-      path,
-      old splice,
-      added,
-      0,
-    )
+    local_edit_keeps_sizes(before, @patterns, path, old splice)
+    local_edit_spares_others(before, ranks, @patterns, @ranks, path, old splice)
+    local_edit_replaces_the_items(before, ranks, @patterns, @ranks, path, old splice, added, 0)
   }
 }
 

@@ -35,23 +35,10 @@ fn Arrangement.plan(self, edited: PatternId, change: Change, containers: Set<Pat
     invariant @is_planned(edited, refits, ripple)
 
     if id == edited { continue }
-    prove order.count_of(id) == 1 and not order[..at].has(id)
-    prove every other: PatternId {
-      if refits.has(other) { placements(@patterns, other, id) == 0 }
-    } by {
-      if order[..at].find(other) is some(earlier) { prove not order[..earlier].has(id) }
-    }
-
-    spec before = ripple
-    spec planned = refits
+    proof comes_before_its_parents(self, containers, order, at)
+    spec (before, planned) = (ripple, refits)
     refits[id] = @spread(edit ripple, id)
-    prove every other: PatternId {
-      if planned.get(other) is some(moves) { @are_right_refits(other, moves, ripple) }
-    } by {
-      if planned.get(other) is some(moves) {
-        refits_stay_right(self, other, moves, before, ripple, id)
-      }
-    }
+    proof all_refits_stay_right(self, planned, before, ripple, id)
   }
 
   everything = Change.at(0, @size(), @size() + (ripple.growth(root) else 0))
@@ -78,19 +65,9 @@ fn Arrangement.spread(self, edit ripple: Ripple, id: PatternId) -> List<Refit> f
   pattern = @patterns[id]
   var spans = List<Span>(), refits = List<Refit>(), gained = 0
   for index, part in pattern.parts {
-    invariant are_in_order(refits, index) and growth_before(refits, index) == gained
-    invariant every i in 0..index { @is_right_refit(pattern, i, refits, ripple) }
-    invariant are_apart(spans) and drift_after(spans, spans.size) == gained
-    invariant offset_in(pattern, index) + gained >= 0
-    invariant every span in spans {
-      ripple.can_have(id, span)
-        and span.extent.before.end <= offset_in(pattern, index)
-        and span.extent.after.end <= offset_in(pattern, index) + gained
-    }
-
-    invariant spans.is_empty() or any child: PatternId {
-      placements(@patterns, id, child) > 0 and not ripple.spans_of(child).is_empty()
-    }
+    invariant @are_right_refits_before(pattern, index, refits, ripple)
+    invariant @are_sound_spans_before(id, index, spans, ripple, gained)
+    invariant growth_before(refits, index) == gained
 
     proof part_has_its_size(pattern, @patterns, index)
     prove shift_at(refits, index) == 0 and growth_before(refits, index + 1) == gained
@@ -114,16 +91,7 @@ fn Arrangement.spread(self, edit ripple: Ripple, id: PatternId) -> List<Refit> f
       refits.push(Refit { index, shift: after.start - before.start, growth: window.growth() })
     }
 
-    prove every i in 0..index {
-      shift_at(refits, i) == shift_at(earlier, i) and growth_at(refits, i) == growth_at(earlier, i)
-    }
-
-    prove every i in 0..index { @is_right_refit(pattern, i, refits, ripple) } by {
-      prove @is_right_refit(pattern, i, earlier, ripple)
-    }
-
-    prove shift_at(refits, index) == after.start - before.start
-      and growth_at(refits, index) == after.end - after.start - before.end + before.start
+    proof one_more_refit(self, pattern, index, earlier, refits, ripple, window)
     prove @is_right_refit(pattern, index, refits, ripple)
 
     lead = ripple.lead(inner, window)

@@ -159,16 +159,7 @@ fn Arrangement.replace_everywhere(edit self, id: PatternId, take splice: Splice<
   proof plan_keeps_sizes(old self, @patterns, plan, id, indexes, new)
   prove is_ranked(@patterns, @ranks)
   proof edited_pattern_is_spelled(old self, @patterns, @ranks, containers, id)
-  prove every other: PatternId {
-    if other != id and @patterns.has(other) {
-      differs_only_in_trims((old @patterns)[other].parts, @patterns[other].parts)
-    }
-  } by {
-    if plan.refits.get(other) is some(moves) {
-      prove is_refitted((old @patterns)[other], @patterns[other], moves)
-    }
-  }
-
+  proof plan_only_moves_trims(old self, @patterns, plan, id, indexes, new)
   plan.changes
 }
 

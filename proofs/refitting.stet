@@ -28,6 +28,43 @@ spec fn Arrangement.are_right_refits(self, id: PatternId, refits: [Refit], rippl
     and every index in 0..pattern.parts.size { @is_right_refit(pattern, index, refits, ripple) }
 }
 
+// Whether the refits are right for a pattern's first `count` parts, and are for no others.
+spec fn Arrangement.are_right_refits_before(
+  self,
+  pattern: Pattern<T>,
+  count: Int,
+  refits: [Refit],
+  ripple: Ripple,
+) -> Bool {
+  are_in_order(refits, count)
+    and every index in 0..count { @is_right_refit(pattern, index, refits, ripple) }
+}
+
+// Whether the spans lie within a pattern's first `count` parts, which gain this many items, and
+// there are none unless the ripple has reached one of its children.
+spec fn Arrangement.are_sound_spans_before(
+  self,
+  id: PatternId,
+  count: Int,
+  spans: [Span],
+  ripple: Ripple,
+  gained: Int,
+) -> Bool {
+  pattern = @patterns.get(id) else return false
+  end = offset_in(pattern, count)
+  are_apart(spans)
+    and drift_after(spans, spans.size) == gained
+    and end + gained >= 0
+    and (every span in spans {
+      ripple.can_have(id, span)
+        and span.extent.before.end <= end
+        and span.extent.after.end <= end + gained
+    })
+    and (spans.is_empty() or any child: PatternId {
+      placements(@patterns, id, child) > 0 and not ripple.spans_of(child).is_empty()
+    })
+}
+
 // Whether the refits are right, and the ripple has only reached the edited pattern and higher ones
 // that have been given their refits.
 spec fn Arrangement.is_planned(
@@ -65,6 +102,97 @@ proof fn refits_stay_right<T: Owned + Copy>(
 
   claim every index in 0..song.patterns[id].parts.size {
     song.is_right_refit(song.patterns[id], index, refits, after)
+  }
+}
+
+// Adding a pattern to the ripple makes no difference to the refits of those that don't place it.
+proof fn all_refits_stay_right<T: Owned + Copy>(
+  song: Arrangement<T>,
+  refits: Map<PatternId, List<Refit>>,
+  before: Ripple,
+  after: Ripple,
+  added: PatternId,
+) {
+  require every id: PatternId {
+    if refits.get(id) is some(moves) {
+      id != added
+        and placements(song.patterns, id, added) == 0
+        and song.are_right_refits(id, moves, before)
+    }
+  }
+
+  require every other: PatternId {
+    other == added or after.spans_of(other) == before.spans_of(other)
+  }
+
+  claim every id: PatternId {
+    if refits.get(id) is some(moves) { song.are_right_refits(id, moves, after) }
+  } by {
+    if refits.get(id) is some(moves) { refits_stay_right(song, id, moves, before, after, added) }
+  }
+}
+
+// Adding the refit for one part, if its window moves, leaves the earlier parts' refits right.
+proof fn one_more_refit<T: Owned + Copy>(
+  song: Arrangement<T>,
+  pattern: Pattern<T>,
+  index: Int,
+  earlier: [Refit],
+  refits: [Refit],
+  ripple: Ripple,
+  window: Change,
+) {
+  spec shift = window.after.start - window.before.start
+  spec growth = window.after.end - window.before.end - shift
+
+  require 0 <= index and song.are_right_refits_before(pattern, index, earlier, ripple)
+  require if window.after == window.before {
+    refits == earlier
+  } else {
+    refits.last() is some(last)
+      and refits == earlier + [last]
+      and last.index == index
+      and last.shift == shift
+      and last.growth == growth
+  }
+
+  claim every i in 0..index { song.is_right_refit(pattern, i, refits, ripple) }
+  claim shift_at(refits, index) == shift and growth_at(refits, index) == growth
+
+  prove shift_at(earlier, index) == 0
+    and growth_before(earlier, index + 1) == growth_before(earlier, index)
+  prove every i in 0..index {
+    shift_at(refits, i) == shift_at(earlier, i) and growth_at(refits, i) == growth_at(earlier, i)
+  }
+
+  prove every i in 0..index { song.is_right_refit(pattern, i, refits, ripple) } by {
+    prove song.is_right_refit(pattern, i, earlier, ripple)
+  }
+}
+
+// In a list that has children first, nothing before a pattern is that pattern, or places it.
+proof fn comes_before_its_parents<T: Owned + Copy>(
+  song: Arrangement<T>,
+  ids: Set<PatternId>,
+  order: [PatternId],
+  at: Int,
+) {
+  require song.links.has_children_first(ids, order) and 0 <= at < order.size
+  require every id: PatternId {
+    order.count_of(id) == if ids.has(id) { 1 } else { 0 }
+  }
+
+  claim ids.has(order[at]) and not order[..at].has(order[at])
+  claim every other: PatternId {
+    if order[..at].has(other) { placements(song.patterns, other, order[at]) == 0 }
+  }
+
+  id = order[at]
+  prove order.count_of(id) == 1 and not order[..at].has(id)
+  prove every other: PatternId {
+    if order[..at].has(other) { placements(song.patterns, other, id) == 0 }
+  } by {
+    if order[..at].find(other) is some(earlier) { prove not order[..earlier].has(id) }
   }
 }
 
@@ -140,6 +268,25 @@ proof fn plan_keeps_sizes<T: Owned + Copy>(
     } else {
       still_measured(before[id], before, after)
     }
+  }
+}
+
+// A refit changes nothing but the windows of trims.
+proof fn plan_only_moves_trims<T: Owned + Copy>(
+  song: Arrangement<T>,
+  after: Patterns<T>,
+  plan: Plan,
+  edited: PatternId,
+  indexes: Range,
+  new: Pattern<T>,
+) {
+  require song.is_carried_out(after, plan, edited, indexes, new)
+  claim every id: PatternId {
+    if id != edited and after.has(id) {
+      differs_only_in_trims(song.patterns[id].parts, after[id].parts)
+    }
+  } by {
+    if plan.refits.get(id) is some(moves) { prove is_refitted(song.patterns[id], after[id], moves) }
   }
 }
 

@@ -178,3 +178,30 @@ proof fn splice_suits_copy<T: Owned + Copy>(
   parts_read_alike(before.patterns, before.ranks, after.patterns, after.ranks, spliced)
   items_are_spelled(before.patterns, before.ranks, id)
 }
+
+// Only an unshared path's own placements lead into it, so it has all of its holder's containers.
+proof fn path_has_all_containers<T: Owned + Copy>(
+  song: Arrangement<T>,
+  path: [Step],
+  splice: Splice<T>,
+) {
+  spec containers = path.map(step => step.pattern)
+
+  require is_ready_to_edit(song.patterns, path, splice)
+
+  claim song.links.has_parents_in(containers)
+  claim every id: PatternId { containers.has(id) == is_on(path, id) }
+  claim every id: PatternId {
+    if song.is_held(id) or placements_in(splice.new.parts, id) > 0 { not is_on(path, id) }
+  }
+
+  prove every level in 0..path.size {
+    every parent: PatternId {
+      if placements(song.patterns, parent, path[level].pattern) > 0 {
+        level > 0 and parent == path[level - 1].pattern
+      }
+    }
+  }
+
+  path_has_nothing_unplaced(song.patterns, path)
+}
