@@ -66,7 +66,8 @@ part editing, passages, editing_passages, moving
 // The calls that rearrange the patterns themselves.
 part regrouping, swapping, tidying
 
-part proofs/refitting, proofs/cutting, proofs/splices, proofs/regroups, proofs/finding
+part proofs/expanding, proofs/refitting, proofs/cutting, proofs/splices, proofs/regroups
+part proofs/finding
 
 // Names a pattern. An id is never used for a second pattern, but nothing ties it to one
 // arrangement, so use it only with the one that it came from, or with later copies of that one.

@@ -190,21 +190,13 @@ fn Arrangement.expand(self, outermost: PatternId, whole_range: Range) -> List<T>
     // The run of items has ended at a placement, which is read before the rest of the range.
     if offset < range.end and pattern.parts[index].placed() is some(inner) {
       proof part_has_its_size(pattern, @patterns, index)
-      proof size_is_right(@patterns, @ranks, inner)
       end = min(pattern.ends[index], range.end)
       if end < range.end { pending.push((id, Range { start: end, end: range.end })) }
-      prove identical(@stacked_items(pending), items[end..range.end] + @stacked_items(later))
       start = pattern.inner_offset(index, offset)
-      proof if offset < end { range_in_part(@patterns, @ranks, id, index, offset, end) }
+      spec below = pending
       pending.push((inner, Range { start, end: start + end - offset }))
-      prove identical(
-        @stacked_items(pending),
-        items[offset..end] + items[end..range.end] + @stacked_items(later),
-      )
-      prove identical(
-        items[range.start..range.end],
-        items[range.start..offset] + items[offset..end] + items[end..range.end],
-      )
+      proof rest_is_stacked(self, id, Range { start: end, end: range.end }, later, below)
+      proof placement_is_stacked(self, id, index, range, offset, end, below, pending)
     }
   }
 
@@ -217,10 +209,4 @@ spec fn Arrangement.has_range(self, id: PatternId, range: Range) -> Bool {
 
 spec fn Arrangement.items_within(self, id: PatternId, range: Range) -> [T] {
   if @has_range(id, range) { @items_of(id)[range.start..range.end] } else { [] }
-}
-
-// The items of a stack of ranges, from the top down.
-spec fn Arrangement.stacked_items(self, stack: [(PatternId, Range)]) -> [T] {
-  (id, range) = stack.last() else return []
-  @items_within(id, range) + @stacked_items(stack[..stack.size - 1])
 }

@@ -47,17 +47,7 @@ pub fn Arrangement.swap(
   proof swap_moves_placements(was.patterns, @patterns, old_pattern, new_pattern)
   proof swap_keeps_sizes(was.patterns, @patterns, old_pattern, new_pattern)
   prove is_ranked(@patterns, @ranks)
-  proof size_is_right(was.patterns, was.ranks, root)
-  prove every position in 0..was.flat().size {
-    if not is_reported(changes, position) {
-      identical(@flat().get(position), was.flat().get(position))
-    }
-  } by {
-    swap_spares_the_rest(
-      was.patterns, was.ranks, @patterns, @ranks, old_pattern, new_pattern, root, position,
-    )
-  }
-
+  proof swap_spares_the_unreported(was, self, old_pattern, new_pattern, changes)
   changes
 }
 
@@ -112,14 +102,7 @@ fn Arrangement.occurrences(self, inner: PatternId, containers: Set<PatternId>) -
 
   size = @patterns[inner].size()
   var ripple = Ripple.new(inner, Change.at(0, size, size), @ranks)
-  prove every id: PatternId {
-    every offset: Int {
-      if not containers.has(id) { not is_in_occurrence(@patterns, @ranks, id, offset, inner) }
-    }
-  } by {
-    only_containers_have_occurrences(self, containers, inner, id, offset)
-  }
-
+  proof no_other_has_occurrences(self, containers, inner)
   order = @links.children_first(containers, @ranks)
   for at, id in order {
     invariant ripple.is_still() and ripple.ranks == @ranks
@@ -134,22 +117,14 @@ fn Arrangement.occurrences(self, inner: PatternId, containers: Set<PatternId>) -
     }
 
     if id == inner { continue }
-    prove order.count_of(id) == 1 and not order[..at].has(id)
-    prove every child: PatternId {
-      if placements(@patterns, id, child) > 0 { @is_traced(ripple, child, inner) }
-    }
-
-    prove @patterns.has(id)
-    spec before = ripple
+    proof comes_before_its_parents(self, containers, order, at)
+    prove @patterns.has(id) and @are_children_traced(ripple, id, inner)
     spans = @spans_in_place(id, ripple)
-    spec recorded = spans
+    spec (before, recorded) = (ripple, spans)
     ripple.record(id, spans)
     proof recording_adds_touches(before, ripple, id, recorded)
-    prove every offset: Int {
-      ripple.touches(id, offset) == is_in_occurrence(@patterns, @ranks, id, offset, inner)
-    } by {
-      parts_show_the_occurrences(self, before, id, inner, offset)
-    }
+    proof parts_show_the_occurrences(self, before, id, inner)
+    prove @is_traced(ripple, id, inner)
   }
 
   ripple.changes(root, Change.at(0, @size(), @size()))
