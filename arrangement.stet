@@ -21,8 +21,8 @@ import ./proofs/copying {
   copy_keeps_ranks, copy_keeps_sizes, copy_moves_one_placement, copy_reads_alike, is_copied,
 }
 import ./proofs/counterparts {
-  has_stand_ins, has_twins, is_exact, is_twin, merges_one_more, others_read_alike, parts_read_alike,
-  twin_is_measured, twins_read_alike,
+  counterpart_is_measured, counterparts_read_alike, has_counterparts, has_stand_ins, is_counterpart,
+  is_exact, merges_one_more, others_read_alike, parts_read_alike, the_rest_read_alike,
 }
 import ./proofs/joining {
   just_the_middle, replaced_with_leftovers, spelled_alone, spelled_in_three, spelled_in_turn,
@@ -64,7 +64,7 @@ part detaching, editing_locally
 part editing, passages, editing_passages, moving
 
 // The calls that rearrange the patterns themselves.
-part regrouping, swapping, tidying
+part regrouping, swapping, merging, discarding
 
 part proofs/expanding, proofs/refitting, proofs/cutting, proofs/splices, proofs/regroups
 part proofs/finding

@@ -1,7 +1,7 @@
 // One pattern's parts, and where each of them lies among its items.
 
 import ./arrangement { Change, Part, PatternId, Range }
-import ./proofs/counterparts { is_exact, is_twin }
+import ./proofs/counterparts { is_counterpart, is_exact }
 import ./proofs/nesting { placements_in }
 import ./proofs/sizes {
   are_in_order, growth_at, growth_before, is_moved, is_refitted, is_spliced, shift_at,
@@ -79,7 +79,7 @@ pub fn Pattern.is_same_as<T: Owned + Equal>(
 
 // Replaces each child with its successor.
 pub fn Pattern.redirect<T: Owned + Copy>(edit self, successors: Map<PatternId, PatternId>) {
-  claim is_twin(old self, self, :merged(successors))
+  claim is_counterpart(old self, self, :merged(successors))
 
   for index in 0..@parts.size {
     if @parts[index].placed() is some(id) { @parts[index] = @parts[index].placing(successors[id]) }

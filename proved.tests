@@ -150,9 +150,9 @@ test "a held passage pastes what it would show, had it been pasted at once and l
     Range { start, end } = any_range(edit rng, song.size())
     song.append([:item(fence)])
 
-    // The twin has the passage after its fence, and gets the same edits.
-    var twin = copy song
-    twin.append(song.copy_passage(start, end))
+    // The control has the passage after its fence, and gets the same edits.
+    var control = copy song
+    control.append(song.copy_passage(start, end))
     var held = hold(edit song, start, end)
 
     for _ in 0..12 {
@@ -160,25 +160,25 @@ test "a held passage pastes what it would show, had it been pasted at once and l
       match step {
         0..=1 => {
           held = merge_and_hold(edit song, held)
-          twin.merge_identical()
+          control.merge_identical()
         }
         2 => {
           song.discard_unused(keep: [held])
-          twin.discard_unused()
+          control.discard_unused()
         }
         3 => {
           gap = rng.below(fence_in(song) + 1)
           paste(edit song, held, gap)
-          twin.replace_passage(gap, gap, parts_after_fence(twin), :local)
+          control.replace_passage(gap, gap, parts_after_fence(control), :local)
         }
         else => {
           edit_seed = rng.below(1 << 32)
           edit_before_fence(edit song, edit_seed, scope)
-          edit_before_fence(edit twin, edit_seed, scope)
+          edit_before_fence(edit control, edit_seed, scope)
         }
       }
 
-      expect song.flatten() + pasted_by(song, held) == twin.flatten()
+      expect song.flatten() + pasted_by(song, held) == control.flatten()
       if step <= 3 or scope is :local { expect pasted_by(song, held) == before }
     }
   }

@@ -2,7 +2,7 @@
 
 import ../arrangement { PatternId, Step, root }
 import ../pattern { Patterns }
-import ./counterparts { Twins, twins_read_alike }
+import ./counterparts { Pairing, counterparts_read_alike }
 import ./nesting { Ranks, is_ranked, placements }
 import ./sizes { are_measured, is_measured, still_measured }
 import ./spelling { items_in }
@@ -112,7 +112,7 @@ pub proof fn copy_reads_alike<T: Owned + Copy>(
     }
   }
 
-  twins = Twins.copied(own_copy, original)
+  pairing = Pairing.copied(own_copy, original)
   prove every id, pattern in before {
     every part in pattern.parts { part.placed() != own_copy }
   } by {
@@ -124,6 +124,6 @@ pub proof fn copy_reads_alike<T: Owned + Copy>(
       identical(items_in(after, new_ranks, id), items_in(before, ranks, id))
     }
   } by {
-    twins_read_alike(after, new_ranks, before, ranks, twins, id)
+    counterparts_read_alike(after, new_ranks, before, ranks, pairing, id)
   }
 }

@@ -4,17 +4,17 @@
 import ../arrangement { Part, PatternId }
 import ../pattern { Pattern, Patterns }
 import ./nesting { Ranks, is_ranked, placements }
-import ./sizes { are_measured, is_measured }
+import ./sizes { are_measured, is_measured, still_measured }
 import ./spelling { items_are_spelled, items_in, part_items, spelled }
 
-// Says which pattern in one arrangement is the twin of each pattern in another.
-pub spec type Twins =
+// Says which pattern in one arrangement is the *counterpart* of each pattern in another.
+pub spec type Pairing =
   | same
   | same_outside(List<PatternId>)
   | copied(PatternId, PatternId)
   | merged(Map<PatternId, PatternId>)
 
-pub spec fn Twins.of(self, id: PatternId) -> PatternId? {
+pub spec fn Pairing.of(self, id: PatternId) -> PatternId? {
   match self {
     :same => id
     :same_outside(changed) => if changed.has(id) { none } else { id }
@@ -23,36 +23,53 @@ pub spec fn Twins.of(self, id: PatternId) -> PatternId? {
   }
 }
 
-// Whether `twin` is the same as `pattern`, except that it places the twins of its children.
-pub spec fn is_twin<T: Owned + Copy>(pattern: Pattern<T>, twin: Pattern<T>, twins: Twins) -> Bool {
-  twin.ends == pattern.ends
-    and twin.parts.size == pattern.parts.size
+// Whether `counterpart` is the same as `pattern`, except that it places its children's
+// counterparts.
+pub spec fn is_counterpart<T: Owned + Copy>(
+  pattern: Pattern<T>,
+  counterpart: Pattern<T>,
+  pairing: Pairing,
+) -> Bool {
+  counterpart.ends == pattern.ends
+    and counterpart.parts.size == pattern.parts.size
     and every index in 0..pattern.parts.size {
-      is_twin_part(pattern.parts[index], twin.parts[index], twins)
+      is_same_part(pattern.parts[index], counterpart.parts[index], pairing)
     }
 }
 
-pub spec fn is_twin_part<T: Owned + Copy>(part: Part<T>, twin: Part<T>, twins: Twins) -> Bool {
-  child = part.placed() else return identical(twin, part)
-  twins.of(child) is some(other) and identical(twin, part.placing(other))
+pub spec fn is_same_part<T: Owned + Copy>(
+  part: Part<T>,
+  counterpart: Part<T>,
+  pairing: Pairing,
+) -> Bool {
+  child = part.placed() else return identical(counterpart, part)
+  pairing.of(child) is some(other) and identical(counterpart, part.placing(other))
 }
 
-// Whether each pattern in `a` that's said to have a twin in `b` really does.
-pub spec fn has_twins<T: Owned + Copy>(a: Patterns<T>, b: Patterns<T>, twins: Twins) -> Bool {
+// Whether each pattern in `a` that's said to have a counterpart in `b` really does.
+pub spec fn has_counterparts<T: Owned + Copy>(
+  a: Patterns<T>,
+  b: Patterns<T>,
+  pairing: Pairing,
+) -> Bool {
   every id: PatternId {
-    if a.get(id) is some(pattern) and twins.of(id) is some(other) {
-      b.get(other) is some(twin) and is_twin(pattern, twin, twins)
+    if a.get(id) is some(pattern) and pairing.of(id) is some(other) {
+      b.get(other) is some(counterpart) and is_counterpart(pattern, counterpart, pairing)
     }
   }
 }
 
-// The same, except that a twin with another id need only have the same ends.
-pub spec fn has_stand_ins<T: Owned + Copy>(a: Patterns<T>, b: Patterns<T>, twins: Twins) -> Bool {
+// The same, except that a counterpart with another id need only have the same ends.
+pub spec fn has_stand_ins<T: Owned + Copy>(
+  a: Patterns<T>,
+  b: Patterns<T>,
+  pairing: Pairing,
+) -> Bool {
   every id: PatternId {
-    if a.get(id) is some(pattern) and twins.of(id) is some(other) {
-      b.get(other) is some(twin)
-        and twin.ends == pattern.ends
-        and if other == id { is_twin(pattern, twin, twins) }
+    if a.get(id) is some(pattern) and pairing.of(id) is some(other) {
+      b.get(other) is some(counterpart)
+        and counterpart.ends == pattern.ends
+        and if other == id { is_counterpart(pattern, counterpart, pairing) }
     }
   }
 }
@@ -77,15 +94,17 @@ pub spec fn adds_successor(
     and every other: PatternId { other == id or after.get(other) == before.get(other) }
 }
 
-proof fn twin_stays_twin<T: Owned + Copy>(
+proof fn stays_counterpart<T: Owned + Copy>(
   pattern: Pattern<T>,
-  twin: Pattern<T>,
+  counterpart: Pattern<T>,
   before: Map<PatternId, PatternId>,
   after: Map<PatternId, PatternId>,
   id: PatternId,
 ) {
   require adds_successor(before, after, id)
-  claim if is_twin(pattern, twin, :merged(before)) { is_twin(pattern, twin, :merged(after)) }
+  claim if is_counterpart(pattern, counterpart, :merged(before)) {
+    is_counterpart(pattern, counterpart, :merged(after))
+  }
 }
 
 // One step of a merge, in which a pattern is redirected, and is then kept or given a stand-in.
@@ -103,74 +122,121 @@ pub proof fn merges_one_more<T: Owned + Copy>(
     if was_kept.has(other) { identical(kept.get(other), was_kept.get(other)) }
   }
 
-  require a.has(id) and is_twin(a[id], redirected, :merged(before))
+  require a.has(id) and is_counterpart(a[id], redirected, :merged(before))
   require kept.has(after[id]) and kept[after[id]].ends == redirected.ends
   require if after[id] == id { identical(kept[id], redirected) }
   claim has_stand_ins(a, kept, :merged(after))
-  claim if has_twins(a, was_kept, :merged(before)) and identical(kept[after[id]], redirected) {
-    has_twins(a, kept, :merged(after))
+  claim if has_counterparts(a, was_kept, :merged(before))
+      and identical(kept[after[id]], redirected) {
+    has_counterparts(a, kept, :merged(after))
   }
 
-  // The new successor makes no difference to this pattern's twin, or to any earlier one.
+  // The new successor makes no difference to this pattern's counterpart, or to any earlier one.
   proof {
-    twin_stays_twin(a[id], redirected, before, after, id)
+    stays_counterpart(a[id], redirected, before, after, id)
     prove every other: PatternId {
       if a.has(other)
           and before.get(other) is some(successor)
-          and is_twin(a[other], was_kept[successor], :merged(before)) {
-        is_twin(a[other], kept[successor], :merged(after))
+          and is_counterpart(a[other], was_kept[successor], :merged(before)) {
+        is_counterpart(a[other], kept[successor], :merged(after))
       }
     } by {
       if a.has(other) and before.get(other) is some(successor) {
-        twin_stays_twin(a[other], was_kept[successor], before, after, id)
+        stays_counterpart(a[other], was_kept[successor], before, after, id)
       }
     }
   }
 }
 
-// Detaching, merging and discarding each leave the root a twin of what it was, so this covers all
-// three.
-pub proof fn twins_read_alike<T: Owned + Copy>(
+// Detaching, merging and discarding each leave the root a counterpart of what it was, so this
+// covers all three.
+pub proof fn counterparts_read_alike<T: Owned + Copy>(
   a: Patterns<T>,
   a_ranks: Ranks,
   b: Patterns<T>,
   b_ranks: Ranks,
-  twins: Twins,
+  pairing: Pairing,
   id: PatternId,
 ) {
-  require is_ranked(a, a_ranks) and is_ranked(b, b_ranks) and has_twins(a, b, twins) and a.has(id)
+  require is_ranked(a, a_ranks)
+    and is_ranked(b, b_ranks)
+    and has_counterparts(a, b, pairing)
+    and a.has(id)
   decreases a_ranks.of(id)
-  claim if twins.of(id) is some(other) {
+  claim if pairing.of(id) is some(other) {
     identical(items_in(a, a_ranks, id), items_in(b, b_ranks, other))
   }
 
-  other = twins.of(id) else return
-  prove is_twin(a[id], b[other], twins)
+  other = pairing.of(id) else return
+  prove is_counterpart(a[id], b[other], pairing)
   prove every index, part in a[id].parts {
     identical(part_items(a, a_ranks, part), part_items(b, b_ranks, b[other].parts[index]))
   } by {
-    if part.placed() is some(inner) { twins_read_alike(a, a_ranks, b, b_ranks, twins, inner) }
+    if part.placed() is some(inner) {
+      counterparts_read_alike(a, a_ranks, b, b_ranks, pairing, inner)
+    }
   }
 
   items_are_spelled(a, a_ranks, id)
   items_are_spelled(b, b_ranks, other)
 }
 
-pub proof fn twin_is_measured<T: Owned + Copy>(
+pub proof fn counterpart_is_measured<T: Owned + Copy>(
   a: Patterns<T>,
   ranks: Ranks,
   b: Patterns<T>,
-  twins: Twins,
+  pairing: Pairing,
   id: PatternId,
 ) {
   require are_measured(a)
     and is_ranked(a, ranks)
-    and has_stand_ins(a, b, twins)
+    and has_stand_ins(a, b, pairing)
     and a.has(id)
-    and twins.of(id) == id
+    and pairing.of(id) == id
   claim b.has(id) and is_measured(b[id], b)
 
-  prove is_twin(a[id], b[id], twins) and is_measured(a[id], a)
+  prove is_counterpart(a[id], b[id], pairing) and is_measured(a[id], a)
+}
+
+// Removing patterns makes no difference to the rest, if those place none of them.
+pub proof fn the_rest_read_alike<T: Owned + Copy>(
+  before: Patterns<T>,
+  ranks: Ranks,
+  after: Patterns<T>,
+) {
+  require is_ranked(before, ranks) and are_measured(before)
+  require every id: PatternId {
+    if after.has(id) { identical(after.get(id), before.get(id)) }
+  }
+
+  require every parent: PatternId {
+    every child: PatternId {
+      if after.has(parent) and placements(before, parent, child) > 0 { after.has(child) }
+    }
+  }
+
+  claim is_ranked(after, ranks) and are_measured(after)
+  claim every id: PatternId {
+    if after.has(id) {
+      identical(items_in(after, ranks, id), items_in(before, ranks, id))
+    }
+  }
+
+  prove every id: PatternId {
+    if after.get(id) is some(pattern) { is_measured(pattern, after) }
+  } by {
+    still_measured(after[id], before, after)
+  }
+
+  prove is_ranked(after, ranks)
+  prove has_counterparts(after, before, :same)
+  prove every id: PatternId {
+    if after.has(id) {
+      identical(items_in(after, ranks, id), items_in(before, ranks, id))
+    }
+  } by {
+    counterparts_read_alike(after, ranks, before, ranks, :same, id)
+  }
 }
 
 // A change to some patterns doesn't show in those that don't contain them.
@@ -195,16 +261,16 @@ pub proof fn others_read_alike<T: Owned + Copy>(
     }
   }
 
-  twins = Twins.same_outside(changed)
+  pairing = Pairing.same_outside(changed)
 
-  // Each of the other patterns places only others, and so is its own twin.
-  prove has_twins(a, b, twins)
+  // Each of the other patterns places only others, and so is its own counterpart.
+  prove has_counterparts(a, b, pairing)
   prove every id: PatternId {
     if a.has(id) and not changed.has(id) {
       identical(items_in(b, b_ranks, id), items_in(a, a_ranks, id))
     }
   } by {
-    twins_read_alike(a, a_ranks, b, b_ranks, twins, id)
+    counterparts_read_alike(a, a_ranks, b, b_ranks, pairing, id)
   }
 }
 

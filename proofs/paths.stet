@@ -58,8 +58,8 @@ pub spec fn is_same_step<T: Owned>(
     and now.offset == was.offset
     and offset_below(after, now) == offset_below(before, was)
     and before.get(was.pattern) is some(original)
-    and after.get(now.pattern) is some(twin)
-    and twin.ends == original.ends
+    and after.get(now.pattern) is some(current)
+    and current.ends == original.ends
 }
 
 // Whether a splice can be made in the pattern at the end of a path, and replaces the items that

@@ -383,10 +383,10 @@ fn check_merge(edit song: Numbers) {
 
   shapes = Map.of(before.keys(), id => (id, model.shape(before, id)))
   for id, shape in shapes {
-    twins =
+    group =
       shapes.keys().filter(other => shapes[other] == shape and (other == root) == (id == root))
     successor = successors.get(id) else id
-    expect successor == twins.min_by(twin => twin.number)
+    expect successor == group.min_by(member => member.number)
     expect model.shape(after, successor) == shape
   }
 }

@@ -1,97 +1,6 @@
-// Removes patterns that aren't needed. None of this changes the flat sequence.
+// Merges identical patterns. This never changes the flat sequence.
 
 part of arrangement
-
-// Removes the patterns that the root doesn't contain, and returns their ids. Those in `keep` stay,
-// as do the patterns that they contain.
-pub fn Arrangement.discard_unused(edit self, keep: [PatternId] = []) -> ignorable List<PatternId>
-    fails Refusal {
-  claim identical(@flat(), (old self).flat())
-  claim succeeds == every id in keep { (old @patterns).has(id) }
-  claim if succeeds {
-    every id in keep {
-      @patterns.has(id) and identical(@items_of(id), (old self).items_of(id))
-    }
-  }
-
-  claim if succeeds {
-    every id: PatternId {
-      result.has(id) == ((old @patterns).has(id) and not @patterns.has(id))
-    }
-  }
-
-  claim every id: PatternId {
-    if @patterns.has(id) { identical(@patterns.get(id), (old @patterns).get(id)) }
-  }
-
-  claim if fails { identical(self, old self) }
-
-  if keep.first_where(id => not @patterns.has(id)) is some(id) { fail :unknown_pattern(id) }
-
-  used = @contents_of([root].list() + keep)
-  unused = @patterns.keys().filter(id => not used.has(id))
-  @patterns.retain((id, _) => used.has(id))
-  @links = Links.of(@patterns)
-  prove every id: PatternId {
-    if @patterns.get(id) is some(pattern) { is_measured(pattern, @patterns) }
-  } by {
-    prove every child: PatternId {
-      if placements(old @patterns, id, child) > 0 { used.has(child) }
-    }
-
-    still_measured(@patterns[id], old @patterns, @patterns)
-  }
-
-  prove is_ranked(@patterns, @ranks)
-  prove has_twins(@patterns, old @patterns, :same)
-
-  prove every id: PatternId {
-    if @patterns.has(id) { identical(@items_of(id), (old self).items_of(id)) }
-  } by {
-    twins_read_alike(@patterns, @ranks, old @patterns, @ranks, :same, id)
-  }
-
-  unused
-}
-
-// Returns some patterns, and all those that they contain, directly or indirectly.
-fn Arrangement.contents_of(self, outermost: [PatternId]) -> Set<PatternId> {
-  claim every id in outermost { result.has(id) }
-  claim every p: PatternId {
-    every c: PatternId {
-      if result.has(p) and placements(@patterns, p, c) > 0 { result.has(c) }
-    }
-  }
-
-  var found = Set.of(outermost), pending = found.keys()
-  while pending.pop() is some(id) {
-    invariant every first in outermost { found.has(first) }
-    invariant every p: PatternId {
-      every c: PatternId {
-        if found.has(p) and placements(@patterns, p, c) > 0 { found.has(c) or pending.has(p) }
-      }
-    }
-
-    for at, part in @patterns[id].parts {
-      invariant every first in outermost { found.has(first) }
-      invariant every p: PatternId {
-        every c: PatternId {
-          if found.has(p) and placements(@patterns, p, c) > 0 {
-            found.has(c) or pending.has(p) or p == id
-          }
-        }
-      }
-
-      invariant every c: PatternId {
-        if placements_in(@patterns[id].parts[..at], c) > 0 { found.has(c) }
-      }
-
-      if part.placed() is some(inner) and found.add(inner) { pending.push(inner) }
-    }
-  }
-
-  found
-}
 
 // Merges patterns that have the same parts, or come to have them as their children are merged. The
 // oldest of each group stays. Returns the id that takes the place of each one that was removed.
@@ -185,7 +94,7 @@ fn Arrangement.merge<T: Owned + Copy + Equal, K: Owned + Copy + Key>(
     }
 
     invariant has_stand_ins(old @patterns, kept, :merged(successors)) and not successors.has(root)
-    invariant if is_exact(is_same) { has_twins(old @patterns, kept, :merged(successors)) }
+    invariant if is_exact(is_same) { has_counterparts(old @patterns, kept, :merged(successors)) }
     invariant every other: PatternId {
       if waiting.has(other) { identical(waiting.get(other), (old @patterns).get(other)) }
     }
@@ -214,9 +123,9 @@ fn Arrangement.merge<T: Owned + Copy + Equal, K: Owned + Copy + Key>(
 
     pattern = take_redirected(edit waiting, id, successors)
     spec (was_kept, earlier, redirected) = (kept, successors, pattern)
-    twin = find_twin(edit by_keys, kept, id, pattern, key, can_compare, is_same)
-    successors[id] = twin else id
-    if twin is none {
+    match_id = find_or_list(edit by_keys, kept, id, pattern, key, can_compare, is_same)
+    successors[id] = match_id else id
+    if match_id is none {
       kept[id] = pattern
       spec ranks = :topped(ranks, id)
     }
@@ -232,9 +141,9 @@ fn Arrangement.merge<T: Owned + Copy + Equal, K: Owned + Copy + Key>(
   // The root is the last to be merged.
   proof merges_one_more(old @patterns, was_kept, kept, earlier, successors, root, kept[root])
   prove every id: PatternId {
-    if kept.get(id) is some(twin) { is_measured(twin, kept) }
+    if kept.get(id) is some(pattern) { is_measured(pattern, kept) }
   } by {
-    twin_is_measured(old @patterns, old @ranks, kept, :merged(successors), id)
+    counterpart_is_measured(old @patterns, old @ranks, kept, :merged(successors), id)
   }
 
   @links = Links.of(kept)
@@ -247,7 +156,7 @@ fn Arrangement.merge<T: Owned + Copy + Equal, K: Owned + Copy + Key>(
       identical(@items_of(successor), (old self).items_of(id))
     }
   } by {
-    twins_read_alike(old @patterns, old @ranks, @patterns, @ranks, :merged(successors), id)
+    counterparts_read_alike(old @patterns, old @ranks, @patterns, @ranks, :merged(successors), id)
   }
 
   successors.filter((id, successor) => id != successor)
@@ -258,7 +167,8 @@ fn take_redirected<T: Owned + Copy>(
   id: PatternId,
   successors: Map<PatternId, PatternId>,
 ) -> Pattern<T> {
-  claim (old waiting).get(id) is some(original) and is_twin(original, result, :merged(successors))
+  claim (old waiting).get(id) is some(original)
+    and is_counterpart(original, result, :merged(successors))
   claim not waiting.has(id)
   claim every other: PatternId {
     other == id or identical(waiting.get(other), (old waiting).get(other))
@@ -276,7 +186,7 @@ fn take_redirected<T: Owned + Copy>(
 }
 
 // Returns a kept pattern that's the same as this one. If there's none, it lists this one.
-fn find_twin<T: Owned + Equal, K: Owned + Copy + Key>(
+fn find_or_list<T: Owned + Equal, K: Owned + Copy + Key>(
   edit by_keys: Map<List<Part<K>>, List<PatternId>>,
   kept: Patterns<T>,
   id: PatternId,
@@ -285,8 +195,10 @@ fn find_twin<T: Owned + Equal, K: Owned + Copy + Key>(
   can_compare: fn(T) -> Bool,
   is_same: fn(T, T) -> Bool,
 ) -> PatternId? {
-  claim if result is some(twin) { kept.has(twin) and kept[twin].ends == pattern.ends }
-  claim if result is some(twin) and is_exact(is_same) { identical(kept.get(twin), some(pattern)) }
+  claim if result is some(match_id) { kept.has(match_id) and kept[match_id].ends == pattern.ends }
+  claim if result is some(match_id) and is_exact(is_same) {
+    identical(kept.get(match_id), some(pattern))
+  }
 
   // This comes first, since `==` recurses, and a deep enough item would overflow the stack.
   if pattern.parts.any(part => part is :item(item) and not can_compare(item)) { return none }
