@@ -21,12 +21,15 @@ import ./proofs/copying {
   copy_keeps_ranks, copy_keeps_sizes, copy_moves_one_placement, copy_reads_alike, is_copied,
 }
 import ./proofs/counterparts {
-  counterpart_is_measured, counterparts_read_alike, has_counterparts, has_stand_ins, is_counterpart,
-  is_exact, merges_one_more, others_read_alike, parts_read_alike, the_rest_read_alike,
+  is_counterpart, others_read_alike, parts_read_alike, the_rest_read_alike,
 }
 import ./proofs/joining {
   just_the_middle, replaced_with_leftovers, spelled_alone, spelled_in_three, spelled_in_turn,
   spelled_up_to,
+}
+import ./proofs/merges {
+  adds_successor, are_waiting, is_exact, is_partly_merged, merge_loses_nothing, merges_one_more,
+  places_only_kept,
 }
 import ./proofs/nesting {
   Ranks, can_be_placed, contains, is_only_placed_by, is_path, is_ranked, is_same_off_path,

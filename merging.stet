@@ -1,4 +1,8 @@
 // Merges identical patterns. This never changes the flat sequence.
+//
+// A merge goes through the patterns with children first, and gives each a *successor*. That's an
+// identical pattern that it has already kept, or else the pattern itself, which is then kept. By
+// the time that a pattern is compared, it places its children's successors.
 
 part of arrangement
 
@@ -9,13 +13,14 @@ pub fn Arrangement.merge_identical<T: Owned + Copy + Key>(
 ) -> ignorable Map<PatternId, PatternId> {
   claim identical(@flat(), (old self).flat()) and @is_merge_of(old self, result)
 
-  @merge(item => item, _ => true, (a, b) => a == b)
+  @merge(pattern => key_for(pattern, item => item), (a, b) => a == b)
 }
 
 // The same, for items that can't be a Map's keys, such as floats. Two items count as the same if
 // they're equal, their keys are too, and they're written as the same bytes. So a key that tells few
 // items apart only costs time. A record of your own needs a line such as `Cue is Bytes`, which
-// mustn't leave out a field. A pattern is left unmerged if an item is over 256 levels deep.
+// mustn't leave out a field. A pattern is left unmerged if an item is nested too deeply for std's
+// bytes to write it, which is over 256 levels.
 pub fn Arrangement.merge_identical_by<T: Owned + Copy + Equal + Bytes<Anywhere>, K: Owned + Copy + Key>(
   edit self,
   key: fn(T) -> K,
@@ -28,7 +33,169 @@ pub fn Arrangement.merge_identical_by<T: Owned + Copy + Equal + Bytes<Anywhere>,
     identical(@flat(), (old self).flat()) and @is_merge_of(old self, result)
   }
 
-  @merge(key, item => bytes_of(item) is not none, (a, b) => is_same_item(a, b))
+  // The depth is checked first, since `==` recurses, and a deep item could overflow the stack.
+  @merge(
+    pattern => if has_too_deep_item(pattern) { none } else { key_for(pattern, key) },
+    (a, b) => is_same_item(a, b),
+  )
+}
+
+// Two patterns are only compared if their keys are equal. One that has no key is always kept.
+fn Arrangement.merge<T: Owned + Copy + Equal, K: Owned + Copy + Key>(
+  edit self,
+  key_of: fn(Pattern<T>) -> K?,
+  is_same: fn(T, T) -> Bool,
+) -> Map<PatternId, PatternId> {
+  spec before = old @patterns
+  spec exact = is_exact(is_same)
+
+  claim if exact {
+    identical(@flat(), (old self).flat()) and @is_merge_of(old self, result)
+  }
+
+  // Identical patterns are nested equally deeply, so the oldest of them comes first.
+  order = @all_patterns()
+  var waiting = replace(edit @patterns, Map()), merge = Merge<T, K>.new()
+  for at, id in order {
+    invariant every other: PatternId {
+      merge.successors.has(other) == (order[..at].has(other) and other != root)
+    }
+
+    invariant are_waiting(before, waiting, merge.successors) and merge.is_sound(before, exact)
+
+    if id == root { continue }
+    pattern = take_redirected(edit waiting, id, merge.successors)
+    key = key_of(pattern)
+    prove merge.can_take(before, id, pattern)
+    merge.find_or_keep(id, pattern, key, is_same, proof_only(before))
+  }
+
+  // The root can't be placed, so it mustn't be merged, or have another merged into it.
+  top = take_redirected(edit waiting, root, merge.successors)
+  prove merge.can_take(before, root, top)
+  merge.find_or_keep(root, top, none, is_same, proof_only(before))
+
+  Merge { successors, kept, ranks, .. } = take merge
+  @links = Links.of(kept)
+  @patterns = kept
+  @ranks = ranks
+  proof merge_loses_nothing(before, old @ranks, @patterns, @ranks, successors, exact)
+  successors.filter((id, successor) => id != successor)
+}
+
+// What a merge has decided so far. `by_key` lists the kept patterns that have each key.
+type Merge<T: Owned + Copy, K: Owned + Copy + Key> {
+  successors: Map<PatternId, PatternId>,
+  kept: Patterns<T>,
+  by_key: Map<K, List<PatternId>>,
+  ranks: ProofOnly<Ranks>,
+}
+
+fn Merge.new() -> Merge<T, K> {
+  Merge { successors: Map(), kept: Map(), by_key: Map(), ranks: proof_only(:level) }
+}
+
+// Finds a kept pattern that's identical to this one, or else keeps this one, and records that as
+// its successor.
+fn Merge.find_or_keep<T: Owned + Copy + Equal, K: Owned + Copy + Key>(
+  edit self,
+  id: PatternId,
+  take pattern: Pattern<T>,
+  take key: K?,
+  is_same: fn(T, T) -> Bool,
+  before: ProofOnly<Patterns<T>>,
+) {
+  spec was = old self
+  spec exact = is_exact(is_same)
+  spec is_ready = was.is_sound(before, exact) and was.can_take(before, id, old pattern)
+
+  claim if not was.successors.has(id) { adds_successor(was.successors, @successors, id) }
+  claim if old key is none { @successors.get(id) == id }
+  claim if is_ready { @is_sound(before, exact) } by {
+    places_only_kept(before, was.kept, was.successors, id, old pattern, exact)
+    merges_one_more(before, was.kept, @kept, was.successors, @successors, id, old pattern, exact)
+  }
+
+  if take key is some(known) {
+    edit candidates = @by_key.get_or_insert(known, [])
+    for candidate in candidates {
+      if @kept[candidate].is_same_as(pattern, is_same) {
+        @successors[id] = candidate
+        return
+      }
+    }
+
+    candidates.push(id)
+  }
+
+  @successors[id] = id
+  @kept[id] = pattern
+  @ranks = proof_only(:topped(@ranks, id))
+}
+
+// Takes a pattern from those that are waiting, and has it place its children's successors.
+fn take_redirected<T: Owned + Copy>(
+  edit waiting: Patterns<T>,
+  id: PatternId,
+  successors: Map<PatternId, PatternId>,
+) -> Pattern<T> {
+  claim (old waiting).get(id) is some(original)
+    and is_counterpart(original, result, :merged(successors))
+  claim not waiting.has(id)
+  claim every other: PatternId {
+    other == id or identical(waiting.get(other), (old waiting).get(other))
+  }
+
+  var pattern = waiting.swap_remove(id) else panic("each pattern is listed once")
+  pattern.redirect(successors)
+  pattern
+}
+
+// Returns a pattern's parts, with each item's key in its place. A pattern that holds a NaN has no
+// key, since it equals nothing, and would only slow each later search.
+fn key_for<T: Owned + Equal, K: Owned>(pattern: Pattern<T>, key: fn(T) -> K) -> List<Part<K>>? {
+  if pattern != pattern { return none }
+  pattern.parts.map(part => part.keyed(key))
+}
+
+fn Part.keyed<T: Owned, K: Owned>(self, key: fn(T) -> K) -> Part<K> {
+  match self {
+    :item(item) => :item(key(item))
+    :whole(id) => :whole(id)
+    :trimmed(id, start, end) => :trimmed(id, start, end)
+  }
+}
+
+// `==` isn't enough, since 0.0 equals -0.0, and a Map equals one that's in another order.
+fn is_same_item<T: Equal + Bytes<Anywhere>>(a: T, b: T) -> Bool {
+  claim if result and reads_back<T>() { identical(a, b) }
+
+  a == b and bytes_of(a) is some(saved) and bytes_of(b) == saved
+}
+
+fn has_too_deep_item<T: Owned + Bytes<Anywhere>>(pattern: Pattern<T>) -> Bool {
+  pattern.parts.any(part => part is :item(item) and bytes_of(item) is none)
+}
+
+// Returns none if the item is nested too deeply to be written. The limit isn't this package's own:
+// std writes only what its readers accept, which is 256 levels, where a record counts as two
+// (`stet doc BYTES`). tests/nested_items.tests fails if that ever changes.
+fn bytes_of<T: Bytes<Anywhere>>(item: T) -> List<u8>? {
+  var saved = List<u8>()
+  bytes.encode_deep_to(item, edit saved) catch TooDeep(_) { return none }
+  saved
+}
+
+spec fn Merge.is_sound(self, before: Patterns<T>, was_exact: Bool) -> Bool {
+  is_ranked(@kept, @ranks) and is_partly_merged(before, @kept, @successors, was_exact)
+}
+
+// Whether a pattern places its children's successors, and neither it nor the root has one yet.
+spec fn Merge.can_take(self, before: Patterns<T>, id: PatternId, pattern: Pattern<T>) -> Bool {
+  not @successors.has(id)
+    and not @successors.has(root)
+    and before.get(id) is some(original)
+    and is_counterpart(original, pattern, :merged(@successors))
 }
 
 // Whether no pattern has been lost, even an unused one. Each is still here, or else has gone and
@@ -47,20 +214,6 @@ pub spec fn Arrangement.is_merge_of(
   }
 }
 
-// `==` isn't enough, since 0.0 equals -0.0, and a Map equals one that's in another order.
-fn is_same_item<T: Equal + Bytes<Anywhere>>(a: T, b: T) -> Bool {
-  claim if result and reads_back<T>() { identical(a, b) }
-
-  a == b and bytes_of(a) is some(saved) and bytes_of(b) == saved
-}
-
-// Returns none if the item is nested too deeply to be written.
-fn bytes_of<T: Bytes<Anywhere>>(item: T) -> List<u8>? {
-  var saved = List<u8>()
-  bytes.encode_deep_to(item, edit saved) catch _ { return none }
-  saved
-}
-
 // Whether each item is identical to the one that's read from its bytes. If so, no two are written
 // alike.
 pub spec fn reads_back<T: Bytes<Anywhere>>() -> Bool {
@@ -70,155 +223,5 @@ pub spec fn reads_back<T: Bytes<Anywhere>>() -> Bool {
         bytes.try_decode<T>(saved) returns _ and identical(bytes.try_decode<T>(saved), some(item))
       }
     }
-  }
-}
-
-fn Arrangement.merge<T: Owned + Copy + Equal, K: Owned + Copy + Key>(
-  edit self,
-  key: fn(T) -> K,
-  can_compare: fn(T) -> Bool,
-  is_same: fn(T, T) -> Bool,
-) -> Map<PatternId, PatternId> {
-  claim if is_exact(is_same) {
-    identical(@flat(), (old self).flat()) and @is_merge_of(old self, result)
-  }
-
-  // Identical patterns are nested equally deeply, so the oldest of them comes first.
-  order = @all_patterns()
-  var waiting = replace(edit @patterns, Map()), kept = Patterns<T>()
-  var successors = Map<PatternId, PatternId>(), by_keys = Map<List<Part<K>>, List<PatternId>>()
-  spec var ranks = Ranks.level
-  for at, id in order {
-    invariant every other: PatternId {
-      successors.has(other) == (order[..at].has(other) and other != root)
-    }
-
-    invariant has_stand_ins(old @patterns, kept, :merged(successors)) and not successors.has(root)
-    invariant if is_exact(is_same) { has_counterparts(old @patterns, kept, :merged(successors)) }
-    invariant every other: PatternId {
-      if waiting.has(other) { identical(waiting.get(other), (old @patterns).get(other)) }
-    }
-
-    invariant is_ranked(kept, ranks) and not kept.has(root)
-    invariant every other: PatternId {
-      if kept.has(other) { successors.get(other) == other }
-    }
-
-    invariant every other: PatternId {
-      if waiting.has(other) {
-        (old @patterns).has(other) and not kept.has(other) and not successors.has(other)
-      }
-    }
-
-    invariant every other: PatternId {
-      if kept.has(other) { (old @patterns).has(other) }
-    }
-
-    invariant every other: PatternId {
-      if successors.get(other) is some(successor) { kept.has(successor) }
-    }
-
-    // The root can't be placed, so it can't stand in for another pattern.
-    if id == root { continue }
-
-    pattern = take_redirected(edit waiting, id, successors)
-    spec (was_kept, earlier, redirected) = (kept, successors, pattern)
-    match_id = find_or_list(edit by_keys, kept, id, pattern, key, can_compare, is_same)
-    successors[id] = match_id else id
-    if match_id is none {
-      kept[id] = pattern
-      spec ranks = :topped(ranks, id)
-    }
-
-    // Left to search for this, the prover can give up on an importer's items, such as Sets.
-    proof merges_one_more(old @patterns, was_kept, kept, earlier, successors, id, redirected)
-  }
-
-  spec (was_kept, earlier) = (kept, successors)
-  kept[root] = take_redirected(edit waiting, root, successors)
-  successors[root] = root
-
-  // The root is the last to be merged.
-  proof merges_one_more(old @patterns, was_kept, kept, earlier, successors, root, kept[root])
-  prove every id: PatternId {
-    if kept.get(id) is some(pattern) { is_measured(pattern, kept) }
-  } by {
-    counterpart_is_measured(old @patterns, old @ranks, kept, :merged(successors), id)
-  }
-
-  @links = Links.of(kept)
-  @patterns = kept
-  @ranks = proof_only(:topped(ranks, root))
-  prove is_ranked(@patterns, @ranks)
-  prove every id: PatternId { successors.has(id) == (old @patterns).has(id) }
-  prove every id: PatternId {
-    if is_exact(is_same) and successors.get(id) is some(successor) {
-      identical(@items_of(successor), (old self).items_of(id))
-    }
-  } by {
-    counterparts_read_alike(old @patterns, old @ranks, @patterns, @ranks, :merged(successors), id)
-  }
-
-  successors.filter((id, successor) => id != successor)
-}
-
-fn take_redirected<T: Owned + Copy>(
-  edit waiting: Patterns<T>,
-  id: PatternId,
-  successors: Map<PatternId, PatternId>,
-) -> Pattern<T> {
-  claim (old waiting).get(id) is some(original)
-    and is_counterpart(original, result, :merged(successors))
-  claim not waiting.has(id)
-  claim every other: PatternId {
-    other == id or identical(waiting.get(other), (old waiting).get(other))
-  }
-
-  claim every c: PatternId {
-    if placements_in(result.parts, c) > 0 {
-      any _, successor in successors { successor == c }
-    }
-  }
-
-  var pattern = waiting.swap_remove(id) else panic("each pattern is listed once")
-  pattern.redirect(successors)
-  pattern
-}
-
-// Returns a kept pattern that's the same as this one. If there's none, it lists this one.
-fn find_or_list<T: Owned + Equal, K: Owned + Copy + Key>(
-  edit by_keys: Map<List<Part<K>>, List<PatternId>>,
-  kept: Patterns<T>,
-  id: PatternId,
-  pattern: Pattern<T>,
-  key: fn(T) -> K,
-  can_compare: fn(T) -> Bool,
-  is_same: fn(T, T) -> Bool,
-) -> PatternId? {
-  claim if result is some(match_id) { kept.has(match_id) and kept[match_id].ends == pattern.ends }
-  claim if result is some(match_id) and is_exact(is_same) {
-    identical(kept.get(match_id), some(pattern))
-  }
-
-  // This comes first, since `==` recurses, and a deep enough item would overflow the stack.
-  if pattern.parts.any(part => part is :item(item) and not can_compare(item)) { return none }
-
-  // One that holds a NaN equals nothing, so listing it would only slow each later search.
-  if pattern != pattern { return none }
-
-  edit candidates = by_keys.get_or_insert(pattern.parts.map(part => part.keyed(key)), [])
-  for candidate in candidates {
-    if kept[candidate].is_same_as(pattern, is_same) { return candidate }
-  }
-
-  candidates.push(id)
-  none
-}
-
-fn Part.keyed<T: Owned, K: Owned>(self, key: fn(T) -> K) -> Part<K> {
-  match self {
-    :item(item) => :item(key(item))
-    :whole(id) => :whole(id)
-    :trimmed(id, start, end) => :trimmed(id, start, end)
   }
 }

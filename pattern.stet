@@ -1,7 +1,8 @@
 // One pattern's parts, and where each of them lies among its items.
 
 import ./arrangement { Change, Part, PatternId, Range }
-import ./proofs/counterparts { is_counterpart, is_exact }
+import ./proofs/counterparts { is_counterpart }
+import ./proofs/merges { is_exact }
 import ./proofs/nesting { placements_in }
 import ./proofs/sizes {
   are_in_order, growth_at, growth_before, is_moved, is_refitted, is_spliced, shift_at,

@@ -74,80 +74,6 @@ pub spec fn has_stand_ins<T: Owned + Copy>(
   }
 }
 
-// Whether a comparison never takes two different items for the same.
-pub spec fn is_exact<T: Owned>(is_same: fn(T, T) -> Bool) -> Bool {
-  every a: T {
-    every b: T {
-      if is_same(a, b) returns true { identical(a, b) }
-    }
-  }
-}
-
-// Whether `after` gives one more pattern a successor than `before` does.
-pub spec fn adds_successor(
-  before: Map<PatternId, PatternId>,
-  after: Map<PatternId, PatternId>,
-  id: PatternId,
-) -> Bool {
-  not before.has(id)
-    and after.has(id)
-    and every other: PatternId { other == id or after.get(other) == before.get(other) }
-}
-
-proof fn stays_counterpart<T: Owned + Copy>(
-  pattern: Pattern<T>,
-  counterpart: Pattern<T>,
-  before: Map<PatternId, PatternId>,
-  after: Map<PatternId, PatternId>,
-  id: PatternId,
-) {
-  require adds_successor(before, after, id)
-  claim if is_counterpart(pattern, counterpart, :merged(before)) {
-    is_counterpart(pattern, counterpart, :merged(after))
-  }
-}
-
-// One step of a merge, in which a pattern is redirected, and is then kept or given a stand-in.
-pub proof fn merges_one_more<T: Owned + Copy>(
-  a: Patterns<T>,
-  was_kept: Patterns<T>,
-  kept: Patterns<T>,
-  before: Map<PatternId, PatternId>,
-  after: Map<PatternId, PatternId>,
-  id: PatternId,
-  redirected: Pattern<T>,
-) {
-  require has_stand_ins(a, was_kept, :merged(before)) and adds_successor(before, after, id)
-  require every other: PatternId {
-    if was_kept.has(other) { identical(kept.get(other), was_kept.get(other)) }
-  }
-
-  require a.has(id) and is_counterpart(a[id], redirected, :merged(before))
-  require kept.has(after[id]) and kept[after[id]].ends == redirected.ends
-  require if after[id] == id { identical(kept[id], redirected) }
-  claim has_stand_ins(a, kept, :merged(after))
-  claim if has_counterparts(a, was_kept, :merged(before))
-      and identical(kept[after[id]], redirected) {
-    has_counterparts(a, kept, :merged(after))
-  }
-
-  // The new successor makes no difference to this pattern's counterpart, or to any earlier one.
-  proof {
-    stays_counterpart(a[id], redirected, before, after, id)
-    prove every other: PatternId {
-      if a.has(other)
-          and before.get(other) is some(successor)
-          and is_counterpart(a[other], was_kept[successor], :merged(before)) {
-        is_counterpart(a[other], kept[successor], :merged(after))
-      }
-    } by {
-      if a.has(other) and before.get(other) is some(successor) {
-        stays_counterpart(a[other], was_kept[successor], before, after, id)
-      }
-    }
-  }
-}
-
 // Detaching, merging and discarding each leave the root a counterpart of what it was, so this
 // covers all three.
 pub proof fn counterparts_read_alike<T: Owned + Copy>(
