@@ -17,8 +17,8 @@
 - A local edit of an item detaches its occurrence even if it inserts nothing. Setting an item to the value that it had is still reported as a change.
 - Changes that touch each other are still reported apart, one for each occurrence.
 - `insert_before` and `insert_after` go into the pattern that holds the item, and show wherever that item does. `insert_parts` and `append` show in a trimmed placement only if it shows the items on both sides, so only a whole placement grows at its ends.
-- What's shared at a move's gap is judged after its cut.
-- Making a pattern moves no trim of the holder.
+- What's shared at a move's gap is judged after its cut. Moving an empty passage, or a passage to its own start or end, copies nothing.
+- Making a pattern copies nothing, and moves no trim of the holder.
 - If a swap's old pattern contains the new one, its occurrences are still reported in full.
 
 ### Placements that show nothing
@@ -26,8 +26,9 @@
 - An empty placement is one of a passage's parts only if it lies strictly inside the passage. At a gap, new parts go after any empty placements there.
 - Replacing a gap with parts that show nothing still inserts them, and detaches the path if that's local, but no change is reported.
 
-### Merging
+### Merging and discarding
 - Patterns are identical if their parts are, once their children are merged. Spelling out the same items isn't enough, and a whole placement differs from a trim of everything, since later edits would treat them differently. The oldest of a group keeps its id.
+- Discarding takes no longer if `keep` names a pattern many times.
 - A pattern that holds a NaN is identical to no other, so even a detached copy of it is never merged again.
 
 ### Refusals
@@ -35,4 +36,4 @@
 - An id that was merged away or discarded is refused as an unknown pattern.
 - A call is refused if it would give any pattern, even an unused one, more than 2^56 items.
 - A range that's reversed or outside the sequence is refused as `:no_such_range`, and so is a move's gap that's outside it, even if the passage is empty. A gap strictly inside the passage is `:gap_in_passage`, and making a pattern of a gap is `:empty_passage`.
-- A swap is refused for an unknown pattern, then for the root as either pattern, then for different sizes, and then as a cycle. The first two apply even to swapping a pattern for itself, and the last even if the new pattern's trims hide all of the old one.
+- A swap is refused for an unknown pattern, then for the root as either pattern (`:root_swapped`), then for different sizes (`:different_sizes`, with the old pattern's first), and then as a cycle. The first two apply even to swapping a pattern for itself, and the last even if the new pattern's trims hide all of the old one.

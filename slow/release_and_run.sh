@@ -11,6 +11,13 @@ release_prints() {
 # Takes a label and what the program should print, and reads the program from standard input.
 releases() { check "$1" release_prints "$2"; }
 
+# Prints the lines of README.md from one that matches $1 to one that matches $2, as code.
+from_readme() { sed -n "/$1/,/$2/s/^    //p" "$package/README.md"; }
+
+releases "README.md's first example" "$(from_readme '^It prints:' '^[a-z#]')" <<END
+$(from_readme '^    import local' '^    }')
+END
+
 # Takes a label, the declaration of Item, an item and its key. Detaches it and merges it again.
 releases_merge() {
   releases "$1" "1 2" <<END

@@ -230,7 +230,7 @@ test "a pattern can't be made of a gap, or of a bad range" {
   expect song.pattern_count() == 3
 }
 
-test "README.md's example plays what its comments say" {
+test "copied parts can be pasted at once, and then cut, moved and made into a pattern" {
   var song = Song.new()
   riff = song.define(notes("CEG"))
   song.append([:whole(riff), :item('A'), :whole(riff)])

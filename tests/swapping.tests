@@ -119,13 +119,3 @@ test "a swap under 2^50 repeats only takes time for those that the root shows" {
   expect song.swap(beat, song.define(notes("D"))) == in_place([(0, 1), (1, 2), (2, 3)])
   expect played(song) == "DDD"
 }
-
-test "README.md's example plays what its comments say" {
-  var song = Song.new()
-  (riff, other) = (song.define(notes("CEG")), song.define(notes("DFB")))
-  song.append([:whole(riff), :item('A'), :trimmed(riff, 0, 2)])
-  expect played(song) == "CEGACE"
-  expect song.swap(riff, other) == in_place([(0, 3), (4, 6)]) and played(song) == "DFBADF"
-  song.swap(other, riff)
-  expect played(song) == "CEGACE"
-}
