@@ -38,7 +38,7 @@ import ./proofs/nesting {
 import ./proofs/paths {
   holder_places_nothing_above, is_edited_along, is_grown, is_on, is_ready_to_edit, is_same_step,
   leads_down, leads_to, leads_to_splice, local_edit_keeps_sizes, local_edit_replaces_the_items,
-  local_edit_spares_others, offset_below, path_has_nothing_unplaced, path_has_the_items, shows_all,
+  local_edit_spares_others, offset_below, path_has_the_items, shows_all,
 }
 import ./proofs/sizes {
   are_in_order, are_measured, can_splice, growth_at, growth_before, growth_of, has_size,

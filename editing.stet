@@ -63,6 +63,10 @@ pub fn Arrangement.insert_before(
   claim if fails { identical(self, was) }
   claim if scope is :local {
     succeeds == (is_item and was.allows_local_edit(was.locate(position), old parts, 0))
+  } by {
+    if is_item {
+      item_is_put_back(was, was.locate(position), old parts, was.flat()[position])
+    }
   }
 
   claim if succeeds and scope is :local {
@@ -91,6 +95,10 @@ pub fn Arrangement.insert_after(
   claim if fails { identical(self, was) }
   claim if scope is :local {
     succeeds == (is_item and was.allows_local_edit(was.locate(position), old parts, 0))
+  } by {
+    if is_item {
+      item_is_put_back(was, was.locate(position), old parts, was.flat()[position])
+    }
   }
 
   claim if succeeds and scope is :local {

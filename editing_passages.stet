@@ -103,8 +103,10 @@ fn Arrangement.splice_of_passage(
 
   // What's left of a partly covered placement goes back in, beside the new parts.
   (front, back) = (@parts_within(holder, before), @parts_within(holder, after))
-  proof leftovers_add_no_fault(self, holder, front, parts, back)
   spec leftovers = (front, back)
+
+  // Only importers need this: the leftovers can't be why the parts are refused, but for their size.
+  proof leftovers_add_no_fault(self, holder, front, parts, back)
   new = @measure(front + parts + back)
 
   inserted = new.size() - before.size() - after.size()

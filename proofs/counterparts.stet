@@ -154,8 +154,8 @@ pub proof fn the_rest_read_alike<T: Owned + Copy>(
     still_measured(after[id], before, after)
   }
 
-  prove is_ranked(after, ranks)
-  prove has_counterparts(after, before, :same)
+  // Each pattern that's left is its own counterpart.
+  prove is_ranked(after, ranks) and has_counterparts(after, before, :same)
   prove every id: PatternId {
     if after.has(id) {
       identical(items_in(after, ranks, id), items_in(before, ranks, id))

@@ -46,7 +46,6 @@ proof fn part_meets_range<T: Owned + Copy>(
 
   offsets_rise(pattern, song.patterns, indexes.start + 1, index + 1)
   offsets_rise(pattern, song.patterns, index, indexes.end - 1)
-  part_has_its_size(pattern, song.patterns, index)
 }
 
 // A part that's wholly covered, or else is trimmed to what's covered, spells out just that.
@@ -77,13 +76,15 @@ proof fn cut_part_is_spelled<T: Owned + Copy>(
 
   split_at_part(song.patterns, song.ranks, id, index)
   part_has_its_size(pattern, song.patterns, index)
-  if covered.start < covered.end {
-    range_in_part(song.patterns, song.ranks, id, index, covered.start, covered.end)
-  }
+  if part.placed() is some(child) { prove placements(song.patterns, id, child) > 0 }
 
-  if part.placed() is some(child) {
-    prove placements(song.patterns, id, child) > 0
-    size_is_right(song.patterns, song.ranks, child)
+  // What's covered of a placement is a range of its pattern's items.
+  proof {
+    if covered.start < covered.end {
+      range_in_part(song.patterns, song.ranks, id, index, covered.start, covered.end)
+    }
+
+    if part.placed() is some(child) { size_is_right(song.patterns, song.ranks, child) }
   }
 
   // Only importers need this: a whole part spells out what lies between its neighbors' items.

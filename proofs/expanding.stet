@@ -53,7 +53,6 @@ proof fn placement_is_stacked<T: Owned + Copy>(
     items[range.start..offset] + items[offset..end] + items[end..range.end],
   )
 
-  part_has_its_size(pattern, song.patterns, index)
   size_is_right(song.patterns, song.ranks, top.0)
   if offset < end {
     range_in_part(song.patterns, song.ranks, id, index, offset, end)

@@ -126,7 +126,6 @@ proof fn swap_spares_the_unreported<T: Owned + Copy>(
       identical(after.flat().get(position), before.flat().get(position))
     }
   } by {
-    size_is_right(before.patterns, before.ranks, root)
     swap_spares_the_rest(
       before.patterns, before.ranks, after.patterns, after.ranks, from, to, root, position,
     )

@@ -5,7 +5,6 @@ import ../arrangement { PatternId, root }
 import ../pattern { Pattern, Patterns }
 import ./counterparts {
   counterpart_is_measured, counterparts_read_alike, has_counterparts, has_stand_ins, is_counterpart,
-  is_same_part,
 }
 import ./nesting { Ranks, can_be_placed, is_ranked }
 import ./sizes { are_measured, is_measured }
@@ -105,12 +104,6 @@ pub proof fn places_only_kept<T: Owned + Copy>(
   require is_partly_merged(before, kept, successors, was_exact) and not successors.has(root)
   require before.has(id) and is_counterpart(before[id], redirected, :merged(successors))
   claim can_be_placed(redirected.parts, kept)
-
-  prove every index, part in redirected.parts {
-    if part.placed() is some(child) { kept.has(child) and child != root }
-  } by {
-    prove is_same_part(before[id].parts[index], part, :merged(successors))
-  }
 }
 
 // One step of a merge, in which a pattern is redirected, and is then kept or given a stand-in.

@@ -4,9 +4,7 @@ import ../arrangement { Part, PatternId, Step }
 import ../pattern { Pattern, Patterns, Splice }
 import ./counterparts { others_read_alike, parts_read_alike }
 import ./joining { replaced_in_middle, replaced_in_window, spelled_alone, spelled_in_three }
-import ./nesting {
-  Ranks, is_path, is_ranked, is_unplaced, is_unshared, placed_at, placements, placements_in,
-}
+import ./nesting { Ranks, is_path, is_ranked, is_unshared, placed_at, placements, placements_in }
 import ./sizes {
   are_measured, can_splice, growth_of, has_size, is_measured, is_moved, is_spliced, offset_in,
   offsets_rise, part_has_its_size, removed_by, size_in, spliced_is_measured, still_measured,
@@ -143,7 +141,6 @@ pub proof fn path_has_the_items<T: Owned + Copy>(
   } by {
     pattern = patterns[step.pattern]
     size_is_right(patterns, ranks, step.pattern)
-    offsets_rise(pattern, patterns, 0, step.index)
     offsets_rise(pattern, patterns, min(step.index + 1, pattern.parts.size), pattern.parts.size)
   }
 }
@@ -165,14 +162,6 @@ pub proof fn holder_places_nothing_above<T: Owned>(
   }
 
   prove every level in 0..path.size { ranks.of(holder) <= ranks.of(path[level].pattern) }
-}
-
-// Each pattern on a path is the root, or is placed by the one above it.
-pub proof fn path_has_nothing_unplaced<T: Owned>(patterns: Patterns<T>, path: [Step]) {
-  require is_path(patterns, path)
-  claim every id: PatternId {
-    if is_unplaced(patterns, id) { not is_on(path, id) }
-  }
 }
 
 // A part that places a pattern on the path is one of the path's own steps.

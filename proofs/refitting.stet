@@ -127,8 +127,6 @@ proof fn all_refits_stay_right<T: Owned + Copy>(
 
   claim every id: PatternId {
     if refits.get(id) is some(moves) { song.are_right_refits(id, moves, after) }
-  } by {
-    if refits.get(id) is some(moves) { refits_stay_right(song, id, moves, before, after, added) }
   }
 }
 
@@ -158,16 +156,6 @@ proof fn one_more_refit<T: Owned + Copy>(
 
   claim every i in 0..index { song.is_right_refit(pattern, i, refits, ripple) }
   claim shift_at(refits, index) == shift and growth_at(refits, index) == growth
-
-  prove shift_at(earlier, index) == 0
-    and growth_before(earlier, index + 1) == growth_before(earlier, index)
-  prove every i in 0..index {
-    shift_at(refits, i) == shift_at(earlier, i) and growth_at(refits, i) == growth_at(earlier, i)
-  }
-
-  prove every i in 0..index { song.is_right_refit(pattern, i, refits, ripple) } by {
-    prove song.is_right_refit(pattern, i, earlier, ripple)
-  }
 }
 
 // In a list that has children first, nothing before a pattern is that pattern, or places it.
@@ -185,14 +173,6 @@ proof fn comes_before_its_parents<T: Owned + Copy>(
   claim ids.has(order[at]) and not order[..at].has(order[at])
   claim every other: PatternId {
     if order[..at].has(other) { placements(song.patterns, other, order[at]) == 0 }
-  }
-
-  id = order[at]
-  prove order.count_of(id) == 1 and not order[..at].has(id)
-  prove every other: PatternId {
-    if order[..at].has(other) { placements(song.patterns, other, id) == 0 }
-  } by {
-    if order[..at].find(other) is some(earlier) { prove not order[..earlier].has(id) }
   }
 }
 
@@ -285,8 +265,6 @@ proof fn plan_only_moves_trims<T: Owned + Copy>(
     if id != edited and after.has(id) {
       differs_only_in_trims(song.patterns[id].parts, after[id].parts)
     }
-  } by {
-    if plan.refits.get(id) is some(moves) { prove is_refitted(song.patterns[id], after[id], moves) }
   }
 }
 

@@ -129,6 +129,7 @@ proof fn regrouping_keeps_items<T: Owned + Copy>(
     )
   }
 
+  // So the edited pattern's new parts spell out its old items.
   prove identical(song.spell(after[edited].parts), song.items_of(edited))
   prove every id: PatternId {
     if before.has(id) { identical(items_in(after, ranks, id), song.items_of(id)) }

@@ -40,7 +40,6 @@ proof fn splice_replaces_its_parts<T: Owned + Copy>(
   claim song.is_splice_of(id, splice, new.parts)
 
   split_at_parts(song.patterns, song.ranks, id, first, past)
-  size_is_right(song.patterns, song.ranks, id)
   offset_is_right(song.patterns, song.ranks, new, new.parts.size)
 
   // Only importers need this: the new parts spell out the middle of the spliced pattern.
@@ -72,10 +71,6 @@ proof fn leftovers_lie_in_holder<T: Owned + Copy>(
   claim covered.end <= offset_in(pattern, indexes.end) <= song.items_of(holder).size
 
   split_at_parts(song.patterns, song.ranks, holder, indexes.start, indexes.end)
-  size_is_right(song.patterns, song.ranks, holder)
-  prove if indexes.start < pattern.parts.size {
-    not is_around(song.patterns, holder, indexes.start, covered.start, size)
-  }
 }
 
 // With a holder's leftovers around them, a caller's parts are just as sound, and only longer.
@@ -123,7 +118,6 @@ proof fn splice_keeps_its_leftovers<T: Owned + Copy>(
   claim song.is_splice_of(holder, splice, parts)
 
   split_at_parts(song.patterns, song.ranks, holder, first, past)
-  size_is_right(song.patterns, song.ranks, holder)
   offset_is_right(song.patterns, song.ranks, new, new.parts.size)
   prove every child: PatternId {
     if placements(song.patterns, holder, child) == 0 {
@@ -202,6 +196,26 @@ proof fn path_has_all_containers<T: Owned + Copy>(
       }
     }
   }
+}
 
-  path_has_nothing_unplaced(song.patterns, path)
+// To replace an item with itself and some parts is allowed just when inserting those parts is.
+proof fn item_is_put_back<T: Owned + Copy>(
+  song: Arrangement<T>,
+  path: [Step],
+  parts: [Part<T>],
+  item: T,
+) {
+  spec alone = [Part<T>.item(item)]
+
+  require path.size > 0 and song.items_of(path[0].pattern).size > 0
+
+  claim song.allows_local_edit(path, parts + alone, 1) == song.allows_local_edit(path, parts, 0)
+  claim song.allows_local_edit(path, alone + parts, 1) == song.allows_local_edit(path, parts, 0)
+
+  prove song.spell(parts + alone).size == song.spell(parts).size + 1
+  prove song.spell(alone + parts).size == song.spell(parts).size + 1
+  prove every id: PatternId {
+    placements_in(parts + alone, id) == placements_in(parts, id)
+      and placements_in(alone + parts, id) == placements_in(parts, id)
+  }
 }
