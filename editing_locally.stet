@@ -69,6 +69,10 @@ fn Arrangement.in_place_length(self, path: [Step], new: Pattern<T>, on_cycle: On
   claim if succeeds and on_cycle is :refuse { not is_unshared(@patterns, path, result + 1) }
 
   unshared = path[..@unshared_length(path)]
+
+  // Most edits place nothing, and this spares them a Set.
+  if new.parts.all(part => part is :item(_)) { return unshared.size }
+
   match on_cycle {
     :refuse => {
       in_place = Set.of(unshared.map(step => step.pattern))

@@ -56,6 +56,7 @@ fn Arrangement.merge<T: Owned + Copy + Equal, K: Owned + Copy + Key>(
   // Identical patterns are nested equally deeply, so the oldest of them comes first.
   order = @all_patterns()
   var waiting = replace(edit @patterns, Map()), merge = Merge<T, K>.new()
+  merge.successors.reserve(order.size)
   for at, id in order {
     invariant every other: PatternId {
       merge.successors.has(other) == (order[..at].has(other) and other != root)
