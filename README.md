@@ -137,4 +137,4 @@ Write out the `number` and the `parts_of` each of `all_patterns()`. To load them
 ## Changing the package
 Open arrangement.stet first, which says what the other files are for. NOTES.md has the rules that must always hold, and the finer ones that this page leaves out. The gate is `stet prove --thorough`, and then `stet test --thorough --scripts`.
 
-**If you change or prune a proof, run both scripts in slow/,** since the gate can't see an importer's proof fail. slow/prove_every_call.sh proves a program for each kind of item, and slow/release_and_run.sh releases small programs and checks what they print. Each takes about a quarter of an hour.
+**If you change or prune a proof, run both scripts in slow/,** since the gate can't see an importer's proof fail. slow/prove_every_call.sh proves a program for each kind of item, and slow/release_and_run.sh releases small programs and checks what they print. Each can take ten minutes or more.

@@ -21,7 +21,7 @@ import ./proofs/copying {
   copy_keeps_ranks, copy_keeps_sizes, copy_moves_one_placement, copy_reads_alike, is_copied,
 }
 import ./proofs/counterparts {
-  is_counterpart, others_read_alike, parts_read_alike, the_rest_read_alike,
+  has_counterparts, is_counterpart, others_read_alike, parts_read_alike, the_rest_read_alike,
 }
 import ./proofs/joining {
   just_the_middle, replaced_with_leftovers, spelled_alone, spelled_in_three, spelled_in_turn,

@@ -47,9 +47,8 @@ fn Arrangement.merge<T: Owned + Copy + Equal, K: Owned + Copy + Key>(
   is_same: fn(T, T) -> Bool,
 ) -> Map<PatternId, PatternId> {
   spec before = old @patterns
-  spec exact = is_exact(is_same)
 
-  claim if exact {
+  claim if is_exact(is_same) {
     identical(@flat(), (old self).flat()) and @is_merge_of(old self, result)
   }
 
@@ -62,7 +61,10 @@ fn Arrangement.merge<T: Owned + Copy + Equal, K: Owned + Copy + Key>(
       merge.successors.has(other) == (order[..at].has(other) and other != root)
     }
 
-    invariant are_waiting(before, waiting, merge.successors) and merge.is_sound(before, exact)
+    invariant are_waiting(before, waiting, merge.successors) and merge.is_sound(before)
+
+    // This has to stand apart, or an importer whose items are bare floats can't prove the rest.
+    invariant if is_exact(is_same) { merge.is_faithful(before) }
 
     if id == root { continue }
     pattern = take_redirected(edit waiting, id, merge.successors)
@@ -80,7 +82,7 @@ fn Arrangement.merge<T: Owned + Copy + Equal, K: Owned + Copy + Key>(
   @links = Links.of(kept)
   @patterns = kept
   @ranks = ranks
-  proof merge_loses_nothing(before, old @ranks, @patterns, @ranks, successors, exact)
+  proof merge_loses_nothing(before, old @ranks, @patterns, @ranks, successors)
   successors.filter((id, successor) => id != successor)
 }
 
@@ -107,14 +109,17 @@ fn Merge.find_or_keep<T: Owned + Copy + Equal, K: Owned + Copy + Key>(
   before: ProofOnly<Patterns<T>>,
 ) {
   spec was = old self
-  spec exact = is_exact(is_same)
-  spec is_ready = was.is_sound(before, exact) and was.can_take(before, id, old pattern)
+  spec is_ready = was.is_sound(before) and was.can_take(before, id, old pattern)
 
   claim if not was.successors.has(id) { adds_successor(was.successors, @successors, id) }
   claim if old key is none { @successors.get(id) == id }
-  claim if is_ready { @is_sound(before, exact) } by {
-    places_only_kept(before, was.kept, was.successors, id, old pattern, exact)
-    merges_one_more(before, was.kept, @kept, was.successors, @successors, id, old pattern, exact)
+  claim if is_ready { @is_sound(before) } by {
+    places_only_kept(before, was.kept, was.successors, id, old pattern)
+    merges_one_more(before, was.kept, @kept, was.successors, @successors, id, old pattern)
+  }
+
+  claim if is_ready and was.is_faithful(before) and is_exact(is_same) { @is_faithful(before) } by {
+    merges_one_more(before, was.kept, @kept, was.successors, @successors, id, old pattern)
   }
 
   if take key is some(known) {
@@ -187,8 +192,13 @@ fn bytes_of<T: Bytes<Anywhere>>(item: T) -> List<u8>? {
   saved
 }
 
-spec fn Merge.is_sound(self, before: Patterns<T>, was_exact: Bool) -> Bool {
-  is_ranked(@kept, @ranks) and is_partly_merged(before, @kept, @successors, was_exact)
+spec fn Merge.is_sound(self, before: Patterns<T>) -> Bool {
+  is_ranked(@kept, @ranks) and is_partly_merged(before, @kept, @successors)
+}
+
+// Whether each successor has the same items as those that it succeeds, and not just as many.
+spec fn Merge.is_faithful(self, before: Patterns<T>) -> Bool {
+  has_counterparts(before, @kept, :merged(@successors))
 }
 
 // Whether a pattern places its children's successors, and neither it nor the root has one yet.

@@ -24,15 +24,13 @@ pub spec fn are_waiting<T: Owned>(
 }
 
 // Whether the kept patterns are just the successors so far, and each can stand in for those that it
-// succeeds. If the items were compared exactly, it's their counterpart.
+// succeeds.
 pub spec fn is_partly_merged<T: Owned + Copy>(
   before: Patterns<T>,
   kept: Patterns<T>,
   successors: Map<PatternId, PatternId>,
-  was_exact: Bool,
 ) -> Bool {
   has_stand_ins(before, kept, :merged(successors))
-    and (not was_exact or has_counterparts(before, kept, :merged(successors)))
     and (every id: PatternId {
       if kept.has(id) { before.has(id) and successors.get(id) == id }
     })
@@ -75,18 +73,17 @@ proof fn stays_counterpart<T: Owned + Copy>(
 }
 
 // Whether a pattern has been kept as its own successor, or else has one that was kept before. That
-// has the same ends, and is identical if the items were compared exactly.
+// has the same ends.
 pub spec fn is_found_or_added<T: Owned>(
   was_kept: Patterns<T>,
   kept: Patterns<T>,
   id: PatternId,
   pattern: Pattern<T>,
   successor: PatternId,
-  was_exact: Bool,
 ) -> Bool {
   kept.get(successor) is some(found)
     and found.ends == pattern.ends
-    and (identical(found, pattern) or (successor != id and not was_exact))
+    and (successor != id or identical(found, pattern))
     and every other: PatternId {
       (other == id and successor == id) or identical(kept.get(other), was_kept.get(other))
     }
@@ -99,9 +96,8 @@ pub proof fn places_only_kept<T: Owned + Copy>(
   successors: Map<PatternId, PatternId>,
   id: PatternId,
   redirected: Pattern<T>,
-  was_exact: Bool,
 ) {
-  require is_partly_merged(before, kept, successors, was_exact) and not successors.has(root)
+  require is_partly_merged(before, kept, successors) and not successors.has(root)
   require before.has(id) and is_counterpart(before[id], redirected, :merged(successors))
   claim can_be_placed(redirected.parts, kept)
 }
@@ -115,12 +111,15 @@ pub proof fn merges_one_more<T: Owned + Copy>(
   after: Map<PatternId, PatternId>,
   id: PatternId,
   redirected: Pattern<T>,
-  was_exact: Bool,
 ) {
-  require is_partly_merged(a, was_kept, before, was_exact) and adds_successor(before, after, id)
+  require is_partly_merged(a, was_kept, before) and adds_successor(before, after, id)
   require a.has(id) and is_counterpart(a[id], redirected, :merged(before))
-  require is_found_or_added(was_kept, kept, id, redirected, after[id], was_exact)
-  claim is_partly_merged(a, kept, after, was_exact)
+  require is_found_or_added(was_kept, kept, id, redirected, after[id])
+  claim is_partly_merged(a, kept, after)
+  claim if has_counterparts(a, was_kept, :merged(before))
+      and identical(kept[after[id]], redirected) {
+    has_counterparts(a, kept, :merged(after))
+  }
 
   // The new successor makes no difference to this pattern's counterpart, or to any earlier one.
   proof {
@@ -139,17 +138,17 @@ pub proof fn merges_one_more<T: Owned + Copy>(
   }
 }
 
-// Once every pattern has a successor, the kept ones make a sound arrangement with the same items.
+// Once every pattern has a successor, the kept ones make a sound arrangement. If each successor is
+// a counterpart, it has the same items.
 pub proof fn merge_loses_nothing<T: Owned + Copy>(
   before: Patterns<T>,
   ranks: Ranks,
   kept: Patterns<T>,
   new_ranks: Ranks,
   successors: Map<PatternId, PatternId>,
-  was_exact: Bool,
 ) {
   require are_measured(before) and is_ranked(before, ranks) and is_ranked(kept, new_ranks)
-  require is_partly_merged(before, kept, successors, was_exact)
+  require is_partly_merged(before, kept, successors)
   require every id: PatternId { successors.has(id) == before.has(id) }
 
   claim every id: PatternId { kept.has(id) == (successors.get(id) == id) }
@@ -160,7 +159,8 @@ pub proof fn merge_loses_nothing<T: Owned + Copy>(
   }
 
   claim every id: PatternId {
-    if was_exact and successors.get(id) is some(successor) {
+    if has_counterparts(before, kept, :merged(successors))
+        and successors.get(id) is some(successor) {
       identical(items_in(kept, new_ranks, successor), items_in(before, ranks, id))
     }
   } by {
