@@ -131,7 +131,7 @@ Write out the `number` and the `parts_of` each of `all_patterns()`. To load them
 - **A pattern can have up to 2^56 items,** and repeats take no memory until they're read. But `flatten` lists every item, and a shared edit or a swap lists every occurrence. If those don't fit in memory, the program ends, so read a huge sequence with `slice`.
 - **Some items can't be merged.** The call doesn't compile if they hold a stored function, and your release refuses it if their bytes leave out a field, as `skip` does. `merge_identical_by` also passes over a pattern with an item that's over 256 levels deep, which is the most that std's `bytes` writes. A case counts as one level, and a record as two. Keep such items in a List of your own, and arrange their indexes.
 - **`merge_identical` has no limit on an item's depth,** so millions of levels can overflow the stack, and far fewer in a browser. For such items, use `merge_identical_by`, with a key that doesn't recurse.
-- **A claim of your own may not be proved if the items are stored functions,** or records of them, and that stops your release. Put the function in a case, as in `type Cue = rest | fade(fn(F64) -> F64)`.
+- **A claim of your own may not be proved if the items are stored functions,** or records of them, and that stops your release. Put the function in a case, as in `type Cue = rest | fade(fn(F64) -> F64)`. The same goes for a claim about merging bare floats, so put the float in a record.
 - **Time grows with the parts and the nesting.** `get` and a local edit search each level, and an edit that changes the size moves the later parts on its path. A passage's calls take no time for the items that its placements spell out. A shared edit or a swap scans every pattern that contains the edited one, and walks down from each trim, so one under 12,000 nested trims took over a second. Merging and discarding scan everything once, and merging compares the patterns whose keys are equal. With a million placements in the root, a local `set` took about 1 µs, and a shared insertion at 1,000 places about 3 ms (test/large.stet).
 
 ## Changing the package
